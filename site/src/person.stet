@@ -1,0 +1,94 @@
+// One person's working days, leave and balance.
+import json { Json }
+import ./days { Day, Span, weekday }
+
+part proofs/balance
+
+pub type Allowance = Int where 0 <= it <= 999, "Enter a whole number from 0 to 999."
+
+// What the team lead enters about someone. `pattern` says which weekdays they work, from Monday,
+// and `allowance` is their balance before any of the leave that's approved here.
+pub data Profile is Json {
+  name: Text,
+  pattern: [Bool; 7] = [true, true, true, true, true, false, false],
+  skills: List<Text> = [],
+  allowance: Allowance = 20,
+  last_refused: Day? = none,
+}
+
+// `leave` has each approved span, under the id of its request. The spans may overlap.
+pub data Person is Json { profile: Profile, leave: Map<Int, Span> = Map() }
+
+// Nobody works on a day when the whole workplace is `closed`.
+pub fn Person.would_work(self, day: Day, closed: [Day]) -> Bool {
+  @profile.pattern[weekday(day)] and not closed.has(day)
+}
+
+pub fn Person.is_away(self, day: Day) -> Bool {
+  claim result == any _, span in @leave { span.first <= day <= span.last }
+
+  @leave.any((_, span) => span.has(day))
+}
+
+pub fn Person.is_on_duty(self, day: Day, closed: [Day]) -> Bool {
+  @would_work(day, closed) and not @is_away(day)
+}
+
+// The days that come off the balance: those that would have been worked, each exactly once.
+pub fn Person.days_taken(self, closed: [Day]) -> List<Day> {
+  claim every day: Day {
+    result.has(day) == (@would_work(day, closed) and @is_away(day))
+  }
+
+  claim result.all_distinct(day => day)
+
+  var taken = List<Day>()
+  for _, span in @leave {
+    invariant every day in taken { @would_work(day, closed) and @is_away(day) }
+    invariant every id, done in @leave {
+      every day: Day {
+        if not _rest.has(id) and done.has(day) and @would_work(day, closed) { taken.has(day) }
+      }
+    }
+
+    @add_working_days(edit taken, span, closed)
+  }
+
+  taken
+}
+
+fn Person.add_working_days(self, edit taken: List<Day>, span: Span, closed: [Day]) {
+  claim every day: Day {
+    taken.has(day) == ((old taken).has(day) or (span.has(day) and @would_work(day, closed)))
+  }
+
+  claim if (old taken).all_distinct(day => day) { taken.all_distinct(day => day) }
+
+  for day in span.first..span.last + 1 {
+    if @would_work(day, closed) and not taken.has(day) { taken.push(day) }
+  }
+}
+
+pub fn Person.balance(self, closed: [Day]) -> Int { @profile.allowance - @days_taken(closed).size }
+
+// How many days the person is on duty, from `from` up to but not including `to`.
+pub spec fn Person.duty_count(self, from: Int, to: Int, closed: [Day]) -> Int {
+  decreases to - from
+  claim 0 <= result <= max(to - from, 0)
+
+  if to <= from { return 0 }
+  is_counted = Day.of(to - 1) is some(day) and @is_on_duty(day, closed)
+  @duty_count(from, to - 1, closed) + Int(is_counted)
+}
+
+// What leave over `span` would take off the balance. Days that are already off cost nothing.
+pub fn Person.cost(self, span: Span, closed: [Day]) -> Int {
+  claim result == @duty_count(span.first, span.last + 1, closed)
+
+  var cost = 0
+  for day in span.first..span.last + 1 {
+    if @is_on_duty(day, closed) { cost += 1 }
+  }
+
+  cost
+}

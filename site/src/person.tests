@@ -1,0 +1,25 @@
+// Day 4 is a Monday.
+const monday = 4
+
+fn part_timer() -> Person {
+  pattern = [true, false, true, false, true, false, false]
+  Person { profile: Profile { name: "Ann", pattern, allowance: 10 } }
+}
+
+test "days off and closed days cost nothing" {
+  fortnight = Span { first: monday, last: monday + 13 }
+  expect part_timer().cost(fortnight, []) == 6
+  expect part_timer().cost(fortnight, [monday, monday + 1]) == 5
+}
+
+test "a day that's in two spans of leave comes off the balance once" {
+  var ann = part_timer()
+  ann.leave[1] = Span { first: monday, last: monday + 4 }
+  expect ann.balance([]) == 7
+
+  overlapping = Span { first: monday + 2, last: monday + 7 }
+  expect ann.cost(overlapping, []) == 1
+  ann.leave[2] = overlapping
+  expect ann.balance([]) == 6
+  expect ann.balance([monday + 2]) == 7
+}
