@@ -1,0 +1,29 @@
+// A small team that the tests of the rules share.
+import ./days { Span }
+import ./person { Person, Profile }
+import ./rota { Need, Rota }
+
+// This is July 5, 2027.
+pub const monday = 21_004
+
+pub const ann = 1
+pub const bo = 2
+pub const cy = 3
+pub const di = 4
+
+// The days are counted from `monday`.
+pub fn span(first: Int, last: Int) -> Span { Span { first: monday + first, last: monday + last } }
+
+// Two people are needed on weekdays and three on Wednesday, always with someone who has keys. Ann
+// and Bo have keys, Cy has only three days of leave, and Di doesn't work on Monday or Friday.
+pub fn shop() -> Rota {
+  var people = Map<Int, Person>()
+  people[ann] = Person { profile: Profile { name: "Ann", skills: ["Keys"] } }
+  people[bo] = Person { profile: Profile { name: "Bo", skills: ["Keys"] } }
+  people[cy] = Person { profile: Profile { name: "Cy", allowance: 3 } }
+  midweek = [false, true, true, true, false, false, false]
+  people[di] = Person { profile: Profile { name: "Di", pattern: midweek } }
+  anyone = Need { skill: none, minimum: [2, 2, 3, 2, 2, 0, 0] }
+  keys = Need { skill: "Keys", minimum: [1, 1, 1, 1, 1, 0, 0] }
+  Rota { people, needs: [anyone, keys] }
+}

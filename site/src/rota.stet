@@ -1,0 +1,75 @@
+// Who is at work on each day, how many have to be, and whether more leave fits.
+import json { Json }
+import ./days { Day, Span, weekday }
+import ./person { Person, balance_falls_by_cost }
+
+pub type Headcount = Int where 0 <= it <= 999, "Enter a whole number from 0 to 999."
+
+// The fewest people who have to be in on each weekday, from Monday. With no skill, anyone counts.
+pub data Need is Json { skill: Text?, minimum: [Headcount; 7] }
+
+pub fn Need.counts(self, member: Person) -> Bool {
+  if @skill is some(skill) { member.profile.skills.has(skill) } else { true }
+}
+
+// `closed` has the days when the whole workplace is shut, such as public holidays.
+pub data Rota is Json {
+  people: Map<Int, Person> = Map(),
+  needs: List<Need> = [],
+  closed: List<Day> = [],
+}
+
+pub fn Rota.required(self, need: Need, day: Day) -> Int {
+  if @closed.has(day) { 0 } else { need.minimum[weekday(day)] }
+}
+
+pub fn Rota.present(self, need: Need, day: Day) -> Int {
+  count_on_duty(@people, need, day, @closed)
+}
+
+fn count_on_duty(people: Map<Int, Person>, need: Need, day: Day, closed: [Day]) -> Int {
+  people.count((_, member) => need.counts(member) and member.is_on_duty(day, closed))
+}
+
+// Whether some cover would fall short, or shorter, if this person took the day off.
+pub fn Rota.depends_on(self, member: Person, day: Day) -> Bool {
+  member.is_on_duty(day, @closed)
+    and @needs.any(need => need.counts(member) and @present(need, day) <= @required(need, day))
+}
+
+// The days that someone can still take. Editing a profile can leave its balance below zero.
+pub fn Rota.days_left(self, member: Person) -> Int { max(member.balance(@closed), 0) }
+
+// Whether both the cover and the person's balance allow this leave.
+pub fn Rota.fits(self, who: Int, span: Span) -> Bool {
+  claim result
+    == (@people.get(who) is some(member)
+      and member.cost(span, @closed) <= @days_left(member)
+      and every day in span.first..span.last + 1 { not @depends_on(member, day) })
+
+  member = @people.get(who) else return false
+  for day in span.first..span.last + 1 {
+    if @depends_on(member, day) { return false }
+  }
+
+  member.cost(span, @closed) <= @days_left(member)
+}
+
+// Gives leave for a request, or lengthens the leave that it already has.
+pub fn Rota.grant(edit self, who: Int, request_id: Int, span: Span) {
+  proved require @fits(who, span)
+  proved require if @people[who].leave.get(request_id) is some(earlier) { span.contains(earlier) }
+
+  // No day falls below its required cover, and one that was already short gets no worse.
+  claim every need in @needs {
+    every day: Day {
+      @present(need, day) >= min(@required(need, day), old @present(need, day))
+    }
+  }
+
+  spec before = (old @people)[who]
+  claim @people[who].balance(@closed) == before.balance(@closed) - before.cost(span, @closed)
+
+  @people[who].leave[request_id] = span
+  proof balance_falls_by_cost(before, @people[who], span, @closed)
+}
