@@ -1,6 +1,6 @@
 // One person's working days, leave and balance.
 import json { Json }
-import ./days { Day, Span, weekday }
+import ./days { Day, Span, max_span_days, weekday }
 
 part proofs/balance
 
@@ -41,9 +41,12 @@ pub fn Person.days_taken(self, closed: [Day]) -> List<Day> {
   }
 
   claim result.all_distinct(day => day)
+  claim never panics
+  claim terminates
 
   var taken = List<Day>()
   for _, span in @leave {
+    invariant taken.size <= (@leave.size - _rest.size()) * max_span_days
     invariant every day in taken { @would_work(day, closed) and @is_away(day) }
     invariant every id, done in @leave {
       every day: Day {
@@ -62,6 +65,7 @@ fn Person.add_working_days(self, edit taken: List<Day>, span: Span, closed: [Day
     taken.has(day) == ((old taken).has(day) or (span.has(day) and @would_work(day, closed)))
   }
 
+  claim taken.size <= old taken.size + max_span_days
   claim if (old taken).all_distinct(day => day) { taken.all_distinct(day => day) }
 
   for day in span.first..span.last + 1 {

@@ -46,6 +46,8 @@ pub fn Rota.fits(self, who: Int, span: Span) -> Bool {
     == (@people.get(who) is some(member)
       and member.cost(span, @closed) <= @days_left(member)
       and every day in span.first..span.last + 1 { not @depends_on(member, day) })
+  claim never panics
+  claim terminates
 
   member = @people.get(who) else return false
   for day in span.first..span.last + 1 {

@@ -1,0 +1,101 @@
+// The most that can be given of a request.
+import ./days { Day, Span }
+import ./person { Person }
+import ./rota { Rota }
+
+pub type Offer = whole | part(Span) | nothing
+
+pub fn best_offer(rota: Rota, who: Int, asked: Span) -> Offer {
+  require rota.people.has(who)
+  claim (result is :whole) == rota.fits(who, asked)
+  claim if result is :part(part) { asked.contains(part) and rota.fits(who, part) }
+
+  // No part that fits has more working days than the offer.
+  spec member = rota.people[who]
+  spec offered = if result is :part(part) { member.cost(part, rota.closed) } else { 0 }
+  claim result is :whole or every other: Span {
+    if asked.contains(other) and rota.fits(who, other) {
+      member.cost(other, rota.closed) <= offered
+    }
+  }
+
+  if rota.fits(who, asked) { return :whole }
+  :part(longest_part(rota, rota.people[who], asked) else return :nothing)
+}
+
+// Whether the person can be spared from `from` up to but not including `to`.
+spec fn is_spared(rota: Rota, member: Person, from: Int, to: Int) -> Bool {
+  every day: Day {
+    if from <= day < to { not rota.depends_on(member, day) }
+  }
+}
+
+// A part's length is its working days, so a bare weekend is never offered. Of two parts that are
+// equally long, this gives the earlier. It begins and ends on a working day.
+fn longest_part(rota: Rota, member: Person, asked: Span) -> Span? {
+  spec length = if result is some(part) {
+    member.duty_count(part.first, part.last + 1, rota.closed)
+  } else {
+    0
+  }
+
+  claim length <= rota.days_left(member)
+  claim if result is some(part) {
+    asked.contains(part) and is_spared(rota, member, part.first, part.last + 1)
+  }
+
+  claim every other: Span {
+    if asked.contains(other) and is_spared(rota, member, other.first, other.last + 1) {
+      min(member.duty_count(other.first, other.last + 1, rota.closed), rota.days_left(member))
+        <= length
+    }
+  }
+
+  days_left = rota.days_left(member)
+  var best: Span? = none
+  var best_length = 0, run_start = asked.first, run_length = 0
+  for day in asked.first..asked.last + 1 {
+    // The run is the longest stretch that ends here, and the best is the longest so far.
+    invariant 0 <= min(run_length, days_left) <= best_length <= days_left
+    invariant if run_length > 0 {
+      asked.first <= run_start < day
+        and is_spared(rota, member, run_start, day)
+        and run_length == member.duty_count(run_start, day, rota.closed)
+    }
+
+    invariant every from in asked.first..day + 1 {
+      if is_spared(rota, member, from, day) {
+        member.duty_count(from, day, rota.closed) <= run_length
+      }
+    }
+
+    invariant if best is some(part) {
+      asked.contains(part)
+        and is_spared(rota, member, part.first, part.last + 1)
+        and best_length == member.duty_count(part.first, part.last + 1, rota.closed)
+    } else {
+      best_length == 0
+    }
+
+    invariant every other: Span {
+      if asked.first <= other.first
+          and other.last < day
+          and is_spared(rota, member, other.first, other.last + 1) {
+        min(member.duty_count(other.first, other.last + 1, rota.closed), days_left) <= best_length
+      }
+    }
+
+    if rota.depends_on(member, day) {
+      run_length = 0
+    } else if member.is_on_duty(day, rota.closed) {
+      if run_length == 0 { run_start = day }
+      run_length += 1
+      if best_length < run_length <= days_left {
+        best = Span { first: run_start, last: day }
+        best_length = run_length
+      }
+    }
+  }
+
+  best
+}
