@@ -1,6 +1,7 @@
 // A small team that the tests of the rules share.
 import ./days { Span }
 import ./person { Person, Profile }
+import ./plan { Plan }
 import ./rota { Need, Rota }
 
 // This is July 5, 2027.
@@ -26,4 +27,19 @@ pub fn shop() -> Rota {
   anyone = Need { skill: none, minimum: [2, 2, 3, 2, 2, 0, 0] }
   keys = Need { skill: "Keys", minimum: [1, 1, 1, 1, 1, 0, 0] }
   Rota { people, needs: [anyone, keys] }
+}
+
+// The shop, with no requests yet.
+pub fn shop_plan() -> Plan {
+  var plan = Plan.empty()
+  for _, member in shop().people { plan.add_person(member.profile) }
+  plan.set_needs(shop().needs)
+  plan
+}
+
+// Adds a request and approves all of it.
+pub fn book(edit plan: Plan, who: Int, asked: Span) -> ignorable Int {
+  id = plan.add_request(who, asked)
+  if not plan.approve(id, asked) { panic("that leave doesn't fit") }
+  id
 }

@@ -1,0 +1,81 @@
+// Approving, declining and withdrawing. Each does nothing to a request that's in the wrong state,
+// as one may be if another tab has just decided it.
+part of plan
+
+// Approves `span`, which is all of the request or a part of it. Returns false if it doesn't fit.
+pub fn Plan.approve(edit self, id: Int, span: Span) -> Bool {
+  spec before = old @rota
+  claim result
+    == ((old @requests).get(id) is some(asking)
+      and asking.is_open_to(span)
+      and before.fits(asking.who, span))
+  claim if result { @requests[id].status == :approved(span) } else { identical(self, old self) }
+  claim every other, kept in old @requests { other == id or @requests.get(other) == kept }
+
+  // No day falls below its required cover, and one that was already short gets no worse.
+  claim @rota.needs == before.needs and @rota.closed == before.closed
+  claim every need in @rota.needs {
+    every day: Day {
+      @rota.present(need, day) >= min(@rota.required(need, day), before.present(need, day))
+    }
+  }
+
+  // The balance falls by the days that would have been worked, and is never overdrawn.
+  claim if result {
+    who = @requests[id].who
+    had = before.people[who].balance(before.closed)
+    has = @rota.people[who].balance(before.closed)
+    has == had - before.people[who].cost(span, before.closed) and has >= min(had, 0)
+  }
+
+  request = copy (@requests.get(id) else return false)
+  if not (request.is_open_to(span) and @rota.fits(request.who, span)) { return false }
+  @rota.grant(request.who, id, span)
+  @requests[id].status = :approved(span)
+  true
+}
+
+pub fn Plan.decline(edit self, id: Int, today: Day) {
+  claim identical(@rota, old @rota)
+
+  request = @requests.get(id) else return
+  if request.status is not :pending { return }
+  refusal = Refusal { day: today, turn: @next_number }
+  @requests[id] = Request { ..request, status: :declined, refusal }
+  @next_number += 1
+}
+
+// Takes approved leave back. Each declined request that now fits returns to the queue.
+pub fn Plan.withdraw(edit self, id: Int) {
+  spec was_approved = (old @requests).get(id)?.status is some(:approved(_))
+  claim if was_approved { @requests[id].status is :withdrawn } else { identical(self, old self) }
+  claim if was_approved {
+    every other, was in old @requests {
+      comes_back = was.status is :declined and @rota.fits(was.who, was.asked)
+      other == id
+        or @requests.get(other)
+          == if comes_back { Request { ..was, status: :pending } } else { was }
+    }
+  }
+
+  request = copy (@requests.get(id) else return)
+  if request.status is not :approved(_) { return }
+  @rota.people[request.who].leave.swap_remove(id)
+  @requests[id].status = :withdrawn
+  bring_back(edit @requests, @rota)
+}
+
+// Each request is tried by itself, so two that come back may be competing for the same days.
+fn bring_back(edit requests: Map<Int, Request>, rota: Rota) {
+  claim every id: Int { requests.has(id) == (old requests).has(id) }
+  claim every id, was in old requests {
+    comes_back = was.status is :declined and rota.fits(was.who, was.asked)
+    requests.get(id) == if comes_back { Request { ..was, status: :pending } } else { was }
+  }
+
+  for _, edit request in requests {
+    if request.status is :declined and rota.fits(request.who, request.asked) {
+      request.status = :pending
+    }
+  }
+}

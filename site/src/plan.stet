@@ -1,0 +1,53 @@
+// All that the team lead has entered and decided. Other modules can read a Plan, and can change it
+// only through the functions here and in its part.
+import json { Json }
+import ./days { Day, Span }
+import ./person { Person, Profile }
+import ./request { Refusal, Request }
+import ./rota { Need, Rota }
+
+part decisions
+
+pub type Plan {
+  pub readonly rota: Rota = Rota {},
+  pub readonly requests: Map<Int, Request> = Map(),
+  // This numbers people, requests and refusals.
+  next_number: Int = 1,
+}
+  // The leave on the rota is exactly the leave that has been approved.
+  claim every id, request in @requests {
+    @rota.people.get(request.who) is some(member) and member.leave.get(id) == request.granted()
+  }
+  claim every who, member in @rota.people {
+    every id, _ in member.leave { @requests.get(id) is some(request) and request.who == who }
+  }
+  // Nobody is given a day that they didn't ask for.
+  claim every _, request in @requests {
+    if request.status is :approved(span) { request.asked.contains(span) }
+  }
+  claim every id, _ in @requests { id < @next_number }
+  claim every who, _ in @rota.people { who < @next_number }
+
+pub Plan is Json
+
+pub fn Plan.empty() -> Plan { Plan {} }
+
+pub fn Plan.asker(self, request: Request) -> read Person { @rota.people[request.who] }
+
+pub fn Plan.add_person(edit self, profile: Profile) -> ignorable Int {
+  who = @next_number
+  @next_number += 1
+  @rota.people[who] = Person { profile }
+  who
+}
+
+pub fn Plan.set_needs(edit self, needs: [Need]) { @rota.needs = needs }
+
+pub fn Plan.add_request(edit self, who: Int, asked: Span, note: Str = "") -> ignorable Int {
+  require @rota.people.has(who)
+
+  id = @next_number
+  @next_number += 1
+  @requests[id] = Request { who, asked, note }
+  id
+}
