@@ -1,0 +1,63 @@
+// What one decision would do to the other requests. Each answer comes from making the decision on
+// a copy of the plan, so the forecast can't differ from the real thing.
+import ./days { Span }
+import ./offer { best_offer }
+import ./plan { Plan }
+import ./request { Request }
+import ./rota { Rota }
+
+// This is the same plan if the approval wouldn't be allowed.
+pub fn after_approving(plan: Plan, id: Int, span: Span) -> Plan {
+  var after = copy plan
+  _ = after.approve(id, span)
+  after
+}
+
+// The pending requests that fitted in full before a decision, and don't after it.
+pub fn shut_out(before: Plan, after: Plan) -> List<Int> {
+  claim every id: Int {
+    result.has(id)
+      == (after.requests.get(id) is some(other)
+        and other.status is :pending
+        and before.rota.fits(other.who, other.asked)
+        and not after.rota.fits(other.who, other.asked))
+  }
+
+  var ids = List<Int>()
+  for id, other in after.requests {
+    if other.status is not :pending or after.rota.fits(other.who, other.asked) { continue }
+    if before.rota.fits(other.who, other.asked) { ids.push(id) }
+  }
+
+  ids
+}
+
+// The pending requests that already fitted only in part, and would be left with even less.
+pub fn squeezed(before: Plan, after: Plan) -> List<Int> {
+  var ids = List<Int>()
+  for id, other in after.requests {
+    if other.status is not :pending or before.rota.fits(other.who, other.asked) { continue }
+    if days_on_offer(after.rota, other) < days_on_offer(before.rota, other) { ids.push(id) }
+  }
+
+  ids
+}
+
+// The most working days that a request could be given.
+pub fn days_on_offer(rota: Rota, request: Request) -> Int {
+  member = rota.people[request.who]
+  match best_offer(rota, request.who, request.asked) {
+    :whole => member.cost(request.asked, rota.closed)
+    :part(part) => member.cost(part, rota.closed)
+    :nothing => 0
+  }
+}
+
+// The declined requests that withdrawing this one would return to the queue.
+pub fn brought_back(plan: Plan, id: Int) -> List<Int> {
+  var after = copy plan
+  after.withdraw(id)
+  plan.requests.keys().filter(
+    other => plan.requests[other].status is :declined and after.requests[other].status is :pending
+  )
+}

@@ -1,0 +1,37 @@
+import ./fixtures { ann, bo, book, cy, di, monday, shop_plan, span }
+
+test "an approval shuts out those who need its last place, and a shorter one spares them" {
+  var plan = shop_plan()
+  id = plan.add_request(ann, span(0, 4))
+  needs_keys = plan.add_request(bo, span(3, 8))
+  needs_wednesday = plan.add_request(di, span(2, 2))
+  plan.add_request(cy, span(1, 1))
+
+  expect shut_out(plan, after_approving(plan, id, span(0, 4))) == [needs_keys, needs_wednesday]
+  expect shut_out(plan, after_approving(plan, id, span(0, 1))) == []
+  expect days_on_offer(after_approving(plan, id, span(0, 4)).rota, plan.requests[needs_keys]) == 2
+}
+
+test "an approval can use up the balance that the same person's other request needs" {
+  var plan = shop_plan()
+  (id, later) = (plan.add_request(cy, span(0, 1)), plan.add_request(cy, span(70, 71)))
+  expect shut_out(plan, after_approving(plan, id, span(0, 1))) == [later]
+}
+
+test "a request that already didn't fit is squeezed, and not shut out" {
+  var plan = shop_plan()
+  book(edit plan, ann, span(0, 0))
+  partial = plan.add_request(bo, span(0, 4))
+  id = plan.add_request(ann, span(4, 4))
+  after = after_approving(plan, id, span(4, 4))
+  expect shut_out(plan, after) == [] and squeezed(plan, after) == [partial]
+}
+
+test "a withdrawal's forecast leaves out requests that were pending all along" {
+  var plan = shop_plan()
+  id = book(edit plan, ann, span(0, 4))
+  declined = plan.add_request(bo, span(0, 1))
+  plan.decline(declined, monday)
+  plan.add_request(bo, span(3, 4))
+  expect brought_back(plan, id) == [declined]
+}

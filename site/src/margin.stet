@@ -1,0 +1,56 @@
+// How close someone's leave would bring each day to its minimum cover.
+import ./days { Day, Span }
+import ./person { Person }
+import ./rota { Need, Rota }
+
+// One kind of cover on one day. `left` is how many would be in once the person had gone.
+pub data Margin { day: Day, skill: Text?, left: Int, required: Int }
+
+pub fn Margin.spare(self) -> Int { @left - @required }
+
+// Whether the person is part of some cover that's needed on this day.
+fn provides(rota: Rota, member: Person, need: Need, day: Day) -> Bool {
+  member.is_on_duty(day, rota.closed) and need.counts(member) and rota.required(need, day) > 0
+}
+
+fn margin_for(rota: Rota, need: Need, day: Day) -> Margin {
+  Margin {
+    day,
+    skill: need.skill,
+    left: rota.present(need, day) - 1,
+    required: rota.required(need, day),
+  }
+}
+
+// A margin for each kind of cover that the person provides, on each day of the span.
+fn margins(rota: Rota, member: Person, span: Span) -> List<Margin> {
+  claim every day in span.first..span.last + 1 {
+    every need in rota.needs {
+      if provides(rota, member, need, day) { result.has(margin_for(rota, need, day)) }
+    }
+  }
+
+  var found = List<Margin>()
+  for day in span.first..span.last + 1 {
+    for need in rota.needs {
+      if provides(rota, member, need, day) { found.push(margin_for(rota, need, day)) }
+    }
+  }
+
+  found
+}
+
+// The day with the fewest people to spare, and the earliest if several tie. It's none if no cover
+// involves this person during the span.
+pub fn thinnest(rota: Rota, member: Person, span: Span) -> Margin? {
+  claim every day in span.first..span.last + 1 {
+    every need in rota.needs {
+      if provides(rota, member, need, day) {
+        result is some(margin)
+          and margin.spare() <= rota.present(need, day) - 1 - rota.required(need, day)
+      }
+    }
+  }
+
+  margins(rota, member, span).min_by(margin => margin.spare())
+}
