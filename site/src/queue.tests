@@ -1,0 +1,20 @@
+import ./fixtures { ann, bo, monday, shop_plan, span }
+import ./person { Profile }
+
+fn order(plan: Plan) -> List<Int> { queue(plan).map(place => place.id) }
+
+test "the most recently refused come first, and the rest in the order they asked" {
+  var plan = shop_plan()
+  long_ago = plan.add_person(Profile { name: "Ed", last_refused: monday - 300 })
+  lately = plan.add_person(Profile { name: "Flo", last_refused: monday - 30 })
+  ids = [bo, long_ago, ann, lately].map(who => plan.add_request(who, span(0, 0)))
+  expect order(plan) == [ids[3], ids[1], ids[0], ids[2]]
+}
+
+test "a decline moves that person's other requests ahead of an earlier one that day" {
+  var plan = shop_plan()
+  ids = [ann, ann, bo, bo].map(who => plan.add_request(who, span(0, 0)))
+  plan.decline(ids[0], monday)
+  plan.decline(ids[2], monday)
+  expect order(plan) == [ids[3], ids[1]]
+}
