@@ -1,0 +1,47 @@
+import avatar { Avatar }
+import ./desk
+import ./offer { Offer, best_offer }
+import ./queue { Place }
+import ./review
+import ./words
+
+pub view QueueList() {
+  <section class="queue" aria-label="Waiting requests">
+    <header>
+      <h1>"{review.places.size} waiting"</h1>
+      <small class="muted">"Most recently refused first"</small>
+    </header>
+    <ol>
+      for place in review.places { <li><Entry place={place}/></li> }
+    </ol>
+  </section>
+}
+
+view Entry(place: Place) {
+  request = desk.plan.requests.get(place.id) else return
+  name = desk.plan.asker(request).profile.name
+
+  <button
+    class="plain entry"
+    aria-current={if review.current?.id == place.id { "true" } else { none }}
+    on.click={review.open(place.id)}
+  >
+    <Avatar name={name} aria-hidden="true"/>
+    <span class="about">
+      <strong>{name}</strong>
+      <small class="muted dates">{words.dates(request.asked)}</small>
+      if place.refusal is some(refusal) {
+        <small class="refused">"Refused {words.with_year(refusal.day)}"</small>
+      }
+    </span>
+    <OfferBadge offer={best_offer(desk.plan.rota, request.who, request.asked)}/>
+  </button>
+}
+
+view OfferBadge(offer: Offer) {
+  match offer {
+    :whole => <span class="badge success">"Fits"</span>
+    :part(_) => <span class="badge warning">"Part fits"</span>
+    :nothing => <span class="badge danger">"No room"</span>
+  }
+}
