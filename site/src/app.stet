@@ -1,5 +1,5 @@
-import ./queue_list { QueueList }
+import ./queue_screen { QueueScreen }
 
 view Page() {
-  <main><QueueList/></main>
+  <main><QueueScreen/></main>
 }

@@ -54,3 +54,17 @@ pub fn thinnest(rota: Rota, member: Person, span: Span) -> Margin? {
 
   margins(rota, member, span).min_by(margin => margin.spare())
 }
+
+// Why some leave doesn't fit.
+pub type Obstacle = cover(Margin) | balance(days_left: Int)
+
+pub fn obstacles(rota: Rota, member: Person, span: Span) -> List<Obstacle> {
+  var found = List<Obstacle>()
+  if thinnest(rota, member, span) is some(margin) and margin.spare() < 0 {
+    found.push(:cover(margin))
+  }
+
+  days_left = rota.days_left(member)
+  if member.cost(span, rota.closed) > days_left { found.push(:balance(days_left)) }
+  found
+}

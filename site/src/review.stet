@@ -1,8 +1,15 @@
-// Which request is being judged.
+// Which request is being judged, which of its days are selected, and what approving them would do.
+import ./days { Day, Span }
 import ./desk
+import ./impact
+import ./offer { Offer, best_offer }
+import ./request { Request }
 import ./queue { Place }
 
+data Pick { id: Int, span: Span, is_finished: Bool }
+
 var opened: Int? = none
+var pick: Pick? = none
 
 pub live places = queue.queue(desk.plan)
 
@@ -10,4 +17,72 @@ pub live places = queue.queue(desk.plan)
 pub live position = @places.find_where(place => place.id == @opened) else 0
 pub live current: Place? = @places.get(@position)
 
-pub fn open(id: Int) { @opened = id }
+pub live judged: Request? = if @current is some(place) {
+  desk.plan.requests.get(place.id)
+} else {
+  none
+}
+
+pub live offered: Offer = if @judged is some(asking) {
+  best_offer(desk.plan.rota, asking.who, asking.asked)
+} else {
+  :nothing
+}
+
+// The days that Approve would give: those that were picked by hand, or else the best offer.
+pub live selection: Span? = select(@current?.id, @judged, @pick, @offered)
+
+pub live can_approve =
+  @judged is some(asking) and @selection is some(span) and is_approvable(asking, span)
+
+// The plan as it would be once the selection was approved.
+pub live forecast = if @current is some(place) and @selection is some(span) {
+  impact.after_approving(desk.plan, place.id, span)
+} else {
+  desk.plan
+}
+
+pub live shut_out = impact.shut_out(desk.plan, @forecast)
+pub live squeezed = impact.squeezed(desk.plan, @forecast)
+
+pub live is_picked =
+  @pick is some(picked) and picked.id == @current?.id and picked.span == @selection
+
+pub live is_half_picked = @is_picked and @pick?.is_finished == false
+
+fn select(id: Int?, judged: Request?, pick: Pick?, offered: Offer) -> Span? {
+  asked = (try judged).asked
+  if pick is some(picked) and picked.id == id and asked.contains(picked.span) { return picked.span }
+  if offered is :part(part) { part } else { asked }
+}
+
+// Shortening a request to no working days at all would be a refusal by another name.
+fn is_approvable(asking: Request, span: Span) -> Bool {
+  gives_days = desk.plan.asker(asking).cost(span, desk.plan.rota.closed) > 0
+  desk.plan.rota.fits(asking.who, span) and (gives_days or span == asking.asked)
+}
+
+pub fn open(id: Int) {
+  @opened = id
+  @pick = none
+}
+
+// Moves along the queue, and wraps around at its ends.
+pub fn step(by: Int) {
+  if @places.is_empty() { return }
+  open(@places[(@position + by).floor_mod(@places.size)].id)
+}
+
+// The first click picks one end of a part, and the second picks the other.
+pub fn pick_day(day: Day) {
+  id = @current?.id else return
+  is_finished = @is_half_picked
+  other_end = if is_finished and @selection is some(span) { span.first } else { day }
+  @pick = Pick {
+    id,
+    span: Span { first: min(day, other_end), last: max(day, other_end) },
+    is_finished,
+  }
+}
+
+pub fn clear_pick() { @pick = none }

@@ -1,0 +1,83 @@
+// The request that's being judged.
+import avatar { Avatar }
+import icons { Icon }
+import ./consequences { Consequences }
+import ./day_picker { DayPicker }
+import ./desk
+import ./margin { Obstacle }
+import ./person { Person }
+import ./request { Request }
+import ./review
+import ./words
+
+pub view Card() {
+  request = review.judged else return
+  selection = review.selection else return
+  member = desk.plan.asker(request)
+
+  <article class="card request" aria-label="Request from {member.profile.name}">
+    <Heading request={request} member={member}/>
+    <div class="body">
+      <div class="stack">
+        <Verdict request={request} member={member}/>
+        <DayPicker member={member} asked={request.asked} selection={selection}/>
+      </div>
+      <Consequences member={member} selection={selection}/>
+    </div>
+  </article>
+}
+
+view Heading(request: Request, member: Person) {
+  cost = member.cost(request.asked, desk.plan.rota.closed)
+
+  <header>
+    <Avatar name={member.profile.name} class="portrait" aria-hidden="true"/>
+    <div class="who">
+      <div class="row">
+        <h2>{member.profile.name}</h2>
+        for i, skill in member.profile.skills key i { <span class="badge">{skill}</span> }
+      </div>
+      <p>
+        <span class="asked">
+          "{words.dates_with_year(request.asked)} · {words.working_days(cost)}"
+        </span>
+        if not request.note.is_empty() { " " <q class="muted">{request.note}</q> }
+      </p>
+    </div>
+    <div class="row pager">
+      <button class="ghost icon" aria-label="Previous request" on.click={review.step(-1)}>
+        <Icon name={icons.chevron_left}/>
+      </button>
+      <small class="muted">"{review.position + 1} of {review.places.size}"</small>
+      <button class="ghost icon" aria-label="Next request" on.click={review.step(1)}>
+        <Icon name={icons.chevron_right}/>
+      </button>
+    </div>
+  </header>
+}
+
+view Verdict(request: Request, member: Person) {
+  rota = desk.plan.rota
+  reasons = margin.obstacles(rota, member, request.asked).map(explain).join(" ")
+
+  match review.offered {
+    :whole => <p class="verdict whole"><strong>"All of it fits."</strong></p>
+    :part(part) => {
+      length = words.working_days(member.cost(part, rota.closed))
+      <p class="verdict part">
+        <strong>"The longest part that fits is {words.dates(part)} ({length})."</strong>
+        " {reasons}"
+      </p>
+    }
+    :nothing => <p class="verdict nothing"><strong>"None of it fits."</strong> " {reasons}"</p>
+  }
+}
+
+fn explain(obstacle: Obstacle) -> Text {
+  match obstacle {
+    :cover(thin) =>
+      "{words.cover(thin.skill)} cover would fall short on {words.with_weekday(thin.day)}."
+    :balance(0) => "There's no leave left in the balance."
+    :balance(days_left) => "The balance has only {words.days(days_left)} left."
+  }
+}

@@ -1,0 +1,61 @@
+import test_tabs { css }
+import ./fixtures { ann, bo, book, shop_plan, span }
+import ./visits { busy_shop, open_with }
+
+with test_tabs
+
+test "a card shows its thinnest day, its cost and whom it would shut out" {
+  tab = open_with(busy_shop())
+  expect tab.texts(css(".asked")) == ["5–9 Jul 2027 · 5 working days"]
+  expect tab.texts(css(".verdict")) == ["All of it fits."]
+  expect tab.texts(css(".thinnest p")) == ["Mon 5 Jul", "Whole team: 2 in, 2 needed"]
+  expect tab.texts(css(".balance p")) == ["20 → 15", "Uses 5 days"]
+  expect tab.texts(css(".shut-out .whose")) == ["Bo 8–13 Jul", "Di 7 Jul"]
+  expect tab.texts(css(".shut-out small")) == ["At most 2 of 4 days", "No days possible"]
+
+  tab.click(css(".setback", showing: "Di"))
+  expect tab.texts(css(".shut-out .whose")) == ["Ann 5–9 Jul"]
+}
+
+test "picking two days, in either order, shows what that part would do" {
+  tab = open_with(busy_shop())
+  tab.click("Tue 6 Jul, 0 spare")
+  tab.click("Mon 5 Jul, 0 spare")
+  expect tab.texts(css(".day[aria-pressed=true] strong")) == ["5 Jul", "6"]
+  expect tab.texts(css(".balance p")) == ["20 → 18", "Uses 2 days"]
+  expect tab.is_visible("Nobody. Every request that fits now would still fit.")
+  tab.click("Back to the best offer")
+  expect tab.count(css(".shut-out li")) == 2
+}
+
+test "a half-made pick doesn't follow to the next card" {
+  tab = open_with(busy_shop())
+  tab.click("Thu 8 Jul, 0 spare")
+  tab.click("Next request")
+  tab.click("Tue 13 Jul, 0 spare")
+  expect tab.texts(css(".day[aria-pressed=true] strong")) == ["13"]
+}
+
+test "a request that doesn't fit opens on its longest part, and says why" {
+  var plan = shop_plan()
+  book(edit plan, ann, span(3, 3))
+  book(edit plan, bo, span(7, 7))
+  plan.add_request(bo, span(2, 8))
+  plan.add_request(ann, span(7, 9))
+  tab = open_with(plan)
+  expect tab.texts(css(".verdict")) == [
+    "The longest part that fits is 9–13 Jul (2 working days). Keys cover would fall short on Thu 8 Jul.",
+  ]
+  expect tab.texts(css(".day small"))
+    == ["0 spare", "1 short", "0 spare", "off", "off", "booked", "0 spare"]
+  expect tab.texts(css(".thinnest p")) == ["Fri 9 Jul", "Whole team: 2 in, 2 needed"]
+  expect tab.texts(css(".squeezed small")) == ["At most 1 of 3 days"]
+}
+
+test "a small balance shortens the offer" {
+  tab = open_with(busy_shop())
+  tab.click("Previous request")
+  expect tab.texts(css(".verdict")) == [
+    "The longest part that fits is 19–21 Jul (3 working days). The balance has only 3 days left.",
+  ]
+}
