@@ -8,4 +8,5 @@
   --paper: light-dark(#faf6ee, #171614);
 }
 
-body { background: var(--paper); }
+html, body { background: var(--paper); }
+h1, h2 { font-family: var(--font-heading); }

@@ -19,3 +19,7 @@ q { font-style: italic; }
 .whole { background: var(--success-soft); color: var(--success); }
 .part { background: var(--warning-soft); color: var(--warning); }
 .nothing { background: var(--destructive-soft); color: var(--destructive); }
+
+footer { --gap: 0.6rem; }
+footer button { min-height: 2.5rem; padding-inline: 1rem; }
+footer kbd { border-color: currentColor; background: none; color: inherit; opacity: 0.7; }

@@ -3,6 +3,7 @@ import avatar { Avatar }
 import icons { Icon }
 import ./consequences { Consequences }
 import ./day_picker { DayPicker }
+import ./days { Span }
 import ./desk
 import ./margin { Obstacle }
 import ./person { Person }
@@ -21,6 +22,7 @@ pub view Card() {
       <div class="stack">
         <Verdict request={request} member={member}/>
         <DayPicker member={member} asked={request.asked} selection={selection}/>
+        <Buttons asked={request.asked} selection={selection}/>
       </div>
       <Consequences member={member} selection={selection}/>
     </div>
@@ -54,6 +56,24 @@ view Heading(request: Request, member: Person) {
       </button>
     </div>
   </header>
+}
+
+// The second click of a double click would land on the next request, so it's ignored.
+view Buttons(asked: Span, selection: Span) {
+  <footer class="row">
+    <button
+      class="primary"
+      aria-keyshortcuts="a"
+      disabled={not review.can_approve}
+      on.click={if event.click_count < 2 { review.approve() }}
+    >
+      if selection == asked { "Approve all" } else { "Approve {words.dates(selection)} only" }
+      <kbd class="wide-only" aria-hidden="true">"A"</kbd>
+    </button>
+    <button aria-keyshortcuts="d" on.click={if event.click_count < 2 { review.decline() }}>
+      "Decline" <kbd class="wide-only" aria-hidden="true">"D"</kbd>
+    </button>
+  </footer>
 }
 
 view Verdict(request: Request, member: Person) {

@@ -2,6 +2,8 @@
 import json { Json }
 import locale
 import storage
+import extra/undo as versions
+import widgets/toasts
 import ./days { Day }
 import ./example
 import ./plan { Plan }
@@ -9,12 +11,54 @@ import ./plan { Plan }
 data Saved is Json { plan: Plan, is_example: Bool = false }
 
 var first_visit = Saved { plan: example.practice(today()), is_example: true }
+var history = versions.History<Saved>.new(max_steps: 200)
 
-live store = storage.slot("time-off", @first_visit)
+live store = storage.slot("time-off", @first_visit, on.outside_change: forget_history())
 
 pub live plan = @store.value.plan
+pub live can_undo = @history.can_undo()
+pub live can_redo = @history.can_redo()
 
 pub fn today() -> Day {
   date = locale.local_date(Clock.now()) else panic("the clock is outside the calendar")
   date.day_number()
+}
+
+// Changes the newest saved plan, as one step for Undo, and says `done` if anything changed.
+pub fn change(done: Str, make_change: pure fn(edit Plan)) {
+  before = @store.change(saved => {
+    unchanged = copy saved
+    make_change(edit saved.plan)
+    unchanged
+  })
+
+  if before == @store.value { return }
+  @history.record(before)
+  offer_undo(done)
+}
+
+// Only the latest change has a toast, so that its button can't undo some other change.
+action offer_undo(done: Text) {
+  restart if running
+
+  if await toasts.show_with_button(done, "Undo", duration: 6s) { undo() }
+}
+
+pub fn undo() {
+  @store.read_again()
+  var saved = copy @store.value
+  if @history.undo(edit saved) { @store.set(saved) }
+  offer_undo.stop()
+}
+
+pub fn redo() {
+  @store.read_again()
+  var saved = copy @store.value
+  if @history.redo(edit saved) { @store.set(saved) }
+}
+
+// An undo after another tab's change would erase that tab's work.
+fn forget_history() {
+  @history.clear()
+  offer_undo.stop()
 }

@@ -4,6 +4,7 @@ import ./desk
 import ./impact
 import ./offer { Offer, best_offer }
 import ./request { Request }
+import ./words
 import ./queue { Place }
 
 data Pick { id: Int, span: Span, is_finished: Bool }
@@ -86,3 +87,26 @@ pub fn pick_day(day: Day) {
 }
 
 pub fn clear_pick() { @pick = none }
+
+pub fn approve() {
+  (some(place), some(asking), some(span)) = copy (@current, @judged, @selection) else return
+  if not @can_approve { return }
+  name = copy desk.plan.asker(asking).profile.name
+  desk.change("Approved {words.dates(span)} for {name}.", plan => _ = plan.approve(place.id, span))
+  go_to_front()
+}
+
+pub fn decline() {
+  (some(place), some(asking)) = copy (@current, @judged) else return
+  (name, today) = (copy desk.plan.asker(asking).profile.name, desk.today())
+  desk.change(
+    "Declined {words.dates(asking.asked)} for {name}.",
+    plan => plan.decline(place.id, today),
+  )
+  go_to_front()
+}
+
+fn go_to_front() {
+  @opened = none
+  @pick = none
+}

@@ -1,0 +1,22 @@
+.bar {
+  position: sticky;
+  top: 0;
+  z-index: 10;
+  display: flex;
+  align-items: center;
+  gap: 0 2rem;
+  min-height: 3.25rem;
+  padding-inline: max(1.25rem, 50vw - 48rem);
+  border-bottom: 1px solid var(--border);
+  background: var(--card);
+}
+
+.brand { display: flex; align-items: center; gap: 0.5rem; font: 700 1.25rem var(--font-heading); white-space: nowrap; }
+.brand :global(svg) { color: var(--primary-text); }
+.tools { --gap: 0.15rem; flex-wrap: nowrap; margin-inline-start: auto; }
+main { padding: 1rem max(1.25rem, 50vw - 48rem) 2rem; }
+
+@media (width < 48rem) {
+  .bar { position: static; flex-wrap: wrap; padding-inline: 0.75rem; }
+  main { padding-inline: 0.6rem; }
+}

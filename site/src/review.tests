@@ -1,0 +1,60 @@
+import test_tabs { css, open_tab }
+import ./visits { busy_shop, open_with }
+
+with test_tabs
+
+test "a queue is worked through, by approving, shortening and declining" {
+  tab = open_with(busy_shop())
+  tab.click("Approve all")
+  expect tab.texts(css(".entry .badge")) == ["Part fits", "No room", "Part fits"]
+  tab.click("Approve 12–13 Jul only")
+  expect tab.is_disabled("Approve all")
+  tab.click("Decline")
+  tab.reload()
+  expect tab.texts(css(".entry strong")) == ["Cy"]
+}
+
+test "days that don't fit, or that aren't worked, can't be approved even by a key" {
+  tab = open_with(busy_shop())
+  tab.press("a")
+  tab.click("Sat 10 Jul, off")
+  expect tab.is_disabled("Approve 10 Jul only")
+  tab.press("a")
+  tab.click("Fri 9 Jul, 1 short")
+  expect tab.is_disabled("Approve 9–10 Jul only")
+  tab.press("a")
+  expect tab.is_visible("3 waiting")
+}
+
+test "a double click or a held key decides only one request" {
+  tab = open_with(busy_shop())
+  tab.double_click("Decline")
+  expect tab.is_visible("3 waiting")
+  tab.key_down("d")
+  tab.key_repeat("d")
+  tab.key_up("d")
+  expect tab.is_visible("2 waiting")
+}
+
+test "a toast undoes the latest decision, and Redo makes it again" {
+  tab = open_with(busy_shop())
+  tab.press("j")
+  tab.press("a")
+  tab.press("d")
+  expect tab.is_visible("Declined 5–9 Jul for Ann.")
+  tab.click("Undo")
+  expect tab.texts(css(".entry strong")) == ["Ann", "Di", "Cy"]
+  tab.click("Redo")
+  expect tab.texts(css(".entry strong")) == ["Di", "Cy"]
+}
+
+test "two tabs can't give away the same place, or undo each other's work" {
+  first = open_with(busy_shop())
+  second = open_tab("/")
+  second.click("Previous request")
+  second.click("Decline")
+  second.click(css(".entry", showing: "Di"))
+  expect second.is_enabled("Approve all") and second.is_enabled("Undo the last change")
+  first.click("Approve all")
+  expect second.is_disabled("Approve all") and second.is_disabled("Undo the last change")
+}
