@@ -12,7 +12,6 @@
 }
 
 .brand { display: flex; align-items: center; gap: 0.5rem; font: 700 1.25rem var(--font-heading); white-space: nowrap; }
-.brand :global(svg) { color: var(--primary-text); }
 .tools { --gap: 0.15rem; flex-wrap: nowrap; margin-inline-start: auto; }
 main { padding: 1rem max(1.25rem, 50vw - 48rem) 2rem; }
 

@@ -1,0 +1,33 @@
+import test_tabs { css }
+import ./fixtures { ann, span }
+import ./visits { busy_shop, open_with }
+
+with test_tabs
+
+test "the chart shows the cover that an approval would leave" {
+  tab = open_with(busy_shop())
+  expect tab.texts(css(".chart h2")) == ["5 Jul – 1 Aug 2027"]
+  spare = tab.texts(css(".spare"))
+  expect spare[..10].join(" ") == "0 1 0 1 0 1 2 1 2 1"
+  expect spare[20..30].join(" ") == "0 0 0 0 0 1 1 1 1 1"
+}
+
+test "a bar lies over its days, and shows what the approval would do to it" {
+  tab = open_with(busy_shop())
+  style = tab.attribute(css("[aria-label='Bo, 8–13 Jul: Would lose days']"), "style") else ""
+  expect style == "grid-column: 4 / 10;"
+  expect tab.attribute(css(".leave.is-waiting"), "aria-label") == "Cy, 19–23 Jul: Waiting"
+
+  tab.click("Approve all")
+  expect tab.attribute(css(".leave.is-approved"), "aria-label") == "Ann, 5–9 Jul: Approved"
+  expect tab.attribute(css(".leave.is-judged"), "aria-label") == "Bo, 12–13 Jul: This request"
+}
+
+test "a long season is shown nine weeks at a time" {
+  var plan = busy_shop()
+  plan.add_request(ann, span(70, 71))
+  tab = open_with(plan)
+  expect tab.texts(css(".chart h2")) == ["5 Jul – 5 Sep 2027"] and tab.is_disabled("Earlier weeks")
+  tab.click("Later weeks")
+  expect tab.texts(css(".chart h2")) == ["19 Jul – 19 Sep 2027"] and tab.is_disabled("Later weeks")
+}
