@@ -10,3 +10,6 @@
 
 html, body { background: var(--paper); }
 h1, h2 { font-family: var(--font-heading); }
+hgroup { flex: 1 1 16rem; }
+.card { background: var(--card); }
+.row-buttons { --gap: 0.25rem; flex-wrap: nowrap; }

@@ -12,10 +12,14 @@
 }
 
 .brand { display: flex; align-items: center; gap: 0.5rem; font: 700 1.25rem var(--font-heading); white-space: nowrap; }
+.screens { align-self: stretch; min-width: 0; border: 0; box-shadow: none; }
+.screens :global([role="tab"]) { height: auto; min-height: 2.75rem; }
+main :global([role="tabpanel"]) { margin: 0; padding: 0; }
 .tools { --gap: 0.15rem; flex-wrap: nowrap; margin-inline-start: auto; }
 main { padding: 1rem max(1.25rem, 50vw - 48rem) 2rem; }
 
 @media (width < 48rem) {
   .bar { position: static; flex-wrap: wrap; padding-inline: 0.75rem; }
+  .screens { order: 1; flex-basis: 100%; }
   main { padding-inline: 0.6rem; }
 }

@@ -1,10 +1,14 @@
 import icons { Icon }
+import widgets/dialog
 import widgets/shortcuts
+import widgets/tabs
 import widgets/toasts
 import widgets/tooltips
 import ./desk
 import ./keys
 import ./queue_screen { QueueScreen }
+import ./requests_screen { RequestsScreen }
+import ./screens { Screen }
 
 view Page() {
   var listener = shortcuts.Listener()
@@ -16,9 +20,27 @@ view Page() {
   >
     <header class="bar">
       <strong class="brand"><Icon name={icons.tree_palm}/>"Time Off"</strong>
+      <tabs.Tabs
+        id="screens"
+        class="screens"
+        aria-label="Screens"
+        items={Screen.all}
+        selected={screens.showing}
+        on.select={screens.show(value)}
+      >
+        view label(screen) { {screen.title} }
+      </tabs.Tabs>
       <Tools/>
     </header>
-    <main><QueueScreen/></main>
+    <main>
+      <tabs.Panel id="screens">
+        match screens.showing {
+          :queue => <QueueScreen/>
+          :requests => <RequestsScreen/>
+        }
+      </tabs.Panel>
+    </main>
+    <dialog.ConfirmDialog/>
     <toasts.ToastList/>
     <tooltips.Tooltips/>
   </div>

@@ -30,7 +30,7 @@ pub view Card() {
 }
 
 view Heading(request: Request, member: Person) {
-  cost = member.cost(request.asked, desk.plan.rota.closed)
+  length = member.working_days(request.asked, desk.plan.rota.closed)
 
   <header>
     <Avatar name={member.profile.name} class="portrait" aria-hidden="true"/>
@@ -41,7 +41,7 @@ view Heading(request: Request, member: Person) {
       </div>
       <p>
         <span class="asked">
-          "{words.dates_with_year(request.asked)} · {words.working_days(cost)}"
+          "{words.dates_with_year(request.asked)} · {words.working_days(length)}"
         </span>
         if not request.note.is_empty() { " " <q class="muted">{request.note}</q> }
       </p>

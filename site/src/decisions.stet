@@ -79,3 +79,10 @@ fn bring_back(edit requests: Map<Int, Request>, rota: Rota) {
     }
   }
 }
+
+// Puts a declined or withdrawn request back in the queue, whether or not it fits.
+pub fn Plan.reopen(edit self, id: Int) {
+  claim identical(@rota, old @rota)
+
+  if @requests.get(id)?.status is some(:declined | :withdrawn) { @requests[id].status = :pending }
+}

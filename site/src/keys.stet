@@ -2,17 +2,23 @@
 import widgets/shortcuts { Command }
 import ./desk
 import ./review
+import ./screens
 
 pub type Action = undo | redo | approve | decline | next | previous
 
-pub const commands: List<Command<Action>> = [
+const everywhere: List<Command<Action>> = [
   Command { id: Action.undo, label: "Undo", keys: "mod+z" },
   Command { id: Action.redo, label: "Redo", keys: "mod+shift+z" },
+]
+
+const in_queue: List<Command<Action>> = [
   Command { id: Action.approve, label: "Approve the selected days", keys: "a" },
   Command { id: Action.decline, label: "Decline", keys: "d" },
   Command { id: Action.next, label: "Next request", keys: "j" },
   Command { id: Action.previous, label: "Previous request", keys: "k" },
 ]
+
+pub live commands = if screens.showing is :queue { in_queue + everywhere } else { everywhere }
 
 // A key that's held down mustn't decide requests that nobody has looked at.
 pub fn run(chosen: Action, is_held: Bool) {

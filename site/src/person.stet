@@ -96,3 +96,10 @@ pub fn Person.cost(self, span: Span, closed: [Day]) -> Int {
 
   cost
 }
+
+// The days in a span that the person would work, whether or not they have leave for them.
+pub fn Person.working_days(self, span: Span, closed: [Day]) -> Int {
+  var worked = List<Day>()
+  @add_working_days(edit worked, span, closed)
+  worked.size
+}

@@ -51,3 +51,10 @@ pub fn Plan.add_request(edit self, who: Int, asked: Span, note: Str = "") -> ign
   @requests[id] = Request { who, asked, note }
   id
 }
+
+// Approved leave has to be withdrawn first, so that the requests it kept out come back.
+pub fn Plan.delete_request(edit self, id: Int) {
+  claim identical(@rota, old @rota)
+
+  @requests.retain((other, request) => other != id or request.status is :approved(_))
+}

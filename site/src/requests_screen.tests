@@ -1,0 +1,54 @@
+import test_tabs { BrowserTab, css }
+import ./visits { busy_shop, open_with }
+
+with test_tabs
+
+// Ann is approved, Bo is shortened, and Di and Cy are declined.
+fn all_decided() -> BrowserTab {
+  tab = open_with(busy_shop())
+  for key in ["a", "a", "d", "d"] { tab.press(key) }
+  tab.click("Requests")
+  tab
+}
+
+test "the table has each request's outcome, in the order of their dates" {
+  tab = all_decided()
+  expect tab.texts(css("tbody tr > :nth-child(1)")) == ["Ann", "Di", "Bo", "Cy"]
+  expect tab.texts(css("tbody tr > :nth-child(3)")) == ["5", "1", "4", "5"]
+  expect tab.texts(css(".outcome"))
+    == ["Approved", "Declined", "Shortened to 12–13 Jul", "Declined"]
+}
+
+test "withdrawing brings back the declined request that now fits, as it said it would" {
+  tab = all_decided()
+  tab.click("Withdraw Ann's 5–9 Jul")
+  expect tab.is_visible("That brings Di's 7 Jul back to the queue.")
+  tab.click("Cancel")
+  expect tab.texts(css(".outcome"))[..2] == ["Approved", "Declined"]
+
+  tab.click("Withdraw Ann's 5–9 Jul")
+  tab.click(css("dialog button", text: "Withdraw"))
+  expect tab.is_visible("Withdrew Ann's 5–9 Jul. 1 request came back to the queue.")
+  tab.click("Judge Di's 7 Jul")
+  expect tab.texts(css(".entry strong")) == ["Di"] and tab.is_enabled("Approve all")
+}
+
+test "the rest of a shortened request can be approved once there's room" {
+  tab = all_decided()
+  expect not tab.is_visible("Approve the rest of Bo's 8–13 Jul")
+  tab.click("Withdraw Ann's 5–9 Jul")
+  tab.click(css("dialog button", text: "Withdraw"))
+  tab.click("Reopen Ann's 5–9 Jul")
+  tab.click("Approve the rest of Bo's 8–13 Jul")
+  expect tab.is_visible("That would shut out Ann's 5–9 Jul.")
+  tab.click("Approve")
+  expect tab.texts(css(".outcome")) == ["Waiting", "Waiting", "Approved", "Declined"]
+}
+
+test "a request can be deleted, and the queue's keys do nothing here" {
+  tab = open_with(busy_shop())
+  tab.click("Requests")
+  tab.press("a")
+  tab.click("Delete Di's 7 Jul")
+  expect tab.texts(css(".outcome")) == ["Waiting", "Waiting", "Waiting"]
+}

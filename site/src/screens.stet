@@ -1,0 +1,9 @@
+// Which screen is showing.
+pub table Screen | title: Str {
+  queue          | "Queue"
+  requests       | "Requests"
+}
+
+pub var showing = Screen.queue
+
+pub fn show(screen: Screen) { @showing = screen }
