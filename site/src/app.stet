@@ -7,6 +7,7 @@ import widgets/tooltips
 import ./desk
 import ./keys
 import ./queue_screen { QueueScreen }
+import ./request_form
 import ./requests_screen { RequestsScreen }
 import ./screens { Screen }
 
@@ -40,6 +41,7 @@ view Page() {
         }
       </tabs.Panel>
     </main>
+    <request_form.RequestDialog/>
     <dialog.ConfirmDialog/>
     <toasts.ToastList/>
     <tooltips.Tooltips/>

@@ -52,6 +52,14 @@ pub fn Plan.add_request(edit self, who: Int, asked: Span, note: Str = "") -> ign
   id
 }
 
+// Only a request that's still pending can be corrected.
+pub fn Plan.amend_request(edit self, id: Int, asked: Span, note: Str) {
+  claim identical(@rota, old @rota)
+
+  request = @requests.get(id) else return
+  if request.status is :pending { @requests[id] = Request { ..request, asked, note } }
+}
+
 // Approved leave has to be withdrawn first, so that the requests it kept out come back.
 pub fn Plan.delete_request(edit self, id: Int) {
   claim identical(@rota, old @rota)

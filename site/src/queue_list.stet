@@ -2,14 +2,18 @@ import avatar { Avatar }
 import ./desk
 import ./offer { Offer, best_offer }
 import ./queue { Place }
+import ./request_form
 import ./review
 import ./words
 
 pub view QueueList() {
   <section class="queue" aria-label="Waiting requests">
-    <header>
-      <h1>"{review.places.size} waiting"</h1>
-      <small class="muted">"Most recently refused first"</small>
+    <header class="row">
+      <div>
+        <h1>"{review.places.size} waiting"</h1>
+        <small class="muted">"Latest refused go first"</small>
+      </div>
+      <request_form.AddButton class="small end"/>
     </header>
     <ol>
       for place in review.places { <li><Entry place={place}/></li> }

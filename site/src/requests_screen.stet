@@ -9,6 +9,7 @@ import ./desk
 import ./impact
 import ./plan { Plan }
 import ./request { Request }
+import ./request_form
 import ./review
 import ./screens
 import ./words
@@ -80,6 +81,7 @@ pub view RequestsScreen() {
           "Withdraw approved leave, and the declined requests that then fit go back in the queue."
         </p>
       </hgroup>
+      <request_form.AddButton class="primary"/>
     </header>
     <div class="card">
       <data_table.DataTable table={@table} label="Requests" empty="There are no requests yet.">
@@ -141,6 +143,16 @@ view Buttons(id: Int, request: Request) {
         on.click={desk.change("Reopened {leave}.", plan => plan.reopen(id))}
       >
         "Reopen"
+      </button>
+    }
+    if request.status is :pending {
+      <button
+        class="ghost icon small"
+        aria-label="Edit {leave}"
+        data-tip="Edit"
+        on.click={request_form.open(:amending(id))}
+      >
+        <Icon name={icons.pencil}/>
       </button>
     }
     if request.status is not :approved(_) {

@@ -1,0 +1,111 @@
+// The dialog for entering a request, or correcting one that's pending.
+import icons { Icon }
+import time
+import widgets/dialog
+import ./date_field { DateField }
+import ./days { Span }
+import ./desk
+import ./request { Request }
+import ./words
+
+pub type Purpose = adding | amending(Int)
+
+var purpose: Purpose? = none
+
+pub fn open(next: Purpose) { @purpose = next }
+
+pub view AddButton(...button) {
+  <button disabled={desk.plan.rota.people.is_empty()} on.click={open(:adding)} ...>
+    <Icon name={icons.plus}/>"Add request"
+  </button>
+}
+
+pub view RequestDialog() {
+  opened_for = @purpose else return
+
+  match opened_for {
+    :adding => <Form id={none} saved={none}/>
+    :amending(id) => <Form id={id} saved={desk.plan.requests.get(id)}/>
+  }
+}
+
+view Form(id: Int?, saved: Request?) {
+  var who: Int? = saved?.who
+  var first: time.Date? = saved.map(request => words.date_of(request.asked.first))
+  var last: time.Date? = saved.map(request => words.date_of(request.asked.last))
+  var note: Text = saved?.note else ""
+
+  // With no last day, it's a request for one day.
+  live asked: Span? = if @first is some(start) {
+    Span.between(start.day_number(), (@last else start).day_number())
+  } else {
+    none
+  }
+
+  fn save() {
+    (some(person), some(span), text) = (@who, @asked, "{@note.trim()}") else return
+    name = copy (desk.plan.rota.people.get(person)?.profile.name else return)
+    leave = "{name}'s {words.dates(span)}"
+    if id is some(amended) {
+      desk.change("Saved {leave}.", plan => plan.amend_request(amended, span, text))
+      @purpose = none
+      return
+    }
+
+    // Requests come in by the dozen, so the form stays open for the next one.
+    desk.change("Added {leave}.", plan => plan.add_request(person, span, note: text))
+    (@who, @first, @last, @note) = (none, none, none, "")
+    Window.focus("asker")
+  }
+
+  title = if id is none { "New request" } else { "Edit request" }
+
+  <dialog.Dialog aria-label={title} on.close={@purpose = none}>
+    <form on.submit={save()}>
+      <h2>{title}</h2>
+      <label>
+        "Who is asking"
+        <select id="asker" required disabled={id is not none} value={edit @who}>
+          <option value="">"Choose a person"</option>
+          for person, member in desk.plan.rota.people key person {
+            <option value="{person}">{member.profile.name}</option>
+          }
+        </select>
+      </label>
+      <div class="pair">
+        <DateField label="First day" required date={edit @first}/>
+        <DateField label="Last day" date={edit @last}/>
+      </div>
+      <label>"Note (optional)" <input value={edit @note}/></label>
+      <p class="summary" role="status">
+        if @asked is some(span) {
+          <Length who={@who} span={span}/>
+        } else if @first is some(start) and @last is some(end) {
+          <span class="danger">
+            if end < start {
+              "The last day is before the first."
+            } else {
+              "A request can't be longer than a year."
+            }
+          </span>
+        } else {
+          <span class="muted">"For a single day, leave the last day empty."</span>
+        }
+      </p>
+      <footer>
+        <button type="button" on.click={@purpose = none}>
+          if id is none { "Close" } else { "Cancel" }
+        </button>
+        <button class="primary">
+          if id is none { "Add to the queue" } else { "Save" }
+        </button>
+      </footer>
+    </form>
+  </dialog.Dialog>
+}
+
+view Length(who: Int?, span: Span) {
+  member = desk.plan.rota.people.get(who else return) else return
+
+  "That's {words.working_days(member.working_days(span, desk.plan.rota.closed))} for {member.profile.name}."
+}
