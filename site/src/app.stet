@@ -10,6 +10,7 @@ import ./queue_screen { QueueScreen }
 import ./request_form
 import ./requests_screen { RequestsScreen }
 import ./screens { Screen }
+import ./team_screen { TeamScreen }
 
 view Page() {
   var listener = shortcuts.Listener()
@@ -38,6 +39,7 @@ view Page() {
         match screens.showing {
           :queue => <QueueScreen/>
           :requests => <RequestsScreen/>
+          :team => <TeamScreen/>
         }
       </tabs.Panel>
     </main>

@@ -41,6 +41,18 @@ pub fn Plan.add_person(edit self, profile: Profile) -> ignorable Int {
   who
 }
 
+pub fn Plan.set_profile(edit self, who: Int, profile: Profile) {
+  claim identical(@requests, old @requests)
+
+  if @rota.people.has(who) { @rota.people[who].profile = profile }
+}
+
+// Their requests go with them.
+pub fn Plan.remove_person(edit self, who: Int) {
+  @rota.people.retain((other, _) => other != who)
+  @requests.retain((_, request) => request.who != who)
+}
+
 pub fn Plan.set_needs(edit self, needs: [Need]) { @rota.needs = needs }
 
 pub fn Plan.add_request(edit self, who: Int, asked: Span, note: Str = "") -> ignorable Int {

@@ -19,6 +19,17 @@ pub data Rota is Json {
   closed: List<Day> = [],
 }
 
+// Each skill that someone has or that some cover needs, once.
+pub fn Rota.skills(self) -> List<Text> {
+  held = @people.values().flat_map(member => member.profile.skills)
+  var skills = List<Text>()
+  for skill in held + @needs.filter_map(need => need.skill) {
+    if not skills.has(skill) { skills.push(skill) }
+  }
+
+  skills
+}
+
 pub fn Rota.required(self, need: Need, day: Day) -> Int {
   if @closed.has(day) { 0 } else { need.minimum[weekday(day)] }
 }

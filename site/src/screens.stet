@@ -2,6 +2,7 @@
 pub table Screen | title: Str {
   queue          | "Queue"
   requests       | "Requests"
+  team           | "Team"
 }
 
 pub var showing = Screen.queue

@@ -1,0 +1,66 @@
+import test_tabs { css }
+import ./visits { busy_shop, open_with }
+
+with test_tabs
+
+test "the table shows what the decisions took from each balance" {
+  tab = open_with(busy_shop())
+  for key in ["a", "a", "d", "a"] { tab.press(key) }
+  tab.click("Team")
+  expect tab.texts(css("tbody tr > :nth-child(4)")) == ["5", "2", "3", "0"]
+  expect tab.texts(css("tbody tr > :nth-child(5)")) == ["15", "18", "0", "20"]
+  expect tab.texts(css("tbody tr > :nth-child(6)")) == ["Never", "Never", "Never", "1 Mar 2027"]
+  expect tab.count(css(".pattern[aria-label='Tue, Wed, Thu']")) == 1
+
+  tab.click("Edit Ann")
+  tab.click("Fri")
+  tab.click("Save")
+  expect tab.texts(css("tbody tr > :nth-child(5)"))[0] == "16"
+}
+
+test "a new person counts toward a skill's cover, however it's capitalized" {
+  tab = open_with(busy_shop())
+  tab.click("Team")
+  tab.click("Add person")
+  tab.type("Name", "Ed")
+  tab.type("Skills", "keys")
+  tab.click("Save")
+  tab.click("Queue")
+  expect tab.is_visible("Nobody. Every request that fits now would still fit.")
+}
+
+test "an earlier refusal moves someone to the front" {
+  tab = open_with(busy_shop())
+  tab.click("Team")
+  tab.click("Edit Di")
+  tab.type("Last refused (optional)", "2026-12-01")
+  tab.click("Save")
+  tab.click("Queue")
+  expect tab.texts(css(".entry strong")) == ["Di", "Ann", "Bo", "Cy"]
+  expect tab.texts(css(".refused")) == ["Refused 1 Dec 2026"]
+}
+
+test "a repeated name, a bad balance or a refusal in the future isn't saved" {
+  tab = open_with(busy_shop())
+  tab.click("Team")
+  tab.click("Add person")
+  tab.type("Name", " ann ")
+  expect tab.is_visible("Someone already has that name.") and tab.is_disabled("Save")
+  tab.type("Name", "Ed")
+  tab.type("Starting balance", "-1")
+  tab.click("Save")
+  tab.type("Starting balance", "5")
+  tab.type("Last refused (optional)", "2030-01-01")
+  tab.click("Save")
+  tab.click("Cancel")
+  expect tab.texts(css(".person strong")) == ["Ann", "Bo", "Cy", "Di"]
+}
+
+test "removing a person removes their requests" {
+  tab = open_with(busy_shop())
+  tab.click("Team")
+  tab.click("Remove Ann")
+  tab.click("Remove")
+  tab.click("Queue")
+  expect tab.texts(css(".entry strong")) == ["Bo", "Di", "Cy"]
+}
