@@ -4,8 +4,10 @@ import widgets/shortcuts
 import widgets/tabs
 import widgets/toasts
 import widgets/tooltips
+import ./cover_screen { CoverScreen }
 import ./desk
 import ./keys
+import ./notices { Notices }
 import ./queue_screen { QueueScreen }
 import ./request_form
 import ./requests_screen { RequestsScreen }
@@ -34,12 +36,14 @@ view Page() {
       </tabs.Tabs>
       <Tools/>
     </header>
-    <main>
+    <main class="stack">
+      <Notices/>
       <tabs.Panel id="screens">
         match screens.showing {
           :queue => <QueueScreen/>
           :requests => <RequestsScreen/>
           :team => <TeamScreen/>
+          :cover => <CoverScreen/>
         }
       </tabs.Panel>
     </main>

@@ -68,3 +68,19 @@ pub fn obstacles(rota: Rota, member: Person, span: Span) -> List<Obstacle> {
   if member.cost(span, rota.closed) > days_left { found.push(:balance(days_left)) }
   found
 }
+
+// The days on which someone's leave adds to a shortage. An approval can't cause one, but a later
+// change to the team or to the minimums can.
+pub fn short_days(rota: Rota) -> List<Day> {
+  var short = List<Day>()
+  for _, member in rota.people {
+    for day in member.days_taken(rota.closed) {
+      is_missed = rota.needs.any(
+        need => need.counts(member) and rota.present(need, day) < rota.required(need, day)
+      )
+      if is_missed and not short.has(day) { short.push(day) }
+    }
+  }
+
+  short.sorted()
+}

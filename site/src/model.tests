@@ -1,7 +1,7 @@
 // Plays random sessions, and compares the rules with a slow model. The model works from the
 // requests' statuses and real dates, and shares no logic with the rules.
 import time
-import ./days { Day, Span }
+import ./days { Day, Span, Weekday }
 import ./fixtures { monday, shop_plan, span }
 import ./impact
 import ./margin
@@ -10,7 +10,15 @@ import ./plan { Plan }
 type Who = Int where 1 <= it <= 4
 type Offset = Int where 0 <= it < 10
 
-type Step = ask(Who, Offset, Offset) | approve(u8) | shorten(u8) | decline(u8) | withdraw(u8)
+type Step =
+  | ask(Who, Offset, Offset)
+  | approve(u8)
+  | shorten(u8)
+  | decline(u8)
+  | withdraw(u8)
+  | close(Offset)
+  | set_minimum(Bool, Weekday, Who)
+  | toggle(Who, Weekday)
 
 // Some leave, as a person and a span.
 type Leave = (Int, Span)
@@ -90,6 +98,14 @@ fn play(edit plan: Plan, step: Step) {
     }
     :decline(pick) => plan.decline(ids[Int(pick) % ids.size], monday)
     :withdraw(pick) => plan.withdraw(ids[Int(pick) % ids.size])
+    :close(offset) => plan.set_closed(monday + offset, true)
+    :set_minimum(is_keys, day, count) =>
+      plan.set_minimum(if is_keys { "Keys" } else { none }, day, count - 1)
+    :toggle(who, day) => {
+      var profile = copy plan.rota.people[who].profile
+      profile.pattern[day] = not profile.pattern[day]
+      plan.set_profile(who, profile)
+    }
   }
 }
 

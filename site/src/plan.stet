@@ -1,10 +1,10 @@
 // All that the team lead has entered and decided. Other modules can read a Plan, and can change it
 // only through the functions here and in its part.
 import json { Json }
-import ./days { Day, Span }
+import ./days { Day, Span, Weekday }
 import ./person { Person, Profile }
 import ./request { Refusal, Request }
-import ./rota { Need, Rota }
+import ./rota { Headcount, Need, Rota }
 
 part decisions
 
@@ -54,6 +54,24 @@ pub fn Plan.remove_person(edit self, who: Int) {
 }
 
 pub fn Plan.set_needs(edit self, needs: [Need]) { @rota.needs = needs }
+
+// A need whose minimums are all zero is dropped, so that a skill nobody has any more can go.
+pub fn Plan.set_minimum(edit self, skill: Text?, weekday: Weekday, count: Headcount) {
+  var need = @rota.need_for(skill)
+  need.minimum[weekday] = count
+  if @rota.needs.find_where(other => other.skill == skill) is some(at) {
+    @rota.needs[at] = need
+  } else {
+    @rota.needs.push(need)
+  }
+
+  @rota.needs.retain(other => other.minimum != [0; 7])
+}
+
+pub fn Plan.set_closed(edit self, day: Day, is_closed: Bool) {
+  @rota.closed.retain(other => other != day)
+  if is_closed { @rota.closed.push(day) }
+}
 
 pub fn Plan.add_request(edit self, who: Int, asked: Span, note: Str = "") -> ignorable Int {
   require @rota.people.has(who)

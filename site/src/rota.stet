@@ -30,6 +30,10 @@ pub fn Rota.skills(self) -> List<Text> {
   skills
 }
 
+pub fn Rota.need_for(self, skill: Text?) -> Need {
+  @needs.first_where(need => need.skill == skill) else Need { skill, minimum: [0; 7] }
+}
+
 pub fn Rota.required(self, need: Need, day: Day) -> Int {
   if @closed.has(day) { 0 } else { need.minimum[weekday(day)] }
 }

@@ -3,6 +3,7 @@ pub table Screen | title: Str {
   queue          | "Queue"
   requests       | "Requests"
   team           | "Team"
+  cover          | "Cover"
 }
 
 pub var showing = Screen.queue

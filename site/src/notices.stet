@@ -1,0 +1,29 @@
+// What the team lead should know, whichever screen she's on.
+import locale
+import ./desk
+import ./margin
+import ./words
+
+const max_dates_listed = 4
+
+pub view Notices() {
+  rota = desk.plan.rota
+  short = margin.short_days(rota)
+  overdrawn = rota.people.values().filter(member => member.balance(rota.closed) < 0)
+
+  if not short.is_empty() {
+    <p class="alert danger" role="alert">
+      "Since the team or its cover changed, approved leave leaves you short on {abridge(short.map(words.with_weekday))}. Withdraw some under Requests, or change the cover."
+    </p>
+  }
+  if not overdrawn.is_empty() {
+    <p class="alert warning" role="alert">
+      "Approved leave is now more than the balance for {locale.list(overdrawn.map(member => member.profile.name))}."
+    </p>
+  }
+}
+
+fn abridge(dates: [Text]) -> Text {
+  if dates.size <= max_dates_listed { return locale.list(dates) }
+  "{dates[..max_dates_listed].join(", ")} and {dates.size - max_dates_listed} more"
+}
