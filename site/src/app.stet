@@ -9,6 +9,7 @@ import ./desk
 import ./keys
 import ./notices { Notices }
 import ./queue_screen { QueueScreen }
+import ./replies_screen { RepliesScreen }
 import ./request_form
 import ./requests_screen { RequestsScreen }
 import ./screens { Screen }
@@ -44,6 +45,7 @@ view Page() {
           :requests => <RequestsScreen/>
           :team => <TeamScreen/>
           :cover => <CoverScreen/>
+          :replies => <RepliesScreen/>
         }
       </tabs.Panel>
     </main>

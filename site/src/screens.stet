@@ -4,6 +4,7 @@ pub table Screen | title: Str {
   requests       | "Requests"
   team           | "Team"
   cover          | "Cover"
+  replies        | "Replies"
 }
 
 pub var showing = Screen.queue

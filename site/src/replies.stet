@@ -1,0 +1,62 @@
+// Drafts one message for each person, about all of their requests.
+import ./margin { Obstacle }
+import ./plan { Plan }
+import ./request { Request }
+import ./words
+
+pub data Reply { key who: Int, name: Text, paragraphs: List<Text> }
+
+pub fn Reply.message(self) -> Text { @paragraphs.join("\n\n") }
+
+// There's no reply for someone until one of their requests has been decided.
+pub fn drafts(plan: Plan) -> List<Reply> {
+  var replies = List<Reply>()
+  for who, member in plan.rota.people {
+    theirs = plan.requests.values().filter(request => request.who == who)
+    if theirs.all(request => request.status is :pending) { continue }
+
+    var paragraphs: List<Text> = ["Hi {member.profile.name.cut(' ').0},"]
+    for request in theirs.sorted_by(request => request.asked.first) {
+      paragraphs.push(answer(plan, request))
+    }
+
+    (used, left) = (member.days_taken(plan.rota.closed).size, member.balance(plan.rota.closed))
+    paragraphs.push(
+      if used == 0 {
+        "Your balance is still {words.days(left)}."
+      } else {
+        "In all, that takes {words.days(used)} off your balance, and leaves {left}."
+      }
+    )
+
+    replies.push(Reply { who, name: member.profile.name, paragraphs })
+  }
+
+  replies
+}
+
+// The reasons come from the plan as it is now, so a draft never gives one that's no longer true.
+fn answer(plan: Plan, request: Request) -> Text {
+  asked = words.dates_with_year(request.asked)
+  reasons = margin.obstacles(plan.rota, plan.asker(request), request.asked)
+    .map(obstacle => " {explain(obstacle)}")
+    .join("")
+  match request.status {
+    :approved(span) if span == request.asked => "Your leave for {asked} is approved. Enjoy it!"
+    :approved(span) =>
+      "I can't give you all of {asked}, but {words.dates(span)} is approved.{reasons}"
+    :declined => "I'm sorry, but I can't approve {asked}.{reasons}"
+    :withdrawn => "The leave from your request for {asked} has been withdrawn."
+    :pending => "I haven't decided about {asked} yet."
+  }
+}
+
+fn explain(obstacle: Obstacle) -> Text {
+  match obstacle {
+    :cover(thin) => {
+      lacking = if thin.skill is some(skill) { "{skill} cover" } else { "people" }
+      "We'd be short of {lacking} on {words.with_weekday(thin.day)}."
+    }
+    :balance(_) => "It needs more days than you have left."
+  }
+}
