@@ -14,3 +14,8 @@ hgroup { flex: 1 1 16rem; }
 .card { background: var(--card); }
 .row-buttons { --gap: 0.25rem; flex-wrap: nowrap; }
 .pair { display: grid; grid-template-columns: repeat(auto-fit, minmax(9rem, 1fr)); align-items: start; gap: 1rem; }
+
+@media print {
+  :root { --paper: white; }
+  .screen-only { display: none; }
+}

@@ -23,3 +23,7 @@ main { padding: 1rem max(1.25rem, 50vw - 48rem) 2rem; }
   .screens { order: 1; flex-basis: 100%; }
   main { padding-inline: 0.6rem; }
 }
+
+@media print {
+  .bar { display: none; }
+}

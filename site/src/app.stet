@@ -4,6 +4,7 @@ import widgets/shortcuts
 import widgets/tabs
 import widgets/toasts
 import widgets/tooltips
+import ./absences_screen { AbsencesScreen }
 import ./cover_screen { CoverScreen }
 import ./desk
 import ./keys
@@ -46,6 +47,7 @@ view Page() {
           :team => <TeamScreen/>
           :cover => <CoverScreen/>
           :replies => <RepliesScreen/>
+          :absences => <AbsencesScreen/>
         }
       </tabs.Panel>
     </main>

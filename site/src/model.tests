@@ -1,6 +1,7 @@
 // Plays random sessions, and compares the rules with a slow model. The model works from the
 // requests' statuses and real dates, and shares no logic with the rules.
 import time
+import ./absences
 import ./days { Day, Span, Weekday }
 import ./fixtures { monday, shop_plan, span }
 import ./impact
@@ -118,6 +119,7 @@ test "the rules agree with the model after any session" (steps: List<Step>) {
     (who, asked, member) = (request.who, request.asked, plan.asker(request))
     used = days_used(plan, approved(plan), who)
     expect member.balance(plan.rota.closed) == member.profile.allowance - used
+    expect absences.list(plan.rota).filter(it => it.who == who).sum(it => it.days) == used
     expect plan.rota.fits(who, asked) == (days_given(plan, who, asked) is not none)
     expect impact.days_on_offer(plan.rota, request) == most_days(plan, who, asked)
     expect margin.thinnest(plan.rota, member, asked)?.spare() == least_spare(plan, who, asked)

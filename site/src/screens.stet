@@ -5,6 +5,7 @@ pub table Screen | title: Str {
   team           | "Team"
   cover          | "Cover"
   replies        | "Replies"
+  absences       | "Absences"
 }
 
 pub var showing = Screen.queue

@@ -1,0 +1,71 @@
+import browser
+import icons { Icon }
+import extra/data_table
+import ./absences
+import ./chart
+import ./copy_button { CopyButton }
+import ./days { Day }
+import ./desk
+import ./review
+import ./wall_chart { WallChart }
+import ./words
+
+const columns = [
+  data_table.column("name", "Person"),
+  data_table.column("first", "First day off"),
+  data_table.column("last", "Last day off"),
+  data_table.column("back", "Back on"),
+  data_table.column("days", "Working days"),
+]
+
+fn in_full(day: Day) -> Text { "{words.with_weekday(day)} {words.date_of(day).year}" }
+
+pub view AbsencesScreen() {
+  var today = desk.today()
+  live all = absences.list(desk.plan.rota)
+  live table =
+    data_table.table(@all, absence => "{absence.who} {absence.first}", columns, is_paged: false)
+
+  <div class="stack">
+    <header class="row">
+      <hgroup>
+        <h1>"Absence list"</h1>
+        <p class="total">
+          "{words.working_days(@all.sum(absence => absence.days))} of approved leave."
+          if not review.places.is_empty() {
+            " It isn't final, with {words.requests(review.places.size)} still waiting."
+          }
+        </p>
+      </hgroup>
+      if not @all.is_empty() {
+        <div class="row screen-only">
+          <CopyButton text={absences.as_text(@all)}/>
+          <button on.click={Files.download(File([absences.as_csv(@all)], "absences.csv"))}>
+            <Icon name={icons.download}/>"Download CSV"
+          </button>
+          <button class="primary" on.click={Window.print()}>
+            <Icon name={icons.printer}/>"Print"
+          </button>
+        </div>
+      }
+    </header>
+    <WallChart
+      rota={desk.plan.rota}
+      bars={chart.bars(desk.plan).filter(bar => bar.kind is :approved)}
+      from={@today}
+      cover_title="People to spare"
+    />
+    <div class="card">
+      <data_table.Table table={@table} label="Absence list" empty="No leave has been approved yet.">
+        view cell(absence, field) {
+          match field {
+            "first" => "{in_full(absence.first)}"
+            "last" => "{in_full(absence.last)}"
+            "back" => "{in_full(absence.back)}"
+            else => "{@table.cell_text(absence, field)}"
+          }
+        }
+      </data_table.Table>
+    </div>
+  </div>
+}

@@ -1,0 +1,49 @@
+import csv
+import test_tabs { css }
+import ./fixtures { ann, book, di, span }
+import ./plan { Plan }
+import ./visits { busy_shop, open_with }
+
+with test_tabs
+
+// Ann's first three approvals overlap, or have only a weekend between them.
+fn with_leave() -> Plan {
+  var plan = busy_shop()
+  for asked in [span(2, 3), span(3, 4), span(7, 7), span(11, 13)] { book(edit plan, ann, asked) }
+  book(edit plan, di, span(7, 13))
+  plan
+}
+
+test "approvals that run together are listed as one absence, with each day counted once" {
+  tab = open_with(with_leave())
+  tab.click("Absences")
+  expect tab.texts(css("tbody tr > *")).chunks(5).map(row => row.join(" | ")) == [
+    "Ann | Wed 7 Jul 2027 | Mon 12 Jul 2027 | Tue 13 Jul 2027 | 4",
+    "Di | Tue 13 Jul 2027 | Thu 15 Jul 2027 | Tue 20 Jul 2027 | 3",
+    "Ann | Fri 16 Jul 2027 | Fri 16 Jul 2027 | Mon 19 Jul 2027 | 1",
+  ]
+  expect tab.texts(css(".total"))
+    == ["8 working days of approved leave. It isn't final, with 4 requests still waiting."]
+  expect tab.count(css(".leave")) == 5
+}
+
+test "the list can be copied and downloaded" {
+  tab = open_with(with_leave())
+  tab.click("Absences")
+  tab.click("Copy")
+  expect tab.copied() == """
+    Ann: 7 Jul 2027 to 12 Jul 2027 (4 days), back Tue 13 Jul
+    Di: 13 Jul 2027 to 15 Jul 2027 (3 days), back Tue 20 Jul
+    Ann: 16 Jul 2027 (1 day), back Mon 19 Jul
+    """
+
+  tab.click("Download CSV")
+  expect csv.rows(tab.downloads()[0].text(), ',')[1]
+    == ["Ann", "2027-07-07", "2027-07-12", "2027-07-13", "4"]
+}
+
+test "the list is empty until something is approved" {
+  tab = open_with(busy_shop())
+  tab.click("Absences")
+  expect tab.is_visible("No leave has been approved yet.")
+}
