@@ -9,6 +9,7 @@ import ./cover_screen { CoverScreen }
 import ./desk
 import ./keys
 import ./notices { Notices }
+import ./plan_menu { PlanMenu }
 import ./queue_screen { QueueScreen }
 import ./replies_screen { RepliesScreen }
 import ./request_form
@@ -78,5 +79,6 @@ view Tools() {
     >
       <Icon name={icons.redo_2}/>
     </button>
+    <PlanMenu/>
   </div>
 }

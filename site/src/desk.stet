@@ -16,6 +16,8 @@ var history = versions.History<Saved>.new(max_steps: 200)
 live store = storage.slot("time-off", @first_visit, on.outside_change: forget_history())
 
 pub live plan = @store.value.plan
+pub live is_example = @store.value.is_example
+pub live is_unreadable = @store.is_unreadable
 pub live can_undo = @history.can_undo()
 pub live can_redo = @history.can_redo()
 
@@ -24,11 +26,23 @@ pub fn today() -> Day {
   date.day_number()
 }
 
-// Changes the newest saved plan, as one step for Undo, and says `done` if anything changed.
 pub fn change(done: Str, make_change: pure fn(edit Plan)) {
+  save(done, saved => make_change(edit saved.plan))
+}
+
+pub fn replace_plan(done: Str, next: Plan, is_sample: Bool = false) {
+  save(done, saved => saved = Saved { plan: next, is_example: is_sample })
+}
+
+pub fn keep_example() {
+  save("The example is now your own plan.", saved => saved.is_example = false)
+}
+
+// Changes the newest saved value, as one step for Undo, and says `done` if anything changed.
+fn save(done: Str, make_change: pure fn(edit Saved)) {
   before = @store.change(saved => {
     unchanged = copy saved
-    make_change(edit saved.plan)
+    make_change(edit saved)
     unchanged
   })
 

@@ -2,6 +2,7 @@
 import locale
 import ./desk
 import ./margin
+import ./plan_menu
 import ./words
 
 const max_dates_listed = 4
@@ -11,6 +12,18 @@ pub view Notices() {
   short = margin.short_days(rota)
   overdrawn = rota.people.values().filter(member => member.balance(rota.closed) < 0)
 
+  if desk.is_unreadable {
+    <p class="alert danger" role="alert">
+      "The plan that was saved in this browser couldn't be read. If you have a backup, open it from the menu."
+    </p>
+  }
+  if desk.is_example {
+    <div class="row example screen-only">
+      <span>"You're trying an example: one summer at a veterinary practice."</span>
+      <button class="link end" on.click={plan_menu.start_empty()}>"Start with my own team"</button>
+      <button class="link" on.click={desk.keep_example()}>"Keep this one"</button>
+    </div>
+  }
   if not short.is_empty() {
     <p class="alert danger" role="alert">
       "Since the team or its cover changed, approved leave leaves you short on {abridge(short.map(words.with_weekday))}. Withdraw some under Requests, or change the cover."

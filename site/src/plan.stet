@@ -9,10 +9,10 @@ import ./rota { Headcount, Need, Rota }
 part decisions
 
 pub type Plan {
-  pub readonly rota: Rota = Rota {},
-  pub readonly requests: Map<Int, Request> = Map(),
+  pub readonly rota: Rota,
+  pub readonly requests: Map<Int, Request>,
   // This numbers people, requests and refusals.
-  next_number: Int = 1,
+  next_number: Int,
 }
   // The leave on the rota is exactly the leave that has been approved.
   claim every id, request in @requests {
@@ -28,9 +28,10 @@ pub type Plan {
   claim every id, _ in @requests { id < @next_number }
   claim every who, _ in @rota.people { who < @next_number }
 
+// No field has a default, or any JSON object at all would open as an empty plan.
 pub Plan is Json
 
-pub fn Plan.empty() -> Plan { Plan {} }
+pub fn Plan.empty() -> Plan { Plan { rota: Rota {}, requests: Map(), next_number: 1 } }
 
 pub fn Plan.asker(self, request: Request) -> read Person { @rota.people[request.who] }
 

@@ -1,26 +1,32 @@
 import ./card { Card }
 import ./chart { Bar }
+import ./days { Day }
 import ./desk
+import ./nothing_waiting { NothingWaiting }
 import ./queue_list { QueueList }
 import ./review
 import ./wall_chart { WallChart }
 
 pub view QueueScreen() {
+  if review.judged is some(request) {
+    <Judging from={request.asked.first}/>
+  } else {
+    <NothingWaiting/>
+  }
+}
+
+view Judging(from: Day) {
   <div class="screen">
     <QueueList/>
     <div class="stack work">
       <Card/>
-      if review.judged is some(request) {
-        <WallChart
-          key={request.asked.first}
-          rota={review.forecast.rota}
-          bars={chart.bars(desk.plan).map(bar => highlight(bar))}
-          from={request.asked.first}
-          cover_title={
-            if review.can_approve { "People to spare if you approve" } else { "People to spare" }
-          }
-        />
-      }
+      <WallChart
+        key={from}
+        rota={review.forecast.rota}
+        bars={chart.bars(desk.plan).map(bar => highlight(bar))}
+        from={from}
+        cover_title="People to spare{if review.can_approve { " if you approve" } else { "" }}"
+      />
     </div>
   </div>
 }

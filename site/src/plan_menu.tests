@@ -1,0 +1,67 @@
+import test_tabs { BrowserTab, css, open_blank_tab, open_tab }
+import ./visits { busy_shop, open_with }
+
+with test_tabs
+
+fn choose(tab: BrowserTab, item: Str) {
+  tab.click("More")
+  tab.click(item)
+}
+
+test "a team lead goes from an empty plan to an answered request" {
+  tab = open_tab("/")
+  tab.click("Start with my own team")
+  expect tab.is_disabled("Add request")
+  tab.click("Add people")
+  for name in ["Ann", "Bo"] {
+    tab.click("Add person")
+    tab.type("Name", name)
+    tab.click("Save")
+  }
+
+  tab.click("Cover")
+  tab.type("Whole team on Friday", "2")
+  tab.click("Queue")
+  tab.click("Add request")
+  tab.type("Who is asking", "Bo")
+  tab.type("First day", "2027-07-05")
+  tab.type("Last day", "2027-07-09")
+  tab.click("Add to the queue")
+  tab.click("Close")
+  tab.click("Approve 5–8 Jul only")
+  expect tab.texts(css(".tally dd")) == ["0", "1", "0"]
+}
+
+test "a real plan is replaced only after a yes, and its backup restores it" {
+  tab = open_with(busy_shop())
+  tab.click("Approve all")
+  choose(tab, "Download a backup")
+  choose(tab, "Load the example")
+  tab.click("Cancel")
+  expect tab.is_visible("3 waiting")
+  choose(tab, "Start an empty plan")
+  tab.click("Replace")
+  expect not tab.is_visible("3 waiting")
+
+  tab.add_file("backup.json", "application/json", tab.downloads()[0].text().bytes)
+  choose(tab, "Open a backup")
+  tab.drop_files(css(".drop-zone"), ["backup.json"])
+  expect tab.texts(css(".entry .badge")) == ["Part fits", "No room", "Part fits"]
+}
+
+test "some other JSON file doesn't replace the plan" {
+  tab = open_with(busy_shop())
+  tab.add_file("other.json", "application/json", `{"name": "something else"}`.bytes)
+  choose(tab, "Open a backup")
+  tab.drop_files(css(".drop-zone"), ["other.json"])
+  expect tab.is_visible("That file isn't a backup from this page.")
+  tab.click("Cancel")
+  expect tab.is_visible("4 waiting")
+}
+
+test "saved text that can't be read is reported" {
+  tab = open_blank_tab()
+  tab.store(:local, "time-off", "damaged")
+  tab.visit("/")
+  expect tab.has_text(css("p.alert"), "couldn't be read")
+}
