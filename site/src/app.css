@@ -19,8 +19,8 @@ main :global([role="tabpanel"]) { margin: 0; padding: 0; }
 main { padding: 1rem max(1.25rem, 50vw - 48rem) 2rem; }
 
 @media (width < 48rem) {
-  .bar { position: static; flex-wrap: wrap; padding-inline: 0.75rem; }
-  .screens { order: 1; flex-basis: 100%; }
+  .bar { position: static; flex-wrap: wrap; padding: 0.5rem 0.75rem 0; }
+  .screens { order: 1; flex-basis: 100%; justify-content: space-between; gap: 0.4rem; }
   main { padding-inline: 0.6rem; }
 }
 

@@ -1,12 +1,13 @@
 .request { display: grid; gap: 1rem; padding: 1.25rem; background: var(--card); }
-header { display: flex; flex-wrap: wrap; align-items: center; gap: 0.5rem 0.9rem; }
+header { display: flex; flex-wrap: wrap; align-items: center; gap: 0.5rem 0.9rem; margin: 0; }
 .portrait { width: 3rem; height: 3rem; font-size: 1.05rem; }
 .who { flex: 1 1 12rem; min-width: 0; overflow-wrap: anywhere; }
 h2 { margin: 0; font-size: 1.6rem; line-height: 1.2; }
 p { margin: 0; }
 .asked { margin-inline-end: 0.4rem; font-weight: 600; }
-q { font-style: italic; }
-.pager { --gap: 0.15rem; }
+q { display: inline-block; font-style: italic; }
+.pager { --gap: 0; }
+.pager small { min-width: 3.5rem; text-align: center; }
 
 .body {
   display: grid;
@@ -20,6 +21,13 @@ q { font-style: italic; }
 .part { background: var(--warning-soft); color: var(--warning); }
 .nothing { background: var(--destructive-soft); color: var(--destructive); }
 
-footer { --gap: 0.6rem; }
-footer button { min-height: 2.5rem; padding-inline: 1rem; }
+footer { --gap: 0.6rem; margin: 0; padding: 0; border: 0; }
+footer > button { min-height: 2.5rem; padding-inline: 1rem; }
 footer kbd { border-color: currentColor; background: none; color: inherit; opacity: 0.7; }
+
+/* Beside the name, the buttons stay in one place however long each request is. */
+@media (width >= 72rem) {
+  .request { grid-template-columns: minmax(0, 1fr) auto; }
+  .body { grid-column: 1 / -1; }
+  footer { grid-area: 1 / 2; align-self: start; }
+}

@@ -22,10 +22,10 @@ pub view Card() {
       <div class="stack">
         <Verdict request={request} member={member}/>
         <DayPicker member={member} asked={request.asked} selection={selection}/>
-        <Buttons asked={request.asked} selection={selection}/>
       </div>
       <Consequences member={member} selection={selection}/>
     </div>
+    <Buttons asked={request.asked} selection={selection}/>
   </article>
 }
 
@@ -46,15 +46,6 @@ view Heading(request: Request, member: Person) {
         if not request.note.is_empty() { " " <q class="muted">{request.note}</q> }
       </p>
     </div>
-    <div class="row pager">
-      <button class="ghost icon" aria-label="Previous request" on.click={review.step(-1)}>
-        <Icon name={icons.chevron_left}/>
-      </button>
-      <small class="muted">"{review.position + 1} of {review.places.size}"</small>
-      <button class="ghost icon" aria-label="Next request" on.click={review.step(1)}>
-        <Icon name={icons.chevron_right}/>
-      </button>
-    </div>
   </header>
 }
 
@@ -73,7 +64,20 @@ view Buttons(asked: Span, selection: Span) {
     <button aria-keyshortcuts="d" on.click={if event.click_count < 2 { review.decline() }}>
       "Decline" <kbd class="wide-only" aria-hidden="true">"D"</kbd>
     </button>
+    <Pager/>
   </footer>
+}
+
+view Pager() {
+  <div class="row end pager">
+    <button class="ghost icon" aria-label="Previous request" on.click={review.step(-1)}>
+      <Icon name={icons.chevron_left}/>
+    </button>
+    <small class="muted">"{review.position + 1} of {review.places.size}"</small>
+    <button class="ghost icon" aria-label="Next request" on.click={review.step(1)}>
+      <Icon name={icons.chevron_right}/>
+    </button>
+  </div>
 }
 
 view Verdict(request: Request, member: Person) {

@@ -1,4 +1,4 @@
-.consequences { display: grid; grid-template-columns: 1fr auto; gap: 1rem 1.5rem; }
+.consequences { display: grid; grid-template-columns: 3fr 2fr; gap: 1rem 1.5rem; }
 .others { grid-column: 1 / -1; }
 
 h3 {

@@ -69,7 +69,7 @@ view ShutOut() {
   </section>
   if not review.squeezed.is_empty() {
     <section class="others">
-      <h3>"Would cut further"</h3>
+      <h3>"Already cut short, and would lose more"</h3>
       <ul class="squeezed">
         for id in review.squeezed { <Setback id={id}/> }
       </ul>

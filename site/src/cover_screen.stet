@@ -109,7 +109,7 @@ view ClosedDays() {
         <button
           class="small closed"
           aria-label="Remove {words.with_year(day)}"
-          on.click={open_on(day)}
+          on.click={if event.click_count < 2 { open_on(day) }}
         >
           {words.with_year(day)}<Icon name={icons.x}/>
         </button>

@@ -6,7 +6,7 @@ import ./screens
 
 pub view NothingWaiting() {
   <section class="card stack welcome">
-    <Icon name={icons.sunset} class="sun"/>
+    <Icon name={icons.sun} class="sun"/>
     if desk.plan.requests.is_empty() { <FirstSteps/> } else { <Tally/> }
   </section>
 }

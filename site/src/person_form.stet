@@ -67,7 +67,7 @@ pub view PersonForm(who: Int?, saved: Profile, on.close) {
       }
       <fieldset>
         <legend>"Works on"</legend>
-        <div class="row">
+        <div class="week">
           for index in 0..7 {
             <label>
               <input type="checkbox" checked={edit @pattern[index]}/>{words.short_weekday(index)}
@@ -75,7 +75,7 @@ pub view PersonForm(who: Int?, saved: Profile, on.close) {
           }
         </div>
       </fieldset>
-      <div class="stack" style.--gap="0.4rem">
+      <div class="stack skills">
         <label for="skills">"Skills"</label>
         <MultiSelect
           id="skills"

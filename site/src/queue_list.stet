@@ -7,16 +7,22 @@ import ./review
 import ./words
 
 pub view QueueList() {
+  task follow_the_card {
+    restart on review.position
+
+    if review.current is some(place) { Window.scroll_into_view("entry-{place.id}") }
+  }
+
   <section class="queue" aria-label="Waiting requests">
     <header class="row">
       <div>
         <h1>"{review.places.size} waiting"</h1>
-        <small class="muted">"Latest refused go first"</small>
+        <small class="muted">"Recently refused first"</small>
       </div>
       <request_form.AddButton class="small end"/>
     </header>
     <ol>
-      for place in review.places { <li><Entry place={place}/></li> }
+      for place in review.places { <li id="entry-{place.id}"><Entry place={place}/></li> }
     </ol>
   </section>
 }

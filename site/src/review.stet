@@ -88,12 +88,13 @@ pub fn pick_day(day: Day) {
 
 pub fn clear_pick() { @pick = none }
 
+// A request stays opened once it's decided, so that Undo returns to its card.
 pub fn approve() {
   (some(place), some(asking), some(span)) = copy (@current, @judged, @selection) else return
   if not @can_approve { return }
   name = copy desk.plan.asker(asking).profile.name
   desk.change("Approved {words.dates(span)} for {name}.", plan => _ = plan.approve(place.id, span))
-  go_to_front()
+  open(place.id)
 }
 
 pub fn decline() {
@@ -103,10 +104,5 @@ pub fn decline() {
     "Declined {words.dates(asking.asked)} for {name}.",
     plan => plan.decline(place.id, today),
   )
-  go_to_front()
-}
-
-fn go_to_front() {
-  @opened = none
-  @pick = none
+  open(place.id)
 }

@@ -58,3 +58,12 @@ test "two tabs can't give away the same place, or undo each other's work" {
   first.click("Approve all")
   expect second.is_disabled("Approve all") and second.is_disabled("Undo the last change")
 }
+
+test "a decision leads to the front of the queue, and Undo back to its card" {
+  tab = open_with(busy_shop())
+  tab.click(css(".entry", showing: "Di"))
+  tab.click("Decline")
+  expect tab.texts(css(".request h2")) == ["Ann"]
+  tab.click("Undo the last change")
+  expect tab.texts(css(".request h2")) == ["Di"]
+}
