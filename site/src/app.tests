@@ -1,4 +1,8 @@
 import test_tabs { css, open_tab }
+import ./fixtures { monday, span }
+import ./person { Profile }
+import ./plan { Plan }
+import ./rota { Need }
 import ./visits { busy_shop, open_with }
 
 with test_tabs
@@ -29,4 +33,27 @@ test "every screen fits a phone" {
 test "random use never breaks the page" {
   set_time_limit(120s)
   open_with(busy_shop()).run_random_steps(150)
+}
+
+test "a team of fifty with two hundred requests can be judged" {
+  set_time_limit(120s)
+  var plan = Plan.empty()
+  plan.set_needs(
+    [Need { skill: none, minimum: [38, 38, 38, 38, 38, 0, 0] }]
+      + List.filled_by(5, skill => Need { skill: "Skill {skill}", minimum: [7, 7, 7, 7, 7, 0, 0] })
+  )
+  people = List.filled_by(50, n => plan.add_person(Profile {
+    name: "Person {n}",
+    skills: ["Skill {n % 5}"],
+  }))
+
+  for n in 0..200 {
+    asked = span(n * 37 % 90, n * 37 % 90 + n % 15)
+    id = plan.add_request(people[n % 50], asked)
+    if n < 50 and not plan.approve(id, asked) { plan.decline(id, monday) }
+  }
+
+  tab = open_with(plan)
+  for key in ["j", "j", "d", "j", "j", "d", "j", "j", "d", "j"] { tab.press(key) }
+  expect tab.is_visible("147 waiting")
 }

@@ -21,7 +21,6 @@ view Judging(from: Day) {
     <div class="stack work">
       <Card/>
       <WallChart
-        key={from}
         rota={review.forecast.rota}
         bars={chart.bars(desk.plan).map(bar => highlight(bar))}
         from={from}

@@ -12,6 +12,13 @@ pub view WallChart(rota: Rota, bars: List<Bar>, from: Day, cover_title: Str) {
   var start = from
   live weeks = chart.weeks_shown(bars, @start)
 
+  // A `key` would do this too, but would rebuild thousands of cells for each card.
+  task follow_the_date {
+    restart on from
+
+    @start = from
+  }
+
   shown = @weeks else return
   has_earlier = bars.any(bar => bar.span.first < shown.first)
   has_later = bars.any(bar => bar.span.last > shown.last)

@@ -30,4 +30,6 @@ test "a long season is shown nine weeks at a time" {
   expect tab.texts(css(".chart h2")) == ["5 Jul – 5 Sep 2027"] and tab.is_disabled("Earlier weeks")
   tab.click("Later weeks")
   expect tab.texts(css(".chart h2")) == ["19 Jul – 19 Sep 2027"] and tab.is_disabled("Later weeks")
+  tab.click("Next request")
+  expect tab.texts(css(".chart h2")) == ["5 Jul – 5 Sep 2027"]
 }
