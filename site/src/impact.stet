@@ -32,6 +32,18 @@ pub fn shut_out(before: Plan, after: Plan) -> List<Int> {
   ids
 }
 
+// How many requests would be shut out by giving this one its best offer.
+pub fn shut_out_count(plan: Plan, id: Int) -> Int {
+  request = plan.requests[id]
+  span = match best_offer(plan.rota, request.who, request.asked) {
+    :whole => request.asked
+    :part(part) => part
+    :nothing => return 0
+  }
+
+  shut_out(plan, after_approving(plan, id, span)).size
+}
+
 // The pending requests that already fitted only in part, and would be left with even less.
 pub fn squeezed(before: Plan, after: Plan) -> List<Int> {
   var ids = List<Int>()

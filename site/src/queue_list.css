@@ -25,6 +25,8 @@ li { margin: 0; }
 .entry:hover { background: var(--secondary); }
 .entry[aria-current] { background: var(--card); box-shadow: inset 0 0 0 1.5px var(--primary); }
 .about { display: grid; flex: 1; min-width: 0; line-height: 1.3; overflow-wrap: anywhere; }
+.outlook { display: grid; justify-items: end; gap: 0.1rem; white-space: nowrap; }
+.outlook small { font-size: 0.72rem; }
 .refused { color: var(--primary-text); }
 
 /* On a narrow screen, the queue is a strip above the card. */

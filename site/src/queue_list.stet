@@ -1,5 +1,6 @@
 import avatar { Avatar }
 import ./desk
+import ./impact
 import ./offer { Offer, best_offer }
 import ./queue { Place }
 import ./request_form
@@ -30,6 +31,7 @@ pub view QueueList() {
 view Entry(place: Place) {
   request = desk.plan.requests.get(place.id) else return
   name = desk.plan.asker(request).profile.name
+  shut_out = impact.shut_out_count(desk.plan, place.id)
 
   <button
     class="plain entry"
@@ -44,7 +46,12 @@ view Entry(place: Place) {
         <small class="refused">"Refused {words.with_year(refusal.day)}"</small>
       }
     </span>
-    <OfferBadge offer={best_offer(desk.plan.rota, request.who, request.asked)}/>
+    <span class="outlook">
+      <OfferBadge offer={best_offer(desk.plan.rota, request.who, request.asked)}/>
+      <small class="muted">
+        if shut_out > 0 { "Shuts out {shut_out}" }
+      </small>
+    </span>
   </button>
 }
 

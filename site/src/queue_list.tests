@@ -1,4 +1,5 @@
 import test_tabs { css, open_tab }
+import ./visits { busy_shop, open_with }
 
 with test_tabs
 
@@ -8,4 +9,11 @@ test "a first visit lists the example's requests, with the most recently refused
   expect tab.texts(css(".entry strong"))[..5]
     == ["Priya Nair", "Priya Nair", "Aisha Khan", "Aisha Khan", "Leo Martin"]
   expect tab.texts(css(".entry .badge"))[..5] == ["Fits", "Fits", "Part fits", "Fits", "No room"]
+}
+
+test "each entry says how many requests its approval would shut out" {
+  tab = open_with(busy_shop())
+  expect tab.texts(css(".outlook small")) == ["Shuts out 2", "Shuts out 1", "Shuts out 1", ""]
+  tab.click("Decline")
+  expect tab.texts(css(".outlook small")) == ["", "", ""]
 }
