@@ -20,6 +20,12 @@ pub fn Plan.approve(edit self, id: Int, span: Span) -> Bool {
     }
   }
 
+  claim every who, member in before.people {
+    @rota.people.get(who) is some(now)
+      and now.profile == member.profile
+      and (who == @requests.get(id)?.who or identical(now, member))
+  }
+
   // The balance falls by the days that would have been worked, and is never overdrawn.
   claim if result {
     who = @requests[id].who
@@ -48,6 +54,8 @@ pub fn Plan.decline(edit self, id: Int, today: Day) {
 // Takes approved leave back. Each declined request that now fits returns to the queue.
 pub fn Plan.withdraw(edit self, id: Int) {
   spec was_approved = (old @requests).get(id)?.status is some(:approved(_))
+  claim @rota.needs == old @rota.needs and @rota.closed == old @rota.closed
+  claim every who, member in old @rota.people { @rota.people.get(who)?.profile == member.profile }
   claim if was_approved { @requests[id].status is :withdrawn } else { identical(self, old self) }
   claim if was_approved {
     every other, was in old @requests {

@@ -22,8 +22,15 @@ fn margin_for(rota: Rota, need: Need, day: Day) -> Margin {
   }
 }
 
+spec fn is_margin_of(rota: Rota, member: Person, span: Span, margin: Margin) -> Bool {
+  span.has(margin.day) and any need in rota.needs {
+    provides(rota, member, need, margin.day) and margin == margin_for(rota, need, margin.day)
+  }
+}
+
 // A margin for each kind of cover that the person provides, on each day of the span.
 fn margins(rota: Rota, member: Person, span: Span) -> List<Margin> {
+  claim every margin in result { is_margin_of(rota, member, span, margin) }
   claim every day in span.first..span.last + 1 {
     every need in rota.needs {
       if provides(rota, member, need, day) { result.has(margin_for(rota, need, day)) }
@@ -43,6 +50,7 @@ fn margins(rota: Rota, member: Person, span: Span) -> List<Margin> {
 // The day with the fewest people to spare, and the earliest if several tie. It's none if no cover
 // involves this person during the span.
 pub fn thinnest(rota: Rota, member: Person, span: Span) -> Margin? {
+  claim if result is some(margin) { is_margin_of(rota, member, span, margin) }
   claim every day in span.first..span.last + 1 {
     every need in rota.needs {
       if provides(rota, member, need, day) {
