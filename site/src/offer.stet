@@ -77,6 +77,7 @@ fn longest_part(rota: Rota, member: Person, asked: Span) -> Span? {
       best_length == 0
     }
 
+    // No part that has already ended beats the best, once it's cut down to the balance.
     invariant every other: Span {
       if asked.first <= other.first
           and other.last < day

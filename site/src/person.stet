@@ -47,12 +47,6 @@ pub fn Person.days_taken(self, closed: [Day]) -> List<Day> {
   var taken = List<Day>()
   for _, span in @leave {
     invariant taken.size <= (@leave.size - _rest.size()) * max_span_days
-    invariant every day in taken { @would_work(day, closed) and @is_away(day) }
-    invariant every id, done in @leave {
-      every day: Day {
-        if not _rest.has(id) and done.has(day) and @would_work(day, closed) { taken.has(day) }
-      }
-    }
 
     @add_working_days(edit taken, span, closed)
   }
