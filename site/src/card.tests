@@ -59,3 +59,14 @@ test "a small balance shortens the offer" {
     "The longest part that fits is 19–21 Jul (3 working days). The balance has only 3 days left.",
   ]
 }
+
+test "a request with no room shows who would be missing" {
+  tab = open_with(busy_shop())
+  tab.click("Approve all")
+  tab.click("Next request")
+  expect tab.texts(css(".verdict"))
+    == ["None of it fits. Whole team cover would fall short on Wed 7 Jul."]
+  expect tab.texts(css(".thinnest p")) == ["Wed 7 Jul", "Whole team: 2 in, 3 needed"]
+  expect tab.count(css(".figures > span")) == 3 and tab.count(css(".figures > .missing")) == 1
+  expect tab.attribute(css(".day"), "style") == "grid-column: 3;"
+}

@@ -67,3 +67,9 @@ test "a decision leads to the front of the queue, and Undo back to its card" {
   tab.click("Undo the last change")
   expect tab.texts(css(".request h2")) == ["Di"]
 }
+
+test "an empty queue adds up its decisions, and ignores the keys" {
+  tab = open_with(busy_shop())
+  for key in ["d", "d", "d", "a", "a", "d", "j"] { tab.press(key) }
+  expect tab.texts(css(".tally dd")) == ["0", "1", "3"]
+}

@@ -1,5 +1,5 @@
 import test_tabs { css }
-import ./fixtures { ann, span }
+import ./fixtures { ann, bo, book, span }
 import ./visits { busy_shop, open_with }
 
 with test_tabs
@@ -32,4 +32,21 @@ test "a long season is shown nine weeks at a time" {
   expect tab.texts(css(".chart h2")) == ["19 Jul – 19 Sep 2027"] and tab.is_disabled("Later weeks")
   tab.click("Next request")
   expect tab.texts(css(".chart h2")) == ["5 Jul – 5 Sep 2027"]
+}
+
+test "the chart labels its weeks, shades days off and marks the tight days" {
+  tab = open_with(busy_shop())
+  expect tab.texts(css(".week")) == ["5 Jul", "12 Jul", "19 Jul", "26 Jul"]
+  expect tab.count(css(".cell.off")) == 4 * (2 + 2 + 2 + 4)
+  expect tab.count(css(".spare.tight")) == 8 and tab.count(css(".spare.short")) == 0
+}
+
+test "the chart marks the days that a departure leaves short" {
+  var plan = busy_shop()
+  book(edit plan, ann, span(0, 4))
+  plan.remove_person(bo)
+  tab = open_with(plan)
+  tab.click("Absences")
+  expect tab.texts(css(".spare.short")) == List.filled(8, "-1")
+  expect tab.has_text(css("p.alert"), "Mon 5 Jul, Tue 6 Jul, Wed 7 Jul, Thu 8 Jul and 1 more.")
 }
