@@ -30,7 +30,7 @@ The rest were decided like this.
 - Someone with several skills counts toward each of them at once.
 - Leave is in whole days, patterns repeat weekly, and a request is at most 366 days long. There's one balance for each person, with no leave year.
 - A request that would overdraw a balance doesn't fit. A closed day needs no cover and costs no leave.
-- A part is one unbroken run of dates, and its length is its working days. Of equal parts, the earliest is offered.
+- A part is one unbroken run of dates, and its length is its working days. Of equal parts, the earliest is offered. The card won't approve a part that has no working days.
 - A request is *shut out* if it fits in full now and wouldn't afterward. The card also lists those that already fit only in part, and would lose more.
 - A decline counts as a refusal at once, and still does if the request is reopened. Shortening doesn't count. Requests that tie stay in the order in which they were entered.
 - A reply gives the reasons that hold now, which may not be those that held when it was decided.
@@ -43,10 +43,10 @@ The rest were decided like this.
 | The days that come off a balance are just the days of leave that the person would have worked, each once, even where approvals overlap. | person.stet |
 | An approval lowers the balance by exactly the working days that it adds, and never overdraws it. | decisions.stet |
 | Withdrawing approved leave returns every declined request that then fits to the queue, and changes no other request. | decisions.stet |
-| Any part of a pending request that fits can be approved. The leave that's counted is exactly what was approved, and lies within what was asked. | decisions.stet, plan.stet |
+| The rules accept any part of a pending request that fits. The leave that's counted is exactly what was approved, and lies within what was asked. | decisions.stet, plan.stet |
 | The part that's offered fits, and no part that fits has more working days. | offer.stet |
 | No day has fewer people to spare than the one that's called thinnest, in any required cover that the person is part of. | margin.stet |
-| The requests that are called shut out are just the pending ones that fit before and don't after. | impact.stet |
+| The requests that are called shut out are just the pending ones that fit before and don't after. That "after" is the plan with this approval made is only tested. | impact.stet |
 | The queue has every pending request and no other, in the order of each person's last refusal. No refusal on record is from a later day than that one. | queue.stet |
 
 The claims share their basic definitions with the code: a date's weekday, who would work on a day, who counts toward a cover, how many are in and are required, and what fits. Those are tested, by examples and against a separate slow model (model.tests).

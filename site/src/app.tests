@@ -1,4 +1,4 @@
-import test_tabs { css, open_tab }
+import test_tabs { css, open_tab, wait }
 import ./fixtures { monday, span }
 import ./person { Profile }
 import ./plan { Plan }
@@ -56,4 +56,8 @@ test "a team of fifty with two hundred requests can be judged" {
   tab = open_with(plan)
   for key in ["j", "j", "d", "j", "j", "d", "j", "j", "d", "j"] { tab.press(key) }
   expect tab.is_visible("147 waiting")
+  tab.click("Team")
+  tab.scroll_by(css("html"), 0.0, 5000.0)
+  wait(1s)
+  expect tab.is_visible("Person 49")
 }

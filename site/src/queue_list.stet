@@ -9,7 +9,7 @@ import ./words
 
 pub view QueueList() {
   task follow_the_card {
-    restart on review.position
+    restart on review.current
 
     if review.current is some(place) { Window.scroll_into_view("entry-{place.id}") }
   }

@@ -1,4 +1,4 @@
-import test_tabs { BrowserTab, css }
+import test_tabs { BrowserTab, css, open_tab }
 import ./visits { busy_shop, open_with }
 
 with test_tabs
@@ -51,4 +51,20 @@ test "a request can be deleted, and the queue's keys do nothing here" {
   tab.press("a")
   tab.click("Delete Di's 7 Jul")
   expect tab.texts(css(".outcome")) == ["Waiting", "Waiting", "Waiting"]
+}
+
+test "a place that another tab gives away while the question is open isn't given twice" {
+  tab = all_decided()
+  tab.click("Withdraw Ann's 5–9 Jul")
+  tab.click(css("dialog button", text: "Withdraw"))
+  tab.click("Reopen Ann's 5–9 Jul")
+  tab.click("Approve the rest of Bo's 8–13 Jul")
+
+  other = open_tab("/")
+  other.click(css(".entry", showing: "Ann"))
+  other.click("Approve all")
+
+  tab.click("Approve")
+  expect tab.is_visible("The plan changed in another tab, and that no longer fits.")
+  expect tab.texts(css(".outcome"))[2] == "Shortened to 12–13 Jul"
 }

@@ -1,0 +1,115 @@
+// What can be done to a request from its row in the table.
+import icons { Icon }
+import locale
+import widgets/dialog
+import widgets/toasts
+import ./desk
+import ./impact
+import ./request { Request }
+import ./request_form
+import ./review
+import ./screens
+import ./words
+
+fn describe(id: Int) -> Text {
+  request = desk.plan.requests[id]
+  "{desk.plan.asker(request).profile.name}'s {words.dates(request.asked)}"
+}
+
+action withdraw(id: Int) {
+  skip if running
+
+  leave = describe(id)
+  returning = impact.brought_back(desk.plan, id).map(other => describe(other))
+  detail = if returning.is_empty() {
+    "No declined request would fit as a result."
+  } else {
+    "That brings {locale.list(returning)} back to the queue."
+  }
+
+  if not await dialog.confirm("Withdraw {leave}?", detail: detail, accept: "Withdraw") { return }
+  count = impact.brought_back(desk.plan, id).size
+  news = if count > 0 { " {words.requests(count)} came back to the queue." } else { "" }
+  desk.change("Withdrew {leave}.{news}", plan => plan.withdraw(id))
+}
+
+action approve_rest(id: Int) {
+  skip if running
+
+  (leave, asked) = (describe(id), desk.plan.requests[id].asked)
+  after = impact.after_approving(desk.plan, id, asked)
+  losers = impact.shut_out(desk.plan, after).map(other => describe(other))
+  detail = "That would shut out {if losers.is_empty() { "nobody" } else { locale.list(losers) }}."
+  if not await dialog.confirm("Approve all of {leave}?", detail: detail, accept: "Approve") {
+    return
+  }
+
+  desk.change("Approved all of {leave}.", plan => _ = plan.approve(id, asked))
+  if desk.plan.requests.get(id)?.granted() != asked {
+    toasts.show("The plan changed in another tab, and that no longer fits.", kind: :error)
+  }
+}
+
+pub view RequestButtons(id: Int, request: Request) {
+  leave = describe(id)
+
+  <div class="row row-buttons">
+    <Decisions id={id} request={request} leave={leave}/>
+    if request.status is :pending {
+      <button
+        class="ghost icon small"
+        aria-label="Edit {leave}"
+        data-tip="Edit"
+        on.click={request_form.open(:amending(id))}
+      >
+        <Icon name={icons.pencil}/>
+      </button>
+    }
+    if request.status is not :approved(_) {
+      <button
+        class="ghost icon small"
+        aria-label="Delete {leave}"
+        data-tip="Delete"
+        on.click={
+          if event.click_count < 2 {
+            desk.change("Deleted {leave}.", plan => plan.delete_request(id))
+          }
+        }
+      >
+        <Icon name={icons.trash_2}/>
+      </button>
+    }
+  </div>
+}
+
+view Decisions(id: Int, request: Request, leave: Str) {
+  match request.status {
+    :pending => <button
+      class="small"
+      aria-label="Judge {leave}"
+      on.click={
+        review.open(id)
+        screens.show(:queue)
+      }
+    >
+      "Judge"
+    </button>
+    :approved(span) => {
+      <button class="small" aria-label="Withdraw {leave}" on.click={withdraw(id)}>
+        "Withdraw"
+      </button>
+      if span != request.asked and desk.plan.rota.fits(request.who, request.asked) {
+        <button class="small" aria-label="Approve the rest of {leave}" on.click={approve_rest(id)}>
+          "Approve the rest"
+        </button>
+      }
+    }
+    :declined | :withdrawn => <button
+      class="small"
+      aria-label="Reopen {leave}"
+      on.click={desk.change("Reopened {leave}.", plan => plan.reopen(id))}
+    >
+      "Reopen"
+    </button>
+  }
+}
