@@ -9,8 +9,13 @@ pub fn Plan.approve(edit self, id: Int, span: Span) -> Bool {
     == ((old @requests).get(id) is some(asking)
       and asking.is_open_to(span)
       and before.fits(asking.who, span))
-  claim if result { @requests[id].status == :approved(span) } else { identical(self, old self) }
-  claim every other, kept in old @requests { other == id or @requests.get(other) == kept }
+  claim if result {
+    @requests.get(id) == Request { ..(old @requests)[id], status: :approved(span) }
+  } else {
+    identical(self, old self)
+  }
+
+  claim agree_except(@requests, old @requests, id)
 
   // No day falls below its required cover, and one that was already short gets no worse.
   claim @rota.needs == before.needs and @rota.closed == before.closed
@@ -41,8 +46,20 @@ pub fn Plan.approve(edit self, id: Int, span: Span) -> Bool {
   true
 }
 
+// Declining records a refusal, which is later in its day than any that's been recorded.
 pub fn Plan.decline(edit self, id: Int, today: Day) {
   claim identical(@rota, old @rota)
+  claim agree_except(@requests, old @requests, id)
+  claim if (old @requests).get(id) is some(was) and was.status is :pending {
+    @requests.get(id)?.refusal is some(latest)
+      and @requests[id] == Request { ..was, status: :declined, refusal: latest }
+      and latest.day == today
+      and every _, other in old @requests {
+        if other.refusal is some(earlier) { earlier.turn < latest.turn }
+      }
+  } else {
+    identical(self, old self)
+  }
 
   request = @requests.get(id) else return
   if request.status is not :pending { return }
@@ -56,7 +73,13 @@ pub fn Plan.withdraw(edit self, id: Int) {
   spec was_approved = (old @requests).get(id)?.status is some(:approved(_))
   claim @rota.needs == old @rota.needs and @rota.closed == old @rota.closed
   claim every who, member in old @rota.people { @rota.people.get(who)?.profile == member.profile }
-  claim if was_approved { @requests[id].status is :withdrawn } else { identical(self, old self) }
+  claim if was_approved {
+    @requests.get(id) == Request { ..(old @requests)[id], status: :withdrawn }
+  } else {
+    identical(self, old self)
+  }
+
+  claim every other, _ in @requests { (old @requests).has(other) }
   claim if was_approved {
     every other, was in old @requests {
       comes_back = was.status is :declined and @rota.fits(was.who, was.asked)
@@ -88,9 +111,16 @@ fn bring_back(edit requests: Map<Int, Request>, rota: Rota) {
   }
 }
 
-// Puts a declined or withdrawn request back in the queue, whether or not it fits.
+// Puts a declined or withdrawn request back in the queue, whether or not it fits. Its refusal
+// stays.
 pub fn Plan.reopen(edit self, id: Int) {
   claim identical(@rota, old @rota)
+  claim agree_except(@requests, old @requests, id)
+  claim if (old @requests).get(id) is some(was) and was.status is :declined | :withdrawn {
+    @requests.get(id) == Request { ..was, status: :pending }
+  } else {
+    identical(self, old self)
+  }
 
   if @requests.get(id)?.status is some(:declined | :withdrawn) { @requests[id].status = :pending }
 }

@@ -27,6 +27,9 @@ pub type Plan {
   }
   claim every id, _ in @requests { id < @next_number }
   claim every who, _ in @rota.people { who < @next_number }
+  claim every _, request in @requests {
+    if request.refusal is some(refusal) { refusal.turn < @next_number }
+  }
 
 // No field has a default, or any JSON object at all would open as an empty plan.
 pub Plan is Json
@@ -74,8 +77,18 @@ pub fn Plan.set_closed(edit self, day: Day, is_closed: Bool) {
   if is_closed { @rota.closed.push(day) }
 }
 
+// Whether every request but this one is the same in both, with none added and none missing.
+spec fn agree_except(after: Map<Int, Request>, before: Map<Int, Request>, id: Int) -> Bool {
+  every other: Int { other == id or after.get(other) == before.get(other) }
+}
+
+// A later request has a higher id.
 pub fn Plan.add_request(edit self, who: Int, asked: Span, note: Str = "") -> ignorable Int {
   require @rota.people.has(who)
+  claim identical(@rota, old @rota)
+  claim agree_except(@requests, old @requests, result)
+  claim @requests.get(result) == Request { who, asked, note, status: :pending, refusal: none }
+  claim every earlier, _ in old @requests { earlier < result }
 
   id = @next_number
   @next_number += 1
@@ -86,6 +99,12 @@ pub fn Plan.add_request(edit self, who: Int, asked: Span, note: Str = "") -> ign
 // Only a request that's still pending can be corrected.
 pub fn Plan.amend_request(edit self, id: Int, asked: Span, note: Str) {
   claim identical(@rota, old @rota)
+  claim agree_except(@requests, old @requests, id)
+  claim if (old @requests).get(id) is some(was) and was.status is :pending {
+    @requests.get(id) == Request { ..was, asked, note }
+  } else {
+    identical(self, old self)
+  }
 
   request = @requests.get(id) else return
   if request.status is :pending { @requests[id] = Request { ..request, asked, note } }
@@ -93,7 +112,10 @@ pub fn Plan.amend_request(edit self, id: Int, asked: Span, note: Str) {
 
 // Approved leave has to be withdrawn first, so that the requests it kept out come back.
 pub fn Plan.delete_request(edit self, id: Int) {
+  spec was = (old @requests).get(id)
   claim identical(@rota, old @rota)
+  claim agree_except(@requests, old @requests, id)
+  claim @requests.get(id) == if was?.status is some(:approved(_)) { was } else { none }
 
   @requests.retain((other, request) => other != id or request.status is :approved(_))
 }

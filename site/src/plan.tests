@@ -50,6 +50,30 @@ test "a day that two approvals share stays off when one is withdrawn" {
   expect plan.rota.people[ann].days_taken([]) == [monday + 2, monday + 3, monday + 4]
 }
 
+test "a refusal stays through whatever becomes of its request" {
+  var plan = shop_plan()
+  id = plan.add_request(ann, span(0, 4))
+  plan.decline(id, monday - 30)
+  plan.reopen(id)
+  expect plan.requests[id].refusal?.day == monday - 30
+  plan.amend_request(id, span(7, 8), "Later")
+  expect plan.requests[id].refusal?.day == monday - 30
+  expect plan.approve(id, span(7, 8))
+  plan.withdraw(id)
+  expect plan.requests[id].refusal?.day == monday - 30
+}
+
+test "approved leave can't be declined, reopened, corrected or deleted" {
+  var plan = shop_plan()
+  id = book(edit plan, ann, span(0, 4))
+  before = copy plan
+  plan.decline(id, monday)
+  plan.reopen(id)
+  plan.amend_request(id, span(7, 8), "Later")
+  plan.delete_request(id)
+  expect plan == before
+}
+
 test "a saved plan reads back, unless its leave and its requests disagree" {
   var plan = shop_plan()
   book(edit plan, ann, span(0, 2))
