@@ -38,7 +38,20 @@ pub fn Plan.empty() -> Plan { Plan { rota: Rota {}, requests: Map(), next_number
 
 pub fn Plan.asker(self, request: Request) -> read Person { @rota.people[request.who] }
 
+// Whether every entry but this one is the same in both, with none added and none missing.
+spec fn agree_except<T: Equal>(after: Map<Int, T>, before: Map<Int, T>, id: Int) -> Bool {
+  every other: Int { other == id or after.get(other) == before.get(other) }
+}
+
+spec fn has_same_cover(after: Rota, before: Rota) -> Bool {
+  after.needs == before.needs and after.closed == before.closed
+}
+
 pub fn Plan.add_person(edit self, profile: Profile) -> ignorable Int {
+  claim identical(@requests, old @requests) and has_same_cover(@rota, old @rota)
+  claim agree_except(@rota.people, old @rota.people, result)
+  claim not (old @rota.people).has(result) and @rota.people.get(result) == Person { profile }
+
   who = @next_number
   @next_number += 1
   @rota.people[who] = Person { profile }
@@ -46,13 +59,26 @@ pub fn Plan.add_person(edit self, profile: Profile) -> ignorable Int {
 }
 
 pub fn Plan.set_profile(edit self, who: Int, profile: Profile) {
-  claim identical(@requests, old @requests)
+  claim identical(@requests, old @requests) and has_same_cover(@rota, old @rota)
+  claim agree_except(@rota.people, old @rota.people, who)
+  claim if (old @rota.people).get(who) is some(was) {
+    @rota.people.get(who) == Person { ..was, profile }
+  } else {
+    identical(self, old self)
+  }
 
   if @rota.people.has(who) { @rota.people[who].profile = profile }
 }
 
 // Their requests go with them.
 pub fn Plan.remove_person(edit self, who: Int) {
+  claim has_same_cover(@rota, old @rota)
+  claim agree_except(@rota.people, old @rota.people, who) and not @rota.people.has(who)
+  claim every id: Int {
+    was = (old @requests).get(id)
+    @requests.get(id) == if was?.who == who { none } else { was }
+  }
+
   @rota.people.retain((other, _) => other != who)
   @requests.retain((_, request) => request.who != who)
 }
@@ -61,6 +87,18 @@ pub fn Plan.set_needs(edit self, needs: [Need]) { @rota.needs = needs }
 
 // A need whose minimums are all zero is dropped, so that a skill nobody has any more can go.
 pub fn Plan.set_minimum(edit self, skill: Text?, weekday: Weekday, count: Headcount) {
+  claim identical(@requests, old @requests)
+  claim identical(@rota, Rota { ..old @rota, needs: @rota.needs })
+  claim if (old @rota.needs).all_distinct(need => need.skill) {
+    @rota.needs.all_distinct(need => need.skill) and every kind: Text? {
+      every day: Weekday {
+        was = (old @rota).need_for(kind).minimum[day]
+        @rota.need_for(kind).minimum[day]
+          == if kind == skill and day == weekday { count } else { was }
+      }
+    }
+  }
+
   var need = @rota.need_for(skill)
   need.minimum[weekday] = count
   if @rota.needs.find_where(other => other.skill == skill) is some(at) {
@@ -73,13 +111,14 @@ pub fn Plan.set_minimum(edit self, skill: Text?, weekday: Weekday, count: Headco
 }
 
 pub fn Plan.set_closed(edit self, day: Day, is_closed: Bool) {
+  claim identical(@requests, old @requests)
+  claim identical(@rota, Rota { ..old @rota, closed: @rota.closed })
+  claim every other: Day {
+    @rota.closed.has(other) == if other == day { is_closed } else { (old @rota.closed).has(other) }
+  }
+
   @rota.closed.retain(other => other != day)
   if is_closed { @rota.closed.push(day) }
-}
-
-// Whether every request but this one is the same in both, with none added and none missing.
-spec fn agree_except(after: Map<Int, Request>, before: Map<Int, Request>, id: Int) -> Bool {
-  every other: Int { other == id or after.get(other) == before.get(other) }
 }
 
 // A later request has a higher id.
