@@ -2,16 +2,19 @@
 import ./plan { Plan }
 import ./request { Refusal }
 
-// The latest of a person's declined requests, and of the earlier refusal that's in their profile.
-pub fn last_refusal(plan: Plan, who: Int) -> Refusal? {
-  claim every _, request in plan.requests {
-    if request.who == who and request.refusal is some(refusal) {
-      result is some(last) and last.day >= refusal.day
-    }
-  }
+// A person's record has the refusal of each request of theirs, and any that's in their profile.
+spec fn is_on_record(plan: Plan, who: Int, refusal: Refusal) -> Bool {
+  (plan.rota.people.get(who)?.profile.last_refused == refusal.day and refusal.turn == 0)
+    or any _, request in plan.requests { request.who == who and request.refusal == refusal }
+}
 
-  claim if plan.rota.people.get(who)?.profile.last_refused is some(day) {
-    result is some(last) and last.day >= day
+// The latest refusal on a person's record, or none if they have never been refused.
+pub fn last_refusal(plan: Plan, who: Int) -> Refusal? {
+  claim if result is some(last) { is_on_record(plan, who, last) }
+  claim every refusal: Refusal {
+    if is_on_record(plan, who, refusal) {
+      result is some(last) and (last.day, last.turn) >= (refusal.day, refusal.turn)
+    }
   }
 
   var refusals = List<Refusal>()
@@ -20,6 +23,7 @@ pub fn last_refusal(plan: Plan, who: Int) -> Refusal? {
   }
 
   for _, request in plan.requests {
+    invariant every found in refusals { is_on_record(plan, who, found) }
     invariant every id, done in plan.requests {
       if not _rest.has(id) and done.who == who and done.refusal is some(seen) { refusals.has(seen) }
     }
@@ -33,8 +37,8 @@ pub fn last_refusal(plan: Plan, who: Int) -> Refusal? {
 // A pending request, and when the person who made it was last refused.
 pub data Place { key id: Int, refusal: Refusal? }
 
-// People who were refused most recently come first, and those who never were come last. The sort is
-// stable, so requests that tie stay in the order in which they were entered.
+// People who were refused most recently come first, and those who never were come last. Requests
+// that tie go by their ids, which is the order in which they were entered.
 pub fn queue(plan: Plan) -> List<Place> {
   claim every id, request in plan.requests {
     if request.status is :pending {
@@ -42,6 +46,7 @@ pub fn queue(plan: Plan) -> List<Place> {
     }
   }
 
+  claim result.all_distinct(place => place.id)
   claim every place in result { plan.requests.get(place.id)?.status is some(:pending) }
   claim every place in result {
     place.refusal == last_refusal(plan, plan.requests[place.id].who)
@@ -53,16 +58,28 @@ pub fn queue(plan: Plan) -> List<Place> {
     }
   }
 
+  claim every at in 1..result.size {
+    if result[at - 1].refusal == result[at].refusal { result[at - 1].id < result[at].id }
+  }
+
   var places = List<Place>()
   for id, request in plan.requests {
+    invariant places.all_distinct(place => place.id)
+    invariant every place in places {
+      not _rest.has(place.id)
+        and plan.requests.get(place.id) is some(waiting)
+        and waiting.status is :pending
+        and place.refusal == last_refusal(plan, waiting.who)
+    }
+
     if request.status is :pending {
       places.push(Place { id, refusal: last_refusal(plan, request.who) })
     }
   }
 
   places.sorted_by(place => if place.refusal is some(refusal) {
-    (0, -refusal.day, -refusal.turn)
+    (0, -refusal.day, -refusal.turn, place.id)
   } else {
-    (1, 0, 0)
+    (1, 0, 0, place.id)
   })
 }

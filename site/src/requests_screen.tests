@@ -45,6 +45,21 @@ test "the rest of a shortened request can be approved once there's room" {
   expect tab.texts(css(".outcome")) == ["Waiting", "Waiting", "Approved", "Declined"]
 }
 
+test "a declined request that's reopened and corrected goes to the front of the queue" {
+  tab = open_with(busy_shop())
+  tab.click(css(".entry", showing: "Di"))
+  tab.click("Decline")
+  tab.click("Requests")
+  tab.click("Reopen Di's 7 Jul")
+  tab.click("Edit Di's 7 Jul")
+  tab.type("Last day", "2027-07-08")
+  tab.click("Save")
+  tab.click("Queue")
+  expect tab.texts(css(".entry strong")) == ["Di", "Ann", "Bo", "Cy"]
+  expect tab.texts(css(".entry .dates"))[0] == "7–8 Jul"
+  expect tab.texts(css(".refused")) == ["Refused 1 Mar 2027"]
+}
+
 test "a request can be deleted, and the queue's keys do nothing here" {
   tab = open_with(busy_shop())
   tab.click("Requests")
