@@ -2,33 +2,34 @@
 // as one may be if another tab has just decided it.
 part of plan
 
+// Whether `span` can be approved for this request now.
+pub spec fn Plan.allows(self, id: Int, span: Span) -> Bool {
+  @requests.get(id) is some(asking) and asking.is_open_to(span) and @rota.fits(asking.who, span)
+}
+
+// Whether this plan is `before` with that one approval made, and nothing else changed.
+pub spec fn Plan.is_approval_of(self, before: Plan, id: Int, span: Span) -> Bool {
+  before.requests.get(id) is some(was)
+    and @requests.get(id) == Request { ..was, status: :approved(span) }
+    and agree_except(@requests, before.requests, id)
+    and has_same_cover(@rota, before.rota)
+    and agree_except(@rota.people, before.rota.people, was.who)
+    and @asker(was).profile == before.asker(was).profile
+    and @asker(was).leave.get(id) == span
+    and agree_except(@asker(was).leave, before.asker(was).leave, id)
+}
+
 // Approves `span`, which is all of the request or a part of it. Returns false if it doesn't fit.
 pub fn Plan.approve(edit self, id: Int, span: Span) -> Bool {
   spec before = old @rota
-  claim result
-    == ((old @requests).get(id) is some(asking)
-      and asking.is_open_to(span)
-      and before.fits(asking.who, span))
-  claim if result {
-    @requests.get(id) == Request { ..(old @requests)[id], status: :approved(span) }
-  } else {
-    identical(self, old self)
-  }
-
-  claim agree_except(@requests, old @requests, id)
+  claim result == (old self).allows(id, span)
+  claim if result { @is_approval_of(old self, id, span) } else { identical(self, old self) }
 
   // No day falls below its required cover, and one that was already short gets no worse.
-  claim @rota.needs == before.needs and @rota.closed == before.closed
   claim every need in @rota.needs {
     every day: Day {
       @rota.present(need, day) >= min(@rota.required(need, day), before.present(need, day))
     }
-  }
-
-  claim every who, member in before.people {
-    @rota.people.get(who) is some(now)
-      and now.profile == member.profile
-      and (who == @requests.get(id)?.who or identical(now, member))
   }
 
   // The balance falls by the days that would have been worked, and is never overdrawn.
@@ -71,7 +72,7 @@ pub fn Plan.decline(edit self, id: Int, today: Day) {
 // Takes approved leave back. Each declined request that now fits returns to the queue.
 pub fn Plan.withdraw(edit self, id: Int) {
   spec was_approved = (old @requests).get(id)?.status is some(:approved(_))
-  claim @rota.needs == old @rota.needs and @rota.closed == old @rota.closed
+  claim has_same_cover(@rota, old @rota)
   claim every who, member in old @rota.people { @rota.people.get(who)?.profile == member.profile }
   claim if was_approved {
     @requests.get(id) == Request { ..(old @requests)[id], status: :withdrawn }

@@ -6,8 +6,16 @@ import ./plan { Plan }
 import ./request { Request }
 import ./rota { Rota }
 
+part proofs/losses
+
 // This is the same plan if the approval wouldn't be allowed.
 pub fn after_approving(plan: Plan, id: Int, span: Span) -> Plan {
+  claim if plan.allows(id, span) {
+    result.is_approval_of(plan, id, span)
+  } else {
+    identical(result, plan)
+  }
+
   var after = copy plan
   _ = after.approve(id, span)
   after
@@ -23,6 +31,8 @@ pub fn shut_out(before: Plan, after: Plan) -> List<Int> {
         and not after.rota.fits(other.who, other.asked))
   }
 
+  claim result.all_distinct(id => id)
+
   var ids = List<Int>()
   for id, other in after.requests {
     if other.status is not :pending or after.rota.fits(other.who, other.asked) { continue }
@@ -32,8 +42,34 @@ pub fn shut_out(before: Plan, after: Plan) -> List<Int> {
   ids
 }
 
+// Whether another waiting request could be approved in full now, but not after this approval.
+spec fn loses_out(plan: Plan, id: Int, span: Span, other: Int) -> Bool {
+  other != id
+    and plan.requests.get(other) is some(waiting)
+    and waiting.status is :pending
+    and plan.allows(other, waiting.asked)
+    and not after_approving(plan, id, span).allows(other, waiting.asked)
+}
+
+// Nobody loses their leave without a warning, and no warning is a false alarm.
+pub proof fn warns_of_every_loss(plan: Plan, id: Int, span: Span, other: Int) {
+  claim shut_out(plan, after_approving(plan, id, span)).has(other)
+    == loses_out(plan, id, span, other)
+}
+
+spec fn loss_count(plan: Plan, id: Int, span: Span) -> Int {
+  plan.requests.keys().count(other => loses_out(plan, id, span, other))
+}
+
 // How many requests would be shut out by giving this one its best offer.
 pub fn shut_out_count(plan: Plan, id: Int) -> Int {
+  spec asking = plan.requests[id]
+  claim result == match best_offer(plan.rota, asking.who, asking.asked) {
+    :whole => loss_count(plan, id, asking.asked)
+    :part(part) => loss_count(plan, id, part)
+    :nothing => 0
+  }
+
   request = plan.requests[id]
   span = match best_offer(plan.rota, request.who, request.asked) {
     :whole => request.asked
@@ -41,11 +77,21 @@ pub fn shut_out_count(plan: Plan, id: Int) -> Int {
     :nothing => return 0
   }
 
-  shut_out(plan, after_approving(plan, id, span)).size
+  listed = shut_out(plan, after_approving(plan, id, span))
+  proof counts_each_loss_once(plan, id, span, listed)
+  listed.size
 }
 
 // The pending requests that already fitted only in part, and would be left with even less.
 pub fn squeezed(before: Plan, after: Plan) -> List<Int> {
+  claim every id: Int {
+    result.has(id)
+      == (after.requests.get(id) is some(other)
+        and other.status is :pending
+        and not before.rota.fits(other.who, other.asked)
+        and days_on_offer(after.rota, other) < days_on_offer(before.rota, other))
+  }
+
   var ids = List<Int>()
   for id, other in after.requests {
     if other.status is not :pending or before.rota.fits(other.who, other.asked) { continue }

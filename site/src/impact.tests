@@ -18,6 +18,15 @@ test "an approval can use up the balance that the same person's other request ne
   expect shut_out(plan, after_approving(plan, id, span(0, 1))) == [later]
 }
 
+test "the count is for the part on offer, and is zero if there's none" {
+  var plan = shop_plan()
+  book(edit plan, ann, span(0, 0))
+  (partial, hopeless) = (plan.add_request(bo, span(0, 4)), plan.add_request(bo, span(0, 0)))
+  for who in [ann, di] { plan.add_request(who, span(2, 2)) }
+  expect shut_out_count(plan, partial) == 2 and shut_out_count(plan, hopeless) == 0
+  expect after_approving(plan, partial, span(0, 4)) == plan
+}
+
 test "a request that already didn't fit is squeezed, and not shut out" {
   var plan = shop_plan()
   book(edit plan, ann, span(0, 0))
