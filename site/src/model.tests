@@ -87,6 +87,22 @@ fn most_days(plan: Plan, who: Int, asked: Span) -> Int {
   most
 }
 
+// Each time away, as its first and last days, the day back and the days missed.
+fn times_away(plan: Plan, who: Int) -> List<(Day, Day, Day, Int)> {
+  var found = List<(Day, Day, Day, Int)>(), missed = List<Day>()
+  for day in monday..monday + 21 {
+    if not works(plan, who, day) { continue }
+    if is_off(approved(plan), who, day) {
+      missed.push(day)
+    } else if missed.last() is some(last) {
+      found.push((missed[0], last, day, missed.size))
+      missed.clear()
+    }
+  }
+
+  found
+}
+
 fn play(edit plan: Plan, step: Step) {
   ids = plan.requests.keys()
   match step {
@@ -119,7 +135,9 @@ test "the rules agree with the model after any session" (steps: List<Step>) {
     (who, asked, member) = (request.who, request.asked, plan.asker(request))
     used = days_used(plan, approved(plan), who)
     expect member.balance(plan.rota.closed) == member.profile.allowance - used
-    expect absences.list(plan.rota).filter(it => it.who == who).sum(it => it.days) == used
+    listed = absences.list(plan.rota).filter(it => it.who == who)
+    expect listed.sum(it => it.days) == used
+    expect listed.map(it => (it.first, it.last, it.back, it.days)) == times_away(plan, who)
     expect plan.rota.fits(who, asked) == (days_given(plan, who, asked) is not none)
     expect impact.days_on_offer(plan.rota, request) == most_days(plan, who, asked)
     expect margin.thinnest(plan.rota, member, asked)?.spare() == least_spare(plan, who, asked)

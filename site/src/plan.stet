@@ -40,7 +40,9 @@ pub fn Plan.asker(self, request: Request) -> read Person { @rota.people[request.
 
 // Whether every entry but this one is the same in both, with none added and none missing.
 spec fn agree_except<T: Equal>(after: Map<Int, T>, before: Map<Int, T>, id: Int) -> Bool {
-  every other: Int { other == id or identical(after.get(other), before.get(other)) }
+  every other: Int {
+    other == id or identical(after.get(other), before.get(other))
+  }
 }
 
 spec fn has_same_cover(after: Rota, before: Rota) -> Bool {
