@@ -67,6 +67,16 @@ pub fn thinnest(rota: Rota, member: Person, span: Span) -> Margin? {
 pub type Obstacle = cover(Margin) | balance(days_left: Int)
 
 pub fn obstacles(rota: Rota, member: Person, span: Span) -> List<Obstacle> {
+  spec balance = max(member.balance(rota.closed), 0)
+  claim every left: Int {
+    result.has(:balance(left)) == (left == balance and member.cost(span, rota.closed) > balance)
+  }
+
+  claim every margin: Margin {
+    result.has(:cover(margin))
+      == (thinnest(rota, member, span) == margin and margin.left < margin.required)
+  }
+
   var found = List<Obstacle>()
   if thinnest(rota, member, span) is some(margin) and margin.spare() < 0 {
     found.push(:cover(margin))
@@ -75,6 +85,12 @@ pub fn obstacles(rota: Rota, member: Person, span: Span) -> List<Obstacle> {
   days_left = rota.days_left(member)
   if member.cost(span, rota.closed) > days_left { found.push(:balance(days_left)) }
   found
+}
+
+// Nobody is given a reason against leave that fits, or left without one if it doesn't.
+pub proof fn explains_every_misfit(rota: Rota, who: Int, span: Span) {
+  require rota.people.has(who)
+  claim obstacles(rota, rota.people[who], span).is_empty() == rota.fits(who, span)
 }
 
 // The days on which someone's leave adds to a shortage. An approval can't cause one, but a later

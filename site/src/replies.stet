@@ -10,6 +10,23 @@ pub fn Reply.message(self) -> Text { @paragraphs.join("\n\n") }
 
 // There's no reply for someone until one of their requests has been decided.
 pub fn drafts(plan: Plan) -> List<Reply> {
+  claim every who, _ in plan.rota.people {
+    is_answered = any _, request in plan.requests {
+      request.who == who and request.status is not :pending
+    }
+
+    is_answered == any reply in result { reply.who == who }
+  }
+
+  // Each reply goes to its own person, and ends with their real balance.
+  claim result.all_distinct(reply => reply.who)
+  claim every reply in result {
+    plan.rota.people.get(reply.who) is some(member)
+      and reply.name == member.profile.name
+      and reply.paragraphs.last()
+        == state_balance(member.days_taken(plan.rota.closed).size, member.balance(plan.rota.closed))
+  }
+
   var replies = List<Reply>()
   for who, member in plan.rota.people {
     theirs = plan.requests.values().filter(request => request.who == who)
@@ -21,18 +38,16 @@ pub fn drafts(plan: Plan) -> List<Reply> {
     }
 
     (used, left) = (member.days_taken(plan.rota.closed).size, member.balance(plan.rota.closed))
-    paragraphs.push(
-      if used == 0 {
-        "Your balance is still {words.days(left)}."
-      } else {
-        "In all, that takes {words.days(used)} off your balance, and leaves {left}."
-      }
-    )
-
+    paragraphs.push(state_balance(used, left))
     replies.push(Reply { who, name: member.profile.name, paragraphs })
   }
 
   replies
+}
+
+fn state_balance(used: Int, left: Int) -> Text {
+  if used == 0 { return "Your balance is still {words.days(left)}." }
+  "In all, that takes {words.days(used)} off your balance, and leaves {left}."
 }
 
 // The reasons come from the plan as it is now, so a draft never gives one that's no longer true.

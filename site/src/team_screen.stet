@@ -26,6 +26,9 @@ const columns = [
 ]
 
 fn line_for(plan: Plan, who: Int, member: Person) -> Line {
+  claim result.taken == member.days_taken(plan.rota.closed).size
+  claim result.taken + result.left == member.profile.allowance
+
   Line {
     who,
     name: member.profile.name,
