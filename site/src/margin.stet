@@ -1,5 +1,5 @@
 // How close someone's leave would bring each day to its minimum cover.
-import ./days { Day, Span }
+import ./days { Day, Span, weekday }
 import ./person { Person }
 import ./rota { Need, Rota }
 
@@ -93,12 +93,35 @@ pub proof fn explains_every_misfit(rota: Rota, who: Int, span: Span) {
   claim obstacles(rota, rota.people[who], span).is_empty() == rota.fits(who, span)
 }
 
+// Whether the person is on leave from some cover that's below its minimum on this day.
+spec fn leaves_short(rota: Rota, member: Person, day: Day) -> Bool {
+  member.would_work(day, rota.closed) and member.is_away(day) and any need in rota.needs {
+    need.counts(member) and rota.present(need, day) < need.minimum[weekday(day)]
+  }
+}
+
 // The days on which someone's leave adds to a shortage. An approval can't cause one, but a later
 // change to the team or to the minimums can.
 pub fn short_days(rota: Rota) -> List<Day> {
+  claim every day: Day {
+    result.has(day) == any _, member in rota.people { leaves_short(rota, member, day) }
+  }
+
   var short = List<Day>()
   for _, member in rota.people {
-    for day in member.days_taken(rota.closed) {
+    invariant every day: Day {
+      short.has(day)
+        == any who, done in rota.people { not _rest.has(who) and leaves_short(rota, done, day) }
+    }
+
+    spec earlier = short
+    taken = member.days_taken(rota.closed)
+    for at, day in taken {
+      invariant every other: Day {
+        short.has(other)
+          == (earlier.has(other) or (taken[..at].has(other) and leaves_short(rota, member, other)))
+      }
+
       is_missed = rota.needs.any(
         need => need.counts(member) and rota.present(need, day) < rota.required(need, day)
       )

@@ -19,6 +19,9 @@ pub fn best_offer(rota: Rota, who: Int, asked: Span) -> Offer {
     }
   }
 
+  // A part is never an empty gesture, and isn't padded with days that are off anyway.
+  claim if result is :part(part) { ends_on_duty(rota, member, part) }
+
   if rota.fits(who, asked) { return :whole }
   :part(longest_part(rota, rota.people[who], asked) else return :nothing)
 }
@@ -28,6 +31,11 @@ spec fn is_spared(rota: Rota, member: Person, from: Int, to: Int) -> Bool {
   every day: Day {
     if from <= day < to { not rota.depends_on(member, day) }
   }
+}
+
+// Whether the person would otherwise be at work on both the first and the last day.
+spec fn ends_on_duty(rota: Rota, member: Person, part: Span) -> Bool {
+  member.is_on_duty(part.first, rota.closed) and member.is_on_duty(part.last, rota.closed)
 }
 
 // A part's length is its working days, so a bare weekend is never offered. Of two parts that are
@@ -40,6 +48,7 @@ fn longest_part(rota: Rota, member: Person, asked: Span) -> Span? {
   }
 
   claim length <= rota.days_left(member)
+  claim if result is some(part) { ends_on_duty(rota, member, part) }
   claim if result is some(part) {
     asked.contains(part) and is_spared(rota, member, part.first, part.last + 1)
   }
@@ -57,8 +66,10 @@ fn longest_part(rota: Rota, member: Person, asked: Span) -> Span? {
   for day in asked.first..asked.last + 1 {
     // The run is the longest stretch that ends here, and the best is the longest so far.
     invariant 0 <= min(run_length, days_left) <= best_length <= days_left
+    invariant if best is some(part) { ends_on_duty(rota, member, part) }
     invariant if run_length > 0 {
       asked.first <= run_start < day
+        and member.is_on_duty(run_start, rota.closed)
         and is_spared(rota, member, run_start, day)
         and run_length == member.duty_count(run_start, day, rota.closed)
     }

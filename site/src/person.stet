@@ -40,6 +40,9 @@ pub fn Person.days_taken(self, closed: [Day]) -> List<Day> {
     result.has(day) == (@would_work(day, closed) and @is_away(day))
   }
 
+  // Nobody pays for a public holiday, or for a weekday that they never work.
+  claim every day in result { not closed.has(day) and @profile.pattern[weekday(day)] }
+
   claim result.all_distinct(day => day)
   claim never panics
   claim terminates

@@ -46,6 +46,19 @@ fn count_on_duty(people: Map<Int, Person>, need: Need, day: Day, closed: [Day]) 
   people.count((_, member) => need.counts(member) and member.is_on_duty(day, closed))
 }
 
+// The claims about cover rely on `present` and `required`, so this says what those are in terms of
+// what was entered, without the helpers that the code uses.
+pub proof fn cover_is_as_entered(rota: Rota, need: Need, day: Day) {
+  spec heads = rota.people.count((_, member) => {
+    is_able = if need.skill is some(skill) { member.profile.skills.has(skill) } else { true }
+    has_leave = any _, span in member.leave { span.first <= day <= span.last }
+    is_able and member.profile.pattern[weekday(day)] and not has_leave
+  })
+
+  claim (rota.present(need, day), rota.required(need, day))
+    == if rota.closed.has(day) { (0, 0) } else { (heads, need.minimum[weekday(day)]) }
+}
+
 // Whether some cover would fall short, or shorter, if this person took the day off.
 pub fn Rota.depends_on(self, member: Person, day: Day) -> Bool {
   member.is_on_duty(day, @closed)
