@@ -1,11 +1,14 @@
 // Plays random sessions, and compares the rules with a slow model. The model works from the
 // requests' statuses and real dates, and shares no logic with the rules.
+import json
 import time
 import ./absences
 import ./days { Day, Span, Weekday }
 import ./fixtures { monday, shop_plan, span }
 import ./impact
 import ./margin
+import ./offer { Offer, best_offer }
+import ./person { Profile }
 import ./plan { Plan }
 
 type Who = Int where 1 <= it <= 4
@@ -17,7 +20,12 @@ type Step =
   | shorten(u8)
   | decline(u8)
   | withdraw(u8)
+  | reopen(u8)
+  | amend(u8, Offset, Offset)
+  | delete(u8)
   | close(Offset)
+  | open(Offset)
+  | set_allowance(Who, Offset)
   | set_minimum(Bool, Weekday, Who)
   | toggle(Who, Weekday)
 
@@ -87,6 +95,21 @@ fn most_days(plan: Plan, who: Int, asked: Span) -> Int {
   most
 }
 
+// Of the parts that give the most days, this takes the one that ends first, and starts it as late
+// as it can.
+fn offer_for(plan: Plan, who: Int, asked: Span) -> Offer {
+  if days_given(plan, who, asked) is not none { return :whole }
+  most = most_days(plan, who, asked)
+  for last in asked.first..=asked.last {
+    for first in reverse asked.first..last + 1 {
+      part = Span { first, last }
+      if most > 0 and days_given(plan, who, part) == most { return :part(part) }
+    }
+  }
+
+  :nothing
+}
+
 // Each time away, as its first and last days, the day back and the days missed.
 fn times_away(plan: Plan, who: Int) -> List<(Day, Day, Day, Int)> {
   var found = List<(Day, Day, Day, Int)>(), missed = List<Day>()
@@ -115,7 +138,14 @@ fn play(edit plan: Plan, step: Step) {
     }
     :decline(pick) => plan.decline(ids[Int(pick) % ids.size], monday)
     :withdraw(pick) => plan.withdraw(ids[Int(pick) % ids.size])
+    :reopen(pick) => plan.reopen(ids[Int(pick) % ids.size])
+    :amend(pick, from, to) =>
+      plan.amend_request(ids[Int(pick) % ids.size], span(min(from, to), max(from, to)), "")
+    :delete(pick) => if ids.size > 1 { plan.delete_request(ids[Int(pick) % ids.size]) }
     :close(offset) => plan.set_closed(monday + offset, true)
+    :open(offset) => plan.set_closed(monday + offset, false)
+    :set_allowance(who, allowance) =>
+      plan.set_profile(who, Profile { ..plan.rota.people[who].profile, allowance })
     :set_minimum(is_keys, day, count) =>
       plan.set_minimum(if is_keys { "Keys" } else { none }, day, count - 1)
     :toggle(who, day) => {
@@ -126,11 +156,15 @@ fn play(edit plan: Plan, step: Step) {
   }
 }
 
-test "the rules agree with the model after any session" (steps: List<Step>) {
+fn after_session(steps: [Step]) -> Plan {
   var plan = shop_plan()
   for who in 1..=4 { plan.add_request(who, span(who, 2 * who)) }
   for step in steps { play(edit plan, step) }
+  plan
+}
 
+test "the rules agree with the model after any session" (steps: List<Step>) {
+  plan = after_session(steps)
   for _, request in plan.requests {
     (who, asked, member) = (request.who, request.asked, plan.asker(request))
     used = days_used(plan, approved(plan), who)
@@ -140,6 +174,30 @@ test "the rules agree with the model after any session" (steps: List<Step>) {
     expect listed.map(it => (it.first, it.last, it.back, it.days)) == times_away(plan, who)
     expect plan.rota.fits(who, asked) == (days_given(plan, who, asked) is not none)
     expect impact.days_on_offer(plan.rota, request) == most_days(plan, who, asked)
+    expect best_offer(plan.rota, who, asked) == offer_for(plan, who, asked)
+    expect member.working_days(asked, plan.rota.closed) == days_used(plan, [(who, asked)], who)
     expect margin.thinnest(plan.rota, member, asked)?.spare() == least_spare(plan, who, asked)
   }
+}
+
+test "a withdrawal's forecast names the declined requests that then fit" (steps: List<Step>) {
+  // Ann's approval keeps out Bo, who is declined.
+  opening: List<Step> = [:approve(0), :decline(1)]
+  plan = after_session(opening + steps)
+  for id, request in plan.requests {
+    var after = copy plan
+    after.withdraw(id)
+    fitting = plan.requests.keys().filter(other => {
+      was = plan.requests[other]
+      was.status is :declined and days_given(after, was.who, was.asked) is not none
+    })
+
+    expect impact.brought_back(plan, id)
+      == if request.status is :approved(_) { fitting } else { [] }
+  }
+}
+
+test "any session's plan reads back as it was saved" (steps: List<Step>) {
+  plan = after_session(steps)
+  expect json.try_decode<Plan>(json.encode(plan)) == plan
 }
