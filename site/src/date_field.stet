@@ -1,4 +1,5 @@
 import time
+import ./days { latest_day }
 
 // The limits catch a year that's been typed as 27, or only half typed.
 pub view DateField(label: Str, edit date: time.Date?, latest: time.Date? = none, ...input) {
@@ -7,7 +8,7 @@ pub view DateField(label: Str, edit date: time.Date?, latest: time.Date? = none,
     <input
       type="date"
       min="2000-01-01"
-      max="{latest else time.Date { year: 2999, month: 12, day: 31 }}"
+      max="{latest else time.Date.from_day_number(latest_day)}"
       value={edit @date}
       ...
     />

@@ -8,6 +8,9 @@ pub const max_span_days = 366
 // Day 0 is January 1, 1970.
 pub type Day = time.DayNumber
 
+// December 31, 2999 is the last day that can be entered.
+pub const latest_day = 376_199
+
 // Monday is 0, and Sunday is 6.
 pub type Weekday = Int where 0 <= it < 7
 

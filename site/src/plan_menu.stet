@@ -6,6 +6,7 @@ import uploads
 import widgets/dialog
 import widgets/menus { Menu, MenuItem }
 import widgets/shortcuts
+import ./days { latest_day }
 import ./desk
 import ./example
 import ./keys
@@ -63,6 +64,13 @@ pub view PlanMenu() {
   }
 }
 
+// Leave at the very end of the calendar would have no day back, which the absence list needs.
+fn read_backup(text: Str) -> Plan? {
+  backup = try json.try_decode<Plan>(text)
+  if backup.requests.any((_, request) => request.asked.last > latest_day) { return none }
+  backup
+}
+
 view OpenBackup(on.close) {
   var has_failed = false
 
@@ -70,7 +78,7 @@ view OpenBackup(on.close) {
     skip if running
 
     text = await Files.read_text(file)
-    backup = json.try_decode<Plan>(text else "")
+    backup = read_backup(text else "")
     @has_failed = backup is none
     desk.replace_plan("Opened the backup.", backup else return)
     await on.close()

@@ -1,4 +1,7 @@
+import json
 import test_tabs { BrowserTab, css, open_blank_tab, open_tab }
+import ./days { Span, latest_day }
+import ./fixtures { ann, book }
 import ./visits { busy_shop, open_with }
 
 with test_tabs
@@ -57,6 +60,23 @@ test "some other JSON file doesn't replace the plan" {
   expect tab.is_visible("That file isn't a backup from this page.")
   tab.click("Cancel")
   expect tab.is_visible("4 waiting")
+}
+
+test "a backup isn't opened if it has leave that's later than the forms allow" {
+  tab = open_with(busy_shop())
+  choose(tab, "Open a backup")
+
+  // Someone who's away on December 31, 9999 has no day to be back on.
+  for day in [2_932_896, latest_day] {
+    var plan = busy_shop()
+    book(edit plan, ann, Span { first: day, last: day })
+    tab.add_file("{day}.json", "application/json", json.encode(plan).bytes)
+    tab.drop_files(css(".drop-zone"), ["{day}.json"])
+    expect tab.is_visible("That file isn't a backup from this page.") == (day > latest_day)
+  }
+
+  tab.click("Absences")
+  expect tab.texts(css("tbody tr > *"))[2..4] == ["Tue 31 Dec 2999", "Wed 1 Jan 3000"]
 }
 
 test "saved text that can't be read is reported" {
