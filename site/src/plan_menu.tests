@@ -52,6 +52,16 @@ test "a real plan is replaced only after a yes, and its backup restores it" {
   expect tab.texts(css(".entry .badge")) == ["Part fits", "No room", "Part fits"]
 }
 
+test "an example that's been kept is replaced only after a yes" {
+  tab = open_tab("/")
+  tab.click("Decline")
+  tab.click("Keep this one")
+  choose(tab, "Load the example")
+  expect tab.is_visible("Replace this plan?")
+  tab.click("Replace")
+  expect tab.is_visible("24 waiting") and tab.is_visible("Keep this one")
+}
+
 test "some other JSON file doesn't replace the plan" {
   tab = open_with(busy_shop())
   tab.add_file("other.json", "application/json", `{"name": "something else"}`.bytes)

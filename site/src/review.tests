@@ -14,6 +14,16 @@ test "a queue is worked through, by approving, shortening and declining" {
   expect tab.texts(css(".entry strong")) == ["Cy"]
 }
 
+test "days that are picked by hand are the ones that are approved" {
+  tab = open_with(busy_shop())
+  tab.click("Mon 5 Jul, 0 spare")
+  tab.click("Tue 6 Jul, 0 spare")
+  tab.click("Approve 5–6 Jul only")
+  expect tab.texts(css(".entry .badge")) == ["Fits", "Fits", "Part fits"]
+  tab.click("Replies")
+  expect tab.is_visible("I can't give you all of 5–9 Jul 2027, but 5–6 Jul is approved.")
+}
+
 test "days that don't fit, or that aren't worked, can't be approved even by a key" {
   tab = open_with(busy_shop())
   tab.press("a")
@@ -46,6 +56,21 @@ test "a toast undoes the latest decision, and Redo makes it again" {
   expect tab.texts(css(".entry strong")) == ["Ann", "Di", "Cy"]
   tab.click("Redo")
   expect tab.texts(css(".entry strong")) == ["Di", "Cy"]
+}
+
+test "the keys step back, undo and redo, and a reload forgets what could be undone" {
+  tab = open_with(busy_shop())
+  tab.press("k")
+  tab.press("d")
+  expect tab.texts(css(".entry strong")) == ["Ann", "Bo", "Di"]
+
+  // The refusal is undone too, or Cy would be first.
+  tab.press("control+z")
+  expect tab.texts(css(".entry strong")) == ["Ann", "Bo", "Di", "Cy"]
+  tab.press("control+shift+z")
+  tab.reload()
+  expect tab.texts(css(".entry strong")) == ["Ann", "Bo", "Di"]
+  expect tab.is_disabled("Undo the last change")
 }
 
 test "two tabs can't give away the same place, or undo each other's work" {
