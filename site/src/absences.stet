@@ -99,6 +99,7 @@ fn absences_of(who: Int, member: Person, closed: [Day]) -> List<Absence> {
   var taken = member.days_taken(closed).sorted()
   spec var listed_to = Int.min_value()
   while not taken.is_empty() {
+    // The missed days up to `listed_to` are in `found`, and the rest are still in `taken`.
     invariant are_unlisted(taken, member, closed, listed_to)
     invariant every absence in found {
       absence.who == who and absence.is_true_of(member, closed) and absence.back <= listed_to
@@ -110,20 +111,9 @@ fn absences_of(who: Int, member: Person, closed: [Day]) -> List<Absence> {
       }
     }
 
-    invariant every later in 0..found.size {
-      every earlier in 0..later { found[earlier].back < found[later].first }
-    }
-
     first = taken[0]
     var back = first
-    while not member.is_on_duty(back, closed) {
-      invariant first <= back
-      invariant every day: Day {
-        if first <= day < back { not member.is_on_duty(day, closed) }
-      }
-
-      back += 1
-    }
+    while not member.is_on_duty(back, closed) { back += 1 }
 
     count = taken.count(day => day < back)
     found.push(Absence {

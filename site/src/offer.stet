@@ -66,7 +66,6 @@ fn longest_part(rota: Rota, member: Person, asked: Span) -> Span? {
   for day in asked.first..asked.last + 1 {
     // The run is the longest stretch that ends here, and the best is the longest so far.
     invariant 0 <= min(run_length, days_left) <= best_length <= days_left
-    invariant if best is some(part) { ends_on_duty(rota, member, part) }
     invariant if run_length > 0 {
       asked.first <= run_start < day
         and member.is_on_duty(run_start, rota.closed)

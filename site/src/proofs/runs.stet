@@ -60,18 +60,5 @@ proof fn leading_days_make_an_absence(
   }
 
   earlier_days_lead(taken, absence.back)
-  prove taken.has(absence.first) and taken.has(absence.last)
-  prove every day: Day {
-    if taken.has(day) and day < absence.back { absence.first <= day <= absence.last }
-  }
-
-  prove every day: Day {
-    taken[..absence.days].has(day) == (taken.has(day) and day < absence.back)
-  }
-
-  prove every day: Day {
-    taken[absence.days..].has(day) == (taken.has(day) and day >= absence.back)
-  }
-
   counts_each_day_once(member, closed, taken[..absence.days], absence.first, absence.last)
 }
