@@ -25,6 +25,14 @@ pub fn Plan.approve(edit self, id: Int, span: Span) -> Bool {
   claim result == (old self).allows(id, span)
   claim if result { @is_approval_of(old self, id, span) } else { identical(self, old self) }
 
+  // No part of a pending request is turned down if it fits.
+  claim if (old @requests).get(id) is some(asking)
+      and asking.status is :pending
+      and asking.asked.first <= span.first
+      and span.last <= asking.asked.last {
+    result == before.fits(asking.who, span)
+  }
+
   // No day falls below its required cover, and one that was already short gets no worse.
   claim every need in @rota.needs {
     every day: Day {
