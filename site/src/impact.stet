@@ -89,16 +89,21 @@ pub fn squeezed(before: Plan, after: Plan) -> List<Int> {
       == (after.requests.get(id) is some(other)
         and other.status is :pending
         and not before.rota.fits(other.who, other.asked)
-        and days_on_offer(after.rota, other) < days_on_offer(before.rota, other))
+        and days_denied(after.rota, other) > days_denied(before.rota, other))
   }
 
   var ids = List<Int>()
   for id, other in after.requests {
     if other.status is not :pending or before.rota.fits(other.who, other.asked) { continue }
-    if days_on_offer(after.rota, other) < days_on_offer(before.rota, other) { ids.push(id) }
+    if days_denied(after.rota, other) > days_denied(before.rota, other) { ids.push(id) }
   }
 
   ids
+}
+
+// The days of a request that the person would still have to work, if they got its best offer.
+fn days_denied(rota: Rota, request: Request) -> Int {
+  rota.people[request.who].cost(request.asked, rota.closed) - days_on_offer(rota, request)
 }
 
 // The most working days that a request could be given.

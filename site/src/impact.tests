@@ -36,6 +36,21 @@ test "a request that already didn't fit is squeezed, and not shut out" {
   expect shut_out(plan, after) == [] and squeezed(plan, after) == [partial]
 }
 
+test "a request loses nothing when some of its days are given through another" {
+  var plan = shop_plan()
+  book(edit plan, ann, span(0, 0))
+  plan.add_request(bo, span(0, 4))
+  id = plan.add_request(bo, span(3, 4))
+  expect squeezed(plan, after_approving(plan, id, span(3, 4))) == []
+}
+
+test "a closed day that's given through another request doesn't make up for a lost one" {
+  var plan = shop_plan()
+  plan.set_closed(monday + 4, true)
+  (partial, id) = (plan.add_request(cy, span(0, 4)), plan.add_request(cy, span(4, 7)))
+  expect squeezed(plan, after_approving(plan, id, span(4, 7))) == [partial]
+}
+
 test "a withdrawal's forecast leaves out requests that were pending all along" {
   var plan = shop_plan()
   id = book(edit plan, ann, span(0, 4))
