@@ -32,7 +32,7 @@ The rest were decided like this.
 - A request that would overdraw a balance doesn't fit. A closed day needs no cover and costs no leave.
 - A part is one unbroken run of dates, and its length is its working days. Of equal parts, the earliest is offered. The card won't approve a part that has no working days.
 - A request is *shut out* if it fits in full now and wouldn't afterward. The card also lists those that already fit only in part, and would lose more.
-- A decline counts as a refusal at once, and still does if the request is reopened. Shortening doesn't count. Requests that tie stay in the order in which they were entered.
+- A decline counts as a refusal at once, and still does if the request is reopened, but not once it's deleted. Shortening doesn't count. Requests that tie stay in the order in which they were entered.
 - A reply gives the reasons that hold now, which may not be those that held when it was decided.
 
 ## What's proved
@@ -40,23 +40,44 @@ The rest were decided like this.
 | Rule | In site/src |
 |-|-|
 | An approval never takes any day below its required cover, for the team or for a skill. A day that's already short gets no worse. | decisions.stet |
-| The days that come off a balance are just the days of leave that the person would have worked, each once, even where approvals overlap. | person.stet |
+| Those who count as in are just the people who work that weekday, have the skill and have no leave. A closed day has nobody in, and needs nobody. | rota.stet |
+| The days that come off a balance are just the days of leave that the person would have worked, each once, even where approvals overlap. None is a closed day. | person.stet |
 | An approval lowers the balance by exactly the working days that it adds, and never overdraws it. | decisions.stet |
 | Withdrawing approved leave returns every declined request that then fits to the queue, and changes no other request. | decisions.stet |
 | The rules accept any part of a pending request that fits. The leave that's counted is exactly what was approved, and lies within what was asked. | decisions.stet, plan.stet |
-| The part that's offered fits, and no part that fits has more working days. | offer.stet |
+| Declining a pending request records a refusal, which stays when the request is reopened, brought back, corrected, approved or withdrawn. | decisions.stet, plan.stet |
+| Adding, declining, reopening, correcting or deleting a request changes just that request, and nobody's leave. Approved leave can't be declined, corrected or deleted. | decisions.stet, plan.stet |
+| A change to a profile, a minimum or a closed day leaves all requests and leave alone. Removing a person removes just them and their requests. | plan.stet |
+| The part that's offered fits, begins and ends on a working day, and no part that fits has more working days. | offer.stet |
 | No day has fewer people to spare than the one that's called thinnest, in any required cover that the person is part of. | margin.stet |
-| The requests that are called shut out are just the pending ones that fit before and don't after. That "after" is the plan with this approval made is only tested. | impact.stet |
-| The queue has every pending request and no other, in the order of each person's last refusal. No refusal on record is from a later day than that one. | queue.stet |
+| There's a reason against some leave exactly if it doesn't fit. The balance is blamed just if it's too small, and the thinnest day just if it would be short. | margin.stet |
+| The days that are called short are just those on which someone's on leave from a cover that's below its minimum. | margin.stet |
+| A request is called shut out exactly if it's pending, could be approved in full now, and couldn't be once this approval was made. The count in the queue is the number of those, for the best offer. | impact.stet |
+| A person's last refusal is on their own record, and nothing there is later. | queue.stet |
+| The queue has each pending request once, and no other. The most recently refused come first, and ties are in the order in which they were entered. | queue.stet, plan.stet |
+| Every working day that's missed is in just one line of the absence list. Each line has the right name, first and last days, count of days and day back, with no day at work inside it. The lines are in order of their first days. | absences.stet |
+| Just the people who have a decided request get a reply, and one each. The days taken and left that go into its last sentence, and into a row of the Team screen, are that person's real ones. | replies.stet, team_screen.stet |
 
-The claims share their basic definitions with the code: a date's weekday, who would work on a day, who counts toward a cover, how many are in and are required, and what fits. Those are tested, by examples and against a separate slow model (model.tests).
+### Where the proofs stop
+
+- They cover the values that the views are given, and not what's drawn or how it's worded.
+- The claims share a few definitions with the code: a date's weekday, whether the cover depends on someone, and that a balance is the allowance less the days taken. So a rule that turned down too much could still be proved. Those are tested, by examples and against a separate slow model (model.tests).
+- The list of requests that would lose more days is proved to follow from how many days each would be denied. That number is only tested.
+- A claim says nothing about a call that panics. Only whether leave fits, and which days come off a balance, are proved never to.
+
+## What's checked at run time
+
+A saved plan or a backup is checked as it's read, and refused if its leave and its requests disagree, or a number is out of range. A backup is also refused if a request runs past 2999, where the forms stop. Adding a request checks that its person exists. Any lookup or sum that isn't proved safe has a guard, which panics.
 
 ## What's only tested
 
-Everything that the page draws, and that its controls pass the right things to the rules. That includes the wall chart, the requests that would lose more days, the warnings, the replies, the absence list, the forms, Undo, saving, backups and use in two tabs. The largest plan that's tested has 50 people and 200 requests. Printing isn't tested.
+- **Against the model:** that the earliest of equal parts is offered, a request's length in working days, and the forecast of what a withdrawal brings back.
+- **On the page:** everything that it draws, and that its controls pass the right things to the rules. That includes the wall chart, the warning of an overdrawn balance, the sentences of a reply, the absence list's text and CSV, the forms, Undo, saving, backups and use in two tabs. closed_days.tests reads back each figure that a closed day changes.
+
+The largest plan that's tested has 50 people and 200 requests. Printing isn't tested, and nor is Undo's limit of 200 changes.
 
 ## The code
 
-The files in the table, with days, rota, request, chart, replies and absences, have no vars or views. desk.stet saves the plan, review.stet has the state of the card, and app.stet draws the screens.
+The files in the table, with days, request and chart, have no vars or views, apart from team_screen.stet. The longer lemmas are in site/src/proofs. desk.stet saves the plan, review.stet has the state of the card, and app.stet draws the screens.
 
 The page uses Stet's look, data_table, tabs, dialog, toasts, menus, tooltips, shortcuts, MultiSelect, uploads, avatar, icons and undo. It leaves two parts that might have fitted. The wall chart isn't a data_table, since its bars run across the columns. The person who's asking is chosen in a plain select and not a combobox, since a team's list is short.
