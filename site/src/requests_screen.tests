@@ -1,4 +1,5 @@
 import test_tabs { BrowserTab, css, open_tab }
+import ./fixtures { ann, bo, shop_plan, span }
 import ./visits { busy_shop, open_with }
 
 with test_tabs
@@ -43,6 +44,18 @@ test "the rest of a shortened request can be approved once there's room" {
   expect tab.is_visible("That would shut out Ann's 5–9 Jul.")
   tab.click("Approve")
   expect tab.texts(css(".outcome")) == ["Waiting", "Waiting", "Approved", "Declined"]
+}
+
+test "approving the rest warns of a request that would lose the last of its days" {
+  var plan = shop_plan()
+  id = plan.add_request(ann, span(0, 4))
+  expect plan.approve(id, span(0, 0))
+  plan.add_request(bo, span(0, 4))
+  tab = open_with(plan)
+  expect tab.is_enabled("Approve 6–9 Jul only")
+  tab.click("Requests")
+  tab.click("Approve the rest of Ann's 5–9 Jul")
+  expect tab.texts(css("dialog p")) == ["Already cut short, and would lose more: Bo's 5–9 Jul."]
 }
 
 test "a declined request that's reopened and corrected goes to the front of the queue" {
