@@ -51,7 +51,7 @@ spec fn loses_out(plan: Plan, id: Int, span: Span, other: Int) -> Bool {
     and not after_approving(plan, id, span).allows(other, waiting.asked)
 }
 
-// Nobody loses their leave without a warning, and no warning is a false alarm.
+// Every request that stops fitting in full is called shut out, and no other is.
 pub proof fn warns_of_every_loss(plan: Plan, id: Int, span: Span, other: Int) {
   claim shut_out(plan, after_approving(plan, id, span)).has(other)
     == loses_out(plan, id, span, other)
@@ -99,6 +99,22 @@ pub fn squeezed(before: Plan, after: Plan) -> List<Int> {
   }
 
   ids
+}
+
+// No colleague is left with nothing without a warning. That takes both of the lists.
+pub proof fn warns_when_nothing_is_left(plan: Plan, id: Int, span: Span, other: Int) {
+  require plan.requests.has(id) and plan.requests.has(other)
+
+  spec waiting = plan.requests[other]
+
+  require waiting.status is :pending and waiting.who != plan.requests[id].who
+  require best_offer(plan.rota, waiting.who, waiting.asked) is not :nothing
+
+  claim if after_approving(plan, id, span) returns after and squeezed(plan, after) returns listed {
+    if best_offer(after.rota, waiting.who, waiting.asked) is :nothing {
+      shut_out(plan, after).has(other) or listed.has(other)
+    }
+  }
 }
 
 // The days of a request that the person would still have to work, if they got its best offer.

@@ -12,7 +12,7 @@ import ./person { Profile }
 import ./plan { Plan }
 
 type Who = Int where 1 <= it <= 4
-type Offset = Int where 0 <= it < 10
+pub type Offset = Int where 0 <= it < 10
 
 type Step =
   | ask(Who, Offset, Offset)
@@ -84,7 +84,7 @@ fn days_given(plan: Plan, who: Int, asked: Span) -> Int? {
   after - before
 }
 
-fn most_days(plan: Plan, who: Int, asked: Span) -> Int {
+pub fn most_days(plan: Plan, who: Int, asked: Span) -> Int {
   var most = 0
   for first in asked.first..=asked.last {
     for last in first..=asked.last {

@@ -1,0 +1,40 @@
+// Whichever way leave is approved, the team lead first hears of everyone who would lose by it.
+import test_tabs { css }
+import ./fixtures { ann, bo, book, cy, di, shop_plan, span }
+import ./model { Offset, most_days }
+import ./visits { open_with }
+
+with test_tabs
+
+type Way = on_the_card | as_the_rest
+
+test "an approval names just those who lose days" (way: Way, wishes: [(Offset, Offset); 3]) {
+  set_time_limit(120s)
+
+  // Ann has Monday already, and is about to get the whole week.
+  var plan = shop_plan()
+  id = plan.add_request(ann, span(0, 4))
+  match way {
+    :on_the_card => book(edit plan, ann, span(0, 0))
+    :as_the_rest => expect plan.approve(id, span(0, 0))
+  }
+
+  for at, who in [bo, cy, di] {
+    (from, to) = wishes[at]
+    plan.add_request(who, span(min(from, to), max(from, to)))
+  }
+
+  tab = open_with(plan)
+  if way is :as_the_rest {
+    tab.click("Requests")
+    tab.click("Approve the rest of Ann's 5–9 Jul")
+  }
+
+  warning = tab.texts(css(".setback, dialog p")).join(" ")
+  var after = copy plan
+  expect after.approve(id, span(0, 4))
+  for rival in plan.requests.values().filter(request => request.who != ann) {
+    loses = most_days(after, rival.who, rival.asked) < most_days(plan, rival.who, rival.asked)
+    expect warning.contains(plan.asker(rival).profile.name) == loses
+  }
+}
