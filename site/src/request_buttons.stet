@@ -5,6 +5,7 @@ import widgets/dialog
 import widgets/toasts
 import ./desk
 import ./impact
+import ./plan { Plan }
 import ./request { Request }
 import ./request_form
 import ./review
@@ -33,13 +34,23 @@ action withdraw(id: Int) {
   desk.change("Withdrew {leave}.{news}", plan => plan.withdraw(id))
 }
 
+fn describe_losses(after: Plan) -> Text {
+  shut_out = impact.shut_out(desk.plan, after).map(other => describe(other))
+  squeezed = impact.squeezed(desk.plan, after).map(other => describe(other))
+  var sentences = List<Text>()
+  if not shut_out.is_empty() { sentences.push("That would shut out {locale.list(shut_out)}.") }
+  if not squeezed.is_empty() {
+    sentences.push("Already cut short, and would lose more: {locale.list(squeezed)}.")
+  }
+
+  if sentences.is_empty() { "That would shut out nobody." } else { sentences.join(" ") }
+}
+
 action approve_rest(id: Int) {
   skip if running
 
   (leave, asked) = (describe(id), desk.plan.requests[id].asked)
-  after = impact.after_approving(desk.plan, id, asked)
-  losers = impact.shut_out(desk.plan, after).map(other => describe(other))
-  detail = "That would shut out {if losers.is_empty() { "nobody" } else { locale.list(losers) }}."
+  detail = describe_losses(impact.after_approving(desk.plan, id, asked))
   if not await dialog.confirm("Approve all of {leave}?", detail: detail, accept: "Approve") {
     return
   }

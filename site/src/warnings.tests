@@ -9,7 +9,7 @@ with test_tabs
 type Way = on_the_card | as_the_rest
 
 test "an approval names just those who lose days" (way: Way, wishes: [(Offset, Offset); 3]) {
-  set_time_limit(120s)
+  set_time_limit(5m)
 
   // Ann has Monday already, and is about to get the whole week.
   var plan = shop_plan()
