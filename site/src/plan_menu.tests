@@ -62,6 +62,16 @@ test "an example that's been kept is replaced only after a yes" {
   expect tab.is_visible("24 waiting") and tab.is_visible("Keep this one")
 }
 
+test "a person who was added to the example isn't thrown away without a question" {
+  tab = open_tab("/")
+  tab.click("Team")
+  tab.click("Add person")
+  tab.type("Name", "Ed")
+  tab.click("Save")
+  tab.click("Start with my own team")
+  expect tab.is_visible("Replace this plan?")
+}
+
 test "some other JSON file doesn't replace the plan" {
   tab = open_with(busy_shop())
   tab.add_file("other.json", "application/json", `{"name": "something else"}`.bytes)
