@@ -72,6 +72,28 @@ test "a person who was added to the example isn't thrown away without a question
   expect tab.is_visible("Replace this plan?")
 }
 
+type Work = nothing | decision | minimum
+
+test "the example is replaced without a question just if it holds no work" {
+  set_time_limit(120s)
+  work = each(Work.nothing, :decision, :minimum)
+  tab = open_tab("/")
+  match work {
+    :nothing => {}
+    :decision => tab.click("Approve all")
+    :minimum => {
+      tab.click("Cover")
+      tab.type("Vet on Monday", "1")
+      tab.press("enter")
+    }
+  }
+
+  tab.reload()
+  item = each("Start with my own team", "Start an empty plan", "Load the example")
+  if item == "Start with my own team" { tab.click(item) } else { choose(tab, item) }
+  expect tab.is_visible("Replace this plan?") == (work is not :nothing)
+}
+
 test "some other JSON file doesn't replace the plan" {
   tab = open_with(busy_shop())
   tab.add_file("other.json", "application/json", `{"name": "something else"}`.bytes)
