@@ -15,7 +15,8 @@ import ./screens
 
 fn may_replace() -> Bool {
   detail = "Your team, requests and decisions will be replaced. Download a backup first if you want to keep them."
-  desk.is_example
+  is_untouched = desk.is_example and desk.plan == example.practice(desk.today())
+  is_untouched
     or await dialog.confirm(
       "Replace this plan?",
       detail: detail,
