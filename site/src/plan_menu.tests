@@ -94,6 +94,19 @@ test "the example is replaced without a question just if it holds no work" {
   expect tab.is_visible("Replace this plan?") == (work is not :nothing)
 }
 
+fn open_backup(tab: BrowserTab, text: Str) {
+  tab.add_file("backup.json", "application/json", text.bytes)
+  choose(tab, "Open a backup")
+  tab.drop_files(css(".drop-zone"), ["backup.json"])
+}
+
+test "a backup opens at the front of its queue" {
+  tab = open_with(busy_shop())
+  for key in ["k", "d"] { tab.press(key) }
+  open_backup(tab, json.encode(busy_shop()))
+  expect tab.texts(css(".pager small")) == ["1 of 4"]
+}
+
 test "some other JSON file doesn't replace the plan" {
   tab = open_with(busy_shop())
   tab.add_file("other.json", "application/json", `{"name": "something else"}`.bytes)
