@@ -107,6 +107,37 @@ test "a backup opens at the front of its queue" {
   expect tab.texts(css(".pager small")) == ["1 of 4"]
 }
 
+type Source = backup | example | by_hand
+
+test "wherever a new plan comes from, its card is the one that a fresh visit shows" {
+  set_time_limit(120s)
+  source = each(Source.backup, :example, :by_hand)
+  tab = if source is :example { open_tab("/") } else { open_with(busy_shop()) }
+  tab.press("j")
+  tab.click(css(".day:last-child"))
+  match source {
+    :backup => open_backup(tab, json.encode(busy_shop()))
+    :example => choose(tab, "Load the example")
+    :by_hand => {
+      choose(tab, "Start an empty plan")
+      for button in ["Replace", "Team", "Add person"] { tab.click(button) }
+      tab.type("Name", "Ed")
+      for button in ["Save", "Queue", "Add request"] { tab.click(button) }
+      for day in 1..=5 {
+        tab.type("Who is asking", "Ed")
+        tab.type("First day", "2027-07-0{day}")
+        tab.click("Add to the queue")
+      }
+
+      tab.click("Close")
+    }
+  }
+
+  card = tab.texts(css(".request"))
+  tab.reload()
+  expect tab.texts(css(".request")) == card
+}
+
 test "some other JSON file doesn't replace the plan" {
   tab = open_with(busy_shop())
   tab.add_file("other.json", "application/json", `{"name": "something else"}`.bytes)
