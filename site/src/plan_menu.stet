@@ -11,6 +11,7 @@ import ./desk
 import ./example
 import ./keys
 import ./plan { Plan }
+import ./review
 import ./screens
 
 fn may_replace() -> Bool {
@@ -25,11 +26,17 @@ fn may_replace() -> Bool {
     )
 }
 
+// Every plan numbers its requests from the start, so the open card means nothing in the next one.
+fn switch_to(done: Str, next: Plan, is_sample: Bool = false) {
+  desk.replace_plan(done, next, is_sample: is_sample)
+  review.go_to_front()
+}
+
 pub action start_empty() {
   skip if running
 
   if not await may_replace() { return }
-  desk.replace_plan("Started an empty plan.", Plan.empty())
+  switch_to("Started an empty plan.", Plan.empty())
   screens.show(:queue)
 }
 
@@ -37,7 +44,7 @@ action load_example() {
   skip if running
 
   if not await may_replace() { return }
-  desk.replace_plan("Loaded the example.", example.practice(desk.today()), is_sample: true)
+  switch_to("Loaded the example.", example.practice(desk.today()), is_sample: true)
   screens.show(:queue)
 }
 
@@ -81,7 +88,7 @@ view OpenBackup(on.close) {
     text = await Files.read_text(file)
     backup = read_backup(text else "")
     @has_failed = backup is none
-    desk.replace_plan("Opened the backup.", backup else return)
+    switch_to("Opened the backup.", backup else return)
     await on.close()
   }
 

@@ -68,6 +68,11 @@ pub fn open(id: Int) {
   @pick = none
 }
 
+pub fn go_to_front() {
+  @opened = none
+  @pick = none
+}
+
 // Moves along the queue, and wraps around at its ends.
 pub fn step(by: Int) {
   if @places.is_empty() { return }
