@@ -1,6 +1,6 @@
 // A form stays open in one tab while another changes the same record.
 import test_tabs { BrowserTab, css, open_tab }
-import ./visits { busy_shop, open_with }
+import ./visits { busy_shop, open_with, saved_text }
 
 with test_tabs
 
@@ -28,4 +28,36 @@ test "a correction to a request that another tab has approved doesn't seem to be
   first.press_in("Note (optional)", "enter")
   expect first.is_visible("This request is no longer waiting, so it can't be corrected.")
   expect first.value("Last day") == "2027-07-06"
+}
+
+table Field | form: Str            | label: Str                | typed: Str {
+  name      | "Edit Ann"           | "Name"                    | "Anne"
+  balance   | "Edit Ann"           | "Starting balance"        | "7"
+  refusal   | "Edit Ann"           | "Last refused (optional)" | "2026-12-01"
+  skills    | "Edit Ann"           | "Skills"                  | "Till"
+  pattern   | "Edit Ann"           | "Fri"                     | ""
+  dates     | "Edit Ann's 5–9 Jul" | "Last day"                | "2027-07-06"
+  note      | "Edit Ann's 5–9 Jul" | "Note (optional)"         | "Hills"
+}
+
+fn Field.open_form(self, tab: BrowserTab) {
+  tab.click(if self is :dates | :note { "Requests" } else { "Team" })
+  tab.click(@form)
+}
+
+fn Field.change(self, tab: BrowserTab) {
+  if self is :pattern { tab.click(@label) } else { tab.type(@label, @typed) }
+  tab.click("Save")
+}
+
+test "a form saves each field that was changed in it, and no other" {
+  set_time_limit(120s)
+  field = each(Field.all)
+  (first, second) = (open_with(busy_shop()), open_tab("/"))
+  for tab in [first, second] { field.open_form(tab) }
+  before = saved_text(second)
+  field.change(second)
+  after = saved_text(second)
+  first.click("Save")
+  expect after != before and saved_text(first) == after
 }

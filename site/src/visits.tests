@@ -11,6 +11,8 @@ pub fn open_with(plan: Plan) -> BrowserTab {
   tab
 }
 
+pub fn saved_text(tab: BrowserTab) -> Text? { tab.stored(:local, "time-off") }
+
 // Ann asks for 5–9 July, Bo for 8–13 July, Di for 7 July and Cy for 19–23 July.
 pub fn busy_shop() -> Plan {
   var plan = shop_plan()
