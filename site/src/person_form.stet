@@ -5,6 +5,7 @@ import widgets/combobox { MultiSelect, Option }
 import widgets/dialog
 import ./date_field { DateField }
 import ./desk
+import ./edits { merge }
 import ./person { Allowance, Profile }
 import ./words
 
@@ -25,8 +26,22 @@ fn as_options(skills: [Text]) -> List<Option> {
   skills.map(skill => Option { value: skill, label: skill })
 }
 
+fn merge_profile(opened: Profile, typed: Profile, latest: Profile) -> Profile {
+  claim if latest == opened { result == typed }
+  claim if typed == opened { result == latest }
+
+  Profile {
+    name: merge(opened.name, typed.name, latest.name),
+    pattern: merge(opened.pattern, typed.pattern, latest.pattern),
+    skills: merge(opened.skills, typed.skills, latest.skills),
+    allowance: merge(opened.allowance, typed.allowance, latest.allowance),
+    last_refused: merge(opened.last_refused, typed.last_refused, latest.last_refused),
+  }
+}
+
 // `who` is none for a new person.
 pub view PersonForm(who: Int?, saved: Profile, on.close) {
+  var opened = saved
   var name = saved.name
   var pattern = saved.pattern
   var skills = saved.skills
@@ -48,7 +63,11 @@ pub view PersonForm(who: Int?, saved: Profile, on.close) {
     }
 
     if who is some(id) {
-      desk.change("Saved {profile.name}.", plan => plan.set_profile(id, profile))
+      was = copy @opened
+      desk.change("Saved {profile.name}.", plan => {
+        latest = plan.rota.people.get(id)?.profile else return
+        plan.set_profile(id, merge_profile(was, profile, latest))
+      })
     } else {
       desk.change("Added {profile.name}.", plan => plan.add_person(profile))
     }

@@ -5,6 +5,7 @@ import widgets/dialog
 import ./date_field { DateField }
 import ./days { Span }
 import ./desk
+import ./edits { merge }
 import ./request { Request }
 import ./words
 
@@ -30,6 +31,7 @@ pub view RequestDialog() {
 }
 
 view Form(id: Int?, saved: Request?) {
+  var opened = saved
   var who: Int? = saved?.who
   var first: time.Date? = saved.map(request => words.date_of(request.asked.first))
   var last: time.Date? = saved.map(request => words.date_of(request.asked.last))
@@ -42,13 +44,25 @@ view Form(id: Int?, saved: Request?) {
     none
   }
 
+  live is_too_late =
+    id is some(amended) and desk.plan.requests.get(amended)?.status is not some(:pending)
+
   fn save() {
     (some(person), some(span), text) = (@who, @asked, "{@note.trim()}") else return
     name = copy (desk.plan.rota.people.get(person)?.profile.name else return)
     leave = "{name}'s {words.dates(span)}"
     if id is some(amended) {
-      desk.change("Saved {leave}.", plan => plan.amend_request(amended, span, text))
-      @purpose = none
+      was = copy (@opened else return)
+      desk.change("Saved {leave}.", plan => {
+        latest = copy (plan.requests.get(amended) else return)
+        plan.amend_request(
+          amended,
+          merge(was.asked, span, latest.asked),
+          merge(was.note, text, latest.note),
+        )
+      })
+
+      if not @is_too_late { @purpose = none }
       return
     }
 
@@ -92,6 +106,11 @@ view Form(id: Int?, saved: Request?) {
           <span class="muted">"For a single day, leave the last day empty."</span>
         }
       </p>
+      if @is_too_late {
+        <p class="alert danger" role="alert">
+          "This request is no longer waiting, so it can't be corrected."
+        </p>
+      }
       <footer>
         <button type="button" on.click={@purpose = none}>
           if id is none { "Close" } else { "Cancel" }

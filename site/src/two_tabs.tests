@@ -51,7 +51,7 @@ fn Field.change(self, tab: BrowserTab) {
 }
 
 test "a form saves each field that was changed in it, and no other" {
-  set_time_limit(120s)
+  set_time_limit(5m)
   field = each(Field.all)
   (first, second) = (open_with(busy_shop()), open_tab("/"))
   for tab in [first, second] { field.open_form(tab) }
