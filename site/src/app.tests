@@ -61,3 +61,18 @@ test "a team of fifty with two hundred requests can be judged" {
   wait(1s)
   expect tab.is_visible("Person 49")
 }
+
+test "a click beside a form keeps what's been typed, and Escape closes it" {
+  (screen, button, field) =
+    each(("Team", "Add person", "Name"), ("Queue", "Add request", "Note (optional)"))
+  tab = open_with(busy_shop())
+  tab.click(screen)
+  tab.click(button)
+  tab.type(field, "Ed")
+  tab.point_at(css("dialog"), -50.0, 10.0)
+  tab.pointer_down()
+  tab.pointer_up()
+  expect tab.count(css("dialog")) == 1 and tab.value(field) == "Ed"
+  tab.press("escape")
+  expect tab.count(css("dialog")) == 0
+}
