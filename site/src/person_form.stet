@@ -77,7 +77,7 @@ pub view PersonForm(who: Int?, saved: Profile, on.close) {
 
   title = if who is none { "New person" } else { "Edit person" }
 
-  <dialog.Dialog aria-label={title} on.close={on.close()}>
+  <dialog.AlertDialog aria-label={title} on.close={on.close()}>
     <form on.submit={save()}>
       <h2>{title}</h2>
       <label>"Name" <input required value={edit @name}/></label>
@@ -125,5 +125,5 @@ pub view PersonForm(who: Int?, saved: Profile, on.close) {
         </button>
       </footer>
     </form>
-  </dialog.Dialog>
+  </dialog.AlertDialog>
 }

@@ -74,7 +74,7 @@ view Form(id: Int?, saved: Request?) {
 
   title = if id is none { "New request" } else { "Edit request" }
 
-  <dialog.Dialog aria-label={title} on.close={@purpose = none}>
+  <dialog.AlertDialog aria-label={title} on.close={@purpose = none}>
     <form on.submit={save()}>
       <h2>{title}</h2>
       <label>
@@ -120,7 +120,7 @@ view Form(id: Int?, saved: Request?) {
         </button>
       </footer>
     </form>
-  </dialog.Dialog>
+  </dialog.AlertDialog>
 }
 
 view Length(who: Int?, span: Span) {
