@@ -13,11 +13,19 @@ data Saved is Json { plan: Plan, is_example: Bool = false }
 var first_visit = Saved { plan: example.practice(today()), is_example: true }
 var history = versions.History<Saved>.new(max_steps: 200)
 
-live store = storage.slot("time-off", @first_visit, on.outside_change: forget_history())
+// Only the area :unsent outlasts a crash of the browser. A plan that an earlier version left in
+// :local stands in until the first change.
+live earlier_store = storage.slot("time-off", @first_visit)
+
+live store =
+  storage.slot("time-off", @earlier_store.value, area: :unsent, on.outside_change: forget_history())
 
 pub live plan = @store.value.plan
 pub live is_example = @store.value.is_example
-pub live is_unreadable = @store.is_unreadable
+
+pub live is_unreadable =
+  @store.is_unreadable or (@store.found is none and @earlier_store.is_unreadable)
+
 pub live can_undo = @history.can_undo()
 pub live can_redo = @history.can_redo()
 

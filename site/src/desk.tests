@@ -1,4 +1,5 @@
-import test_tabs { css, open_tab }
+import json
+import test_tabs { css, open_blank_tab }
 import ./visits { busy_shop, open_with }
 
 with test_tabs
@@ -11,4 +12,14 @@ test "decisions outlast a crash of the browser" {
   tab.store(:local, "time-off", on_disk, is_heard: false)
   tab.reload()
   expect tab.texts(css(".entry strong")) == ["Di", "Cy"]
+}
+
+test "a plan that an earlier version saved is carried on" {
+  tab = open_blank_tab()
+  tab.store(:local, "time-off", json.fill(`{"plan": ?}`, busy_shop()))
+  tab.visit("/")
+  expect tab.texts(css(".entry strong")) == ["Ann", "Bo", "Di", "Cy"]
+  tab.press("a")
+  tab.reload()
+  expect tab.texts(css(".entry strong")) == ["Bo", "Di", "Cy"]
 }

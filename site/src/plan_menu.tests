@@ -1,5 +1,5 @@
 import json
-import test_tabs { BrowserTab, css, open_blank_tab, open_tab }
+import test_tabs { BrowserTab, TabStorageArea, css, open_tab }
 import ./days { Span, latest_day }
 import ./fixtures { ann, book }
 import ./visits { busy_shop, open_with }
@@ -166,8 +166,10 @@ test "a backup isn't opened if it has leave that's later than the forms allow" {
 }
 
 test "saved text that can't be read is reported" {
-  tab = open_blank_tab()
-  tab.store(:local, "time-off", "damaged")
-  tab.visit("/")
+  tab = open_tab("/")
+  tab.store(each(TabStorageArea.unsent, :local), "time-off", "damaged")
+  tab.reload()
   expect tab.has_text(css("p.alert"), "couldn't be read")
+  tab.click("Start with my own team")
+  expect tab.count(css("p.alert")) == 0
 }

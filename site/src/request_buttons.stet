@@ -38,7 +38,10 @@ fn describe_losses(after: Plan) -> Text {
   shut_out = impact.shut_out(desk.plan, after).map(other => describe(other))
   squeezed = impact.squeezed(desk.plan, after).map(other => describe(other))
   var sentences = List<Text>()
-  if not shut_out.is_empty() { sentences.push("That would shut out {locale.list(shut_out)}.") }
+  if not shut_out.is_empty() {
+    sentences.push("That would shut out {locale.list(shut_out)}.")
+  }
+
   if not squeezed.is_empty() {
     sentences.push("Already cut short, and would lose more: {locale.list(squeezed)}.")
   }

@@ -1,6 +1,6 @@
 // A form stays open in one tab while another changes the same record.
 import test_tabs { BrowserTab, css, open_tab }
-import ./visits { busy_shop, open_with, saved_text }
+import ./visits { busy_shop, open_with }
 
 with test_tabs
 
@@ -55,9 +55,9 @@ test "a form saves each field that was changed in it, and no other" {
   field = each(Field.all)
   (first, second) = (open_with(busy_shop()), open_tab("/"))
   for tab in [first, second] { field.open_form(tab) }
-  before = saved_text(second)
   field.change(second)
-  after = saved_text(second)
+  expect second.is_enabled("Undo the last change")
+  changed = second.stored(:unsent, "time-off")
   first.click("Save")
-  expect after != before and saved_text(first) == after
+  expect changed is not none and first.stored(:unsent, "time-off") == changed
 }

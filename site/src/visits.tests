@@ -4,14 +4,13 @@ import test_tabs { BrowserTab, open_blank_tab }
 import ./fixtures { ann, bo, cy, di, shop_plan, span }
 import ./plan { Plan }
 
+// A test can't write to :unsent before the page has loaded, so this uses the earlier store.
 pub fn open_with(plan: Plan) -> BrowserTab {
   tab = open_blank_tab()
   tab.store(:local, "time-off", json.fill(`{"plan": ?}`, plan))
   tab.visit("/")
   tab
 }
-
-pub fn saved_text(tab: BrowserTab) -> Text? { tab.stored(:local, "time-off") }
 
 // Ann asks for 5–9 July, Bo for 8–13 July, Di for 7 July and Cy for 19–23 July.
 pub fn busy_shop() -> Plan {
