@@ -1,7 +1,8 @@
 import json
 import test_tabs { BrowserTab, TabStorageArea, css, open_tab }
 import ./days { Span, latest_day }
-import ./fixtures { ann, book }
+import ./fixtures { ann, bo, book, monday, span }
+import ./person { Profile }
 import ./visits { busy_shop, open_with }
 
 with test_tabs
@@ -163,6 +164,28 @@ test "a backup isn't opened if it has leave that's later than the forms allow" {
 
   tab.click("Absences")
   expect tab.texts(css("tbody tr > *"))[2..4] == ["Tue 31 Dec 2999", "Wed 1 Jan 3000"]
+}
+
+// It has something in every field.
+fn full_backup() -> Text {
+  var plan = busy_shop()
+  plan.set_profile(ann, Profile { name: "Ann", skills: ["Keys"], last_refused: monday - 99 })
+  plan.set_closed(monday + 1, true)
+  book(edit plan, ann, span(7, 8))
+  refused = plan.add_request(bo, span(7, 7))
+  plan.decline(refused, monday - 30)
+  json.encode(plan)
+}
+
+test "a backup isn't opened if its counts would overflow, or it has two minimums for one cover" {
+  (was, edited) = each(
+    (`"next_number":12`, `"next_number":9223372036854775807`),
+    (`"turn":11`, `"turn":-9223372036854775808`),
+    (`"skill":"Keys"`, `"skill":null`),
+  )
+  tab = open_with(busy_shop())
+  open_backup(tab, full_backup().replace(was, edited))
+  expect tab.is_visible("That file isn't a backup from this page.")
 }
 
 test "saved text that can't be read is reported" {
