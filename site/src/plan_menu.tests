@@ -1,8 +1,14 @@
 import json
 import test_tabs { BrowserTab, TabStorageArea, css, open_tab }
-import ./days { Span, latest_day }
+import ./absences
+import ./chart
+import ./days { Day, Span, latest_day }
 import ./fixtures { ann, bo, book, monday, span }
+import ./impact
 import ./person { Profile }
+import ./queue
+import ./replies
+import ./rota { Headcount, Need }
 import ./visits { busy_shop, open_with }
 
 with test_tabs
@@ -186,6 +192,54 @@ test "a backup isn't opened if its counts would overflow, or it has two minimums
   tab = open_with(busy_shop())
   open_backup(tab, full_backup().replace(was, edited))
   expect tab.is_visible("That file isn't a backup from this page.")
+}
+
+// A copy of the text for each number in it, with that one replaced.
+fn with_each_number(text: Str, number: Int) -> List<Text> {
+  digits = ascii_set("0123456789")
+  var copies = List<Text>()
+  for at in 1..text.size {
+    if digits.has(text[at]) and not digits.has(text[at - 1]) {
+      copies.push("{text[..at]}{number}{text[text.bytes.skip(at, digits)..]}")
+    }
+  }
+
+  copies
+}
+
+test "whatever number is changed, a backup that opens can be worked through" {
+  // These include both ends of the calendar.
+  number = each(Int.min_value(), -719_162, -1, 0, latest_day, 2_932_896, Int.max_value())
+  text = full_backup()
+  with_leave_moved = text.replace("{monday + 7}", "{number}").replace("{monday + 8}", "{number}")
+  for edited in with_each_number(text, number) + [with_leave_moved, text] {
+    var plan = read_backup(edited) else continue
+    expect absences.list(plan.rota).all(absence => absence.last < absence.back)
+
+    // The wall chart has room to go back a page.
+    expect chart.bars(plan).all(bar => Day.of(bar.span.first - 28) is not none)
+    plan.add_person(Profile { name: "Ed" })
+    for place in queue.queue(plan) {
+      expect impact.shut_out_count(plan, place.id) < plan.requests.size
+      plan.decline(place.id, monday)
+    }
+
+    expect queue.queue(plan).is_empty() and replies.drafts(plan).size == 4
+  }
+}
+
+test "a backup that opens enforces the minimums that Cover shows" (drawn: List<(Bool, Headcount)>) {
+  var plan = busy_shop()
+  plan.set_needs(drawn.map(((is_keys, count)) => Need {
+    skill: if is_keys { "Keys" } else { none },
+    minimum: [count; 7],
+  }))
+
+  if read_backup(json.encode(plan)) is some(opened) {
+    expect opened.rota.needs.all(need => opened.rota.need_for(need.skill) == need)
+  } else {
+    expect drawn.size > 1
+  }
 }
 
 test "saved text that can't be read is reported" {
