@@ -1,5 +1,5 @@
 import time
-import ./days { latest_day }
+import ./days { earliest_day, latest_day }
 
 // The limits catch a year that's been typed as 27, or only half typed.
 pub view DateField(label: Str, edit date: time.Date?, latest: time.Date? = none, ...input) {
@@ -7,7 +7,7 @@ pub view DateField(label: Str, edit date: time.Date?, latest: time.Date? = none,
     {label}
     <input
       type="date"
-      min="2000-01-01"
+      min="{time.Date.from_day_number(earliest_day)}"
       max="{latest else time.Date.from_day_number(latest_day)}"
       value={edit @date}
       ...

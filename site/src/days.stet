@@ -8,7 +8,8 @@ pub const max_span_days = 366
 // Day 0 is January 1, 1970.
 pub type Day = time.DayNumber
 
-// December 31, 2999 is the last day that can be entered.
+// The days that can be entered are from January 1, 2000 to December 31, 2999.
+pub const earliest_day = 10_957
 pub const latest_day = 376_199
 
 // Monday is 0, and Sunday is 6.

@@ -200,4 +200,5 @@ test "a withdrawal's forecast names the declined requests that then fit" (steps:
 test "any session's plan reads back as it was saved" (steps: List<Step>) {
   plan = after_session(steps)
   expect json.try_decode<Plan>(json.encode(plan)) == plan
+  expect plan.is_usable()
 }

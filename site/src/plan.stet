@@ -1,7 +1,7 @@
 // All that the team lead has entered and decided. Other modules can read a Plan, and can change it
 // only through the functions here and in its part.
 import json { Json }
-import ./days { Day, Span, Weekday }
+import ./days { Day, Span, Weekday, earliest_day, latest_day }
 import ./person { Person, Profile }
 import ./request { Refusal, Request }
 import ./rota { Headcount, Need, Rota }
@@ -35,6 +35,18 @@ pub type Plan {
 pub Plan is Json
 
 pub fn Plan.empty() -> Plan { Plan { rota: Rota {}, requests: Map(), next_number: 1 } }
+
+// A backup that was edited by hand can keep the claims above and still be unusable. The screens
+// need room in the calendar around a request, room to go on counting, and one row for each cover.
+pub fn Plan.is_usable(self) -> Bool {
+  Size.of(@next_number) is not none
+    and @rota.needs.all(need => @rota.needs.count(other => other.skill == need.skill) == 1)
+    and @requests.all((_, request) => {
+      earliest_day <= request.asked.first
+        and request.asked.last <= latest_day
+        and (request.refusal?.turn else 0) >= 0
+    })
+}
 
 pub fn Plan.asker(self, request: Request) -> read Person { @rota.people[request.who] }
 

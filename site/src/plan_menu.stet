@@ -6,7 +6,6 @@ import uploads
 import widgets/dialog
 import widgets/menus { Menu, MenuItem }
 import widgets/shortcuts
-import ./days { latest_day }
 import ./desk
 import ./example
 import ./keys
@@ -72,11 +71,9 @@ pub view PlanMenu() {
   }
 }
 
-// Leave at the very end of the calendar would have no day back, which the absence list needs.
 fn read_backup(text: Str) -> Plan? {
   backup = try json.try_decode<Plan>(text)
-  if backup.requests.any((_, request) => request.asked.last > latest_day) { return none }
-  backup
+  if backup.is_usable() { backup } else { none }
 }
 
 view OpenBackup(on.close) {

@@ -211,6 +211,7 @@ test "whatever number is changed, a backup that opens can be worked through" {
   // These include both ends of the calendar.
   number = each(Int.min_value(), -719_162, -1, 0, latest_day, 2_932_896, Int.max_value())
   text = full_backup()
+  expect read_backup(text) is not none
   with_leave_moved = text.replace("{monday + 7}", "{number}").replace("{monday + 8}", "{number}")
   for edited in with_each_number(text, number) + [with_leave_moved, text] {
     var plan = read_backup(edited) else continue
