@@ -85,6 +85,24 @@ pub fn Rota.fits(self, who: Int, span: Span) -> Bool {
   member.cost(span, @closed) <= @days_left(member)
 }
 
+// Nobody is turned down for nothing. Leave fits unless it needs more days than the allowance has
+// left, or on one of its days the person's colleagues are too few for a cover that they're part of.
+pub proof fn refuses_only_for_cause(rota: Rota, who: Int, span: Span) {
+  require rota.people.has(who)
+
+  spec member = rota.people[who]
+  spec unspent = member.profile.allowance - member.days_taken(rota.closed).size
+  spec is_needed = any day in span.first..span.last + 1 {
+    member.is_on_duty(day, rota.closed) and any need in rota.needs {
+      colleagues = rota.present(need, day) - 1
+      need.counts(member) and colleagues < need.minimum[weekday(day)]
+    }
+  }
+
+  claim rota.fits(who, span)
+    == (member.cost(span, rota.closed) <= max(unspent, 0) and not is_needed)
+}
+
 // Gives leave for a request, or lengthens the leave that it already has.
 pub fn Rota.grant(edit self, who: Int, request_id: Int, span: Span) {
   proved require @fits(who, span)
