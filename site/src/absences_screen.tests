@@ -1,6 +1,7 @@
 import csv
 import test_tabs { css }
 import ./fixtures { ann, book, di, span }
+import ./person { Profile }
 import ./plan { Plan }
 import ./visits { busy_shop, open_with }
 
@@ -40,6 +41,20 @@ test "the list can be copied and downloaded" {
   tab.click("Download CSV")
   expect csv.rows(tab.downloads()[0].text(), ',')[1]
     == ["Ann", "2027-07-07", "2027-07-12", "2027-07-13", "4"]
+}
+
+// On the screen, a long table draws only the rows that are in view.
+test "a printout has every line of a long list" {
+  var plan = Plan.empty()
+  for n in 0..40 {
+    who = plan.add_person(Profile { name: "Person {n}" })
+    for week in 0..3 { book(edit plan, who, span(7 * week, 7 * week + 1)) }
+  }
+
+  tab = open_with(plan)
+  tab.click("Absences")
+  tab.set_printing(true)
+  expect tab.texts(css("tbody tr > :first-child")) == List.filled_by(120, n => "Person {n % 40}")
 }
 
 test "the list is empty until something is approved" {

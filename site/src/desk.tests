@@ -1,5 +1,6 @@
 import json
 import test_tabs { css, open_blank_tab }
+import ./fixtures { shop_plan }
 import ./visits { busy_shop, open_with }
 
 with test_tabs
@@ -22,4 +23,15 @@ test "a plan that an earlier version saved is carried on" {
   tab.press("a")
   tab.reload()
   expect tab.texts(css(".entry strong")) == ["Bo", "Di", "Cy"]
+}
+
+test "Undo goes back two hundred changes" {
+  set_time_limit(5m)
+  tab = open_with(shop_plan())
+  tab.click("Cover")
+  tab.focus("Keys on Sunday")
+  for _ in 0..201 { tab.press("up") }
+  tab.focus("Cover")
+  for _ in 0..201 { tab.press("control+z") }
+  expect tab.value("Keys on Sunday") == "1"
 }
