@@ -16,24 +16,27 @@ It opens on an example. Try that, or press **Start with my own team**.
 3. Under **Requests**, withdraw approved leave, or reopen, correct or delete a request.
 4. Copy the drafts from **Replies**, and copy, download or print the list in **Absences**.
 
-Undo goes back 200 changes, and forgets them at a reload or when another tab changes the plan. The **⋯** menu downloads and opens backups.
+Undo goes back 200 changes, and forgets them at a reload or when another tab changes the plan. The **⋯** menu downloads and opens backups. Starting over asks first, unless the plan is just the untouched example. A form saves only the fields that were changed in it, so it keeps another tab's changes to the rest.
 
 ## Where the brief is silent
 
-These two are open questions for the owner.
+These are open questions for the owner.
 
-- **Should every declined request that fits come back?** Here it does, at any withdrawal, even if it was declined for some reason other than cover. It has to fit in full, and it returns to the queue without being approved.
-- **What if the team changes after an approval?** A higher minimum, a new pattern or a departure can leave a day short or a balance overdrawn. The page accepts the change, keeps the leave that was promised, and shows a warning until that's put right.
+- **Should every declined request that fits come back?** Here it does, at any withdrawal, even if it was declined for some reason other than cover. So withdrawing a week in July reopens a September request that fitted all along. The alternative is to bring back only those that the withdrawal made room for. It has to fit in full, and it returns to the queue without being approved.
+- **What if the team changes after an approval?** A higher minimum, a new pattern or a departure can leave a day short or a balance overdrawn. The page accepts the change, keeps the leave that was promised, and shows a warning until that's put right. A new pattern also recounts leave that has already been taken. The alternative is to refuse such a change, or to give it a starting date.
+- **Can one person cover two skills at once?** Here they can, so a vet who also does the front desk can be left alone on a day that needs one of each. The alternative is to need a different person for each place.
+- **Is a request shut out when it loses the last of its days?** Here it's *shut out* only if it fits in full now and wouldn't afterward. One that already fits only in part is listed apart before an approval, as one that would lose more, and isn't in the queue's count, even if nothing would be left. The alternative is to count those too.
+- **What should count as a refusal?** Here a decline does, even once it's reopened, and shortening or withdrawing doesn't. Deleting a declined request deletes its refusal, so tidying away last year's requests costs those people their place at the front. The alternative is to keep the date in their profile.
+- **Should a saved plan that can't be read be offered as a download?** Here the page warns of it until the next change. The browser then keeps the text under "time-off.unread", which only its developer tools can reach.
 
 The rest were decided like this.
 
-- Someone with several skills counts toward each of them at once.
 - Leave is in whole days, patterns repeat weekly, and a request is at most 366 days long. There's one balance for each person, with no leave year.
 - A request that would overdraw a balance doesn't fit. A closed day needs no cover and costs no leave.
-- A part is one unbroken run of dates, and its length is its working days. Of equal parts, the earliest is offered. The card won't approve a part that has no working days.
-- A request is *shut out* if it fits in full now and wouldn't afterward. The card also lists those that already fit only in part, and would lose more.
-- A decline counts as a refusal at once, and still does if the request is reopened, but not once it's deleted. Shortening doesn't count. Requests that tie stay in the order in which they were entered.
+- A part is one unbroken run of dates, and its length is the working days in it that aren't leave already. Of equal parts, the earliest is offered. The card won't approve a part that has no working days.
+- Requests that tie in the queue stay in the order in which they were entered.
 - A reply gives the reasons that hold now, which may not be those that held when it was decided.
+- A printout has the whole absence list, and the weeks of the wall chart that are showing.
 
 ## What's proved
 
@@ -43,16 +46,18 @@ The rest were decided like this.
 | Those who count as in are just the people who work that weekday, have the skill and have no leave. A closed day has nobody in, and needs nobody. | rota.stet |
 | The days that come off a balance are just the days of leave that the person would have worked, each once, even where approvals overlap. None is a closed day. | person.stet |
 | An approval lowers the balance by exactly the working days that it adds, and never overdraws it. | decisions.stet |
-| Withdrawing approved leave returns every declined request that then fits to the queue, and changes no other request. | decisions.stet |
+| Withdrawing approved leave returns every declined request that then fits in full to the queue, and changes no other request. | decisions.stet |
+| Leave fits unless it needs more days than the allowance has left, or would leave too few colleagues in a cover that the person is part of. | rota.stet |
 | The rules accept any part of a pending request that fits. The leave that's counted is exactly what was approved, and lies within what was asked. | decisions.stet, plan.stet |
 | Declining a pending request records a refusal, which stays when the request is reopened, brought back, corrected, approved or withdrawn. | decisions.stet, plan.stet |
 | Adding, declining, reopening, correcting or deleting a request changes just that request, and nobody's leave. Approved leave can't be declined, corrected or deleted. | decisions.stet, plan.stet |
 | A change to a profile, a minimum or a closed day leaves all requests and leave alone. Removing a person removes just them and their requests. | plan.stet |
-| The part that's offered fits, begins and ends on a working day, and no part that fits has more working days. | offer.stet |
+| The part that's offered fits, begins and ends on a working day, and no part that fits would give more working days off. | offer.stet |
 | No day has fewer people to spare than the one that's called thinnest, in any required cover that the person is part of. | margin.stet |
 | There's a reason against some leave exactly if it doesn't fit. The balance is blamed just if it's too small, and the thinnest day just if it would be short. | margin.stet |
 | The days that are called short are just those on which someone's on leave from a cover that's below its minimum. | margin.stet |
 | A request is called shut out exactly if it's pending, could be approved in full now, and couldn't be once this approval was made. The count in the queue is the number of those, for the best offer. | impact.stet |
+| If an approval leaves nothing to offer a colleague's pending request that had something, it's either called shut out or listed as losing more. | impact.stet |
 | A person's last refusal is on their own record, and nothing there is later. | queue.stet |
 | The queue has each pending request once, and no other. The most recently refused come first, and ties are in the order in which they were entered. | queue.stet, plan.stet |
 | Every working day that's missed is in just one line of the absence list. Each line has the right name, first and last days, count of days and day back, with no day at work inside it. The lines are in order of their first days. | absences.stet |
@@ -61,20 +66,20 @@ The rest were decided like this.
 ### Where the proofs stop
 
 - They cover the values that the views are given, and not what's drawn or how it's worded.
-- The claims share a few definitions with the code: a date's weekday, whether the cover depends on someone, and that a balance is the allowance less the days taken. So a rule that turned down too much could still be proved. Those are tested, by examples and against a separate slow model (model.tests).
-- The list of requests that would lose more days is proved to follow from how many days each would be denied. That number is only tested.
+- The claims share a few definitions with the code: a date's weekday, whether someone would work or is on duty on a day, and the two figures that are given for the thinnest day. Those are tested, by examples and against a separate slow model (model.tests).
+- The list of requests that would lose more days is proved to follow from how many days each would be denied. Short of their losing every day, that number is only tested.
 - A claim says nothing about a call that panics. Only whether leave fits, and which days come off a balance, are proved never to.
 
 ## What's checked at run time
 
-A saved plan or a backup is checked as it's read, and refused if its leave and its requests disagree, or a number is out of range. A backup is also refused if a request runs past 2999, where the forms stop. Adding a request checks that its person exists. Any lookup or sum that isn't proved safe has a guard, which panics.
+A saved plan or a backup is checked as it's read, and refused if its leave and its requests disagree, or a number is out of range. A backup is also refused if a request is outside the forms' years of 2000 to 2999, if it has two minimums for one cover, or if its numbering could overflow. Adding a request checks that its person exists. Any lookup or sum that isn't proved safe has a guard, which panics.
 
 ## What's only tested
 
-- **Against the model:** that the earliest of equal parts is offered, a request's length in working days, and the forecast of what a withdrawal brings back.
-- **On the page:** everything that it draws, and that its controls pass the right things to the rules. That includes the wall chart, the warning of an overdrawn balance, the sentences of a reply, the absence list's text and CSV, the forms, Undo, saving, backups and use in two tabs. closed_days.tests reads back each figure that a closed day changes.
+- **Against the model:** that the earliest of equal parts is offered, a request's length in working days, the forecast of what a withdrawal brings back, and that both ways of approving name just those who would lose days.
+- **On the page:** everything that it draws, and that its controls pass the right things to the rules. That includes the wall chart, the warning of an overdrawn balance, the sentences of a reply, the absence list's text, CSV and printout, the forms, Undo, saving, backups and use in two tabs. closed_days.tests reads back each figure that a closed day changes.
 
-The largest plan that's tested has 50 people and 200 requests. Printing isn't tested, and nor is Undo's limit of 200 changes.
+The largest plan that's tested has 50 people and 200 requests. A decision takes about a second at that size, and a fifth of a second with 25 people and 60 requests. The test of a browser's crash only imitates one.
 
 ## The code
 
