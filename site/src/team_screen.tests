@@ -64,3 +64,10 @@ test "removing a person removes their requests" {
   tab.click("Queue")
   expect tab.texts(css(".entry strong")) == ["Bo", "Di", "Cy"]
 }
+
+test "the whole of a working week shows in a narrow window" {
+  tab = open_with(busy_shop())
+  tab.resize(800, 600)
+  tab.click("Team")
+  expect not tab.overflows_horizontally(css("td:has(.pattern)"))
+}
