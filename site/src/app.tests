@@ -1,5 +1,6 @@
 import test_tabs { css, open_tab, wait }
-import ./fixtures { monday, span }
+import ./example
+import ./fixtures { book, monday, span }
 import ./person { Profile }
 import ./plan { Plan }
 import ./rota { Need }
@@ -27,6 +28,19 @@ test "every screen fits a phone" {
   for screen in Screen.all {
     tab.click(screen.title)
     expect not tab.overflows_horizontally(css("html"))
+  }
+}
+
+test "no table cuts off what's in a cell" {
+  set_time_limit(120s)
+  var plan = example.practice(monday - 90)
+  who = plan.add_person(Profile { name: "Maria del Carmen Fernandez Gutierrez" })
+  book(edit plan, who, span(70, 74))
+  tab = open_with(plan)
+  tab.resize(each(390, 800, 1024, 1280), 1400)
+  for screen in ["Requests", "Team", "Cover", "Absences"] {
+    tab.click(screen)
+    expect not tab.overflows_horizontally(css("tbody tr > *"))
   }
 }
 
