@@ -11,7 +11,7 @@ import ./wall_chart { WallChart }
 import ./words
 
 const columns = [
-  data_table.column("name", "Person"),
+  data_table.column("name", "Person", cell_class: "wrap"),
   data_table.column("first", "First day off"),
   data_table.column("last", "Last day off"),
   data_table.column("back", "Back on"),

@@ -12,8 +12,8 @@ import ./words
 data Line { skill: Text? }
 Line is fields.Fields
 
-const columns = [data_table.column("skill", "Cover", sortable: false)]
-  + words.weekday_names.map(name => data_table.column(name, name, has_data: false))
+const columns = [data_table.column("skill", "Cover", sortable: false, cell_class: "wrap")]
+  + words.weekday_names.map(name => data_table.column(name, name, width: 140, has_data: false))
 
 pub view CoverScreen() {
   live lines = [Line { skill: none }] + desk.plan.rota.skills().map(skill => Line { skill })

@@ -1,4 +1,4 @@
-.person { display: inline-flex; align-items: center; gap: 0.6rem; }
+.person { display: inline-flex; align-items: center; gap: 0.6rem; overflow-wrap: anywhere; }
 .pattern { display: inline-flex; gap: 2px; }
 
 .pattern span {

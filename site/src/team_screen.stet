@@ -16,12 +16,12 @@ data Line { who: Int, name: Text, taken: Int, left: Int, refused: time.Date? }
 Line is fields.Fields
 
 const columns = [
-  data_table.column("name", "Person"),
-  data_table.column("pattern", "Works", has_data: false),
+  data_table.column("name", "Person", cell_class: "wrap"),
+  data_table.column("pattern", "Works", width: 192, has_data: false),
   data_table.column("skills", "Skills", cell_class: "wrap", has_data: false),
   data_table.column("taken", "Days approved"),
   data_table.column("left", "Days left"),
-  data_table.column("refused", "Last refused"),
+  data_table.column("refused", "Last refused", width: 140),
   data_table.actions_column("Actions", width: 96),
 ]
 
