@@ -20,14 +20,15 @@ Undo goes back 200 changes, and forgets them at a reload or when another tab cha
 
 ## Where the brief is silent
 
-These are open questions for the owner.
+The owner has settled these rules.
 
-- **Should every declined request that fits come back?** Here it does, at any withdrawal, even if it was declined for some reason other than cover. So withdrawing a week in July reopens a September request that fitted all along. The alternative is to bring back only those that the withdrawal made room for. It has to fit in full, and it returns to the queue without being approved.
-- **What if the team changes after an approval?** A higher minimum, a new pattern or a departure can leave a day short or a balance overdrawn. The page accepts the change, keeps the leave that was promised, and shows a warning until that's put right. A new pattern also recounts leave that has already been taken. The alternative is to refuse such a change, or to give it a starting date.
-- **Can one person cover two skills at once?** Here they can, so a vet who also does the front desk can be left alone on a day that needs one of each. The alternative is to need a different person for each place.
-- **Is a request shut out when it loses the last of its days?** Here it's *shut out* only if it fits in full now and wouldn't afterward. One that already fits only in part is listed apart before an approval, as one that would lose more, and isn't in the queue's count, even if nothing would be left. The alternative is to count those too.
-- **What should count as a refusal?** Here a decline does, even once it's reopened, and shortening or withdrawing doesn't. Deleting a declined request deletes its refusal, so tidying away last year's requests costs those people their place at the front. The alternative is to keep the date in their profile.
-- **Should a saved plan that can't be read be offered as a download?** Here the page warns of it until the next change. The browser then keeps the text under "time-off.unread", which only its developer tools can reach.
+- **Who is shut out.** An approval shuts out a pending request that fits in full now and wouldn't afterward. It also shuts out one that fits only in part, if it would cost it days and leave none to offer. If some would be left, that request is listed apart, as one that would lose more. Days that the same approval gives to that person aren't lost.
+- **What counts as a refusal.** A decline does, and so does approving fewer than half of a request's working days, whatever the reason. Only days that weren't leave already are counted, and exactly half isn't a refusal. A request that's cut like that is still approved, so a withdrawal doesn't bring it back. A refusal stays if its request is reopened, approved in full or withdrawn. Cuts that were made before this rule have none.
+- **Deleting a request keeps its refusal,** and the order of the queue. The date goes into "Last refused" in the person's form, unless a later one is there, and can be changed or cleared there.
+- **Every declined request that fits in full comes back at any withdrawal,** even if it fitted all along. It returns to the queue without being approved.
+- **A later change to the team is accepted.** A higher minimum, a new pattern or a departure can leave a day short or a balance overdrawn. The page keeps the leave that was promised, and shows a warning until that's put right. A new pattern also recounts leave that has already been taken.
+- **One person counts toward each skill that they have,** on the same day. So a vet who also does the front desk can be left alone on a day that needs one of each.
+- **A saved plan that can't be read stays within reach.** Its warning offers the exact text as a download, and stays through changes and reloads until it's dismissed.
 
 The rest were decided like this.
 
