@@ -1,5 +1,5 @@
 import test_tabs { css }
-import ./fixtures { ann, bo, book, shop_plan, span }
+import ./fixtures { ann, bo, book, cy, shop_plan, span, trio }
 import ./visits { busy_shop, open_with }
 
 with test_tabs
@@ -69,4 +69,34 @@ test "a request with no room shows who would be missing" {
   expect tab.texts(css(".thinnest p")) == ["Wed 7 Jul", "Whole team: 2 in, 3 needed"]
   expect tab.count(css(".figures > span")) == 3 and tab.count(css(".figures > .missing")) == 1
   expect tab.attribute(css(".day"), "style") == "grid-column: 3;"
+}
+
+test "a request that would lose the last of its days is shut out" {
+  var plan = trio()
+  book(edit plan, cy, span(0, 0))
+  plan.add_request(ann, span(1, 4))
+  plan.add_request(bo, span(0, 4))
+  tab = open_with(plan)
+  expect tab.texts(css(".outlook small")) == ["Shuts out 1", "Shuts out 1"]
+  expect tab.texts(css(".shut-out .whose")) == ["Bo 5–9 Jul"]
+  expect tab.texts(css(".shut-out small")) == ["No days possible"]
+  expect tab.count(css(".squeezed")) == 0
+
+  tab.click("Thu 8 Jul, 0 spare")
+  tab.click("Fri 9 Jul, 0 spare")
+  expect tab.count(css(".shut-out")) == 0
+  expect tab.texts(css(".squeezed .whose")) == ["Bo 5–9 Jul"]
+  expect tab.texts(css(".squeezed small")) == ["At most 2 of 5 days"]
+}
+
+test "a request isn't shut out by an approval that gives its days to the same person" {
+  var plan = trio()
+  book(edit plan, cy, span(0, 0))
+  plan.add_request(bo, span(1, 4))
+  plan.add_request(bo, span(0, 4))
+  tab = open_with(plan)
+  expect tab.texts(css(".asked")) == ["6–9 Jul 2027 · 4 working days"]
+  expect tab.count(css(".setback")) == 0
+  expect tab.texts(css(".outlook small")) == ["", ""]
+  expect tab.is_enabled("Approve all")
 }

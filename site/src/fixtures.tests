@@ -37,6 +37,14 @@ pub fn shop_plan() -> Plan {
   plan
 }
 
+// Ann, Bo and Cy work Monday to Friday and have 25 days each, and two of them have to be in.
+pub fn trio() -> Plan {
+  var plan = Plan.empty()
+  for name in ["Ann", "Bo", "Cy"] { plan.add_person(Profile { name, allowance: 25 }) }
+  plan.set_needs([Need { skill: none, minimum: [2, 2, 2, 2, 2, 0, 0] }])
+  plan
+}
+
 // Adds a request and approves all of it.
 pub fn book(edit plan: Plan, who: Int, asked: Span) -> ignorable Int {
   id = plan.add_request(who, asked)

@@ -55,7 +55,7 @@ test "approving the rest warns of a request that would lose the last of its days
   expect tab.is_enabled("Approve 6–9 Jul only")
   tab.click("Requests")
   tab.click("Approve the rest of Ann's 5–9 Jul")
-  expect tab.texts(css("dialog p")) == ["Already cut short, and would lose more: Bo's 5–9 Jul."]
+  expect tab.texts(css("dialog p")) == ["That would shut out Bo's 5–9 Jul."]
 }
 
 test "a declined request that's reopened and corrected goes to the front of the queue" {
