@@ -101,7 +101,7 @@ pub fn squeezed(before: Plan, after: Plan) -> List<Int> {
   ids
 }
 
-// No colleague is left with nothing without a warning. That takes both of the lists.
+// A colleague's request that had something on offer, and is left with nothing, is called shut out.
 pub proof fn warns_when_nothing_is_left(plan: Plan, id: Int, span: Span, other: Int) {
   require plan.requests.has(id) and plan.requests.has(other)
 
@@ -110,9 +110,9 @@ pub proof fn warns_when_nothing_is_left(plan: Plan, id: Int, span: Span, other: 
   require waiting.status is :pending and waiting.who != plan.requests[id].who
   require best_offer(plan.rota, waiting.who, waiting.asked) is not :nothing
 
-  claim if after_approving(plan, id, span) returns after and squeezed(plan, after) returns listed {
+  claim if after_approving(plan, id, span) returns after {
     if best_offer(after.rota, waiting.who, waiting.asked) is :nothing {
-      shut_out(plan, after).has(other) or listed.has(other)
+      shut_out(plan, after).has(other)
     }
   }
 }

@@ -56,6 +56,11 @@ fn days_used(plan: Plan, leave: [Leave], who: Int) -> Int {
     .count(day => works(plan, who, day) and is_off(leave, who, day))
 }
 
+// The days in a span that the person works, and has no leave for.
+fn days_at_work(plan: Plan, who: Int, asked: Span) -> Int {
+  days_used(plan, approved(plan) + [(who, asked)], who) - days_used(plan, approved(plan), who)
+}
+
 // The fewest people to spare, in any cover that would lose someone to this leave.
 fn least_spare(plan: Plan, who: Int, asked: Span) -> Int? {
   var spares = List<Int>()
@@ -177,6 +182,36 @@ test "the rules agree with the model after any session" (steps: List<Step>) {
     expect best_offer(plan.rota, who, asked) == offer_for(plan, who, asked)
     expect member.working_days(asked, plan.rota.closed) == days_used(plan, [(who, asked)], who)
     expect margin.thinnest(plan.rota, member, asked)?.spare() == least_spare(plan, who, asked)
+  }
+}
+
+test "each request that an approval would cost days is on the right list" (steps: List<Step>) {
+  // Ann's approval leaves room for only a part of Bo's request.
+  opening: List<Step> = [:approve(0)]
+  plan = after_session(opening + steps)
+  for id, request in plan.requests {
+    given = match offer_for(plan, request.who, request.asked) {
+      :part(part) => part
+      else => request.asked
+    }
+
+    var after = copy plan
+    if not after.approve(id, given) { continue }
+    var shut_out = List<Int>(), squeezed = List<Int>()
+    for other, waiting in after.requests {
+      if waiting.status is not :pending { continue }
+      (who, asked) = (waiting.who, waiting.asked)
+      gained = days_at_work(plan, who, asked) - days_at_work(after, who, asked)
+      left = most_days(after, who, asked)
+      if gained + left >= most_days(plan, who, asked) { continue }
+      fitted = days_given(plan, who, asked) is not none
+      if fitted or left == 0 { shut_out.push(other) } else { squeezed.push(other) }
+    }
+
+    forecast = impact.after_approving(plan, id, given)
+    expect impact.shut_out(plan, forecast) == shut_out
+    expect impact.squeezed(plan, forecast) == squeezed
+    expect impact.shut_out_count(plan, id) == shut_out.size
   }
 }
 
