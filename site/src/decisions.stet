@@ -17,6 +17,7 @@ pub spec fn Plan.is_approval_of(self, before: Plan, id: Int, span: Span) -> Bool
     and @asker(was).profile == before.asker(was).profile
     and @asker(was).leave.get(id) == span
     and agree_except(@asker(was).leave, before.asker(was).leave, id)
+    and @rota.is_staffed_as(before.rota, span)
 }
 
 // Approves `span`, which is all of the request or a part of it. Returns false if it doesn't fit.

@@ -1,6 +1,6 @@
 // What one decision would do to the other requests. Each answer comes from making the decision on
 // a copy of the plan, so the forecast can't differ from the real thing.
-import ./days { Span }
+import ./days { Day, Span }
 import ./offer { best_offer }
 import ./plan { Plan }
 import ./request { Request }
@@ -21,52 +21,67 @@ pub fn after_approving(plan: Plan, id: Int, span: Span) -> Plan {
   after
 }
 
-// The pending requests that fitted in full before a decision, and don't after it.
+// A request that fitted in full is shut out if it no longer does. One that fitted only in part is
+// shut out if it has lost days, and has none left on offer.
+fn is_shut_out(before: Rota, after: Rota, request: Request) -> Bool {
+  match best_offer(before, request.who, request.asked) {
+    :whole => not after.fits(request.who, request.asked)
+    :part(_) => best_offer(after, request.who, request.asked) is :nothing
+      and days_denied(after, request) > days_denied(before, request)
+    :nothing => false
+  }
+}
+
+// The pending requests that a decision shuts out.
 pub fn shut_out(before: Plan, after: Plan) -> List<Int> {
   claim every id: Int {
     result.has(id)
       == (after.requests.get(id) is some(other)
         and other.status is :pending
-        and before.rota.fits(other.who, other.asked)
-        and not after.rota.fits(other.who, other.asked))
+        and is_shut_out(before.rota, after.rota, other))
   }
 
   claim result.all_distinct(id => id)
 
   var ids = List<Int>()
   for id, other in after.requests {
-    if other.status is not :pending or after.rota.fits(other.who, other.asked) { continue }
-    if before.rota.fits(other.who, other.asked) { ids.push(id) }
+    if other.status is :pending and is_shut_out(before.rota, after.rota, other) { ids.push(id) }
   }
 
   ids
 }
 
-// Whether another waiting request could be approved in full now, but not after this approval.
-spec fn loses_out(plan: Plan, id: Int, span: Span, other: Int) -> Bool {
-  other != id
-    and plan.requests.get(other) is some(waiting)
-    and waiting.status is :pending
-    and plan.allows(other, waiting.asked)
-    and not after_approving(plan, id, span).allows(other, waiting.asked)
+// Whether a waiting request could be approved in full before a decision but not after it, or has
+// lost a part that's longer than whatever the decision itself gave of it, and has no other.
+spec fn loses_out(before: Plan, after: Plan, id: Int) -> Bool {
+  waiting = after.requests.get(id) else return false
+  if waiting.status is not :pending or before.requests.get(id) != waiting { return false }
+  if before.allows(id, waiting.asked) { return not after.allows(id, waiting.asked) }
+
+  (member, closed) = (before.asker(waiting), before.rota.closed)
+  given = member.cost(waiting.asked, closed) - after.asker(waiting).cost(waiting.asked, closed)
+  best_offer(before.rota, waiting.who, waiting.asked) is :part(part)
+    and best_offer(after.rota, waiting.who, waiting.asked) is :nothing
+    and member.cost(part, closed) > given
 }
 
-// Every request that stops fitting in full is called shut out, and no other is.
+// Every request that loses out is called shut out, and no other is.
 pub proof fn warns_of_every_loss(plan: Plan, id: Int, span: Span, other: Int) {
-  claim shut_out(plan, after_approving(plan, id, span)).has(other)
-    == loses_out(plan, id, span, other)
+  claim if after_approving(plan, id, span) returns after and shut_out(plan, after) returns listed {
+    listed.has(other) == loses_out(plan, after, other)
+  }
 }
 
-spec fn loss_count(plan: Plan, id: Int, span: Span) -> Int {
-  plan.requests.keys().count(other => loses_out(plan, id, span, other))
+spec fn loss_count(before: Plan, after: Plan) -> Int {
+  before.requests.keys().count(id => loses_out(before, after, id))
 }
 
 // How many requests would be shut out by giving this one its best offer.
 pub fn shut_out_count(plan: Plan, id: Int) -> Int {
   spec asking = plan.requests[id]
   claim result == match best_offer(plan.rota, asking.who, asking.asked) {
-    :whole => loss_count(plan, id, asking.asked)
-    :part(part) => loss_count(plan, id, part)
+    :whole => loss_count(plan, after_approving(plan, id, asking.asked))
+    :part(part) => loss_count(plan, after_approving(plan, id, part))
     :nothing => 0
   }
 
@@ -77,24 +92,43 @@ pub fn shut_out_count(plan: Plan, id: Int) -> Int {
     :nothing => return 0
   }
 
-  listed = shut_out(plan, after_approving(plan, id, span))
-  proof counts_each_loss_once(plan, id, span, listed)
+  // Every line of the queue has a count, so this skips the requests that can't be affected.
+  after = after_approving(plan, id, span)
+  var listed = List<Int>()
+  for other, waiting in after.requests {
+    invariant listed.all_distinct(seen => seen)
+    invariant every seen: Int {
+      listed.has(seen) == (not _rest.has(seen) and loses_out(plan, after, seen))
+    }
+
+    if waiting.status is not :pending { continue }
+    if waiting.who != request.who and not waiting.asked.overlaps(span) {
+      proof spares_other_dates(plan, after, id, span, waiting)
+      continue
+    }
+
+    if is_shut_out(plan.rota, after.rota, waiting) { listed.push(other) }
+  }
+
+  proof counts_each_loss_once(plan, after, listed)
   listed.size
 }
 
-// The pending requests that already fitted only in part, and would be left with even less.
+// The pending requests that already fitted only in part, and would be left with a smaller one.
 pub fn squeezed(before: Plan, after: Plan) -> List<Int> {
   claim every id: Int {
     result.has(id)
       == (after.requests.get(id) is some(other)
         and other.status is :pending
         and not before.rota.fits(other.who, other.asked)
+        and best_offer(after.rota, other.who, other.asked) is not :nothing
         and days_denied(after.rota, other) > days_denied(before.rota, other))
   }
 
   var ids = List<Int>()
   for id, other in after.requests {
     if other.status is not :pending or before.rota.fits(other.who, other.asked) { continue }
+    if best_offer(after.rota, other.who, other.asked) is :nothing { continue }
     if days_denied(after.rota, other) > days_denied(before.rota, other) { ids.push(id) }
   }
 
@@ -110,10 +144,8 @@ pub proof fn warns_when_nothing_is_left(plan: Plan, id: Int, span: Span, other: 
   require waiting.status is :pending and waiting.who != plan.requests[id].who
   require best_offer(plan.rota, waiting.who, waiting.asked) is not :nothing
 
-  claim if after_approving(plan, id, span) returns after {
-    if best_offer(after.rota, waiting.who, waiting.asked) is :nothing {
-      shut_out(plan, after).has(other)
-    }
+  claim if after_approving(plan, id, span) returns after and shut_out(plan, after) returns listed {
+    if best_offer(after.rota, waiting.who, waiting.asked) is :nothing { listed.has(other) }
   }
 }
 

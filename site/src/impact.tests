@@ -27,7 +27,7 @@ test "the count is for the part on offer, and is zero if there's none" {
   expect after_approving(plan, partial, span(0, 4)) == plan
 }
 
-test "a request that already didn't fit is squeezed, and not shut out" {
+test "a request that keeps some of its part is squeezed, and not shut out" {
   var plan = shop_plan()
   book(edit plan, ann, span(0, 0))
   partial = plan.add_request(bo, span(0, 4))

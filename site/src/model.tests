@@ -185,7 +185,7 @@ test "the rules agree with the model after any session" (steps: List<Step>) {
   }
 }
 
-test "each request that an approval would cost days is on the right list" (steps: List<Step>) {
+test "each request that an approval would cost days is on the right list" (steps: [Step; 16]) {
   // Ann's approval leaves room for only a part of Bo's request.
   opening: List<Step> = [:approve(0)]
   plan = after_session(opening + steps)

@@ -21,6 +21,8 @@ pub fn best_offer(rota: Rota, who: Int, asked: Span) -> Offer {
 
   // A part is never an empty gesture, and isn't padded with days that are off anyway.
   claim if result is :part(part) { ends_on_duty(rota, member, part) }
+  claim never panics
+  claim terminates
 
   if rota.fits(who, asked) { return :whole }
   :part(longest_part(rota, rota.people[who], asked) else return :nothing)

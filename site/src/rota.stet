@@ -103,6 +103,15 @@ pub proof fn refuses_only_for_cause(rota: Rota, who: Int, span: Span) {
     == (member.cost(span, rota.closed) <= max(unspent, 0) and not is_needed)
 }
 
+// Whether as many people are in as were before, on every day that's outside `changed`.
+pub spec fn Rota.is_staffed_as(self, before: Rota, changed: Span) -> Bool {
+  every need in @needs {
+    every day: Day {
+      changed.has(day) or @present(need, day) == before.present(need, day)
+    }
+  }
+}
+
 // Gives leave for a request, or lengthens the leave that it already has.
 pub fn Rota.grant(edit self, who: Int, request_id: Int, span: Span) {
   proved require @fits(who, span)
@@ -114,6 +123,8 @@ pub fn Rota.grant(edit self, who: Int, request_id: Int, span: Span) {
       @present(need, day) >= min(@required(need, day), old @present(need, day))
     }
   }
+
+  claim @is_staffed_as(old self, span)
 
   spec before = (old @people)[who]
   claim @people[who].balance(@closed) == before.balance(@closed) - before.cost(span, @closed)
