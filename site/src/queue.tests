@@ -26,12 +26,12 @@ test "of two refusals on one day, a person's later one sets their place" {
   expect order(plan) == [ids[1], ids[0]]
 }
 
-test "a declined request counts as a refusal once it's reopened, but not once it's deleted" {
+test "a declined request counts as a refusal once it's reopened, and once it's deleted" {
   var plan = shop_plan()
   ids = [ann, bo, bo].map(who => plan.add_request(who, span(0, 0)))
   plan.decline(ids[2], monday)
   plan.reopen(ids[2])
   expect order(plan) == [ids[1], ids[2], ids[0]]
   plan.delete_request(ids[2])
-  expect order(plan) == [ids[0], ids[1]]
+  expect order(plan) == [ids[1], ids[0]]
 }
