@@ -10,6 +10,7 @@ import ./margin
 import ./offer { Offer, best_offer }
 import ./person { Profile }
 import ./plan { Plan }
+import ./queue { last_refusal }
 
 type Who = Int where 1 <= it <= 4
 pub type Offset = Int where 0 <= it < 10
@@ -229,6 +230,20 @@ test "a withdrawal's forecast names the declined requests that then fit" (steps:
 
     expect impact.brought_back(plan, id)
       == if request.status is :approved(_) { fitting } else { [] }
+  }
+}
+
+test "a deletion changes nobody's last refusal, and no other place" (steps: [Step; 32], skip: u8) {
+  // Ann and Bo are refused on the same day, and both have another request.
+  opening: List<Step> = [:ask(1, 0, 0), :ask(2, 0, 0), :decline(0), :decline(1)]
+  var plan = after_session(opening + steps)
+  ids = plan.requests.keys()
+  for at in 0..ids.size {
+    id = ids[(at + skip) % ids.size]
+    before = copy plan
+    plan.delete_request(id)
+    expect queue.queue(plan) == queue.queue(before).filter(place => place.id != id)
+    for who in 1..=4 { expect last_refusal(plan, who) == last_refusal(before, who) }
   }
 }
 

@@ -3,6 +3,7 @@
 import json { Json }
 import ./days { Day, Span, Weekday, earliest_day, latest_day }
 import ./person { Person, Profile }
+import ./queue { last_refusal }
 import ./request { Refusal, Request }
 import ./rota { Headcount, Need, Rota }
 
@@ -169,6 +170,9 @@ pub fn Plan.delete_request(edit self, id: Int) {
   claim identical(@rota, old @rota)
   claim agree_except(@requests, old @requests, id)
   claim @requests.get(id) == if was?.status is some(:approved(_)) { was } else { none }
+
+  // Tidying up costs nobody their turn.
+  claim every who: Int { last_refusal(self, who) == last_refusal(old self, who) }
 
   @requests.retain((other, request) => other != id or request.status is :approved(_))
 }
