@@ -20,6 +20,17 @@ pub spec fn Plan.is_approval_of(self, before: Plan, id: Int, span: Span) -> Bool
     and @rota.is_staffed_as(before.rota, span)
 }
 
+// Whether a refusal is dated today, and is later in its day than any that this plan has.
+spec fn Plan.is_newest(self, refusal: Refusal, today: Day) -> Bool {
+  refusal.day == today
+    and (every _, other in @requests {
+      if other.refusal is some(earlier) { earlier.turn < refusal.turn }
+    })
+    and every _, member in @rota.people {
+      if member.refusal_turn is some(turn) { turn < refusal.turn }
+    }
+}
+
 // Approves `span`, which is all of the request or a part of it. Returns false if it doesn't fit.
 pub fn Plan.approve(edit self, id: Int, span: Span) -> Bool {
   spec before = old @rota
@@ -56,17 +67,14 @@ pub fn Plan.approve(edit self, id: Int, span: Span) -> Bool {
   true
 }
 
-// Declining records a refusal, which is later in its day than any that's been recorded.
+// Declining records a refusal.
 pub fn Plan.decline(edit self, id: Int, today: Day) {
   claim identical(@rota, old @rota)
   claim agree_except(@requests, old @requests, id)
   claim if (old @requests).get(id) is some(was) and was.status is :pending {
     @requests.get(id)?.refusal is some(latest)
       and @requests[id] == Request { ..was, status: :declined, refusal: latest }
-      and latest.day == today
-      and every _, other in old @requests {
-        if other.refusal is some(earlier) { earlier.turn < latest.turn }
-      }
+      and (old self).is_newest(latest, today)
   } else {
     identical(self, old self)
   }

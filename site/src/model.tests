@@ -27,6 +27,7 @@ type Step =
   | close(Offset)
   | open(Offset)
   | set_allowance(Who, Offset)
+  | set_last_refused(Who, Offset?)
   | set_minimum(Bool, Weekday, Who)
   | toggle(Who, Weekday)
 
@@ -152,6 +153,10 @@ fn play(edit plan: Plan, step: Step) {
     :open(offset) => plan.set_closed(monday + offset, false)
     :set_allowance(who, allowance) =>
       plan.set_profile(who, Profile { ..plan.rota.people[who].profile, allowance })
+    :set_last_refused(who, offset) => {
+      last_refused: Day? = if offset is some(days) { monday - 5 + days } else { none }
+      plan.set_profile(who, Profile { ..plan.rota.people[who].profile, last_refused })
+    }
     :set_minimum(is_keys, day, count) =>
       plan.set_minimum(if is_keys { "Keys" } else { none }, day, count - 1)
     :toggle(who, day) => {

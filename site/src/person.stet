@@ -1,6 +1,7 @@
 // One person's working days, leave and balance.
 import json { Json }
 import ./days { Day, Span, max_span_days, weekday }
+import ./request { Refusal }
 
 part proofs/balance
 
@@ -17,7 +18,27 @@ pub data Profile is Json {
 }
 
 // `leave` has each approved span, under the id of its request. The spans may overlap.
-pub data Person is Json { profile: Profile, leave: Map<Int, Span> = Map() }
+// `refusal_turn` goes with the profile's `last_refused`, if that came from a deleted request.
+pub data Person is Json {
+  profile: Profile,
+  leave: Map<Int, Span> = Map(),
+  refusal_turn: Int? = none,
+}
+
+// A date that was typed counts as the earliest refusal of its day.
+pub fn Person.profile_refusal(self) -> Refusal? {
+  Refusal { day: try @profile.last_refused, turn: @refusal_turn else 0 }
+}
+
+// Puts a refusal in the profile, unless a later one is there.
+pub fn Person.keep_refusal(edit self, refusal: Refusal) {
+  if @profile_refusal() is some(kept) and (kept.day, kept.turn) > (refusal.day, refusal.turn) {
+    return
+  }
+
+  @profile.last_refused = refusal.day
+  @refusal_turn = refusal.turn
+}
 
 // Nobody works on a day when the whole workplace is `closed`.
 pub fn Person.would_work(self, day: Day, closed: [Day]) -> Bool {

@@ -3,7 +3,7 @@
 import json { Json }
 import ./days { Day, Span, Weekday, earliest_day, latest_day }
 import ./person { Person, Profile }
-import ./queue { last_refusal }
+import ./queue { is_on_record, last_refusal }
 import ./request { Refusal, Request }
 import ./rota { Headcount, Need, Rota }
 
@@ -31,6 +31,9 @@ pub type Plan {
   claim every _, request in @requests {
     if request.refusal is some(refusal) { refusal.turn < @next_number }
   }
+  claim every _, member in @rota.people {
+    if member.refusal_turn is some(turn) { turn < @next_number }
+  }
 
 // No field has a default, or any JSON object at all would open as an empty plan.
 pub Plan is Json
@@ -42,6 +45,7 @@ pub fn Plan.empty() -> Plan { Plan { rota: Rota {}, requests: Map(), next_number
 pub fn Plan.is_usable(self) -> Bool {
   Size.of(@next_number) is not none
     and @rota.needs.all(need => @rota.needs.count(other => other.skill == need.skill) == 1)
+    and @rota.people.all((_, member) => (member.refusal_turn else 0) >= 0)
     and @requests.all((_, request) => {
       earliest_day <= request.asked.first
         and request.asked.last <= latest_day
@@ -73,16 +77,22 @@ pub fn Plan.add_person(edit self, profile: Profile) -> ignorable Int {
   who
 }
 
+// A refusal keeps its turn for as long as its date is left alone.
 pub fn Plan.set_profile(edit self, who: Int, profile: Profile) {
   claim identical(@requests, old @requests) and has_same_cover(@rota, old @rota)
   claim agree_except(@rota.people, old @rota.people, who)
   claim if (old @rota.people).get(who) is some(was) {
-    @rota.people.get(who) == Person { ..was, profile }
+    is_same_day = profile.last_refused == was.profile.last_refused
+    @rota.people.get(who)
+      == Person { ..was, profile, refusal_turn: if is_same_day { was.refusal_turn } else { none } }
   } else {
     identical(self, old self)
   }
 
-  if @rota.people.has(who) { @rota.people[who].profile = profile }
+  if edit @rota.people.get(who) is some(member) {
+    if profile.last_refused != member.profile.last_refused { member.refusal_turn = none }
+    member.profile = profile
+  }
 }
 
 // Their requests go with them.
@@ -167,12 +177,44 @@ pub fn Plan.amend_request(edit self, id: Int, asked: Span, note: Str) {
 // Approved leave has to be withdrawn first, so that the requests it kept out come back.
 pub fn Plan.delete_request(edit self, id: Int) {
   spec was = (old @requests).get(id)
-  claim identical(@rota, old @rota)
   claim agree_except(@requests, old @requests, id)
   claim @requests.get(id) == if was?.status is some(:approved(_)) { was } else { none }
+
+  // Its refusal's date goes into the profile, unless a later one is there. The rest of the rota
+  // stays.
+  claim if was is some(gone) and not @requests.has(id) and gone.refusal is some(refusal) {
+    had = (old self).asker(gone)
+    last_refused = max(refusal.day, had.profile.last_refused else refusal.day)
+    has_same_cover(@rota, old @rota)
+      and agree_except(@rota.people, old @rota.people, gone.who)
+      and @asker(gone).profile == Profile { ..had.profile, last_refused }
+      and identical(@asker(gone).leave, had.leave)
+  } else {
+    identical(@rota, old @rota)
+  }
 
   // Tidying up costs nobody their turn.
   claim every who: Int { last_refusal(self, who) == last_refusal(old self, who) }
 
-  @requests.retain((other, request) => other != id or request.status is :approved(_))
+  request = copy (@requests.get(id) else return)
+  if request.status is :approved(_) { return }
+  if request.refusal is some(refusal) { @rota.people[request.who].keep_refusal(refusal) }
+  @requests.retain((other, _) => other != id)
+
+  // Nothing is added to a record, and what leaves one is no later than what's now in the profile.
+  prove every who: Int {
+    every refusal: Refusal {
+      if is_on_record(self, who, refusal) { is_on_record(old self, who, refusal) }
+    }
+  }
+
+  prove every who: Int {
+    every refusal: Refusal {
+      if is_on_record(old self, who, refusal) and not is_on_record(self, who, refusal) {
+        @rota.people.get(who)?.profile_refusal() is some(kept)
+          and is_on_record(self, who, kept)
+          and (kept.day, kept.turn) >= (refusal.day, refusal.turn)
+      }
+    }
+  }
 }

@@ -3,7 +3,7 @@ import test_tabs { BrowserTab, TabStorageArea, css, open_tab }
 import ./absences
 import ./chart
 import ./days { Day, Span, latest_day }
-import ./fixtures { ann, bo, book, monday, span }
+import ./fixtures { ann, bo, book, cy, monday, span }
 import ./impact
 import ./person { Profile }
 import ./queue
@@ -180,13 +180,17 @@ fn full_backup() -> Text {
   book(edit plan, ann, span(7, 8))
   refused = plan.add_request(bo, span(7, 7))
   plan.decline(refused, monday - 30)
+  deleted = plan.add_request(cy, span(7, 7))
+  plan.decline(deleted, monday - 30)
+  plan.delete_request(deleted)
   json.encode(plan)
 }
 
 test "a backup isn't opened if its counts would overflow, or it has two minimums for one cover" {
   (was, edited) = each(
-    (`"next_number":12`, `"next_number":9223372036854775807`),
+    (`"next_number":14`, `"next_number":9223372036854775807`),
     (`"turn":11`, `"turn":-9223372036854775808`),
+    (`"refusal_turn":13`, `"refusal_turn":-9223372036854775808`),
     (`"skill":"Keys"`, `"skill":null`),
   )
   tab = open_with(busy_shop())

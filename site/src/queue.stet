@@ -3,8 +3,8 @@ import ./plan { Plan }
 import ./request { Refusal }
 
 // A person's record has the refusal of each request of theirs, and any that's in their profile.
-spec fn is_on_record(plan: Plan, who: Int, refusal: Refusal) -> Bool {
-  (plan.rota.people.get(who)?.profile.last_refused == refusal.day and refusal.turn == 0)
+pub spec fn is_on_record(plan: Plan, who: Int, refusal: Refusal) -> Bool {
+  plan.rota.people.get(who)?.profile_refusal() == refusal
     or any _, request in plan.requests { request.who == who and request.refusal == refusal }
 }
 
@@ -18,10 +18,7 @@ pub fn last_refusal(plan: Plan, who: Int) -> Refusal? {
   }
 
   var refusals = List<Refusal>()
-  if plan.rota.people.get(who)?.profile.last_refused is some(day) {
-    refusals.push(Refusal { day, turn: 0 })
-  }
-
+  if plan.rota.people.get(who)?.profile_refusal() is some(refusal) { refusals.push(refusal) }
   for _, request in plan.requests {
     invariant every found in refusals { is_on_record(plan, who, found) }
     invariant every id, done in plan.requests {

@@ -35,3 +35,27 @@ test "a declined request counts as a refusal once it's reopened, and once it's d
   plan.delete_request(ids[2])
   expect order(plan) == [ids[1], ids[0]]
 }
+
+test "a deleted refusal's date goes into the profile, unless a later one is there" {
+  (typed, kept) = each((monday - 1, monday), (monday, monday), (monday + 1, monday + 1))
+  var plan = shop_plan()
+  ed = plan.add_person(Profile { name: "Ed", last_refused: typed })
+  id = plan.add_request(ed, span(0, 0))
+  plan.decline(id, monday)
+  before = last_refusal(plan, ed)
+  plan.delete_request(id)
+  expect plan.rota.people[ed].profile.last_refused == kept
+  expect last_refusal(plan, ed) == before
+}
+
+test "a date that's typed over a deleted refusal ties with any other that's typed" {
+  var plan = shop_plan()
+  ids = [ann, bo, bo].map(who => plan.add_request(who, span(0, 0)))
+  plan.decline(ids[2], monday)
+  plan.delete_request(ids[2])
+  for who in [ann, bo] {
+    plan.set_profile(who, Profile { ..plan.rota.people[who].profile, last_refused: monday - 9 })
+  }
+
+  expect order(plan) == [ids[0], ids[1]]
+}

@@ -1,5 +1,5 @@
 // Reads back when people were last refused, and where that puts them in the queue.
-import test_tabs { BrowserTab, css }
+import test_tabs { BrowserTab, css, open_tab }
 import ./fixtures { ann, bo, span, trio }
 import ./visits { open_with }
 
@@ -56,4 +56,13 @@ test "deleting declined requests keeps their refusals, until one is cleared in t
   tab.click("Save")
   expect waiting(tab) == ["Ann", "Bo"]
   expect last_refused(tab) == ["1 Mar 2027", "Never", "Never"]
+}
+
+test "a form that was open in another tab doesn't erase a deleted request's refusal" {
+  (tab, other) = (both_declined(), open_tab("/"))
+  for button in ["Team", "Edit Bo"] { other.click(button) }
+  for button in ["Requests", "Delete Bo's 20 Jul"] { tab.click(button) }
+  other.type("Starting balance", "24")
+  other.click("Save")
+  expect waiting(tab) == ["Bo", "Ann"]
 }
