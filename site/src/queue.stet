@@ -36,6 +36,13 @@ pub data Place { key id: Int, refusal: Refusal? }
 
 // People who were refused most recently come first, and those who never were come last. Requests
 // that tie go by their ids, which is the order in which they were entered.
+spec fn Place.goes_before(self, other: Place) -> Bool {
+  if @refusal == other.refusal { return @id < other.id }
+  behind = other.refusal else return true
+  @refusal is some(ahead) and (ahead.day, ahead.turn) > (behind.day, behind.turn)
+}
+
+// Each pending request once, in that order.
 pub fn queue(plan: Plan) -> List<Place> {
   claim every id, request in plan.requests {
     if request.status is :pending {
@@ -49,14 +56,8 @@ pub fn queue(plan: Plan) -> List<Place> {
     place.refusal == last_refusal(plan, plan.requests[place.id].who)
   }
 
-  claim every at in 1..result.size {
-    if result[at].refusal is some(behind) {
-      result[at - 1].refusal is some(ahead) and (ahead.day, ahead.turn) >= (behind.day, behind.turn)
-    }
-  }
-
-  claim every at in 1..result.size {
-    if result[at - 1].refusal == result[at].refusal { result[at - 1].id < result[at].id }
+  claim every later in 0..result.size {
+    every earlier in 0..later { result[earlier].goes_before(result[later]) }
   }
 
   var places = List<Place>()
@@ -79,4 +80,20 @@ pub fn queue(plan: Plan) -> List<Place> {
   } else {
     (1, 0, 0, place.id)
   })
+}
+
+// A change that only removes requests, and keeps everyone's last refusal, leaves the rest of the
+// queue in the same order. `Plan.delete_request` claims both.
+pub proof fn keeps_its_order(before: Plan, after: Plan, ahead: Int, behind: Int) {
+  require every id, request in after.requests { before.requests.get(id) == request }
+  require every who: Int { last_refusal(after, who) == last_refusal(before, who) }
+  claim if queue(before) returns was
+      and queue(after) returns now
+      and 0 <= ahead < behind < now.size {
+    every first, one in was {
+      every second, other in was {
+        if one.id == now[ahead].id and other.id == now[behind].id { first < second }
+      }
+    }
+  }
 }
