@@ -64,7 +64,7 @@ test "a team of fifty with two hundred requests can be judged" {
   for n in 0..200 {
     asked = span(n * 37 % 90, n * 37 % 90 + n % 15)
     id = plan.add_request(people[n % 50], asked)
-    if n < 50 and not plan.approve(id, asked) { plan.decline(id, monday) }
+    if n < 50 and not plan.approve(id, asked, monday) { plan.decline(id, monday) }
   }
 
   tab = open_with(plan)

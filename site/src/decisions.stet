@@ -7,10 +7,12 @@ pub spec fn Plan.allows(self, id: Int, span: Span) -> Bool {
   @requests.get(id) is some(asking) and asking.is_open_to(span) and @rota.fits(asking.who, span)
 }
 
-// Whether this plan is `before` with that one approval made, and nothing else changed.
+// Whether this plan is `before` with that one approval made, and nothing else changed but that
+// request's refusal.
 pub spec fn Plan.is_approval_of(self, before: Plan, id: Int, span: Span) -> Bool {
   before.requests.get(id) is some(was)
-    and @requests.get(id) == Request { ..was, status: :approved(span) }
+    and @requests.get(id)
+      == Request { ..was, status: :approved(span), refusal: @requests.get(id)?.refusal }
     and agree_except(@requests, before.requests, id)
     and has_same_cover(@rota, before.rota)
     and agree_except(@rota.people, before.rota.people, was.who)
@@ -32,7 +34,7 @@ spec fn Plan.is_newest(self, refusal: Refusal, today: Day) -> Bool {
 }
 
 // Approves `span`, which is all of the request or a part of it. Returns false if it doesn't fit.
-pub fn Plan.approve(edit self, id: Int, span: Span) -> Bool {
+pub fn Plan.approve(edit self, id: Int, span: Span, today: Day) -> Bool {
   spec before = old @rota
   claim result == (old self).allows(id, span)
   claim if result { @is_approval_of(old self, id, span) } else { identical(self, old self) }
@@ -60,11 +62,38 @@ pub fn Plan.approve(edit self, id: Int, span: Span) -> Bool {
     has == had - before.people[who].cost(span, before.closed) and has >= min(had, 0)
   }
 
+  // It records a refusal exactly if it gives fewer than half of the working days that were asked
+  // for, and weren't leave already.
+  claim if result {
+    was = (old @requests)[id]
+    given =
+      before.people[was.who].balance(before.closed) - @rota.people[was.who].balance(before.closed)
+    wanted = before.people[was.who].duty_count(was.asked.first, was.asked.last + 1, before.closed)
+    if given < wanted - given {
+      @requests[id].refusal is some(latest) and (old self).is_newest(latest, today)
+    } else {
+      @requests[id].refusal == was.refusal
+    }
+  }
+
+  // Nobody jumps the queue by getting all that they asked for.
+  claim if result and span == @requests[id].asked {
+    @requests[id].refusal == (old @requests)[id].refusal
+  }
+
   request = copy (@requests.get(id) else return false)
   if not (request.is_open_to(span) and @rota.fits(request.who, span)) { return false }
+  given = @asker(request).cost(span, @rota.closed)
+  wanted = @asker(request).cost(request.asked, @rota.closed)
   @rota.grant(request.who, id, span)
   @requests[id].status = :approved(span)
+  if 2 * given < wanted { @record_refusal(id, today) }
   true
+}
+
+fn Plan.record_refusal(edit self, id: Int, today: Day) {
+  @requests[id].refusal = Refusal { day: today, turn: @next_number }
+  @next_number += 1
 }
 
 // Declining records a refusal.
@@ -81,9 +110,8 @@ pub fn Plan.decline(edit self, id: Int, today: Day) {
 
   request = @requests.get(id) else return
   if request.status is not :pending { return }
-  refusal = Refusal { day: today, turn: @next_number }
-  @requests[id] = Request { ..request, status: :declined, refusal }
-  @next_number += 1
+  @requests[id].status = :declined
+  @record_refusal(id, today)
 }
 
 // Takes approved leave back. Each declined request that now fits returns to the queue.

@@ -88,7 +88,7 @@ pub fn practice(today: Day) -> Plan {
   for index, (member, first, last, note) in wishes {
     asked = Span { first: start + first, last: start + last }
     id = plan.add_request(people[Int(member)], asked, note: note)
-    if index < already_approved { _ = plan.approve(id, asked) }
+    if index < already_approved { _ = plan.approve(id, asked, today) }
   }
 
   plan

@@ -48,6 +48,6 @@ pub fn trio() -> Plan {
 // Adds a request and approves all of it.
 pub fn book(edit plan: Plan, who: Int, asked: Span) -> ignorable Int {
   id = plan.add_request(who, asked)
-  if not plan.approve(id, asked) { panic("that leave doesn't fit") }
+  if not plan.approve(id, asked, monday) { panic("that leave doesn't fit") }
   id
 }

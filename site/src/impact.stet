@@ -1,6 +1,6 @@
 // What one decision would do to the other requests. Each answer comes from making the decision on
 // a copy of the plan, so the forecast can't differ from the real thing.
-import ./days { Day, Span }
+import ./days { Day, Span, earliest_day }
 import ./offer { best_offer }
 import ./plan { Plan }
 import ./request { Request }
@@ -8,7 +8,8 @@ import ./rota { Rota }
 
 part proofs/losses
 
-// This is the same plan if the approval wouldn't be allowed.
+// This is the same plan if the approval wouldn't be allowed. No forecast shows a refusal, so it
+// doesn't need today's date.
 pub fn after_approving(plan: Plan, id: Int, span: Span) -> Plan {
   claim if plan.allows(id, span) {
     result.is_approval_of(plan, id, span)
@@ -17,7 +18,7 @@ pub fn after_approving(plan: Plan, id: Int, span: Span) -> Plan {
   }
 
   var after = copy plan
-  _ = after.approve(id, span)
+  _ = after.approve(id, span, earliest_day)
   after
 }
 

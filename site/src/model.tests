@@ -141,7 +141,7 @@ fn play(edit plan: Plan, step: Step) {
       id = ids[Int(pick) % ids.size]
       asked = plan.requests[id].asked
       last = if step is :shorten(_) { (asked.first + asked.last) / 2 } else { asked.last }
-      _ = plan.approve(id, Span { first: asked.first, last })
+      _ = plan.approve(id, Span { first: asked.first, last }, monday)
     }
     :decline(pick) => plan.decline(ids[Int(pick) % ids.size], monday)
     :withdraw(pick) => plan.withdraw(ids[Int(pick) % ids.size])
@@ -202,7 +202,7 @@ test "each request that an approval would cost days is on the right list" (steps
     }
 
     var after = copy plan
-    if not after.approve(id, given) { continue }
+    if not after.approve(id, given, monday) { continue }
     var shut_out = List<Int>(), squeezed = List<Int>()
     for other, waiting in after.requests {
       if waiting.status is not :pending { continue }
@@ -235,6 +235,30 @@ test "a withdrawal's forecast names the declined requests that then fit" (steps:
 
     expect impact.brought_back(plan, id)
       == if request.status is :approved(_) { fitting } else { [] }
+  }
+}
+
+test "a cut is a refusal just if it's to less than half" (
+  steps: [Step; 32],
+  from: Offset,
+  to: Offset,
+) {
+  plan = after_session(steps)
+  for id, request in plan.requests {
+    (who, asked) = (request.who, request.asked)
+    length = asked.last - asked.first + 1
+    (one, other) = (asked.first + from % length, asked.first + to % length)
+    var after = copy plan
+    if not after.approve(id, Span { first: min(one, other), last: max(one, other) }, monday + 30) {
+      continue
+    }
+
+    denied = days_at_work(after, who, asked)
+    if denied > days_at_work(plan, who, asked) - denied {
+      expect last_refusal(after, who)?.day == monday + 30
+    } else {
+      expect last_refusal(after, who) == last_refusal(plan, who)
+    }
   }
 }
 

@@ -5,18 +5,18 @@ test "an approval that would break the cover changes nothing" {
   book(edit plan, ann, span(0, 4))
   id = plan.add_request(bo, span(4, 8))
   before = copy plan
-  expect not plan.approve(id, span(4, 8))
+  expect not plan.approve(id, span(4, 8), monday)
   expect plan == before
 }
 
 test "a request can be shortened and then lengthened, but only within what was asked" {
   var plan = shop_plan()
   id = plan.add_request(ann, span(0, 4))
-  expect not plan.approve(id, span(0, 7))
-  expect plan.approve(id, span(1, 2))
-  expect not plan.approve(id, span(2, 4))
-  expect plan.approve(id, span(0, 4))
-  expect plan.approve(id, span(0, 4))
+  expect not plan.approve(id, span(0, 7), monday)
+  expect plan.approve(id, span(1, 2), monday)
+  expect not plan.approve(id, span(2, 4), monday)
+  expect plan.approve(id, span(0, 4), monday)
+  expect plan.approve(id, span(0, 4), monday)
   expect plan.rota.people[ann].balance([]) == 15
 }
 
@@ -58,9 +58,19 @@ test "a refusal stays through whatever becomes of its request" {
   expect plan.requests[id].refusal?.day == monday - 30
   plan.amend_request(id, span(7, 8), "Later")
   expect plan.requests[id].refusal?.day == monday - 30
-  expect plan.approve(id, span(7, 8))
+  expect plan.approve(id, span(7, 8), monday)
   plan.withdraw(id)
   expect plan.requests[id].refusal?.day == monday - 30
+}
+
+test "a deep cut's refusal stays when its leave is withdrawn, and its request deleted" {
+  var plan = shop_plan()
+  id = plan.add_request(ann, span(0, 4))
+  expect plan.approve(id, span(0, 1), monday - 30)
+  plan.withdraw(id)
+  expect plan.requests[id].refusal?.day == monday - 30
+  plan.delete_request(id)
+  expect plan.rota.people[ann].profile.last_refused == monday - 30
 }
 
 test "approved leave can't be declined, reopened, corrected or deleted" {

@@ -1,4 +1,4 @@
-import ./fixtures { ann, bo, monday, shop_plan, span }
+import ./fixtures { ann, bo, cy, monday, shop_plan, span }
 import ./person { Profile }
 
 fn order(plan: Plan) -> List<Int> { queue(plan).map(place => place.id) }
@@ -58,4 +58,13 @@ test "a date that's typed over a deleted refusal ties with any other that's type
   }
 
   expect order(plan) == [ids[0], ids[1]]
+}
+
+test "deep cuts and declines on one day go in the order in which they were made" {
+  var plan = shop_plan()
+  ids = [ann, bo, cy, ann, bo, cy].map(who => plan.add_request(who, span(0, 4)))
+  plan.decline(ids[3], monday)
+  expect plan.approve(ids[4], span(0, 0), monday)
+  plan.decline(ids[5], monday)
+  expect order(plan) == [ids[2], ids[1], ids[0]]
 }

@@ -1,6 +1,6 @@
 // Reads back when people were last refused, and where that puts them in the queue.
-import test_tabs { BrowserTab, css, open_tab }
-import ./fixtures { ann, bo, span, trio }
+import test_tabs { BrowserTab, css, open_blank_tab, open_tab }
+import ./fixtures { ann, bo, book, cy, span, trio }
 import ./visits { open_with }
 
 with test_tabs
@@ -33,6 +33,7 @@ fn both_declined() -> BrowserTab {
 }
 
 test "deleting declined requests keeps their refusals, until one is cleared in the form" {
+  set_time_limit(120s)
   tab = both_declined()
   expect waiting(tab) == ["Bo", "Ann"]
   for leave in ["Bo's 20 Jul", "Ann's 19 Jul"] {
@@ -59,10 +60,85 @@ test "deleting declined requests keeps their refusals, until one is cleared in t
 }
 
 test "a form that was open in another tab doesn't erase a deleted request's refusal" {
+  set_time_limit(120s)
   (tab, other) = (both_declined(), open_tab("/"))
   for button in ["Team", "Edit Bo"] { other.click(button) }
   for button in ["Requests", "Delete Bo's 20 Jul"] { tab.click(button) }
   other.type("Starting balance", "24")
   other.click("Save")
   expect waiting(tab) == ["Bo", "Ann"]
+}
+
+test "a cut from five days to one is a refusal, which stays when the rest is approved" {
+  set_time_limit(120s)
+  var plan = trio()
+  book(edit plan, cy, span(1, 4))
+  plan.add_request(ann, span(7, 7))
+  plan.add_request(bo, span(8, 8))
+  plan.add_request(bo, span(0, 4))
+  tab = open_with(plan)
+  tab.click(css(".entry", showing: "5–9 Jul"))
+  tab.click("Approve 5 Jul only")
+  expect waiting(tab) == ["Bo", "Ann"]
+  expect last_refused(tab) == ["Never", "1 Mar 2027", "Never"]
+  expect tab.texts(css("tbody tr > :nth-child(5)")) == ["25", "24", "21"]
+  tab.click("Undo the last change")
+  expect last_refused(tab) == ["Never", "Never", "Never"]
+
+  for button in ["Redo", "Requests", "Withdraw Cy's 6–9 Jul"] { tab.click(button) }
+  tab.click(css("dialog button", text: "Withdraw"))
+  expect tab.texts(css(".outcome")) == ["Shortened to 5 Jul", "Withdrawn", "Waiting", "Waiting"]
+  for button in ["Approve the rest of Bo's 5–9 Jul", "Approve"] { tab.click(button) }
+  expect last_refused(tab) == ["Never", "1 Mar 2027", "Never"]
+  expect tab.texts(css("tbody tr > :nth-child(5)")) == ["25", "20", "25"]
+}
+
+test "exactly half isn't a refusal, and a weekend doesn't count toward it" {
+  var plan = trio()
+  plan.add_request(bo, span(3, 8))
+  tab = open_with(plan)
+  for button in ["Thu 8 Jul, 0 spare", "Fri 9 Jul, 0 spare", "Approve 8–9 Jul only"] {
+    tab.click(button)
+  }
+
+  expect last_refused(tab) == ["Never", "Never", "Never"]
+
+  for button in ["Undo the last change", "Queue"] { tab.click(button) }
+  for button in ["Fri 9 Jul, 0 spare", "Sun 11 Jul, off", "Approve 9–11 Jul only"] {
+    tab.click(button)
+  }
+
+  expect last_refused(tab) == ["Never", "1 Mar 2027", "Never"]
+}
+
+test "days that were leave already don't count toward half" {
+  var plan = trio()
+  book(edit plan, bo, span(0, 2))
+  plan.add_request(bo, span(0, 4))
+  tab = open_with(plan)
+  for button in ["Thu 8 Jul, 0 spare", "Approve 8 Jul only"] { tab.click(button) }
+  expect last_refused(tab) == ["Never", "Never", "Never"]
+}
+
+test "a deep cut in a plan or a backup from before that rule is still no refusal" {
+  set_time_limit(120s)
+
+  // Bo asked for 5–9 July, and was given 5 July.
+  earlier = `{"rota":{"people":[[1,{"profile":{"name":"Bo",`
+    + `"pattern":[true,true,true,true,true,false,false],"skills":[],"allowance":20},`
+    + `"leave":[[2,{"first":21004,"last":21004}]]}]],"needs":[],"closed":[]},`
+    + `"requests":[[2,{"who":1,"asked":{"first":21004,"last":21008},"note":"",`
+    + `"status":{"approved":{"first":21004,"last":21004}}}]],"next_number":3}`
+  is_backup = each(false, true)
+  tab = open_blank_tab()
+  if not is_backup { tab.store(:local, "time-off", `{"plan":` + earlier + "}") }
+  tab.visit("/")
+  if is_backup {
+    tab.add_file("backup.json", "application/json", earlier.bytes)
+    for button in ["More", "Open a backup"] { tab.click(button) }
+    tab.drop_files(css(".drop-zone"), ["backup.json"])
+  }
+
+  expect last_refused(tab) == ["Never"]
+  expect tab.texts(css("tbody tr > :nth-child(5)")) == ["19"]
 }

@@ -58,7 +58,8 @@ action approve_rest(id: Int) {
     return
   }
 
-  desk.change("Approved all of {leave}.", plan => _ = plan.approve(id, asked))
+  today = desk.today()
+  desk.change("Approved all of {leave}.", plan => _ = plan.approve(id, asked, today))
   if desk.plan.requests.get(id)?.granted() != asked {
     toasts.show("The plan changed in another tab, and that no longer fits.", kind: :error)
   }

@@ -1,5 +1,5 @@
 import test_tabs { BrowserTab, css, open_tab }
-import ./fixtures { ann, bo, shop_plan, span }
+import ./fixtures { ann, bo, monday, shop_plan, span }
 import ./visits { busy_shop, open_with }
 
 with test_tabs
@@ -49,7 +49,7 @@ test "the rest of a shortened request can be approved once there's room" {
 test "approving the rest warns of a request that would lose the last of its days" {
   var plan = shop_plan()
   id = plan.add_request(ann, span(0, 4))
-  expect plan.approve(id, span(0, 0))
+  expect plan.approve(id, span(0, 0), monday)
   plan.add_request(bo, span(0, 4))
   tab = open_with(plan)
   expect tab.is_enabled("Approve 6–9 Jul only")

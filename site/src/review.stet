@@ -97,8 +97,11 @@ pub fn clear_pick() { @pick = none }
 pub fn approve() {
   (some(place), some(asking), some(span)) = copy (@current, @judged, @selection) else return
   if not @can_approve { return }
-  name = copy desk.plan.asker(asking).profile.name
-  desk.change("Approved {words.dates(span)} for {name}.", plan => _ = plan.approve(place.id, span))
+  (name, today) = (copy desk.plan.asker(asking).profile.name, desk.today())
+  desk.change(
+    "Approved {words.dates(span)} for {name}.",
+    plan => _ = plan.approve(place.id, span, today),
+  )
   open(place.id)
 }
 

@@ -1,6 +1,6 @@
 // Whichever way leave is approved, the team lead first hears of everyone who would lose by it.
 import test_tabs { css }
-import ./fixtures { ann, bo, book, cy, di, shop_plan, span }
+import ./fixtures { ann, bo, book, cy, di, monday, shop_plan, span }
 import ./model { Offset, most_days }
 import ./visits { open_with }
 
@@ -16,7 +16,7 @@ test "an approval names just those who lose days" (way: Way, wishes: [(Offset, O
   id = plan.add_request(ann, span(0, 4))
   match way {
     :on_the_card => book(edit plan, ann, span(0, 0))
-    :as_the_rest => expect plan.approve(id, span(0, 0))
+    :as_the_rest => expect plan.approve(id, span(0, 0), monday)
   }
 
   for at, who in [bo, cy, di] {
@@ -32,7 +32,7 @@ test "an approval names just those who lose days" (way: Way, wishes: [(Offset, O
 
   warning = tab.texts(css(".setback, dialog p")).join(" ")
   var after = copy plan
-  expect after.approve(id, span(0, 4))
+  expect after.approve(id, span(0, 4), monday)
   for rival in plan.requests.values().filter(request => request.who != ann) {
     loses = most_days(after, rival.who, rival.asked) < most_days(plan, rival.who, rival.asked)
     expect warning.contains(plan.asker(rival).profile.name) == loses
