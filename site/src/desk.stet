@@ -1,12 +1,15 @@
 // The plan that the page is working on, which is saved in the browser.
 import json { Json }
 import locale
+import page { StorageArea }
 import storage
 import extra/undo as versions
 import widgets/toasts
 import ./days { Day }
 import ./example
 import ./plan { Plan }
+
+pub const storage_key = "time-off"
 
 data Saved is Json { plan: Plan, is_example: Bool = false }
 
@@ -15,19 +18,31 @@ var history = versions.History<Saved>.new(max_steps: 200)
 
 // Only the area :unsent outlasts a crash of the browser. A plan that an earlier version left in
 // :local stands in until the first change.
-live earlier_store = storage.slot("time-off", @first_visit)
+live earlier_store = storage.slot(storage_key, @first_visit)
 
-live store =
-  storage.slot("time-off", @earlier_store.value, area: :unsent, on.outside_change: forget_history())
+live store = storage.slot(
+  storage_key,
+  @earlier_store.value,
+  area: :unsent,
+  on.outside_change: forget_history(),
+)
 
 pub live plan = @store.value.plan
 pub live is_example = @store.value.is_example
-
-pub live is_unreadable =
-  @store.is_unreadable or (@store.found is none and @earlier_store.is_unreadable)
-
 pub live can_undo = @history.can_undo()
 pub live can_redo = @history.can_redo()
+
+pub fn can_read(text: Str) -> Bool { json.try_decode<Saved>(text) is not none }
+
+// Returns false if the browser refuses. A tab that was open when the saved plan was damaged still
+// has the last good one, and saves that in its place.
+pub fn remove_damaged(area: StorageArea, key: Str) -> Bool {
+  last_good = copy @store.found
+  if not Storage.set(area, key, none) { return false }
+  @store.read_again()
+  if @store.found is none and last_good is some(saved) { @store.set(saved) }
+  true
+}
 
 pub fn today() -> Day {
   date = locale.local_date(Clock.now()) else panic("the clock is outside the calendar")

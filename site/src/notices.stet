@@ -3,6 +3,7 @@ import locale
 import ./desk
 import ./margin
 import ./plan_menu
+import ./unreadable
 import ./words
 
 const max_dates_listed = 4
@@ -12,9 +13,13 @@ pub view Notices() {
   short = margin.short_days(rota)
   overdrawn = rota.people.values().filter(member => member.balance(rota.closed) < 0)
 
-  if desk.is_unreadable {
-    <p class="alert danger" role="alert">
-      "The plan that was saved in this browser couldn't be read. If you have a backup, open it from the menu."
+  if not unreadable.texts.is_empty() {
+    <p class="alert danger row screen-only" role="alert">
+      <span>
+        "The plan that was saved in this browser couldn't be read. If you have a backup, open it from the menu."
+      </span>
+      <button class="small end" on.click={unreadable.download()}>"Download it"</button>
+      <button class="small" on.click={unreadable.dismiss()}>"Dismiss"</button>
     </p>
   }
   if desk.is_example {

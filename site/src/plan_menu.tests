@@ -1,5 +1,5 @@
 import json
-import test_tabs { BrowserTab, TabStorageArea, css, open_tab }
+import test_tabs { BrowserTab, css, open_tab }
 import ./absences
 import ./chart
 import ./days { Day, Span, latest_day }
@@ -245,13 +245,4 @@ test "a backup that opens enforces the minimums that Cover shows" (drawn: List<(
   } else {
     expect drawn.size > 1
   }
-}
-
-test "saved text that can't be read is reported" {
-  tab = open_tab("/")
-  tab.store(each(TabStorageArea.unsent, :local), "time-off", "damaged")
-  tab.reload()
-  expect tab.has_text(css("p.alert"), "couldn't be read")
-  tab.click("Start with my own team")
-  expect tab.count(css("p.alert")) == 0
 }
