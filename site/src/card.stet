@@ -58,7 +58,7 @@ view Buttons(asked: Span, selection: Span) {
       disabled={not review.can_approve}
       on.click={if event.click_count < 2 { review.approve() }}
     >
-      if selection == asked { "Approve all" } else { "Approve {words.dates(selection)} only" }
+      if selection == asked { "Approve in full" } else { "Approve {words.dates(selection)} only" }
       <kbd class="wide-only" aria-hidden="true">"A"</kbd>
     </button>
     <button aria-keyshortcuts="d" on.click={if event.click_count < 2 { review.decline() }}>

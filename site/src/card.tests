@@ -62,7 +62,7 @@ test "a small balance shortens the offer" {
 
 test "a request with no room shows who would be missing" {
   tab = open_with(busy_shop())
-  tab.click("Approve all")
+  tab.click("Approve in full")
   tab.click("Next request")
   expect tab.texts(css(".verdict"))
     == ["None of it fits. Whole team cover would fall short on Wed 7 Jul."]
@@ -98,5 +98,5 @@ test "a request isn't shut out by an approval that gives its days to the same pe
   expect tab.texts(css(".asked")) == ["6–9 Jul 2027 · 4 working days"]
   expect tab.count(css(".setback")) == 0
   expect tab.texts(css(".outlook small")) == ["", ""]
-  expect tab.is_enabled("Approve all")
+  expect tab.is_enabled("Approve in full")
 }

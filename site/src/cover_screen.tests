@@ -42,7 +42,7 @@ test "a closed day costs nothing, even if it's added twice" {
 
 test "leave that a later change makes unaffordable is kept, and pointed out" {
   tab = open_with(busy_shop())
-  tab.click("Approve all")
+  tab.click("Approve in full")
   tab.click("Cover")
   expect tab.count(css("p.alert")) == 0
   tab.type("Keys on Tuesday", "2")

@@ -44,7 +44,7 @@ test "a team lead goes from an empty plan to an answered request" {
 
 test "a real plan is replaced only after a yes, and its backup restores it" {
   tab = open_with(busy_shop())
-  tab.click("Approve all")
+  tab.click("Approve in full")
   choose(tab, "Download a backup")
   choose(tab, "Load the example")
   tab.click("Cancel")
@@ -87,7 +87,7 @@ test "the example is replaced without a question just if it holds no work" {
   tab = open_tab("/")
   match work {
     :nothing => {}
-    :decision => tab.click("Approve all")
+    :decision => tab.click("Approve in full")
     :minimum => {
       tab.click("Cover")
       tab.type("Vet on Monday", "1")

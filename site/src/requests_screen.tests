@@ -31,7 +31,7 @@ test "withdrawing brings back the declined request that now fits, as it said it 
   tab.click(css("dialog button", text: "Withdraw"))
   expect tab.is_visible("Withdrew Ann's 5–9 Jul. 1 request came back to the queue.")
   tab.click("Judge Di's 7 Jul")
-  expect tab.texts(css(".entry strong")) == ["Di"] and tab.is_enabled("Approve all")
+  expect tab.texts(css(".entry strong")) == ["Di"] and tab.is_enabled("Approve in full")
 }
 
 test "the rest of a shortened request can be approved once there's room" {
@@ -90,7 +90,7 @@ test "a place that another tab gives away while the question is open isn't given
 
   other = open_tab("/")
   other.click(css(".entry", showing: "Ann"))
-  other.click("Approve all")
+  other.click("Approve in full")
 
   tab.click("Approve")
   expect tab.is_visible("The plan changed in another tab, and that no longer fits.")

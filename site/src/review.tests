@@ -5,10 +5,10 @@ with test_tabs
 
 test "a queue is worked through, by approving, shortening and declining" {
   tab = open_with(busy_shop())
-  tab.click("Approve all")
+  tab.click("Approve in full")
   expect tab.texts(css(".entry .badge")) == ["Part fits", "No room", "Part fits"]
   tab.click("Approve 12–13 Jul only")
-  expect tab.is_disabled("Approve all")
+  expect tab.is_disabled("Approve in full")
   tab.click("Decline")
   tab.reload()
   expect tab.texts(css(".entry strong")) == ["Cy"]
@@ -79,9 +79,9 @@ test "two tabs can't give away the same place, or undo each other's work" {
   second.click("Previous request")
   second.click("Decline")
   second.click(css(".entry", showing: "Di"))
-  expect second.is_enabled("Approve all") and second.is_enabled("Undo the last change")
-  first.click("Approve all")
-  expect second.is_disabled("Approve all") and second.is_disabled("Undo the last change")
+  expect second.is_enabled("Approve in full") and second.is_enabled("Undo the last change")
+  first.click("Approve in full")
+  expect second.is_disabled("Approve in full") and second.is_disabled("Undo the last change")
 }
 
 test "a decision leads to the front of the queue, and Undo back to its card" {

@@ -24,7 +24,7 @@ test "a correction to a request that another tab has approved doesn't seem to be
   first.click("Requests")
   first.click("Edit Ann's 5–9 Jul")
   first.type("Last day", "2027-07-06")
-  second.click("Approve all")
+  second.click("Approve in full")
   first.press_in("Note (optional)", "enter")
   expect first.is_visible("This request is no longer waiting, so it can't be corrected.")
   expect first.value("Last day") == "2027-07-06"

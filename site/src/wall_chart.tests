@@ -18,7 +18,7 @@ test "a bar lies over its days, and shows what the approval would do to it" {
   expect style == "grid-column: 4 / 10;"
   expect tab.attribute(css(".leave.is-waiting"), "aria-label") == "Cy, 19–23 Jul: Waiting"
 
-  tab.click("Approve all")
+  tab.click("Approve in full")
   expect tab.attribute(css(".leave.is-approved"), "aria-label") == "Ann, 5–9 Jul: Approved"
   expect tab.attribute(css(".leave.is-judged"), "aria-label") == "Bo, 12–13 Jul: This request"
 }
