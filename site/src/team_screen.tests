@@ -71,3 +71,11 @@ test "the whole of a working week shows in a narrow window" {
   tab.click("Team")
   expect not tab.overflows_horizontally(css("td:has(.pattern)"))
 }
+
+test "the heading of the last refusal shows whole in a wide window" {
+  tab = open_with(busy_shop())
+  tab.resize(1280, 800)
+  tab.click("Team")
+  expect tab.texts(css("thead th:nth-child(6)")) == ["Last refused"]
+  expect not tab.overflows_horizontally(css("thead th:nth-child(6) *"))
+}
