@@ -31,16 +31,22 @@ test "every screen fits a phone" {
   }
 }
 
-test "no table cuts off what's in a cell" {
+test "no table cuts off a heading, or what's in a cell" {
   set_time_limit(120s)
   var plan = example.practice(monday - 90)
   who = plan.add_person(Profile { name: "Maria del Carmen Fernandez Gutierrez" })
   book(edit plan, who, span(70, 74))
   tab = open_with(plan)
-  tab.resize(each(390, 800, 1024, 1280), 1400)
+  width = each(390, 800, 1024, 1280)
+  tab.resize(width, 1400)
   for screen in ["Requests", "Team", "Cover", "Absences"] {
     tab.click(screen)
     expect not tab.overflows_horizontally(css("tbody tr > *"))
+
+    // On a phone the rows are cards, with no line of headings.
+    if width > 390 {
+      expect not tab.overflows_horizontally(css("thead :not(.sr-only)"))
+    }
   }
 }
 
