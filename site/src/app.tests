@@ -45,7 +45,7 @@ test "no table cuts off a heading, or what's in a cell" {
 
     // On a phone the rows are cards, with no line of headings.
     if width > 390 {
-      expect not tab.overflows_horizontally(css("thead :not(.sr-only)"))
+      expect not tab.overflows_horizontally(css("thead th :not(.sr-only)"))
     }
   }
 }

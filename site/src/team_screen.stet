@@ -19,9 +19,9 @@ const columns = [
   data_table.column("name", "Person", cell_class: "wrap"),
   data_table.column("pattern", "Works", width: 192, has_data: false),
   data_table.column("skills", "Skills", cell_class: "wrap", has_data: false),
-  data_table.column("taken", "Days approved"),
+  data_table.column("taken", "Days approved", width: 144),
   data_table.column("left", "Days left"),
-  data_table.column("refused", "Last refused", width: 140),
+  data_table.column("refused", "Last refused", width: 168),
   data_table.actions_column("Actions", width: 96),
 ]
 
