@@ -36,6 +36,8 @@ The rest were decided like this.
 - A request that would overdraw a balance doesn't fit. A closed day needs no cover and costs no leave.
 - A part is one unbroken run of dates, and its length is the working days in it that aren't leave already. Of equal parts, the earliest is offered. The card won't approve a part that has no working days.
 - Requests that tie in the queue stay in the order in which they were entered.
+- A date that's typed into "Last refused" counts as the earliest refusal of that day. Clearing it doesn't clear a refusal whose request is still there.
+- If a plan is damaged again before the warning is dismissed, "Download it" saves a file for each text. "Dismiss" moves the text to a key that begins with "dismissed.", which only the browser's developer tools can reach. The warning isn't printed.
 - A reply gives the reasons that hold now, which may not be those that held when it was decided.
 - A printout has the whole absence list, and the weeks of the wall chart that are showing.
 
@@ -50,15 +52,17 @@ The rest were decided like this.
 | Withdrawing approved leave returns every declined request that then fits in full to the queue, and changes no other request. | decisions.stet |
 | Leave fits unless it needs more days than the allowance has left, or would leave too few colleagues in a cover that the person is part of. | rota.stet |
 | The rules accept any part of a pending request that fits. The leave that's counted is exactly what was approved, and lies within what was asked. | decisions.stet, plan.stet |
-| Declining a pending request records a refusal, which stays when the request is reopened, brought back, corrected, approved or withdrawn. | decisions.stet, plan.stet |
-| Adding, declining, reopening, correcting or deleting a request changes just that request, and nobody's leave. Approved leave can't be declined, corrected or deleted. | decisions.stet, plan.stet |
+| Declining a pending request records a refusal. An approval does exactly when it gives fewer than half of the working days that were asked for and weren't leave already. Either is dated today, and comes after that day's others. | decisions.stet |
+| A refusal stays when its request is reopened, brought back, corrected, approved or withdrawn, unless a new one replaces it. | decisions.stet, plan.stet |
+| Deleting a request never changes when anyone was last refused, or the order of the rest of the queue. Its refusal's date goes into the profile, unless a later one is there. | plan.stet, queue.stet |
+| Adding, declining, reopening, correcting or deleting a request changes no other request, and nobody's leave. Approved leave can't be declined, corrected or deleted. | decisions.stet, plan.stet |
 | A change to a profile, a minimum or a closed day leaves all requests and leave alone. Removing a person removes just them and their requests. | plan.stet |
 | The part that's offered fits, begins and ends on a working day, and no part that fits would give more working days off. | offer.stet |
 | No day has fewer people to spare than the one that's called thinnest, in any required cover that the person is part of. | margin.stet |
 | There's a reason against some leave exactly if it doesn't fit. The balance is blamed just if it's too small, and the thinnest day just if it would be short. | margin.stet |
 | The days that are called short are just those on which someone's on leave from a cover that's below its minimum. | margin.stet |
-| A request is called shut out exactly if it's pending, could be approved in full now, and couldn't be once this approval was made. The count in the queue is the number of those, for the best offer. | impact.stet |
-| If an approval leaves nothing to offer a colleague's pending request that had something, it's either called shut out or listed as losing more. | impact.stet |
+| A request is called shut out exactly if it's pending, and either could be approved in full now and couldn't be afterward, or would lose days and have none left on offer. Days that the approval gives to the same person don't count as lost. The count in the queue is the number of those, for the best offer. | impact.stet |
+| If an approval leaves nothing to offer a colleague's pending request that had something, it's called shut out. | impact.stet |
 | A person's last refusal is on their own record, and nothing there is later. | queue.stet |
 | The queue has each pending request once, and no other. The most recently refused come first, and ties are in the order in which they were entered. | queue.stet, plan.stet |
 | Every working day that's missed is in just one line of the absence list. Each line has the right name, first and last days, count of days and day back, with no day at work inside it. The lines are in order of their first days. | absences.stet |
@@ -67,9 +71,9 @@ The rest were decided like this.
 ### Where the proofs stop
 
 - They cover the values that the views are given, and not what's drawn or how it's worded.
-- The claims share a few definitions with the code: a date's weekday, whether someone would work or is on duty on a day, and the two figures that are given for the thinnest day. Those are tested, by examples and against a separate slow model (model.tests).
+- The claims share a few definitions with the code: a date's weekday, whether someone would work or is on duty on a day, the refusal that a profile's date stands for, and the two figures that are given for the thinnest day. Those are tested, by examples and against a separate slow model (model.tests).
 - The list of requests that would lose more days is proved to follow from how many days each would be denied. Short of their losing every day, that number is only tested.
-- A claim says nothing about a call that panics. Only whether leave fits, and which days come off a balance, are proved never to.
+- A claim says nothing about a call that panics. Only whether leave fits, which part is offered, and which days come off a balance, are proved never to.
 
 ## What's checked at run time
 
@@ -77,8 +81,8 @@ A saved plan or a backup is checked as it's read, and refused if its leave and i
 
 ## What's only tested
 
-- **Against the model:** that the earliest of equal parts is offered, a request's length in working days, the forecast of what a withdrawal brings back, and that both ways of approving name just those who would lose days.
-- **On the page:** everything that it draws, and that its controls pass the right things to the rules. That includes the wall chart, the warning of an overdrawn balance, the sentences of a reply, the absence list's text, CSV and printout, the forms, Undo, saving, backups and use in two tabs. closed_days.tests reads back each figure that a closed day changes.
+- **Against the model:** that the earliest of equal parts is offered, a request's length in working days, the forecast of what a withdrawal brings back, who would lose more, and that both ways of approving name just those who would lose days.
+- **On the page:** everything that it draws, and that its controls pass the right things to the rules. That includes the wall chart, the warning of an overdrawn balance, the sentences of a reply, the absence list's text, CSV and printout, the forms, Undo, saving, backups, the warning of an unreadable plan and use in two tabs. closed_days.tests reads back each figure that a closed day changes.
 
 The largest plan that's tested has 50 people and 200 requests. A decision takes about a second at that size, and a fifth of a second with 25 people and 60 requests. The test of a browser's crash only imitates one.
 
