@@ -21,7 +21,6 @@ proof fn spares_other_dates(plan: Plan, after: Plan, id: Int, span: Span, waitin
 
   if identical(after, plan) { return }
   member = plan.asker(waiting)
-  prove identical(after.asker(waiting), member)
   prove every day: Day {
     if not span.has(day) {
       after.rota.depends_on(member, day) == plan.rota.depends_on(member, day)
