@@ -1,6 +1,6 @@
 // Reads back when people were last refused, and where that puts them in the queue.
 import test_tabs { BrowserTab, css, open_blank_tab, open_tab }
-import ./fixtures { ann, bo, book, cy, span, trio }
+import ./fixtures { ann, bo, book, cy, monday, span, trio }
 import ./visits { open_with }
 
 with test_tabs
@@ -67,6 +67,20 @@ test "a form that was open in another tab doesn't erase a deleted request's refu
   other.type("Starting balance", "24")
   other.click("Save")
   expect waiting(tab) == ["Bo", "Ann"]
+}
+
+// Today is 1 March, so this refusal was recorded by a clock that was ahead.
+test "a deleted refusal that's dated after today doesn't stop the form from saving" {
+  var plan = trio()
+  id = plan.add_request(bo, span(7, 7))
+  plan.decline(id, monday)
+  plan.delete_request(id)
+  tab = open_with(plan)
+  for button in ["Team", "Edit Bo"] { tab.click(button) }
+  tab.type("Starting balance", "24")
+  tab.click("Save")
+  expect tab.texts(css("tbody tr > :nth-child(5)")) == ["25", "24", "25"]
+  expect last_refused(tab) == ["Never", "5 Jul 2027", "Never"]
 }
 
 test "a cut from five days to one is a refusal, which stays when the rest is approved" {
