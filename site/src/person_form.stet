@@ -47,7 +47,9 @@ pub view PersonForm(who: Int?, saved: Profile, on.close) {
   var skills = saved.skills
   var allowance: Allowance? = saved.allowance
   var last_refused: time.Date? = saved.last_refused.map(words.date_of)
-  var today = words.date_of(desk.today())
+
+  // A refusal may have been recorded while the clock was ahead.
+  var latest_refusal = words.date_of(max(desk.today(), saved.last_refused else desk.today()))
 
   live is_name_taken = desk.plan.rota.people.any(
     (other, member) => other != who and is_same_name(member.profile.name, @name)
@@ -116,7 +118,11 @@ pub view PersonForm(who: Int?, saved: Profile, on.close) {
           />
           <small>"In days, before any leave that you approve here."</small>
         </label>
-        <DateField label="Last refused (optional)" latest={@today} date={edit @last_refused}/>
+        <DateField
+          label="Last refused (optional)"
+          latest={@latest_refusal}
+          date={edit @last_refused}
+        />
       </div>
       <footer>
         <button type="button" on.click={on.close()}>"Cancel"</button>
