@@ -18,6 +18,15 @@ It opens on an example. Try that, or press **Start with my own team**.
 
 Undo goes back 200 changes, and forgets them at a reload or when another tab changes the plan. The **⋯** menu downloads and opens backups. Starting over asks first, unless the plan is just the untouched example. A form saves only the fields that were changed in it, so it keeps another tab's changes to the rest.
 
+## Extra days and stand-ins
+
+- **An extra day** books one person for one date outside their pattern. They count as in, for the whole team and each of their skills, and no balance changes. Someone with no working days is a **temp**.
+- **Nobody is ever booked** on a closed day, a day of their pattern, or a date within their approved leave. Such a booking is refused with the reason, and so is a second one for the same date. Closing the date, adding its weekday to their pattern or removing the person drops a booking. Booking and cancelling are each one Undo, and change no request or refusal.
+- **Someone is suggested** for a day that cover blocks exactly when they can be booked, and that alone would free the day. Regular staff come first, then temps, and then those who "May be away": they have a pending request over the date, or aren't yet back by the absence list. Within a group, those with the fewest extra days come first, and then whoever was added first.
+- **Leave over one's own extra day** fits only if cover can spare the person, so an approval still never takes a day below its cover. Approving it cancels the booking, and says so beforehand. The date costs no leave, and doesn't count toward a length or toward the half that decides a refusal. A withdrawal neither restores nor cancels a booking.
+- **A booking is "Needed"** if, without it, a cover that the person is part of would be short. Cancelling one asks first, and names those on leave from such a cover. Their leave stays, and the page warns of the day.
+- **Anyone with an extra day gets a reply** that thanks them, and a temp's reply gives no balance. The wall charts mark extra days, and Absences lists them apart, except in the CSV. An extra day can be the day that someone's back on.
+
 ## Where the brief is silent
 
 The owner has settled these rules.
