@@ -9,7 +9,8 @@ import ./words
 part proofs/runs
 
 // One unbroken time away, from the first to the last working day that's missed. Approvals that
-// overlap, or have no working day between them, make a single absence.
+// overlap, or have no working day between them, make a single absence. An extra day counts as
+// being back.
 pub data Absence { who: Int, name: Text, first: Day, last: Day, back: Day, days: Int }
 pub Absence is fields.Fields
 
@@ -21,7 +22,7 @@ spec fn misses(member: Person, day: Day, closed: [Day]) -> Bool {
 // Whether all that an absence says of this person is true.
 spec fn Absence.is_true_of(self, member: Person, closed: [Day]) -> Bool {
   is_unbroken = every day: Day {
-    if @first <= day < @back { not member.is_on_duty(day, closed) }
+    if @first <= day < @back { not member.is_in(day, closed) }
   }
 
   has_ended = every day: Day {
@@ -32,7 +33,7 @@ spec fn Absence.is_true_of(self, member: Person, closed: [Day]) -> Bool {
     and @first <= @last < @back
     and misses(member, @first, closed)
     and misses(member, @last, closed)
-    and member.is_on_duty(@back, closed)
+    and member.is_in(@back, closed)
     and is_unbroken
     and has_ended
     and @days == member.days_taken(closed).count(day => @first <= day <= @last)
@@ -113,7 +114,7 @@ fn absences_of(who: Int, member: Person, closed: [Day]) -> List<Absence> {
 
     first = taken[0]
     var back = first
-    while not member.is_on_duty(back, closed) { back += 1 }
+    while not member.is_in(back, closed) { back += 1 }
 
     count = taken.count(day => day < back)
     found.push(Absence {

@@ -8,7 +8,7 @@ pub spec fn Plan.allows(self, id: Int, span: Span) -> Bool {
 }
 
 // Whether this plan is `before` with that one approval made, and nothing else changed but that
-// request's refusal.
+// request's refusal, and the extra days that its person had within the leave.
 pub spec fn Plan.is_approval_of(self, before: Plan, id: Int, span: Span) -> Bool {
   before.requests.get(id) is some(was)
     and @requests.get(id)
@@ -17,6 +17,7 @@ pub spec fn Plan.is_approval_of(self, before: Plan, id: Int, span: Span) -> Bool
     and has_same_cover(@rota, before.rota)
     and agree_except(@rota.people, before.rota.people, was.who)
     and @asker(was).profile == before.asker(was).profile
+    and @asker(was).extra_days == before.asker(was).extra_days.filter(day => not span.has(day))
     and @asker(was).leave.get(id) == span
     and agree_except(@asker(was).leave, before.asker(was).leave, id)
     and @rota.is_staffed_as(before.rota, span)
@@ -119,6 +120,12 @@ pub fn Plan.withdraw(edit self, id: Int) {
   spec was_approved = (old @requests).get(id)?.status is some(:approved(_))
   claim has_same_cover(@rota, old @rota)
   claim every who, member in old @rota.people { @rota.people.get(who)?.profile == member.profile }
+
+  // No booking is cancelled, and none is restored.
+  claim every who, member in old @rota.people {
+    @rota.people.get(who)?.extra_days == member.extra_days
+  }
+
   claim if was_approved {
     @requests.get(id) == Request { ..(old @requests)[id], status: :withdrawn }
   } else {

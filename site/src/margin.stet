@@ -10,7 +10,7 @@ pub fn Margin.spare(self) -> Int { @left - @required }
 
 // Whether the person is part of some cover that's needed on this day.
 fn provides(rota: Rota, member: Person, need: Need, day: Day) -> Bool {
-  member.is_on_duty(day, rota.closed) and need.counts(member) and rota.required(need, day) > 0
+  member.is_in(day, rota.closed) and need.counts(member) and rota.required(need, day) > 0
 }
 
 fn margin_for(rota: Rota, need: Need, day: Day) -> Margin {

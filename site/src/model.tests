@@ -30,6 +30,9 @@ type Step =
   | set_last_refused(Who, Offset?)
   | set_minimum(Bool, Weekday, Who)
   | toggle(Who, Weekday)
+  | call_in(Who, Offset)
+  | call_in_everyone(Offset)
+  | call_off(Who, Offset)
 
 // Some leave, as a person and a span.
 type Leave = (Int, Span)
@@ -52,6 +55,11 @@ fn is_off(leave: [Leave], who: Int, day: Day) -> Bool {
   leave.any(((taker, given)) => taker == who and given.first <= day <= given.last)
 }
 
+fn is_at_work(plan: Plan, who: Int, day: Day) -> Bool {
+  plan.rota.people[who].extra_days.has(day)
+    or (works(plan, who, day) and not is_off(approved(plan), who, day))
+}
+
 fn days_used(plan: Plan, leave: [Leave], who: Int) -> Int {
   List
     .filled_by(10, i => monday + i)
@@ -71,7 +79,7 @@ fn least_spare(plan: Plan, who: Int, asked: Span) -> Int? {
       able = plan.rota.people.keys().filter(id => {
         skills = plan.rota.people[id].profile.skills
         has_skill = need.skill.map(skill => skills.has(skill)) else true
-        has_skill and works(plan, id, day) and not is_off(approved(plan), id, day)
+        has_skill and is_at_work(plan, id, day)
       })
 
       minimum = need.minimum[weekday_of(day)]
@@ -121,10 +129,9 @@ fn offer_for(plan: Plan, who: Int, asked: Span) -> Offer {
 fn times_away(plan: Plan, who: Int) -> List<(Day, Day, Day, Int)> {
   var found = List<(Day, Day, Day, Int)>(), missed = List<Day>()
   for day in monday..monday + 21 {
-    if not works(plan, who, day) { continue }
-    if is_off(approved(plan), who, day) {
+    if works(plan, who, day) and is_off(approved(plan), who, day) {
       missed.push(day)
-    } else if missed.last() is some(last) {
+    } else if is_at_work(plan, who, day) and missed.last() is some(last) {
       found.push((missed[0], last, day, missed.size))
       missed.clear()
     }
@@ -164,6 +171,9 @@ fn play(edit plan: Plan, step: Step) {
       profile.pattern[day] = not profile.pattern[day]
       plan.set_profile(who, profile)
     }
+    :call_in(who, offset) => _ = plan.book_extra_day(who, monday + offset)
+    :call_in_everyone(offset) => for who in 1..=4 { _ = plan.book_extra_day(who, monday + offset) }
+    :call_off(who, offset) => plan.cancel_extra_day(who, monday + offset)
   }
 }
 
@@ -209,9 +219,12 @@ test "each request that an approval would cost days is on the right list" (steps
       (who, asked) = (waiting.who, waiting.asked)
       gained = days_at_work(plan, who, asked) - days_at_work(after, who, asked)
       left = most_days(after, who, asked)
-      if gained + left >= most_days(plan, who, asked) { continue }
-      fitted = days_given(plan, who, asked) is not none
-      if fitted or left == 0 { shut_out.push(other) } else { squeezed.push(other) }
+      if days_given(plan, who, asked) is not none {
+        // Someone who's now needed on their extra day is shut out, and may lose no working day.
+        if days_given(after, who, asked) is none { shut_out.push(other) }
+      } else if gained + left < most_days(plan, who, asked) {
+        if left == 0 { shut_out.push(other) } else { squeezed.push(other) }
+      }
     }
 
     forecast = impact.after_approving(plan, id, given)
@@ -273,6 +286,28 @@ test "a deletion changes nobody's last refusal, and no other place" (steps: [Ste
     plan.delete_request(id)
     expect queue.queue(plan) == queue.queue(before).filter(place => place.id != id)
     for who in 1..=4 { expect last_refusal(plan, who) == last_refusal(before, who) }
+  }
+}
+
+fn can_be_booked(plan: Plan, who: Int, day: Day) -> Bool {
+  not (plan.rota.closed.has(day) or works(plan, who, day) or is_off(approved(plan), who, day))
+}
+
+test "a booking lasts until it's cancelled, or couldn't be made any more" (steps: [Step; 32]) {
+  var plan = after_session([]), booked = List<(Int, Day)>()
+  opening: List<Step> = [:call_in(4, 4), :call_in(4, 7), :call_in(3, 5)]
+  for step in opening + steps {
+    play(edit plan, step)
+    if step is :call_in(who, offset) { booked.push_unique((who, monday + offset)) }
+    if step is :call_in_everyone(offset) {
+      for who in 1..=4 { booked.push_unique((who, monday + offset)) }
+    }
+
+    if step is :call_off(who, offset) { booked.retain(it => it != (who, monday + offset)) }
+    booked.retain(((who, day)) => can_be_booked(plan, who, day))
+    for who, member in plan.rota.people {
+      expect member.extra_days == booked.filter(it => it.0 == who).map(it => it.1)
+    }
   }
 }
 

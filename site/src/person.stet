@@ -1,4 +1,4 @@
-// One person's working days, leave and balance.
+// One person's working days, extra days, leave and balance.
 import json { Json }
 import ./days { Day, Span, max_span_days, weekday }
 import ./request { Refusal }
@@ -19,10 +19,12 @@ pub data Profile is Json {
 
 // `leave` has each approved span, under the id of its request. The spans may overlap.
 // `refusal_turn` goes with the profile's `last_refused`, if that came from a deleted request.
+// `extra_days` are the dates outside their pattern that they're booked to work.
 pub data Person is Json {
   profile: Profile,
   leave: Map<Int, Span> = Map(),
   refusal_turn: Int? = none,
+  extra_days: List<Day> = [],
 }
 
 // A date that was typed counts as the earliest refusal of its day.
@@ -51,8 +53,27 @@ pub fn Person.is_away(self, day: Day) -> Bool {
   @leave.any((_, span) => span.has(day))
 }
 
+// Balances and lengths count these days, which leave out extra days.
 pub fn Person.is_on_duty(self, day: Day, closed: [Day]) -> Bool {
   @would_work(day, closed) and not @is_away(day)
+}
+
+// Cover counts these days, which include extra days.
+pub fn Person.is_in(self, day: Day, closed: [Day]) -> Bool {
+  (@profile.pattern[weekday(day)] or @extra_days.has(day))
+    and not closed.has(day)
+    and not @is_away(day)
+}
+
+// Why someone can't be booked for an extra day.
+pub type Objection = closed | on_leave | usual_day | booked_already
+
+pub fn Person.objection_to(self, day: Day, closed: [Day]) -> Objection? {
+  if closed.has(day) { return :closed }
+  if @is_away(day) { return :on_leave }
+  if @profile.pattern[weekday(day)] { return :usual_day }
+  if @extra_days.has(day) { return :booked_already }
+  none
 }
 
 // The days that come off the balance: those that would have been worked, each exactly once.

@@ -1,5 +1,5 @@
 // All that the team lead has entered and decided. Other modules can read a Plan, and can change it
-// only through the functions here and in its part.
+// only through the functions here and in its parts.
 import json { Json }
 import ./days { Day, Span, Weekday, earliest_day, latest_day }
 import ./person { Person, Profile }
@@ -7,6 +7,7 @@ import ./queue { is_on_record, last_refusal }
 import ./request { Refusal, Request }
 import ./rota { Headcount, Need, Rota }
 
+part bookings
 part decisions
 
 pub type Plan {
@@ -26,6 +27,22 @@ pub type Plan {
   claim every _, request in @requests {
     if request.status is :approved(span) { request.asked.contains(span) }
   }
+  // Nobody is booked on a closed day, a day of their pattern or a date within their leave, or
+  // twice.
+  // allow(slow-guard): A person has few extra days, and few approvals.
+  claim every _, member in @rota.people {
+    every day in member.extra_days {
+      not @rota.closed.has(day)
+        and not member.profile.pattern[days.weekday(day)]
+        and every _, span in member.leave { day < span.first or span.last < day }
+    }
+  }
+  // allow(slow-guard): A person has few extra days.
+  claim every _, member in @rota.people {
+    every later in 0..member.extra_days.size {
+      every earlier in 0..later { member.extra_days[earlier] != member.extra_days[later] }
+    }
+  }
   claim every id, _ in @requests { id < @next_number }
   claim every who, _ in @rota.people { who < @next_number }
   claim every _, request in @requests {
@@ -41,11 +58,15 @@ pub Plan is Json
 pub fn Plan.empty() -> Plan { Plan { rota: Rota {}, requests: Map(), next_number: 1 } }
 
 // A backup that was edited by hand can keep the claims above and still be unusable. The screens
-// need room in the calendar around a request, room to go on counting, and one row for each cover.
+// need room in the calendar around a request or an extra day, room to go on counting, and one row
+// for each cover.
 pub fn Plan.is_usable(self) -> Bool {
   Size.of(@next_number) is not none
     and @rota.needs.all(need => @rota.needs.count(other => other.skill == need.skill) == 1)
     and @rota.people.all((_, member) => (member.refusal_turn else 0) >= 0)
+    and @rota.people.all(
+      (_, member) => member.extra_days.all(day => earliest_day <= day <= latest_day)
+    )
     and @requests.all((_, request) => {
       earliest_day <= request.asked.first
         and request.asked.last <= latest_day
@@ -77,14 +98,19 @@ pub fn Plan.add_person(edit self, profile: Profile) -> ignorable Int {
   who
 }
 
-// A refusal keeps its turn for as long as its date is left alone.
+// A refusal keeps its turn for as long as its date is left alone. An extra day is dropped if it
+// becomes a day of the pattern.
 pub fn Plan.set_profile(edit self, who: Int, profile: Profile) {
   claim identical(@requests, old @requests) and has_same_cover(@rota, old @rota)
   claim agree_except(@rota.people, old @rota.people, who)
   claim if (old @rota.people).get(who) is some(was) {
     is_same_day = profile.last_refused == was.profile.last_refused
-    @rota.people.get(who)
-      == Person { ..was, profile, refusal_turn: if is_same_day { was.refusal_turn } else { none } }
+    @rota.people.get(who) == Person {
+      ..was,
+      profile,
+      refusal_turn: if is_same_day { was.refusal_turn } else { none },
+      extra_days: was.extra_days.filter(day => not profile.pattern[days.weekday(day)]),
+    }
   } else {
     identical(self, old self)
   }
@@ -92,10 +118,11 @@ pub fn Plan.set_profile(edit self, who: Int, profile: Profile) {
   if edit @rota.people.get(who) is some(member) {
     if profile.last_refused != member.profile.last_refused { member.refusal_turn = none }
     member.profile = profile
+    member.extra_days.retain(day => not profile.pattern[days.weekday(day)])
   }
 }
 
-// Their requests go with them.
+// Their requests and their extra days go with them.
 pub fn Plan.remove_person(edit self, who: Int) {
   claim has_same_cover(@rota, old @rota)
   claim agree_except(@rota.people, old @rota.people, who) and not @rota.people.has(who)
@@ -135,15 +162,28 @@ pub fn Plan.set_minimum(edit self, skill: Text?, weekday: Weekday, count: Headco
   @rota.needs.retain(other => other.minimum != [0; 7])
 }
 
+// Closing a day drops its bookings.
 pub fn Plan.set_closed(edit self, day: Day, is_closed: Bool) {
-  claim identical(@requests, old @requests)
-  claim identical(@rota, Rota { ..old @rota, closed: @rota.closed })
+  claim identical(@requests, old @requests) and @rota.needs == old @rota.needs
+  claim every who: Int { @rota.people.has(who) == (old @rota.people).has(who) }
+  claim every who, was in old @rota.people {
+    extra_days = if is_closed {
+      was.extra_days.filter(other => other != day)
+    } else {
+      was.extra_days
+    }
+
+    identical(@rota.people[who], Person { ..was, extra_days })
+  }
+
   claim every other: Day {
     @rota.closed.has(other) == if other == day { is_closed } else { (old @rota.closed).has(other) }
   }
 
   @rota.closed.retain(other => other != day)
-  if is_closed { @rota.closed.push(day) }
+  if not is_closed { return }
+  @rota.closed.push(day)
+  for _, edit member in @rota.people { member.extra_days.retain(other => other != day) }
 }
 
 // A later request has a higher id.
@@ -189,6 +229,7 @@ pub fn Plan.delete_request(edit self, id: Int) {
       and agree_except(@rota.people, old @rota.people, gone.who)
       and @asker(gone).profile == Profile { ..had.profile, last_refused }
       and identical(@asker(gone).leave, had.leave)
+      and @asker(gone).extra_days == had.extra_days
   } else {
     identical(@rota, old @rota)
   }

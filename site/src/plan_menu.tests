@@ -183,6 +183,7 @@ fn full_backup() -> Text {
   deleted = plan.add_request(cy, span(7, 7))
   plan.decline(deleted, monday - 30)
   plan.delete_request(deleted)
+  _ = plan.book_extra_day(cy, monday + 5)
   json.encode(plan)
 }
 

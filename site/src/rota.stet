@@ -43,7 +43,7 @@ pub fn Rota.present(self, need: Need, day: Day) -> Int {
 }
 
 fn count_on_duty(people: Map<Int, Person>, need: Need, day: Day, closed: [Day]) -> Int {
-  people.count((_, member) => need.counts(member) and member.is_on_duty(day, closed))
+  people.count((_, member) => need.counts(member) and member.is_in(day, closed))
 }
 
 // The claims about cover rely on `present` and `required`, so this says what those are in terms of
@@ -52,7 +52,8 @@ pub proof fn cover_is_as_entered(rota: Rota, need: Need, day: Day) {
   spec heads = rota.people.count((_, member) => {
     is_able = if need.skill is some(skill) { member.profile.skills.has(skill) } else { true }
     has_leave = any _, span in member.leave { span.first <= day <= span.last }
-    is_able and member.profile.pattern[weekday(day)] and not has_leave
+    is_due = member.profile.pattern[weekday(day)] or member.extra_days.has(day)
+    is_able and is_due and not has_leave
   })
 
   claim (rota.present(need, day), rota.required(need, day))
@@ -61,7 +62,7 @@ pub proof fn cover_is_as_entered(rota: Rota, need: Need, day: Day) {
 
 // Whether some cover would fall short, or shorter, if this person took the day off.
 pub fn Rota.depends_on(self, member: Person, day: Day) -> Bool {
-  member.is_on_duty(day, @closed)
+  member.is_in(day, @closed)
     and @needs.any(need => need.counts(member) and @present(need, day) <= @required(need, day))
 }
 
@@ -93,7 +94,7 @@ pub proof fn refuses_only_for_cause(rota: Rota, who: Int, span: Span) {
   spec member = rota.people[who]
   spec unspent = member.profile.allowance - member.days_taken(rota.closed).size
   spec is_needed = any day in span.first..span.last + 1 {
-    member.is_on_duty(day, rota.closed) and any need in rota.needs {
+    member.is_in(day, rota.closed) and any need in rota.needs {
       colleagues = rota.present(need, day) - 1
       need.counts(member) and colleagues < need.minimum[weekday(day)]
     }
@@ -112,7 +113,8 @@ pub spec fn Rota.is_staffed_as(self, before: Rota, changed: Span) -> Bool {
   }
 }
 
-// Gives leave for a request, or lengthens the leave that it already has.
+// Gives leave for a request, or lengthens the leave that it already has. That cancels the person's
+// extra days within it.
 pub fn Rota.grant(edit self, who: Int, request_id: Int, span: Span) {
   proved require @fits(who, span)
   proved require if @people[who].leave.get(request_id) is some(earlier) { span.contains(earlier) }
@@ -130,5 +132,6 @@ pub fn Rota.grant(edit self, who: Int, request_id: Int, span: Span) {
   claim @people[who].balance(@closed) == before.balance(@closed) - before.cost(span, @closed)
 
   @people[who].leave[request_id] = span
+  @people[who].extra_days.retain(day => not span.has(day))
   proof balance_falls_by_cost(before, @people[who], span, @closed)
 }
