@@ -4,7 +4,6 @@ import extra/data_table
 import ./absences
 import ./chart
 import ./copy_button { CopyButton }
-import ./days { Day }
 import ./desk
 import ./review
 import ./wall_chart { WallChart }
@@ -17,8 +16,6 @@ const columns = [
   data_table.column("back", "Back on"),
   data_table.column("days", "Working days"),
 ]
-
-fn in_full(day: Day) -> Text { "{words.with_weekday(day)} {words.date_of(day).year}" }
 
 pub view AbsencesScreen() {
   var today = desk.today()
@@ -59,9 +56,9 @@ pub view AbsencesScreen() {
       <data_table.Table table={@table} label="Absence list" empty="No leave has been approved yet.">
         view cell(absence, field) {
           match field {
-            "first" => "{in_full(absence.first)}"
-            "last" => "{in_full(absence.last)}"
-            "back" => "{in_full(absence.back)}"
+            "first" => "{words.in_full(absence.first)}"
+            "last" => "{words.in_full(absence.last)}"
+            "back" => "{words.in_full(absence.back)}"
             else => "{@table.cell_text(absence, field)}"
           }
         }

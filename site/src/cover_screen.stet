@@ -1,8 +1,9 @@
-// The minimum cover for each weekday, and the days when the workplace is closed.
+// The minimum cover for each weekday, the extra days, and the days when the workplace is closed.
 import fields
 import icons { Icon }
 import time
 import extra/data_table
+import ./booking_section { BookingSection }
 import ./date_field { DateField }
 import ./days { Day, Weekday }
 import ./desk
@@ -39,6 +40,7 @@ pub view CoverScreen() {
         }
       </data_table.Table>
     </div>
+    <BookingSection/>
     <ClosedDays/>
   </div>
 }

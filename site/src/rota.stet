@@ -66,6 +66,17 @@ pub fn Rota.depends_on(self, member: Person, day: Day) -> Bool {
     and @needs.any(need => need.counts(member) and @present(need, day) <= @required(need, day))
 }
 
+// The covers that would fall short, or shorter, if this person didn't come in on a day that they're
+// due to.
+pub fn Rota.short_without(self, member: Person, day: Day) -> List<Need> {
+  claim every need: Need {
+    result.has(need)
+      == (@needs.has(need) and need.counts(member) and @present(need, day) - 1 < @required(need, day))
+  }
+
+  @needs.filter(need => need.counts(member) and @present(need, day) <= @required(need, day))
+}
+
 // The days that someone can still take. Editing a profile can leave its balance below zero.
 pub fn Rota.days_left(self, member: Person) -> Int { max(member.balance(@closed), 0) }
 

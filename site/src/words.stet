@@ -1,4 +1,5 @@
 // How the page writes dates, lengths and names.
+import locale
 import time
 import ./days { Day, Span, weekday }
 
@@ -22,6 +23,8 @@ pub fn with_weekday(day: Day) -> Text { "{short_weekday(weekday(day))} {day_and_
 
 pub fn with_year(day: Day) -> Text { "{day_and_month(day)} {date_of(day).year}" }
 
+pub fn in_full(day: Day) -> Text { "{with_weekday(day)} {date_of(day).year}" }
+
 // A span's dates, with no year unless it crosses into a new one.
 pub fn dates(span: Span) -> Text {
   (first, last) = (date_of(span.first), date_of(span.last))
@@ -44,6 +47,8 @@ pub fn requests(count: Int) -> Text { count.with_noun("request", "requests") }
 
 // The name of the cover for a skill, or for the whole team.
 pub fn cover(skill: Text?) -> Text { skill else "Whole team" }
+
+pub fn shortage(skills: [Text?]) -> Text { "{locale.list(skills.map(cover))} cover would be short." }
 
 test "a span repeats only the parts of its dates that differ" {
   july_5 = 21_004

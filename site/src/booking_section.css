@@ -1,0 +1,3 @@
+form { display: flex; flex-flow: row wrap; align-items: end; gap: 0.6rem; }
+form button { align-self: end; }
+label { max-width: 100%; }

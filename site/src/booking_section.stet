@@ -1,0 +1,129 @@
+// The extra days on the Cover screen, with the form that books one.
+import locale
+import time
+import extra/data_table
+import widgets/dialog
+import ./date_field { DateField }
+import ./days { Day, weekday }
+import ./desk
+import ./extra_days
+import ./person { Person }
+import ./words
+
+const columns = [
+  data_table.column("day", "Day"),
+  data_table.column("name", "Person", cell_class: "wrap"),
+  data_table.column("is_needed", "Status"),
+  data_table.actions_column("Actions", width: 112),
+]
+
+pub fn book_extra_day(who: Int, day: Day) {
+  name = copy (desk.plan.rota.people.get(who)?.profile.name else return)
+  desk.change(
+    "Booked {name} for {words.with_weekday(day)}.",
+    plan => _ = plan.book_extra_day(who, day),
+  )
+}
+
+action cancel(who: Int, day: Day) {
+  skip if running
+
+  member = copy (desk.plan.rota.people.get(who) else return)
+  booking = "{member.profile.name}'s extra day on {words.with_weekday(day)}"
+  if desk.plan.rota.depends_on(member, day) {
+    is_sure = await dialog.confirm(
+      "Cancel {booking}?",
+      detail: describe_shortage(member, day),
+      accept: "Cancel it",
+      decline: "Keep it",
+      is_destructive: true,
+    )
+
+    if not is_sure { return }
+  }
+
+  desk.change("Cancelled {booking}.", plan => plan.cancel_extra_day(who, day))
+}
+
+fn describe_shortage(stand_in: Person, day: Day) -> Text {
+  rota = desk.plan.rota
+  shortage = words.shortage(rota.short_without(stand_in, day).map(need => need.skill))
+  names = extra_days.relying_on(rota, stand_in, day).map(who => rota.people[who].profile.name)
+  if names.is_empty() { return shortage }
+  "{shortage} The leave that's approved for {locale.list(names)} that day would stay."
+}
+
+pub view BookingSection() {
+  live all = extra_days.list(desk.plan.rota)
+  live table = data_table.table(@all, extra => "{extra.who} {extra.day}", columns, is_paged: false)
+
+  <section class="card stack extra-days">
+    <h2>"Extra days"</h2>
+    <p class="muted">
+      "Someone who's booked for a date outside their pattern counts as in. No balance changes."
+    </p>
+    <BookingForm/>
+    if not @all.is_empty() {
+      <data_table.Table table={@table} label="Extra days">
+        view cell(extra, field) {
+          match field {
+            "day" => "{words.in_full(extra.day)}"
+            "is_needed" => if extra.is_needed {
+              <span class="badge warning">"Needed"</span>
+            } else {
+              <span class="badge muted">"Not needed"</span>
+            }
+            "actions" => <button
+              class="small"
+              aria-label="Cancel {extra.name}'s extra day on {words.with_year(extra.day)}"
+              on.click={if event.click_count < 2 { cancel(extra.who, extra.day) }}
+            >
+              "Cancel"
+            </button>
+            else => "{@table.cell_text(extra, field)}"
+          }
+        }
+      </data_table.Table>
+    }
+  </section>
+}
+
+view BookingForm() {
+  var who: Int? = none
+  var date: time.Date? = none
+  live refusal: Text? = explain_refusal(@who, @date)
+
+  fn save() {
+    (some(person), some(day)) = (@who, @date?.day_number()) else return
+    book_extra_day(person, day)
+
+    // If another tab has just ruled the booking out, the date stays so that the reason shows.
+    if desk.plan.rota.people.get(person)?.extra_days.has(day) == true { @date = none }
+  }
+
+  <form on.submit={save()}>
+    <label>
+      "Who will work"
+      <select required value={edit @who}>
+        <option value="">"Choose a person"</option>
+        for person, member in desk.plan.rota.people key person {
+          <option value="{person}">{member.profile.name}</option>
+        }
+      </select>
+    </label>
+    <DateField label="Extra day" required date={edit @date}/>
+    <button disabled={@refusal is not none}>"Book"</button>
+  </form>
+  if @refusal is some(reason) { <small class="danger" role="alert">{reason}</small> }
+}
+
+fn explain_refusal(who: Int?, date: time.Date?) -> Text? {
+  (member, day) = (try desk.plan.rota.people.get(try who), (try date).day_number())
+  (name, when) = (member.profile.name, words.with_weekday(day))
+  match try member.objection_to(day, desk.plan.rota.closed) {
+    :closed => "{when} is a closed day."
+    :on_leave => "{when} is within {name}'s approved leave."
+    :usual_day => "{name} already works on {words.weekday_names[weekday(day)]}s."
+    :booked_already => "{name} is already booked for {when}."
+  }
+}

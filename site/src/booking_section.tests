@@ -1,0 +1,120 @@
+import test_tabs { BrowserTab, css, open_tab }
+import ./fixtures { book, monday }
+import ./july_team { ann, bo, call_in, cy, dates, di, ed, july, team, tess }
+import ./visits { open_with }
+
+with test_tabs
+
+// Each row of the list, without its button.
+pub fn listed(tab: BrowserTab) -> List<Text> {
+  tab.texts(css(".extra-days tbody tr > *")).chunks(4).map(row => row[..3].join(" | "))
+}
+
+fn fill_in(tab: BrowserTab, name: Str, date: Int) {
+  tab.type("Who will work", name)
+  tab.type("Extra day", "2027-07-{date.zero_pad(2)}")
+}
+
+pub fn book_under_cover(tab: BrowserTab, name: Str, date: Int) {
+  tab.click("Cover")
+  fill_in(tab, name, date)
+  tab.click("Book")
+}
+
+test "bookings are listed by date and saved, and booking and cancelling are each one Undo" {
+  tab = open_with(team())
+  book_under_cover(tab, "Tess", 9)
+  tab.reload()
+  book_under_cover(tab, "Ed", 8)
+  both: List<Text> = ["Thu 8 Jul 2027 | Ed | Not needed", "Fri 9 Jul 2027 | Tess | Not needed"]
+  expect listed(tab) == both and tab.value("Extra day") == ""
+  tab.click("Cancel Tess's extra day on 9 Jul 2027")
+  expect listed(tab) == both[..1]
+  tab.click("Undo the last change")
+  expect listed(tab) == both
+  tab.click("Undo the last change")
+  expect listed(tab) == both[1..]
+}
+
+test "case 5: a booking brings no declined request back, but counts when a withdrawal does" {
+  var plan = team()
+  call_in(edit plan, di, 8)
+  for who in [cy, ann] { book(edit plan, who, dates(8, 8)) }
+  plan.decline(plan.add_request(bo, dates(8, 8)), monday)
+  tab = open_with(plan)
+  book_under_cover(tab, "Ed", 8)
+  tab.click("Requests")
+  expect tab.texts(css(".outcome")) == ["Approved", "Approved", "Declined"]
+  tab.click("Cover")
+  tab.click("Cancel Ed's extra day on 8 Jul 2027")
+  expect listed(tab) == ["Thu 8 Jul 2027 | Di | Needed"]
+
+  tab.click("Requests")
+  tab.click("Withdraw Ann's 8 Jul")
+  tab.click(css("dialog button", text: "Withdraw"))
+  expect tab.texts(css(".outcome")) == ["Approved", "Withdrawn", "Waiting"]
+  tab.click("Cover")
+  expect listed(tab) == ["Thu 8 Jul 2027 | Di | Not needed"]
+}
+
+test "case 6: a booking is refused with its reason, or dropped by a later change" {
+  var plan = team()
+  plan.set_closed(july(16), true)
+  book(edit plan, ed, dates(5, 14))
+  for date in [8, 9] { call_in(edit plan, di, date) }
+  tab = open_with(plan)
+  tab.click("Cover")
+  for (name, date, reason) in [
+    ("Ann", 8, "Ann already works on Thursdays."),
+    ("Di", 8, "Di is already booked for Thu 8 Jul."),
+    ("Ed", 8, "Thu 8 Jul is within Ed's approved leave."),
+    ("Tess", 16, "Fri 16 Jul is a closed day."),
+  ] {
+    fill_in(tab, name, date)
+    expect tab.texts(css(".extra-days [role=alert]")) == [reason] and tab.is_disabled("Book")
+  }
+
+  tab.type("Date", "2027-07-09")
+  tab.click("Add closed day")
+  expect listed(tab) == ["Thu 8 Jul 2027 | Di | Not needed"]
+  for button in ["Team", "Edit Di", "Thu", "Save", "Cover"] { tab.click(button) }
+  expect listed(tab) == []
+}
+
+test "cancelling names just those on leave from a cover that would be short" {
+  // Cy has no keys, and Di doesn't work on Thursdays.
+  var plan = team()
+  for who in [tess, ed] { call_in(edit plan, who, 8) }
+  for who in [ann, bo, di] { book(edit plan, who, dates(8, 8)) }
+  plan.set_minimum(none, 3, 1)
+  book(edit plan, cy, dates(8, 8))
+  tab = open_with(plan)
+  tab.click("Cover")
+  tab.click("Cancel Tess's extra day on 8 Jul 2027")
+  expect tab.texts(css("dialog p"))
+    == ["Keys cover would be short. The leave that's approved for Ann and Bo that day would stay."]
+  tab.click("Keep it")
+  expect listed(tab) == ["Thu 8 Jul 2027 | Tess | Needed", "Thu 8 Jul 2027 | Ed | Not needed"]
+}
+
+test "a booking is needed on a day that's short even with it, though nobody's on leave" {
+  var plan = team()
+  plan.set_minimum(none, 5, 2)
+  call_in(edit plan, ann, 10)
+  tab = open_with(plan)
+  tab.click("Cover")
+  tab.click("Cancel Ann's extra day on 10 Jul 2027")
+  expect tab.texts(css("dialog p")) == ["Whole team cover would be short."]
+  tab.click("Cancel it")
+  expect listed(tab) == []
+}
+
+test "two tabs keep each other's bookings, and can't both make the same one" {
+  (first, second) = (open_with(team()), open_tab("/"))
+  first.click("Cover")
+  fill_in(first, "Di", 8)
+  book_under_cover(second, "Di", 8)
+  expect first.is_visible("Di is already booked for Thu 8 Jul.")
+  book_under_cover(first, "Di", 9)
+  expect listed(second) == ["Thu 8 Jul 2027 | Di | Not needed", "Fri 9 Jul 2027 | Di | Not needed"]
+}
