@@ -16,9 +16,9 @@ q { display: inline-block; font-style: italic; }
   gap: 1.25rem 2rem;
 }
 
-.verdict { padding: 0.55rem 0.8rem; border-radius: var(--radius); }
+.verdict, .cancels { padding: 0.55rem 0.8rem; border-radius: var(--radius); }
 .whole { background: var(--success-soft); color: var(--success); }
-.part { background: var(--warning-soft); color: var(--warning); }
+.part, .cancels { background: var(--warning-soft); color: var(--warning); }
 .nothing { background: var(--destructive-soft); color: var(--destructive); }
 
 footer { --gap: 0.6rem; margin: 0; padding: 0; border: 0; }

@@ -21,6 +21,11 @@ pub view Card() {
     <div class="body">
       <div class="stack">
         <Verdict request={request} member={member}/>
+        if review.can_approve
+            and words.cancellation(member.profile.name, member.extra_days_in(selection))
+              is some(notice) {
+          <p class="cancels">{notice}</p>
+        }
         <DayPicker member={member} asked={request.asked} selection={selection}/>
       </div>
       <Consequences member={member} selection={selection}/>

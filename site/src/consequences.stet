@@ -93,6 +93,8 @@ view Setback(id: Int) {
       <small class="danger">
         if possible == 0 {
           "No days possible"
+        } else if possible == wanted {
+          "Needed on an extra day"
         } else {
           "At most {possible} of {words.days(wanted)}"
         }

@@ -65,6 +65,13 @@ pub fn Person.is_in(self, day: Day, closed: [Day]) -> Bool {
     and not @is_away(day)
 }
 
+// The extra days that leave over `span` would cancel, by date.
+pub fn Person.extra_days_in(self, span: Span) -> List<Day> {
+  claim every day: Day { result.has(day) == (@extra_days.has(day) and span.has(day)) }
+
+  @extra_days.filter(day => span.has(day)).sorted()
+}
+
 // Why someone can't be booked for an extra day.
 pub type Objection = closed | on_leave | usual_day | booked_already
 

@@ -53,7 +53,12 @@ action approve_rest(id: Int) {
   skip if running
 
   (leave, asked) = (describe(id), desk.plan.requests[id].asked)
-  detail = describe_losses(impact.after_approving(desk.plan, id, asked))
+  member = desk.plan.asker(desk.plan.requests[id])
+  var detail = describe_losses(impact.after_approving(desk.plan, id, asked))
+  if words.cancellation(member.profile.name, member.extra_days_in(asked)) is some(notice) {
+    detail += " {notice}"
+  }
+
   if not await dialog.confirm("Approve all of {leave}?", detail: detail, accept: "Approve") {
     return
   }
