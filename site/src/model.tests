@@ -4,6 +4,7 @@ import json
 import time
 import ./absences
 import ./days { Day, Span, Weekday }
+import ./extra_days
 import ./fixtures { monday, shop_plan, span }
 import ./impact
 import ./margin
@@ -11,6 +12,7 @@ import ./offer { Offer, best_offer }
 import ./person { Profile }
 import ./plan { Plan }
 import ./queue { last_refusal }
+import ./stand_ins
 
 type Who = Int where 1 <= it <= 4
 pub type Offset = Int where 0 <= it < 10
@@ -308,6 +310,52 @@ test "a booking lasts until it's cancelled, or couldn't be made any more" (steps
     for who, member in plan.rota.people {
       expect member.extra_days == booked.filter(it => it.0 == who).map(it => it.1)
     }
+  }
+}
+
+fn is_blocked(plan: Plan, who: Int, day: Day) -> Bool {
+  (least_spare(plan, who, Span { first: day, last: day }) else 0) < 0
+}
+
+// Tries booking each person. Each answer has their group, their extra days and their number.
+fn who_could_stand_in(plan: Plan, asker: Int, day: Day) -> List<(Int, Int, Int)> {
+  var found = List<(Int, Int, Int)>()
+  for who, member in plan.rota.people {
+    var after = copy plan
+    if not after.book_extra_day(who, day) or is_blocked(after, asker, day) { continue }
+    has_asked = plan.requests.values().any(request => {
+      request.who == who
+        and request.status is :pending
+        and request.asked.first <= day <= request.asked.last
+    })
+
+    is_away = has_asked or times_away(plan, who).any(((first, _, back, _)) => first <= day < back)
+    group = if is_away { 2 } else if member.profile.pattern.has(true) { 0 } else { 1 }
+    found.push((group, member.extra_days.size, who))
+  }
+
+  found.sorted()
+}
+
+test "the stand-ins and the needed bookings agree with the model" (steps: [Step; 24]) {
+  // With Ann away and Cy off on Thursdays, several days have nobody to spare.
+  opening: List<Step> = [:approve(0), :toggle(3, 3), :toggle(1, 4), :ask(2, 0, 9)]
+  var plan = after_session(opening + steps)
+  plan.add_person(Profile { name: "Tess", pattern: [false; 7], skills: ["Keys"] })
+  for _, request in plan.requests {
+    (who, asked) = (request.who, request.asked)
+    listed = stand_ins.blocked_days(plan, who, asked)
+    expect listed.map(it => it.day) == List
+      .filled_by(10, i => monday + i)
+      .filter(day => asked.has(day) and is_blocked(plan, who, day))
+    for blocked in listed {
+      expect blocked.stand_ins.map(it => (Int(it.group), it.extra_days, it.who))
+        == who_could_stand_in(plan, who, blocked.day)
+    }
+  }
+
+  for extra in extra_days.list(plan.rota) {
+    expect extra.is_needed == is_blocked(plan, extra.who, extra.day)
   }
 }
 

@@ -17,6 +17,8 @@ pub data Profile is Json {
   last_refused: Day? = none,
 }
 
+pub fn Profile.is_temp(self) -> Bool { @pattern == [false; 7] }
+
 // `leave` has each approved span, under the id of its request. The spans may overlap.
 // `refusal_turn` goes with the profile's `last_refused`, if that came from a deleted request.
 // `extra_days` are the dates outside their pattern that they're booked to work.
