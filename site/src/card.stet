@@ -9,6 +9,8 @@ import ./margin { Obstacle }
 import ./person { Person }
 import ./request { Request }
 import ./review
+import ./stand_in_list { StandInList }
+import ./stand_ins
 import ./words
 
 pub view Card() {
@@ -27,6 +29,7 @@ pub view Card() {
           <p class="cancels">{notice}</p>
         }
         <DayPicker member={member} asked={request.asked} selection={selection}/>
+        <StandIns request={request} key={review.current?.id}/>
       </div>
       <Consequences member={member} selection={selection}/>
     </div>
@@ -52,6 +55,17 @@ view Heading(request: Request, member: Person) {
       </p>
     </div>
   </header>
+}
+
+view StandIns(request: Request) {
+  blocked = stand_ins.blocked_days(desk.plan, request.who, request.asked)
+
+  if blocked.is_empty() { return }
+
+  <section>
+    <h3>"Book a stand-in"</h3>
+    <StandInList blocked={blocked}/>
+  </section>
 }
 
 // The second click of a double click would land on the next request, so it's ignored.

@@ -1,0 +1,60 @@
+// The days that block a request, each with the people who could be booked to free it.
+import ./booking_section { book_extra_day }
+import ./days { Day }
+import ./desk
+import ./stand_ins { BlockedDay, StandIn }
+import ./words
+
+// The rest of a day's names wait behind a button.
+const names_at_first = 4
+
+pub view StandInList(blocked: List<BlockedDay>) {
+  <ul class="stand-ins">
+    for line in blocked { <Line blocked={line}/> }
+  </ul>
+}
+
+view Line(blocked: BlockedDay) {
+  var shows_all = false
+
+  count = blocked.stand_ins.size
+  shown = if @shows_all or count <= names_at_first + 1 { count } else { names_at_first }
+
+  <li>
+    <strong class="when">{words.with_weekday(blocked.day)}</strong>
+    <div class="row">
+      if count == 0 {
+        <small class="muted nobody">
+          "No one person can stand in. {words.shortage(blocked.short.map(need => need.skill))}"
+        </small>
+      }
+      for stand_in in blocked.stand_ins[..shown] { <Name stand_in={stand_in} day={blocked.day}/> }
+      if shown < count {
+        <button
+          class="ghost small"
+          aria-label="Show {count - shown} more for {words.with_weekday(blocked.day)}"
+          on.click={@shows_all = true}
+        >
+          "{count - shown} more"
+        </button>
+      }
+    </div>
+  </li>
+}
+
+// The second click of a double click would land on another name, so it's ignored.
+view Name(stand_in: StandIn, day: Day) {
+  name = desk.plan.rota.people.get(stand_in.who)?.profile.name else return
+  doubt = if stand_in.group is :may_be_away { ", who may be away" } else { "" }
+
+  <button
+    class="small stand-in"
+    aria-label="Book {name} for {words.with_weekday(day)}{doubt}"
+    on.click={if event.click_count < 2 { book_extra_day(stand_in.who, day) }}
+  >
+    <span>
+      {name}
+      if stand_in.group is :may_be_away { " " <small class="warning">"May be away"</small> }
+    </span>
+  </button>
+}

@@ -1,0 +1,125 @@
+import test_tabs { BrowserTab, css }
+import ./booking_section { book_under_cover, listed }
+import ./fixtures { book }
+import ./july_team { ann, bo, cy, dates, di, team }
+import ./person { Profile }
+import ./plan { Plan }
+import ./visits { open_with }
+
+with test_tabs
+
+// Each day that's listed, with what's beside it.
+pub fn suggestions(tab: BrowserTab) -> List<Text> {
+  var lines = List<Text>()
+  for at, day in tab.texts(css(".stand-ins .when")) {
+    lines.push("{day}: {tab.texts(css(".stand-ins li:nth-child({at + 1}) .row > *")).join(", ")}")
+  }
+
+  lines
+}
+
+// Cy has 8–9 July, and Ann asks for 5–9 July.
+fn ann_is_blocked() -> Plan {
+  var plan = team()
+  book(edit plan, cy, dates(8, 9))
+  plan.add_request(ann, dates(5, 9))
+  plan
+}
+
+test "cases 1 and 2: stand-ins free a request, and one of them is replaced" {
+  tab = open_with(ann_is_blocked())
+  expect tab.is_enabled("Approve 5–7 Jul only")
+  expect suggestions(tab) == ["Thu 8 Jul: Di, Ed, Tess", "Fri 9 Jul: Di, Ed, Tess"]
+  tab.click("Book Di for Thu 8 Jul")
+  expect tab.is_enabled("Approve 5–8 Jul only")
+  expect suggestions(tab) == ["Fri 9 Jul: Ed, Di, Tess"]
+  tab.click("Book Ed for Fri 9 Jul")
+  expect tab.texts(css(".verdict")) == ["All of it fits."] and suggestions(tab) == []
+  expect tab.texts(css(".thinnest p")) == ["Thu 8 Jul", "Whole team: 2 in, 2 needed"]
+  tab.press("a")
+  tab.reload()
+  tab.click("Team")
+  expect tab.texts(css("tbody tr > :nth-child(5)")) == ["20", "25", "23", "25", "25", "25"]
+
+  tab.click("Cover")
+  expect listed(tab) == ["Thu 8 Jul 2027 | Di | Needed", "Fri 9 Jul 2027 | Ed | Needed"]
+  tab.click("Cancel Di's extra day on 8 Jul 2027")
+  expect tab.texts(css("dialog p")) == [
+    "Whole team cover would be short. The leave that's approved for Ann and Cy that day would stay.",
+  ]
+  tab.click("Cancel it")
+  expect tab.has_text(css("p.alert"), "approved leave leaves you short on Thu 8 Jul.")
+  tab.click("Requests")
+  expect tab.texts(css(".outcome")) == ["Approved", "Approved"]
+  book_under_cover(tab, "Tess", 8)
+  expect tab.count(css("p.alert")) == 0
+}
+
+test "case 3: someone with a pending request may be away, and is shut out once relied on" {
+  var plan = team()
+  book(edit plan, bo, dates(8, 8))
+  plan.add_request(ann, dates(8, 8))
+  plan.add_request(di, dates(5, 14))
+  tab = open_with(plan)
+  expect suggestions(tab) == ["Thu 8 Jul: Tess, Di May be away"]
+  tab.click("Book Di for Thu 8 Jul, who may be away")
+  expect tab.texts(css(".verdict")) == ["All of it fits."]
+  expect tab.texts(css(".shut-out .whose")) == ["Di 5–14 Jul"]
+  expect tab.texts(css(".shut-out small")) == ["At most 3 of 6 days"]
+  tab.click("Approve in full")
+  expect tab.is_enabled("Approve 5–7 Jul only") and suggestions(tab) == ["Thu 8 Jul: Tess"]
+}
+
+test "case 7: someone who isn't back yet may be away, and is back on their extra day" {
+  var plan = team()
+  book(edit plan, di, dates(5, 7))
+  book(edit plan, cy, dates(8, 8))
+  plan.add_request(ann, dates(8, 8))
+  tab = open_with(plan)
+  tab.click("Absences")
+  expect tab.texts(css("tbody tr > *"))[3..5] == ["Mon 12 Jul 2027", "3"]
+  tab.click("Queue")
+  expect suggestions(tab) == ["Thu 8 Jul: Ed, Tess, Di May be away"]
+  tab.click("Book Di for Thu 8 Jul, who may be away")
+  tab.click("Absences")
+  expect tab.texts(css("tbody tr > *"))[3..5] == ["Thu 8 Jul 2027", "3"]
+}
+
+test "a day that needs two people names each cover that would be short" {
+  var plan = team()
+  plan.add_request(ann, dates(8, 8))
+  plan.set_minimum(none, 3, 3)
+  plan.set_minimum("Keys", 3, 3)
+  expect suggestions(open_with(plan))
+    == ["Thu 8 Jul: No one person can stand in. Whole team and Keys cover would be short."]
+}
+
+test "a card further down the queue stays, and a double click books one person as one Undo" {
+  var plan = ann_is_blocked()
+  plan.add_request(bo, dates(8, 9))
+  tab = open_with(plan)
+  tab.click("Next request")
+  tab.double_click("Book Di for Thu 8 Jul")
+  expect tab.texts(css(".request h2")) == ["Bo"] and suggestions(tab) == ["Fri 9 Jul: Ed, Di, Tess"]
+  tab.click("Undo the last change")
+  expect tab.texts(css(".request h2")) == ["Bo"] and suggestions(tab).size == 2
+}
+
+test "the list stays short on a phone, for a year's request and many people" {
+  set_time_limit(120s)
+  var plan = team()
+  plan.set_minimum(none, 3, 3)
+  for n in 1..=20 {
+    plan.add_person(Profile { name: "Temp {n}", pattern: [false; 7] })
+  }
+
+  plan.add_request(ann, dates(5, 370))
+  tab = open_with(plan)
+  tab.resize(390, 800)
+  expect tab.count(css(".stand-ins li")) == 52
+  expect suggestions(tab)[0] == "Thu 8 Jul: Di, Ed, Tess, Temp 1, 19 more"
+  tab.click("Show 19 more for Thu 8 Jul")
+  expect tab.count(css(".stand-ins li:first-child .stand-in")) == 23
+  expect tab.bounding_box(css(".stand-ins")).height < 250.0
+  expect not tab.overflows_horizontally(css("html, .stand-ins"))
+}
