@@ -10,6 +10,7 @@ import ./request { Request }
 import ./request_form
 import ./review
 import ./screens
+import ./stand_ins
 import ./words
 
 fn describe(id: Int) -> Text {
@@ -70,11 +71,11 @@ action approve_rest(id: Int) {
   }
 }
 
-pub view RequestButtons(id: Int, request: Request) {
+pub view RequestButtons(id: Int, request: Request, on.find_stand_in) {
   leave = describe(id)
 
   <div class="row row-buttons">
-    <Decisions id={id} request={request} leave={leave}/>
+    <Decisions id={id} request={request} leave={leave} on.find_stand_in={on.find_stand_in()}/>
     if request.status is :pending {
       <button
         class="ghost icon small"
@@ -102,7 +103,7 @@ pub view RequestButtons(id: Int, request: Request) {
   </div>
 }
 
-view Decisions(id: Int, request: Request, leave: Str) {
+view Decisions(id: Int, request: Request, leave: Str, on.find_stand_in) {
   match request.status {
     :pending => <button
       class="small"
@@ -121,6 +122,11 @@ view Decisions(id: Int, request: Request, leave: Str) {
       if span != request.asked and desk.plan.rota.fits(request.who, request.asked) {
         <button class="small" aria-label="Approve the rest of {leave}" on.click={approve_rest(id)}>
           "Approve the rest"
+        </button>
+      }
+      if span != request.asked and stand_ins.is_blocked(desk.plan.rota, desk.plan.asker(request), request.asked) {
+        <button class="small" aria-label="Find a stand-in for {leave}" on.click={on.find_stand_in()}>
+          "Find a stand-in"
         </button>
       }
     }

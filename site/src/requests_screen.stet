@@ -9,6 +9,7 @@ import ./request { Request }
 import ./request_buttons { RequestButtons }
 import ./request_form
 import ./review
+import ./stand_in_list { StandInDialog }
 import ./words
 
 data Line { id: Int, name: Text, first: time.Date, days: Int, status: Text, note: Text }
@@ -45,6 +46,7 @@ fn line_for(plan: Plan, id: Int, request: Request) -> Line {
 }
 
 pub view RequestsScreen() {
+  var finding_for: Int? = none
   live lines = desk.plan.requests.map((id, request) => line_for(desk.plan, id, request))
   live table = data_table.table(@lines, line => "{line.id}", columns, default_sort: "first")
 
@@ -65,12 +67,19 @@ pub view RequestsScreen() {
           match field {
             "first" => "{words.dates_with_year(request.asked)}"
             "status" => <Outcome request={request}/>
-            "buttons" => <RequestButtons id={line.id} request={request}/>
+            "buttons" => <RequestButtons
+              id={line.id}
+              request={request}
+              on.find_stand_in={@finding_for = line.id}
+            />
             else => "{@table.cell_text(line, field)}"
           }
         }
       </data_table.DataTable>
     </div>
+    if @finding_for is some(id) and desk.plan.requests.get(id) is some(request) {
+      <StandInDialog request={request} on.close={@finding_for = none}/>
+    }
   </div>
 }
 

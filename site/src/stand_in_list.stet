@@ -1,7 +1,9 @@
 // The days that block a request, each with the people who could be booked to free it.
+import widgets/dialog
 import ./booking_section { book_extra_day }
 import ./days { Day }
 import ./desk
+import ./request { Request }
 import ./stand_ins { BlockedDay, StandIn }
 import ./words
 
@@ -12,6 +14,23 @@ pub view StandInList(blocked: List<BlockedDay>) {
   <ul class="stand-ins">
     for line in blocked { <Line blocked={line}/> }
   </ul>
+}
+
+// The focus starts on Close, so that a second press of Enter books nobody.
+pub view StandInDialog(request: Request, on.close) {
+  blocked = stand_ins.blocked_days(desk.plan, request.who, request.asked)
+  leave = "{desk.plan.asker(request).profile.name}'s {words.dates(request.asked)}"
+
+  <dialog.Dialog aria-label="Stand-ins" on.close={on.close()}>
+    <h2>"Find a stand-in"</h2>
+    if blocked.is_empty() {
+      <p role="status">"Cover no longer blocks {leave}."</p>
+    } else {
+      <p>"Cover blocks these days of {leave}. Press a name to book that person."</p>
+      <StandInList blocked={blocked}/>
+    }
+    <footer><button autofocus on.click={on.close()}>"Close"</button></footer>
+  </dialog.Dialog>
 }
 
 view Line(blocked: BlockedDay) {

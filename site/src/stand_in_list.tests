@@ -1,6 +1,6 @@
 import test_tabs { BrowserTab, css }
 import ./booking_section { book_under_cover, listed }
-import ./fixtures { book }
+import ./fixtures { book, monday }
 import ./july_team { ann, bo, cy, dates, di, team }
 import ./person { Profile }
 import ./plan { Plan }
@@ -83,6 +83,47 @@ test "case 7: someone who isn't back yet may be away, and is back on their extra
   tab.click("Book Di for Thu 8 Jul, who may be away")
   tab.click("Absences")
   expect tab.texts(css("tbody tr > *"))[3..5] == ["Thu 8 Jul 2027", "3"]
+}
+
+test "case 8: stand-ins are found for a shortened request, and the rest is approved" {
+  var plan = team()
+  book(edit plan, cy, dates(8, 9))
+  expect plan.approve(plan.add_request(ann, dates(5, 9)), dates(5, 7), monday)
+  plan.set_minimum(none, 4, 3)
+  tab = open_with(plan)
+  tab.click("Requests")
+  expect not tab.is_visible("Approve the rest of Ann's 5–9 Jul")
+  tab.click("Find a stand-in for Ann's 5–9 Jul")
+  friday = "Fri 9 Jul: No one person can stand in. Whole team cover would be short."
+  expect suggestions(tab) == ["Thu 8 Jul: Di, Ed, Tess", friday]
+  tab.click("Book Di for Thu 8 Jul")
+  expect suggestions(tab) == [friday]
+  tab.click("Close")
+  for name in ["Ed", "Tess"] { book_under_cover(tab, name, 9) }
+
+  tab.click("Requests")
+  expect not tab.is_visible("Find a stand-in for Ann's 5–9 Jul")
+  tab.click("Approve the rest of Ann's 5–9 Jul")
+  tab.click("Approve")
+  tab.click("Team")
+  expect tab.texts(css("tbody tr > :nth-child(5)"))[0] == "20"
+}
+
+test "only a shortened request that cover blocks has the button, whose list says when it's done" {
+  var plan = ann_is_blocked()
+  plan.decline(plan.add_request(ann, dates(8, 8)), monday)
+  expect plan.approve(plan.add_request(bo, dates(7, 8)), dates(7, 7), monday)
+  expect plan.approve(plan.add_request(bo, dates(19, 23)), dates(19, 21), monday)
+  plan.set_profile(bo, Profile { name: "Bo", allowance: 5 })
+  tab = open_with(plan)
+  tab.click("Requests")
+  expect tab.count(css("button", text: "Find a stand-in")) == 1
+  tab.click("Find a stand-in for Bo's 7–8 Jul")
+  expect tab.is_focused("Close")
+  tab.click("Book Ed for Thu 8 Jul")
+  expect tab.texts(css("dialog p")) == ["Cover no longer blocks Bo's 7–8 Jul."]
+  tab.click("Close")
+  expect tab.is_enabled("Approve the rest of Bo's 7–8 Jul")
 }
 
 test "a day that needs two people names each cover that would be short" {
