@@ -1,4 +1,6 @@
-// Drafts one message for each person, about all of their requests.
+// Drafts one message for each person, about all of their requests and extra days.
+import locale
+import ./days { Day }
 import ./margin { Obstacle }
 import ./plan { Plan }
 import ./request { Request }
@@ -8,41 +10,52 @@ pub data Reply { key who: Int, name: Text, paragraphs: List<Text> }
 
 pub fn Reply.message(self) -> Text { @paragraphs.join("\n\n") }
 
-// There's no reply for someone until one of their requests has been decided.
+// There's no reply for someone until one of their requests has been decided, or they have an extra
+// day.
 pub fn drafts(plan: Plan) -> List<Reply> {
-  claim every who, _ in plan.rota.people {
+  claim every who, member in plan.rota.people {
     is_answered = any _, request in plan.requests {
       request.who == who and request.status is not :pending
     }
 
-    is_answered == any reply in result { reply.who == who }
+    (is_answered or not member.extra_days.is_empty()) == any reply in result { reply.who == who }
   }
 
-  // Each reply goes to its own person, and ends with their real balance.
+  // Each reply goes to its own person, and ends with their real balance, unless they're a temp.
   claim result.all_distinct(reply => reply.who)
   claim every reply in result {
     plan.rota.people.get(reply.who) is some(member)
       and reply.name == member.profile.name
-      and reply.paragraphs.last()
-        == state_balance(member.days_taken(plan.rota.closed).size, member.balance(plan.rota.closed))
+      and if not member.profile.is_temp() {
+        reply.paragraphs.last()
+          == state_balance(member.days_taken(plan.rota.closed).size, member.balance(plan.rota.closed))
+      }
   }
 
   var replies = List<Reply>()
   for who, member in plan.rota.people {
     theirs = plan.requests.values().filter(request => request.who == who)
-    if theirs.all(request => request.status is :pending) { continue }
+    if theirs.all(request => request.status is :pending) and member.extra_days.is_empty() { continue }
 
     var paragraphs: List<Text> = ["Hi {member.profile.name.cut(' ').0},"]
     for request in theirs.sorted_by(request => request.asked.first) {
       paragraphs.push(answer(plan, request))
     }
 
-    (used, left) = (member.days_taken(plan.rota.closed).size, member.balance(plan.rota.closed))
-    paragraphs.push(state_balance(used, left))
+    if not member.extra_days.is_empty() { paragraphs.push(thank_for(member.extra_days)) }
+    if not member.profile.is_temp() {
+      (used, left) = (member.days_taken(plan.rota.closed).size, member.balance(plan.rota.closed))
+      paragraphs.push(state_balance(used, left))
+    }
+
     replies.push(Reply { who, name: member.profile.name, paragraphs })
   }
 
   replies
+}
+
+fn thank_for(extra_days: [Day]) -> Text {
+  "Thank you for agreeing to work on {locale.list(extra_days.sorted().map(words.in_full))}."
 }
 
 fn state_balance(used: Int, left: Int) -> Text {

@@ -1,5 +1,6 @@
 import test_tabs { css }
 import ./fixtures { ann, book, span }
+import ./july_team { call_in, dates, di, team, tess }
 import ./visits { busy_shop, open_with }
 
 with test_tabs
@@ -47,4 +48,21 @@ test "there are no replies before any decision" {
   tab = open_with(busy_shop())
   tab.click("Replies")
   expect tab.is_visible("Decide a request, and its reply appears here.")
+}
+
+test "a stand-in is thanked for their dates in order, and a temp is given no balance" {
+  var plan = team()
+  for date in [15, 8] { call_in(edit plan, di, date) }
+  plan.add_request(di, dates(19, 20))
+  book(edit plan, tess, dates(12, 16))
+  tab = open_with(plan)
+  tab.click("Replies")
+  expect tab.texts(css("article p")) == [
+    "Hi Tess,",
+    "Your leave for 12–16 Jul 2027 is approved. Enjoy it!",
+    "Hi Di,",
+    "I haven't decided about 19–20 Jul 2027 yet.",
+    "Thank you for agreeing to work on Thu 8 Jul 2027 and Thu 15 Jul 2027.",
+    "Your balance is still 25 days.",
+  ]
 }

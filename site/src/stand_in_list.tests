@@ -40,6 +40,10 @@ test "cases 1 and 2: stand-ins free a request, and one of them is replaced" {
   tab.reload()
   tab.click("Team")
   expect tab.texts(css("tbody tr > :nth-child(5)")) == ["20", "25", "23", "25", "25", "25"]
+  tab.click("Replies")
+  tab.click("Copy the reply to Di")
+  expect tab.copied()
+    == "Hi Di,\n\nThank you for agreeing to work on Thu 8 Jul 2027.\n\nYour balance is still 25 days."
 
   tab.click("Cover")
   expect listed(tab) == ["Thu 8 Jul 2027 | Di | Needed", "Fri 9 Jul 2027 | Ed | Needed"]
@@ -53,6 +57,10 @@ test "cases 1 and 2: stand-ins free a request, and one of them is replaced" {
   expect tab.texts(css(".outcome")) == ["Approved", "Approved"]
   book_under_cover(tab, "Tess", 8)
   expect tab.count(css("p.alert")) == 0
+  tab.click("Replies")
+  expect tab.texts(css("article h2")) == ["Ann", "Cy", "Tess", "Ed"]
+  tab.click("Copy the reply to Tess")
+  expect tab.copied() == "Hi Tess,\n\nThank you for agreeing to work on Thu 8 Jul 2027."
 }
 
 test "case 3: someone with a pending request may be away, and is shut out once relied on" {
