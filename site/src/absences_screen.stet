@@ -1,10 +1,11 @@
 import browser
 import icons { Icon }
 import extra/data_table
-import ./absences
+import ./absences { Absence }
 import ./chart
 import ./copy_button { CopyButton }
 import ./desk
+import ./extra_days { ExtraDay }
 import ./review
 import ./wall_chart { WallChart }
 import ./words
@@ -17,9 +18,22 @@ const columns = [
   data_table.column("days", "Working days"),
 ]
 
+const extra_columns = [
+  data_table.column("name", "Person", cell_class: "wrap"),
+  data_table.column("day", "Extra day"),
+]
+
+fn as_text(away: [Absence], extra: [ExtraDay]) -> Text {
+  var parts = List<Text>()
+  if not away.is_empty() { parts.push(absences.as_text(away)) }
+  if not extra.is_empty() { parts.push(extra_days.as_text(extra)) }
+  parts.join("\n\n")
+}
+
 pub view AbsencesScreen() {
   var today = desk.today()
   live all = absences.list(desk.plan.rota)
+  live extra = extra_days.list(desk.plan.rota)
   live table =
     data_table.table(@all, absence => "{absence.who} {absence.first}", columns, is_paged: false)
 
@@ -34,12 +48,14 @@ pub view AbsencesScreen() {
           }
         </p>
       </hgroup>
-      if not @all.is_empty() {
+      if not (@all.is_empty() and @extra.is_empty()) {
         <div class="row screen-only">
-          <CopyButton text={absences.as_text(@all)}/>
-          <button on.click={Files.download(File([absences.as_csv(@all)], "absences.csv"))}>
-            <Icon name={icons.download}/>"Download CSV"
-          </button>
+          <CopyButton text={as_text(@all, @extra)}/>
+          if not @all.is_empty() {
+            <button on.click={Files.download(File([absences.as_csv(@all)], "absences.csv"))}>
+              <Icon name={icons.download}/>"Download CSV"
+            </button>
+          }
           <button class="primary" on.click={Window.print()}>
             <Icon name={icons.printer}/>"Print"
           </button>
@@ -64,5 +80,20 @@ pub view AbsencesScreen() {
         }
       </data_table.Table>
     </div>
+    if not @extra.is_empty() { <ExtraDays all={@extra}/> }
   </div>
+}
+
+view ExtraDays(all: List<ExtraDay>) {
+  live table =
+    data_table.table(all, extra => "{extra.who} {extra.day}", extra_columns, is_paged: false)
+
+  <section class="card stack extra-days">
+    <h2>"Extra days"</h2>
+    <data_table.Table table={@table} label="Extra days">
+      view cell(extra, field) {
+        if field == "day" { "{words.in_full(extra.day)}" } else { "{extra.name}" }
+      }
+    </data_table.Table>
+  </section>
 }

@@ -1,6 +1,7 @@
 import csv
 import test_tabs { css }
 import ./fixtures { ann, book, di, span }
+import ./july_team { call_in, team, tess }
 import ./person { Profile }
 import ./plan { Plan }
 import ./visits { busy_shop, open_with }
@@ -61,4 +62,19 @@ test "the list is empty until something is approved" {
   tab = open_with(busy_shop())
   tab.click("Absences")
   expect tab.is_visible("No leave has been approved yet.")
+}
+
+test "extra days can be copied and printed, every one, even if nobody's away" {
+  var plan = team()
+  for date in reverse 1..=120 { call_in(edit plan, tess, date) }
+  tab = open_with(plan)
+  tab.click("Absences")
+  expect tab.is_enabled("Print") and not tab.is_visible("Download CSV")
+  tab.click("Copy")
+  expect (tab.copied() else "").starts_with(
+    "Extra days:\nTess: Thu 1 Jul 2027\nTess: Fri 2 Jul 2027\n"
+  )
+  tab.set_printing(true)
+  printed = tab.texts(css(".extra-days tbody tr > :nth-child(2)"))
+  expect printed.size == 120 and printed[119] == "Thu 28 Oct 2027"
 }

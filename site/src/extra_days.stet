@@ -4,6 +4,7 @@ import ./days { Day }
 import ./person { Person }
 import ./plan { Plan }
 import ./rota { Rota }
+import ./words
 
 pub data ExtraDay { who: Int, name: Text, day: Day, is_needed: Bool }
 pub ExtraDay is fields.Fields
@@ -74,4 +75,9 @@ pub fn relying_on(rota: Rota, stand_in: Person, day: Day) -> List<Int> {
   }
 
   absent
+}
+
+pub fn as_text(all: [ExtraDay]) -> Text {
+  lines = all.map(extra => "{extra.name}: {words.in_full(extra.day)}")
+  "Extra days:\n{lines.join("\n")}"
 }

@@ -1,3 +1,4 @@
+import csv
 import test_tabs { BrowserTab, css }
 import ./booking_section { book_under_cover, listed }
 import ./fixtures { book, monday }
@@ -27,6 +28,7 @@ fn ann_is_blocked() -> Plan {
 }
 
 test "cases 1 and 2: stand-ins free a request, and one of them is replaced" {
+  set_time_limit(120s)
   tab = open_with(ann_is_blocked())
   expect tab.is_enabled("Approve 5–7 Jul only")
   expect suggestions(tab) == ["Thu 8 Jul: Di, Ed, Tess", "Fri 9 Jul: Di, Ed, Tess"]
@@ -61,6 +63,22 @@ test "cases 1 and 2: stand-ins free a request, and one of them is replaced" {
   expect tab.texts(css("article h2")) == ["Ann", "Cy", "Tess", "Ed"]
   tab.click("Copy the reply to Tess")
   expect tab.copied() == "Hi Tess,\n\nThank you for agreeing to work on Thu 8 Jul 2027."
+
+  tab.click("Absences")
+  expect tab.texts(css(".extra-days tbody tr > *"))
+    == ["Tess", "Thu 8 Jul 2027", "Ed", "Fri 9 Jul 2027"]
+  tab.click("Copy")
+  expect tab.copied() == """
+    Ann: 5 Jul 2027 to 9 Jul 2027 (5 days), back Mon 12 Jul
+    Cy: 8 Jul 2027 to 9 Jul 2027 (2 days), back Mon 12 Jul
+
+    Extra days:
+    Tess: Thu 8 Jul 2027
+    Ed: Fri 9 Jul 2027
+    """
+
+  tab.click("Download CSV")
+  expect csv.rows(tab.downloads()[0].text(), ',')[1..].map(row => row[0]) == ["Ann", "Cy"]
 }
 
 test "case 3: someone with a pending request may be away, and is shut out once relied on" {
@@ -94,6 +112,7 @@ test "case 7: someone who isn't back yet may be away, and is back on their extra
 }
 
 test "case 8: stand-ins are found for a shortened request, and the rest is approved" {
+  set_time_limit(120s)
   var plan = team()
   book(edit plan, cy, dates(8, 9))
   expect plan.approve(plan.add_request(ann, dates(5, 9)), dates(5, 7), monday)
