@@ -64,7 +64,7 @@ pub view AbsencesScreen() {
     </header>
     <WallChart
       rota={desk.plan.rota}
-      bars={chart.bars(desk.plan).filter(bar => bar.kind is :approved)}
+      bars={chart.bars(desk.plan).filter(bar => bar.kind is :approved | :extra)}
       from={@today}
       cover_title="People to spare"
     />

@@ -10,11 +10,13 @@ pub table Kind | label: Str {
   waiting      | "Waiting"
   judged       | "This request"
   shut         | "Would lose days"
+  extra        | "Extra day"
 }
 
-pub data Bar { key id: Int, who: Int, span: Span, kind: Kind }
+// `id` is the request's, and an extra day has none.
+pub data Bar { id: Int?, who: Int, span: Span, kind: Kind }
 
-// A bar for each approved or pending request, in the order of their dates.
+// A bar for each approved or pending request and each extra day, in the order of their dates.
 pub fn bars(plan: Plan) -> List<Bar> {
   var found = List<Bar>()
   for id, request in plan.requests {
@@ -22,6 +24,12 @@ pub fn bars(plan: Plan) -> List<Bar> {
       :approved(span) => found.push(Bar { id, who: request.who, span, kind: :approved })
       :pending => found.push(Bar { id, who: request.who, span: request.asked, kind: :waiting })
       :declined | :withdrawn => {}
+    }
+  }
+
+  for who, member in plan.rota.people {
+    for day in member.extra_days {
+      found.push(Bar { id: none, who, span: Span { first: day, last: day }, kind: :extra })
     }
   }
 

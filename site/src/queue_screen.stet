@@ -31,11 +31,12 @@ view Judging(from: Day) {
 }
 
 fn highlight(bar: Bar) -> Bar {
-  if bar.id == review.current?.id {
+  id = bar.id else return bar
+  if id == review.current?.id {
     return Bar { ..bar, span: review.selection else bar.span, kind: :judged }
   }
 
-  if review.shut_out.has(bar.id) or review.squeezed.has(bar.id) {
+  if review.shut_out.has(id) or review.squeezed.has(id) {
     Bar { ..bar, kind: :shut }
   } else {
     bar

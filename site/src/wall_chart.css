@@ -30,6 +30,9 @@ h3 { position: sticky; left: 0; width: fit-content; margin: 0.6rem 0 0.2rem; fon
 .is-waiting { border: 1px solid var(--ring); background: var(--selected); }
 .is-judged { border: 1px solid #a86a00; background: #f7b733; }
 
+/* A plus, so that a day in doesn't look like a day off, even on paper. */
+.is-extra { --plus: linear-gradient(white 0 0) center; border-radius: 2px; background: var(--plus) / 8px 2px no-repeat, var(--plus) / 2px 8px no-repeat, #6d4bd1; }
+
 .is-shut {
   border: 1px solid var(--destructive);
   background: repeating-linear-gradient(-45deg, var(--destructive) 0 2px, var(--destructive-soft) 2px 6px);

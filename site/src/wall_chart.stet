@@ -1,4 +1,5 @@
-// Everyone's leave on one timeline, with the cover that's to spare on each day underneath.
+// Everyone's leave and extra days on one timeline, with the cover that's to spare on each day
+// underneath.
 import icons { Icon }
 import ./chart { Bar, Kind }
 import ./days { Day, Span, weekday }
@@ -90,7 +91,7 @@ view PersonLine(member: Person, closed: [Day], shown: Span, bars: List<Bar>) {
       }
     </div>
     <div class="track">
-      for bar in bars {
+      for bar in bars key (bar.id, bar.span.first) {
         label = "{member.profile.name}, {words.dates(bar.span)}: {bar.kind.label}"
         <span
           class="leave is-{bar.kind.name}"

@@ -1,5 +1,6 @@
 import test_tabs { css }
 import ./fixtures { ann, bo, book, span }
+import ./july_team { call_in, dates, di, team, tess }
 import ./visits { busy_shop, open_with }
 
 with test_tabs
@@ -49,4 +50,22 @@ test "the chart marks the days that a departure leaves short" {
   tab.click("Absences")
   expect tab.texts(css(".spare.short")) == List.filled(8, "-1")
   expect tab.has_text(css("p.alert"), "Mon 5 Jul, Tue 6 Jul, Wed 7 Jul, Thu 8 Jul and 1 more.")
+}
+
+test "both charts mark extra days, and count them in the cover" {
+  var plan = team()
+  for date in [8, 9] { call_in(edit plan, tess, date) }
+  call_in(edit plan, di, 8)
+  plan.add_request(di, dates(5, 8))
+  tab = open_with(plan)
+  expect tab.texts(css(".legend small")) == ["This request", "Extra day"]
+  expect tab.count(css(".leave.is-extra")) == 3
+  expect tab.attribute(css("[aria-label='Tess, 9 Jul: Extra day']"), "style")
+    == "grid-column: 5 / 6;"
+
+  // Di's booking would be cancelled by the approval.
+  expect tab.texts(css(".spare"))[..5].join(" ") == "2 2 2 2 2"
+  tab.click("Absences")
+  expect tab.count(css(".leave")) == 3 and tab.count(css(".leave.is-extra")) == 3
+  expect tab.texts(css(".spare"))[..5].join(" ") == "3 3 3 3 2"
 }
