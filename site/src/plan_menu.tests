@@ -172,6 +172,16 @@ test "a backup isn't opened if it has leave that's later than the forms allow" {
   expect tab.texts(css("tbody tr > *"))[2..4] == ["Tue 31 Dec 2999", "Wed 1 Jan 3000"]
 }
 
+test "a backup keeps extra days, and isn't opened if one is outside the forms' years" {
+  var plan = busy_shop()
+  expect plan.book_extra_day(ann, monday + 5)
+  tab = open_with(plan)
+  choose(tab, "Download a backup")
+  backup = tab.downloads()[0].text()
+  expect read_backup(backup) == plan
+  expect read_backup(backup.replace("[{monday + 5}]", "[{monday + 5 - 7 * 2000}]")) is none
+}
+
 // It has something in every field.
 fn full_backup() -> Text {
   var plan = busy_shop()

@@ -1,5 +1,4 @@
 // Drafts one message for each person, about all of their requests and extra days.
-import locale
 import ./days { Day }
 import ./margin { Obstacle }
 import ./plan { Plan }
@@ -54,8 +53,11 @@ pub fn drafts(plan: Plan) -> List<Reply> {
   replies
 }
 
+// `locale.list` would need a browser, which the rules do without.
 fn thank_for(extra_days: [Day]) -> Text {
-  "Thank you for agreeing to work on {locale.list(extra_days.sorted().map(words.in_full))}."
+  dates = extra_days.sorted().map(words.in_full)
+  earlier = dates[..dates.size - 1].join(", ")
+  "Thank you for agreeing to work on {earlier}{if dates.size > 1 { " and " } else { "" }}{dates[dates.size - 1]}."
 }
 
 fn state_balance(used: Int, left: Int) -> Text {
