@@ -36,6 +36,7 @@ test "no table cuts off a heading, or what's in a cell" {
   var plan = example.practice(monday - 90)
   who = plan.add_person(Profile { name: "Maria del Carmen Fernandez Gutierrez" })
   book(edit plan, who, span(70, 74))
+  expect plan.book_extra_day(who, monday + 5)
   tab = open_with(plan)
   width = each(390, 800, 1024, 1280)
   tab.resize(width, 1400)

@@ -19,6 +19,7 @@ table Staff | full_name: Str  | week: Str | skills: Str   | allowance: Allowance
   grace     | "Grace Adeyemi" | "MTWTF--" | "Front desk"  | 20                   | none
   leo       | "Leo Martin"    | "--WTFS-" | "Front desk"  | 12                   | 130
   nora      | "Nora Quinn"    | "MT--FS-" | "Front desk"  | 13                   | none
+  robin     | "Robin Hale"    | "-------" | "Vet,Surgery" | 0                    | none
 }
 
 // Who asked, for which days, and why. Day 0 is the first Monday in July.

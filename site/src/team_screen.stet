@@ -79,6 +79,7 @@ pub view TeamScreen() {
           match field {
             "name" => <span class="person">
               <Avatar name={line.name} aria-hidden="true"/><strong>{line.name}</strong>
+              if profile.is_temp() { <span class="badge temp">"Temp"</span> }
             </span>
             "pattern" => <Pattern pattern={profile.pattern}/>
             "skills" => for skill in profile.skills { <span class="badge">{skill}</span> " " }

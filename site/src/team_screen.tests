@@ -1,4 +1,4 @@
-import test_tabs { css }
+import test_tabs { css, open_tab }
 import ./visits { busy_shop, open_with }
 
 with test_tabs
@@ -78,4 +78,16 @@ test "the heading of the last refusal shows whole in a wide window" {
   tab.click("Team")
   expect tab.texts(css("thead th:nth-child(6)")) == ["Last refused"]
   expect not tab.overflows_horizontally(css("thead th:nth-child(6) *"))
+}
+
+test "anyone with no working days is called a temp, as one person in the example is" {
+  tab = open_tab("/")
+  tab.resize(1280, 1400)
+  tab.click("Team")
+  expect tab.texts(css("tr:has(.temp) strong")) == ["Robin Hale"]
+  expect tab.texts(css("tr:has(.temp) .badge")) == ["Temp", "Vet", "Surgery"]
+  for button in ["Edit Robin Hale", "Sun", "Save"] { tab.click(button) }
+  expect not tab.is_visible("Temp")
+  tab.click("Cover")
+  expect tab.is_visible("Extra days") and tab.count(css(".extra-days tr")) == 0
 }
