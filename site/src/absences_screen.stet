@@ -19,8 +19,8 @@ const columns = [
 ]
 
 const extra_columns = [
-  data_table.column("name", "Person", cell_class: "wrap"),
-  data_table.column("day", "Extra day"),
+  data_table.column("name", "Person", sortable: false, cell_class: "wrap"),
+  data_table.column("date", "Extra day", has_data: false),
 ]
 
 fn as_text(away: [Absence], extra: [ExtraDay]) -> Text {
@@ -92,7 +92,7 @@ view ExtraDays(all: List<ExtraDay>) {
     <h2>"Extra days"</h2>
     <data_table.Table table={@table} label="Extra days">
       view cell(extra, field) {
-        if field == "day" { "{words.in_full(extra.day)}" } else { "{extra.name}" }
+        if field == "date" { "{words.in_full(extra.day)}" } else { "{extra.name}" }
       }
     </data_table.Table>
   </section>

@@ -11,9 +11,9 @@ import ./person { Person }
 import ./words
 
 const columns = [
-  data_table.column("day", "Day"),
-  data_table.column("name", "Person", cell_class: "wrap"),
-  data_table.column("is_needed", "Status"),
+  data_table.column("date", "Day", has_data: false),
+  data_table.column("name", "Person", sortable: false, cell_class: "wrap"),
+  data_table.column("is_needed", "Status", sortable: false),
   data_table.actions_column("Actions", width: 112),
 ]
 
@@ -67,7 +67,7 @@ pub view BookingSection() {
       <data_table.Table table={@table} label="Extra days">
         view cell(extra, field) {
           match field {
-            "day" => "{words.in_full(extra.day)}"
+            "date" => "{words.in_full(extra.day)}"
             "is_needed" => if extra.is_needed {
               <span class="badge warning">"Needed"</span>
             } else {
@@ -104,15 +104,15 @@ view BookingForm() {
   <form on.submit={save()}>
     <label>
       "Who will work"
-      <select required value={edit @who}>
+      <select value={edit @who}>
         <option value="">"Choose a person"</option>
         for person, member in desk.plan.rota.people key person {
           <option value="{person}">{member.profile.name}</option>
         }
       </select>
     </label>
-    <DateField label="Extra day" required date={edit @date}/>
-    <button disabled={@refusal is not none}>"Book"</button>
+    <DateField label="Extra day" date={edit @date}/>
+    <button disabled={@who is none or @date is none or @refusal is not none}>"Book"</button>
   </form>
   if @refusal is some(reason) { <small class="danger" role="alert">{reason}</small> }
 }

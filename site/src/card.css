@@ -17,6 +17,7 @@ q { display: inline-block; font-style: italic; }
   gap: 1.25rem 2rem;
 }
 
+.days { outline: none; }
 .verdict, .cancels { padding: 0.55rem 0.8rem; border-radius: var(--radius); }
 .whole { background: var(--success-soft); color: var(--success); }
 .part, .cancels { background: var(--warning-soft); color: var(--warning); }

@@ -21,14 +21,15 @@ pub view Card() {
   <article class="card request" aria-label="Request from {member.profile.name}">
     <Heading request={request} member={member}/>
     <div class="body">
-      <div class="stack">
+      // The focus stays here when a stand-in's button has been pressed, and goes.
+      <div class="stack days" tabindex="-1">
         <Verdict request={request} member={member}/>
+        <DayPicker member={member} asked={request.asked} selection={selection}/>
         if review.can_approve
             and words.cancellation(member.profile.name, member.extra_days_in(selection))
               is some(notice) {
           <p class="cancels">{notice}</p>
         }
-        <DayPicker member={member} asked={request.asked} selection={selection}/>
         <StandIns request={request} key={review.current?.id}/>
       </div>
       <Consequences member={member} selection={selection}/>

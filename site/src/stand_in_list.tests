@@ -169,6 +169,7 @@ test "a card further down the queue stays, and a double click books one person a
   tab.click("Next request")
   tab.double_click("Book Di for Thu 8 Jul")
   expect tab.texts(css(".request h2")) == ["Bo"] and suggestions(tab) == ["Fri 9 Jul: Ed, Di, Tess"]
+  expect tab.is_focused(css(".request .days"))
   tab.click("Undo the last change")
   expect tab.texts(css(".request h2")) == ["Bo"] and suggestions(tab).size == 2
 }

@@ -1,5 +1,4 @@
 .person { display: inline-flex; align-items: center; gap: 0.6rem; overflow-wrap: anywhere; }
-.temp { flex: none; }
 .pattern { display: inline-flex; gap: 2px; }
 
 .pattern span {

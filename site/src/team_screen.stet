@@ -79,9 +79,12 @@ pub view TeamScreen() {
           match field {
             "name" => <span class="person">
               <Avatar name={line.name} aria-hidden="true"/><strong>{line.name}</strong>
-              if profile.is_temp() { <span class="badge temp">"Temp"</span> }
             </span>
-            "pattern" => <Pattern pattern={profile.pattern}/>
+            "pattern" => if profile.is_temp() {
+              <span class="badge temp">"Temp"</span>
+            } else {
+              <Pattern pattern={profile.pattern}/>
+            }
             "skills" => for skill in profile.skills { <span class="badge">{skill}</span> " " }
             "refused" => if line.refused is some(date) {
               "{words.with_year(date.day_number())}"
@@ -123,11 +126,7 @@ pub view TeamScreen() {
 view Pattern(pattern: [Bool; 7]) {
   worked = [0, 1, 2, 3, 4, 5, 6].filter(index => pattern[index]).map(words.short_weekday)
 
-  <span
-    class="pattern"
-    role="img"
-    aria-label={if worked.is_empty() { "No days" } else { worked.join(", ") }}
-  >
+  <span class="pattern" role="img" aria-label={worked.join(", ")}>
     for index, name in words.weekday_names key index {
       <span class.works={pattern[index]}>{name.first_bytes(1)}</span>
     }
