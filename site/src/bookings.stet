@@ -28,6 +28,14 @@ pub fn Plan.book_extra_day(edit self, who: Int, day: Day) -> Bool {
     identical(self, old self)
   }
 
+  // They count as in that day, for the whole team and each of their skills.
+  claim if result {
+    every need in @rota.needs {
+      @rota.present(need, day)
+        == (old @rota).present(need, day) + Int(need.counts(@rota.people[who]))
+    }
+  }
+
   member = @rota.people.get(who) else return false
   if member.objection_to(day, @rota.closed) is not none { return false }
   @rota.people[who].extra_days.push(day)
@@ -41,6 +49,12 @@ pub fn Plan.cancel_extra_day(edit self, who: Int, day: Day) {
       and @rota.people[who].extra_days == was.extra_days.filter(other => other != day)
   } else {
     identical(self, old self)
+  }
+
+  claim if (old @rota.people).get(who) is some(was) and was.extra_days.has(day) {
+    every need in @rota.needs {
+      @rota.present(need, day) == (old @rota).present(need, day) - Int(need.counts(was))
+    }
   }
 
   if edit @rota.people.get(who) is some(member) { member.extra_days.retain(other => other != day) }

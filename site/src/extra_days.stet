@@ -20,7 +20,9 @@ spec fn ExtraDay.is_true_of(self, rota: Rota) -> Bool {
 pub fn list(rota: Rota) -> List<ExtraDay> {
   claim every extra in result { extra.is_true_of(rota) }
   claim every who, member in rota.people {
-    every day in member.extra_days { any extra in result { extra.who == who and extra.day == day } }
+    every day in member.extra_days {
+      any extra in result { extra.who == who and extra.day == day }
+    }
   }
 
   claim every later in 1..result.size { result[later - 1].day <= result[later].day }
@@ -28,7 +30,12 @@ pub fn list(rota: Rota) -> List<ExtraDay> {
   var all = List<ExtraDay>()
   for who, member in rota.people {
     for day in member.extra_days {
-      all.push(ExtraDay { who, name: member.profile.name, day, is_needed: rota.depends_on(member, day) })
+      all.push(ExtraDay {
+        who,
+        name: member.profile.name,
+        day,
+        is_needed: rota.depends_on(member, day),
+      })
     }
   }
 

@@ -36,9 +36,5 @@ fn highlight(bar: Bar) -> Bar {
     return Bar { ..bar, span: review.selection else bar.span, kind: :judged }
   }
 
-  if review.shut_out.has(id) or review.squeezed.has(id) {
-    Bar { ..bar, kind: :shut }
-  } else {
-    bar
-  }
+  if review.shut_out.has(id) or review.squeezed.has(id) { Bar { ..bar, kind: :shut } } else { bar }
 }

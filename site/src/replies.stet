@@ -26,15 +26,19 @@ pub fn drafts(plan: Plan) -> List<Reply> {
     plan.rota.people.get(reply.who) is some(member)
       and reply.name == member.profile.name
       and if not member.profile.is_temp() {
-        reply.paragraphs.last()
-          == state_balance(member.days_taken(plan.rota.closed).size, member.balance(plan.rota.closed))
+        reply.paragraphs.last() == state_balance(
+          member.days_taken(plan.rota.closed).size,
+          member.balance(plan.rota.closed),
+        )
       }
   }
 
   var replies = List<Reply>()
   for who, member in plan.rota.people {
     theirs = plan.requests.values().filter(request => request.who == who)
-    if theirs.all(request => request.status is :pending) and member.extra_days.is_empty() { continue }
+    if theirs.all(request => request.status is :pending) and member.extra_days.is_empty() {
+      continue
+    }
 
     var paragraphs: List<Text> = ["Hi {member.profile.name.cut(' ').0},"]
     for request in theirs.sorted_by(request => request.asked.first) {

@@ -124,8 +124,13 @@ view Decisions(id: Int, request: Request, leave: Str, on.find_stand_in) {
           "Approve the rest"
         </button>
       }
-      if span != request.asked and stand_ins.is_blocked(desk.plan.rota, desk.plan.asker(request), request.asked) {
-        <button class="small" aria-label="Find a stand-in for {leave}" on.click={on.find_stand_in()}>
+      if span != request.asked
+          and stand_ins.is_blocked(desk.plan.rota, desk.plan.asker(request), request.asked) {
+        <button
+          class="small"
+          aria-label="Find a stand-in for {leave}"
+          on.click={on.find_stand_in()}
+        >
           "Find a stand-in"
         </button>
       }

@@ -71,7 +71,9 @@ pub fn Rota.depends_on(self, member: Person, day: Day) -> Bool {
 pub fn Rota.short_without(self, member: Person, day: Day) -> List<Need> {
   claim every need: Need {
     result.has(need)
-      == (@needs.has(need) and need.counts(member) and @present(need, day) - 1 < @required(need, day))
+      == (@needs.has(need)
+        and need.counts(member)
+        and @present(need, day) - 1 < @required(need, day))
   }
 
   @needs.filter(need => need.counts(member) and @present(need, day) <= @required(need, day))

@@ -13,14 +13,24 @@ pub data StandIn { key who: Int, group: Group, extra_days: Int }
 // `short` has the covers that would be short if the asker took the day off.
 pub data BlockedDay { key day: Day, short: List<Need>, stand_ins: List<StandIn> }
 
-// Whether this person can be booked, and cover would then let the asker have the day off.
-spec fn would_free(plan: Plan, asker: Int, who: Int, day: Day) -> Bool {
-  var after = copy plan
-  after.book_extra_day(who, day) and not after.rota.depends_on(after.rota.people[asker], day)
+spec fn has_all_who_could_free(rota: Rota, short: [Need], day: Day, suggested: [StandIn]) -> Bool {
+  every who: Int {
+    (any stand_in in suggested { stand_in.who == who })
+      == (rota.people.get(who) is some(member) and could_free(rota, short, member, day))
+  }
 }
 
-// People are numbered in the order in which they were added.
-fn StandIn.rank(self) -> (Int, Int, Int) { (Int(@group), @extra_days, @who) }
+// By group, then by fewest extra days, and then by number, which is the order of being added.
+spec fn is_in_order(plan: Plan, suggested: [StandIn]) -> Bool {
+  is_counted = every stand_in in suggested {
+    plan.rota.people.get(stand_in.who)?.extra_days.size == stand_in.extra_days
+  }
+
+  is_counted and every later in 1..suggested.size {
+    (a, b) = (suggested[later - 1], suggested[later])
+    (Int(a.group), a.extra_days, a.who) < (Int(b.group), b.extra_days, b.who)
+  }
+}
 
 pub fn is_blocked(rota: Rota, asker: Person, asked: Span) -> Bool {
   claim result == any day in asked.first..asked.last + 1 { rota.depends_on(asker, day) }
@@ -35,6 +45,18 @@ pub fn is_blocked(rota: Rota, asker: Person, asked: Span) -> Bool {
 // The days of a request that cover blocks, in order.
 pub fn blocked_days(plan: Plan, asker: Int, asked: Span) -> List<BlockedDay> {
   require plan.rota.people.has(asker)
+  claim every day: Day {
+    (any blocked in result { blocked.day == day })
+      == (asked.has(day) and plan.rota.depends_on(plan.rota.people[asker], day))
+  }
+
+  claim every later in 1..result.size { result[later - 1].day < result[later].day }
+  claim every blocked in result {
+    blocked.short == plan.rota.short_without(plan.rota.people[asker], blocked.day)
+      and has_all_who_could_free(plan.rota, blocked.short, blocked.day, blocked.stand_ins)
+  }
+
+  claim every blocked in result { is_in_order(plan, blocked.stand_ins) }
 
   var found = List<BlockedDay>()
   member = plan.rota.people[asker]
@@ -49,26 +71,69 @@ pub fn blocked_days(plan: Plan, asker: Int, asked: Span) -> List<BlockedDay> {
   found
 }
 
+// Whether this person can be booked, and cover would then let the asker have the day off.
+spec fn would_free(plan: Plan, asker: Int, who: Int, day: Day) -> Bool {
+  var after = copy plan
+  after.book_extra_day(who, day) and not after.rota.depends_on(after.rota.people[asker], day)
+}
+
+// Someone is suggested for a day exactly when they can be booked, and that alone would free it.
+pub proof fn suggests_just_those_who_help(plan: Plan, asker: Int, asked: Span, at: Int, who: Int) {
+  require plan.rota.people.has(asker)
+  claim if blocked_days(plan, asker, asked) returns listed
+      and listed.get(at) is some(blocked)
+      and would_free(plan, asker, who, blocked.day) returns frees {
+    frees == any stand_in in blocked.stand_ins { stand_in.who == who }
+  }
+
+  if blocked_days(plan, asker, asked) returns listed and listed.get(at) is some(blocked) {
+    foresees_the_booking(plan, asker, who, blocked.day, blocked.short)
+  }
+}
+
+proof fn foresees_the_booking(plan: Plan, asker: Int, who: Int, day: Day, short: [Need]) {
+  require plan.rota.people.get(asker) is some(needed)
+    and plan.rota.depends_on(needed, day)
+    and short == plan.rota.short_without(needed, day)
+  claim if would_free(plan, asker, who, day) returns frees {
+    frees
+      == (plan.rota.people.get(who) is some(member) and could_free(plan.rota, short, member, day))
+  }
+}
+
+// A stand-in only takes the asker's place, which isn't enough for a cover that's short already.
+fn could_free(rota: Rota, short: [Need], member: Person, day: Day) -> Bool {
+  member.objection_to(day, rota.closed) is none
+    and short.all(need => need.counts(member))
+    and short.all(need => rota.present(need, day) == rota.required(need, day))
+}
+
 fn suggest(plan: Plan, away: [Absence], short: [Need], day: Day) -> List<StandIn> {
+  claim has_all_who_could_free(plan.rota, short, day, result)
+  claim is_in_order(plan, result)
+
   var found = List<StandIn>()
-
-  // A stand-in only takes the asker's place, which isn't enough for a cover that's short already.
-  if short.any(need => plan.rota.present(need, day) < plan.rota.required(need, day)) {
-    return found
-  }
-
   for who, member in plan.rota.people {
-    if member.objection_to(day, plan.rota.closed) is none
-        and short.all(need => need.counts(member)) {
-      found.push(StandIn {
-        who,
-        group: group_of(plan, away, who, day),
-        extra_days: member.extra_days.size,
-      })
+    invariant found.all_distinct(stand_in => stand_in.who)
+    invariant every stand_in in found {
+      not _rest.has(stand_in.who)
+        and plan.rota.people.get(stand_in.who) is some(able)
+        and could_free(plan.rota, short, able, day)
+        and stand_in.extra_days == able.extra_days.size
     }
+
+    invariant every other, able in plan.rota.people {
+      if not _rest.has(other) and could_free(plan.rota, short, able, day) {
+        any stand_in in found { stand_in.who == other }
+      }
+    }
+
+    if not could_free(plan.rota, short, member, day) { continue }
+    group = group_of(plan, away, who, day)
+    found.push(StandIn { who, group, extra_days: member.extra_days.size })
   }
 
-  found.sorted_by(stand_in => stand_in.rank())
+  found.sorted_by(stand_in => (Int(stand_in.group), stand_in.extra_days, stand_in.who))
 }
 
 fn group_of(plan: Plan, away: [Absence], who: Int, day: Day) -> Group {

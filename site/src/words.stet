@@ -55,7 +55,9 @@ pub fn cancellation(name: Str, cancelled: [Day]) -> Text? {
   "Approving cancels {name}'s {noun} on {locale.list(cancelled.map(with_weekday))}."
 }
 
-pub fn shortage(skills: [Text?]) -> Text { "{locale.list(skills.map(cover))} cover would be short." }
+pub fn shortage(skills: [Text?]) -> Text {
+  "{locale.list(skills.map(cover))} cover would be short."
+}
 
 test "a span repeats only the parts of its dates that differ" {
   july_5 = 21_004
