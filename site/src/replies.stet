@@ -1,6 +1,7 @@
 // Drafts one message for each person, about all of their requests and extra days.
 import ./days { Day }
 import ./margin { Obstacle }
+import ./person { Person }
 import ./plan { Plan }
 import ./request { Request }
 import ./words
@@ -11,13 +12,14 @@ pub fn Reply.message(self) -> Text { @paragraphs.join("\n\n") }
 
 // There's no reply for someone until one of their requests has been decided, or they have an extra
 // day.
+spec fn is_owed_a_reply(plan: Plan, who: Int, member: Person) -> Bool {
+  not member.extra_days.is_empty()
+    or any _, request in plan.requests { request.who == who and request.status is not :pending }
+}
+
 pub fn drafts(plan: Plan) -> List<Reply> {
   claim every who, member in plan.rota.people {
-    is_answered = any _, request in plan.requests {
-      request.who == who and request.status is not :pending
-    }
-
-    (is_answered or not member.extra_days.is_empty()) == any reply in result { reply.who == who }
+    is_owed_a_reply(plan, who, member) == any reply in result { reply.who == who }
   }
 
   // Each reply goes to its own person, and ends with their real balance, unless they're a temp.
@@ -35,6 +37,11 @@ pub fn drafts(plan: Plan) -> List<Reply> {
 
   var replies = List<Reply>()
   for who, member in plan.rota.people {
+    invariant every other, done in plan.rota.people {
+      (any reply in replies { reply.who == other })
+        == (not _rest.has(other) and is_owed_a_reply(plan, other, done))
+    }
+
     theirs = plan.requests.values().filter(request => request.who == who)
     if theirs.all(request => request.status is :pending) and member.extra_days.is_empty() {
       continue

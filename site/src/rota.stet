@@ -144,7 +144,12 @@ pub fn Rota.grant(edit self, who: Int, request_id: Int, span: Span) {
   spec before = (old @people)[who]
   claim @people[who].balance(@closed) == before.balance(@closed) - before.cost(span, @closed)
 
-  @people[who].leave[request_id] = span
-  @people[who].extra_days.retain(day => not span.has(day))
+  edit member = @people[who]
+  member.leave[request_id] = span
+  member.extra_days.retain(day => not span.has(day))
+  prove every day: Day {
+    member.is_in(day, @closed) == (before.is_in(day, @closed) and not span.has(day))
+  }
+
   proof balance_falls_by_cost(before, @people[who], span, @closed)
 }
