@@ -2,9 +2,10 @@ import csv
 import test_tabs { BrowserTab, css }
 import ./booking_section { book_under_cover, listed }
 import ./fixtures { book, monday }
-import ./july_team { ann, bo, cy, dates, di, team }
+import ./july_team { ann, bo, call_in, cy, dates, di, team }
 import ./person { Profile }
 import ./plan { Plan }
+import ./rota { Need }
 import ./visits { open_with }
 
 with test_tabs
@@ -191,4 +192,23 @@ test "the list stays short on a phone, for a year's request and many people" {
   expect tab.count(css(".stand-ins li:first-child .stand-in")) == 23
   expect tab.bounding_box(css(".stand-ins")).height < 250.0
   expect not tab.overflows_horizontally(css("html, .stand-ins"))
+}
+
+test "a team of fifty with two hundred requests can book for a year's request" {
+  set_time_limit(120s)
+  var plan = Plan.empty()
+  plan.set_needs([Need { skill: none, minimum: [30, 30, 30, 30, 30, 0, 0] }])
+  staff = List.filled_by(30, n => plan.add_person(Profile { name: "Person {n}" }))
+  temps =
+    List.filled_by(20, n => plan.add_person(Profile { name: "Temp {n}", pattern: [false; 7] }))
+  plan.add_request(staff[0], dates(5, 370))
+  for n in 1..200 {
+    plan.add_request(staff[n % 30], dates(5 + n * 37 % 90, 5 + n * 37 % 90 + n % 15))
+    call_in(edit plan, temps[n % 20], 12 + n)
+  }
+
+  tab = open_with(plan)
+  expect tab.count(css(".stand-ins li")) == 262 - 143
+  tab.click("Book Temp 0 for Mon 5 Jul")
+  expect tab.count(css(".stand-ins li")) == 262 - 144
 }
