@@ -109,6 +109,17 @@ test "a booking is needed on a day that's short even with it, though nobody's on
   expect listed(tab) == []
 }
 
+test "removing a stand-in says that their bookings go, and the page warns of the day" {
+  var plan = team()
+  call_in(edit plan, tess, 8)
+  for who in [ann, cy] { book(edit plan, who, dates(8, 8)) }
+  tab = open_with(plan)
+  for button in ["Team", "Remove Tess"] { tab.click(button) }
+  expect tab.has_text(css("dialog p"), "So are their extra days.")
+  for button in ["Remove", "Cover"] { tab.click(button) }
+  expect listed(tab) == [] and tab.has_text(css("p.alert"), "short on Thu 8 Jul.")
+}
+
 test "two tabs keep each other's bookings, and can't both make the same one" {
   (first, second) = (open_with(team()), open_tab("/"))
   first.click("Cover")

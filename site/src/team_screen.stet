@@ -41,7 +41,11 @@ fn line_for(plan: Plan, who: Int, member: Person) -> Line {
 action remove(who: Int, name: Text) {
   skip if running
 
-  detail = "Their requests and their approved leave are removed too."
+  var detail = "Their requests and their approved leave are removed too."
+  if desk.plan.rota.people.get(who) is some(member) and not member.extra_days.is_empty() {
+    detail += " So are their extra days."
+  }
+
   if await dialog.confirm(
     "Remove {name}?",
     detail: detail,
