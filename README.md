@@ -1,6 +1,6 @@
 # Time Off Requests
 
-A web page for a team lead who has a pile of overlapping leave requests. It shows whom each approval would shut out, and offers the longest part of a request that staffing allows. It has no server, and saves the plan in the browser. It's written in Stet, whose pages are experimental, and has been tried only in Chromium.
+A web page for a team lead who has a pile of overlapping leave requests. It shows whom each approval would shut out, and offers the longest part of a request that staffing allows, and suggests stand-ins for the days that block it. It has no server, and saves the plan in the browser. It's written in Stet, whose pages are experimental, and has been tried only in Chromium.
 
     stet run --watch    # serves it, and prints its address
     stet test
@@ -11,9 +11,9 @@ A web page for a team lead who has a pile of overlapping leave requests. It show
 
 It opens on an example. Try that, or press **Start with my own team**.
 
-1. Under **Team**, enter working days, skills and balances. Under **Cover**, enter the minimum for each weekday, and any closed days.
-2. Add the requests, and judge them in the **Queue**. A card shows the thinnest day, the balance and who would be shut out. To shorten a request, take the offer or click a first and a last day. `A` approves, `D` declines, and `J` and `K` move along.
-3. Under **Requests**, withdraw approved leave, or reopen, correct or delete a request.
+1. Under **Team**, enter working days, skills and balances. Under **Cover**, enter the minimum for each weekday, and any closed days. Extra days are booked and cancelled there too.
+2. Add the requests, and judge them in the **Queue**. A card shows the thinnest day, the balance and who would be shut out. To shorten a request, take the offer or click a first and a last day. To free a day that cover blocks, press a stand-in's name. `A` approves, `D` declines, and `J` and `K` move along.
+3. Under **Requests**, withdraw approved leave, find a stand-in for a shortened request, or reopen, correct or delete a request.
 4. Copy the drafts from **Replies**, and copy, download or print the list in **Absences**.
 
 Undo goes back 200 changes, and forgets them at a reload or when another tab changes the plan. The **⋯** menu downloads and opens backups. Starting over asks first, unless the plan is just the untouched example. A form saves only the fields that were changed in it, so it keeps another tab's changes to the rest.
@@ -48,14 +48,24 @@ The rest were decided like this.
 - A date that's typed into "Last refused" counts as the earliest refusal of that day. Clearing it doesn't clear a refusal whose request is still there.
 - If a plan is damaged again before the warning is dismissed, "Download it" saves a file for each text. "Dismiss" moves the text to a key that begins with "dismissed.", which only the browser's developer tools can reach. The warning isn't printed.
 - A reply gives the reasons that hold now, which may not be those that held when it was decided.
-- A printout has the whole absence list, and the weeks of the wall chart that are showing.
+- A stand-in list covers all that was asked, whichever days are picked, and a pick stays when someone's booked. It scrolls if it's long. A day with more than five names shows four, and a button for the rest.
+- Those who may be away are one group, temps or not. "Fewest extra days" counts all of a person's bookings, past ones too.
+- Someone is "on leave from a cover" only on a day of their pattern. So if a needed booking is cancelled and nobody is, nobody's named and there's no warning, as with any minimum that's set too high.
+- A request is shut out if an approval would make its person needed on an extra day within it. If it would lose no working day, it's listed as "Needed on an extra day".
+- Opening a closed day again, or taking a weekday back out of a pattern, doesn't restore a booking. Undo does.
+- A printout has the whole absence list, all the extra days, and the weeks of the wall chart that are showing.
 
 ## What's proved
 
 | Rule | In site/src |
 |-|-|
-| An approval never takes any day below its required cover, for the team or for a skill. A day that's already short gets no worse. | decisions.stet |
-| Those who count as in are just the people who work that weekday, have the skill and have no leave. A closed day has nobody in, and needs nobody. | rota.stet |
+| An approval never takes any day below its required cover, for the team or for a skill, even when it cancels a booking. A day that's already short gets no worse. | decisions.stet |
+| Those who count as in are just the people who work that weekday or are booked for that date, have the skill and have no leave. A closed day has nobody in, and needs nobody. | rota.stet |
+| Nobody is ever booked on a closed day, a day of their pattern or a date within their approved leave, or twice for one date. Any other booking is accepted. | plan.stet, bookings.stet |
+| A booking adds one to the whole team and to each of the person's skills that day, and cancelling takes it away. Neither changes a request, a refusal, any leave or a balance. | bookings.stet |
+| An approval cancels just that person's bookings within the leave. A withdrawal cancels none, and restores none. | decisions.stet |
+| The days that are listed for stand-ins are just those that cover blocks, in order. Someone is suggested for one exactly when they can be booked, and that alone would free it. They're ordered by group, fewest extra days and who was added first. Which group someone is in is only tested. | stand_ins.stet |
+| The list of extra days has every booking and nothing else, by date. One is "Needed" exactly if cancelling it would leave short a cover that the person is part of. Those who are named are just the people on leave from such a cover. | extra_days.stet |
 | The days that come off a balance are just the days of leave that the person would have worked, each once, even where approvals overlap. None is a closed day. | person.stet |
 | An approval lowers the balance by exactly the working days that it adds, and never overdraws it. | decisions.stet |
 | Withdrawing approved leave returns every declined request that then fits in full to the queue, and changes no other request. | decisions.stet |
@@ -65,7 +75,7 @@ The rest were decided like this.
 | A refusal stays when its request is reopened, brought back, corrected, approved or withdrawn, unless a new one replaces it. | decisions.stet, plan.stet |
 | Deleting a request never changes when anyone was last refused, or the order of the rest of the queue. Its refusal's date goes into the profile, unless a later one is there. | plan.stet, queue.stet |
 | Adding, declining, reopening, correcting or deleting a request changes no other request, and nobody's leave. Approved leave can't be declined, corrected or deleted. | decisions.stet, plan.stet |
-| A change to a profile, a minimum or a closed day leaves all requests and leave alone. Removing a person removes just them and their requests. | plan.stet |
+| A change to a profile, a minimum or a closed day leaves all requests and leave alone, and drops just the bookings that it rules out. Removing a person removes just them, their extra days and their requests. | plan.stet |
 | The part that's offered fits, begins and ends on a working day, and no part that fits would give more working days off. | offer.stet |
 | No day has fewer people to spare than the one that's called thinnest, in any required cover that the person is part of. | margin.stet |
 | There's a reason against some leave exactly if it doesn't fit. The balance is blamed just if it's too small, and the thinnest day just if it would be short. | margin.stet |
@@ -74,29 +84,29 @@ The rest were decided like this.
 | If an approval leaves nothing to offer a colleague's pending request that had something, it's called shut out. | impact.stet |
 | A person's last refusal is on their own record, and nothing there is later. | queue.stet |
 | The queue has each pending request once, and no other. The most recently refused come first, and ties are in the order in which they were entered. | queue.stet, plan.stet |
-| Every working day that's missed is in just one line of the absence list. Each line has the right name, first and last days, count of days and day back, with no day at work inside it. The lines are in order of their first days. | absences.stet |
-| Just the people who have a decided request get a reply, and one each. The days taken and left that go into its last sentence, and into a row of the Team screen, are that person's real ones. | replies.stet, team_screen.stet |
+| Every working day that's missed is in just one line of the absence list. Each line has the right name, first and last days, count of days and day back, with no day at work inside it. An extra day counts as a day at work. The lines are in order of their first days. | absences.stet |
+| Just the people who have a decided request or an extra day get a reply, and one each. The days taken and left that go into its last sentence, unless it's a temp's, and into a row of the Team screen, are that person's real ones. That a temp's reply has no balance is only tested. | replies.stet, team_screen.stet |
 
 ### Where the proofs stop
 
 - They cover the values that the views are given, and not what's drawn or how it's worded.
-- The claims share a few definitions with the code: a date's weekday, whether someone would work or is on duty on a day, the refusal that a profile's date stands for, and the two figures that are given for the thinnest day. Those are tested, by examples and against a separate slow model (model.tests).
+- The claims share a few definitions with the code: a date's weekday, whether someone would work or is on duty on a day, who is a temp, the refusal that a profile's date stands for, and the two figures that are given for the thinnest day. Those are tested, by examples and against a separate slow model (model.tests).
 - The list of requests that would lose more days is proved to follow from how many days each would be denied. Short of their losing every day, that number is only tested.
 - A claim says nothing about a call that panics. Only whether leave fits, which part is offered, and which days come off a balance, are proved never to.
 
 ## What's checked at run time
 
-A saved plan or a backup is checked as it's read, and refused if its leave and its requests disagree, or a number is out of range. A backup is also refused if a request is outside the forms' years of 2000 to 2999, if it has two minimums for one cover, or if its numbering could overflow. Adding a request checks that its person exists. Any lookup or sum that isn't proved safe has a guard, which panics.
+A saved plan or a backup is checked as it's read, and refused if its leave and its requests disagree, it has a booking that would have been refused, or a number is out of range. A backup is also refused if a request or an extra day is outside the forms' years of 2000 to 2999, if it has two minimums for one cover, or if its numbering could overflow. Adding a request checks that its person exists. Any lookup or sum that isn't proved safe has a guard, which panics.
 
 ## What's only tested
 
-- **Against the model:** that the earliest of equal parts is offered, a request's length in working days, the forecast of what a withdrawal brings back, who would lose more, and that both ways of approving name just those who would lose days.
-- **On the page:** everything that it draws, and that its controls pass the right things to the rules. That includes the wall chart, the warning of an overdrawn balance, the sentences of a reply, the absence list's text, CSV and printout, the forms, Undo, saving, backups, the warning of an unreadable plan and use in two tabs. closed_days.tests reads back each figure that a closed day changes.
+- **Against the model:** that the earliest of equal parts is offered, a request's length in working days, the forecast of what a withdrawal brings back, who would lose more, which stand-ins are temps or may be away, and that both ways of approving name just those who would lose days.
+- **On the page:** everything that it draws, and that its controls pass the right things to the rules. That includes the wall chart, the warning of an overdrawn balance, the sentences of a reply, the reason that's given for refusing a booking, the notice that an approval cancels one, the absence list's text, CSV and printout, the forms, Undo, saving, backups, the warning of an unreadable plan and use in two tabs. closed_days.tests reads back each figure that a closed day changes.
 
-The largest plan that's tested has 50 people and 200 requests. A decision takes about a second at that size, and a fifth of a second with 25 people and 60 requests. The test of a browser's crash only imitates one.
+The largest plan that's tested has 50 people and 200 requests. A decision takes about a second at that size, and a fifth of a second with 25 people and 60 requests. A booking takes about 1.3 seconds with 200 extra days as well, and a year's request on the card. The test of a browser's crash only imitates one.
 
 ## The code
 
 The files in the table, with days, request and chart, have no vars or views, apart from team_screen.stet. The longer lemmas are in site/src/proofs. desk.stet saves the plan, review.stet has the state of the card, and app.stet draws the screens.
 
-The page uses Stet's look, data_table, tabs, dialog, toasts, menus, tooltips, shortcuts, MultiSelect, uploads, avatar, icons and undo. It leaves two parts that might have fitted. The wall chart isn't a data_table, since its bars run across the columns. The person who's asking is chosen in a plain select and not a combobox, since a team's list is short.
+The page uses Stet's look, data_table, tabs, dialog, toasts, menus, tooltips, shortcuts, MultiSelect, uploads, avatar, icons and undo. It leaves two parts in places where they might have fitted. The wall chart isn't a data_table, since its bars run across the columns. Nor is the list of stand-ins, whose rows would become tall cards on a phone. The person who's asking, or being booked, is chosen in a plain select and not a combobox, since a team's list is short.
