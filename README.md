@@ -13,7 +13,7 @@ It opens on an example. Try that, or press **Start with my own team**.
 
 1. Under **Team**, enter working days, skills and balances. Under **Cover**, enter the minimum for each weekday, and any closed days. Extra days are booked and cancelled there too.
 2. Add the requests, and judge them in the **Queue**. A card shows the thinnest day, the balance and who would be shut out. To shorten a request, take the offer or click a first and a last day. To free a day that cover blocks, press a stand-in's name. `A` approves, `D` declines, and `J` and `K` move along.
-3. Under **Requests**, withdraw approved leave, find a stand-in for a shortened request, or reopen, correct or delete a request.
+3. Under **Requests**, withdraw approved leave or change its dates, find a stand-in for a shortened request, or reopen, correct or delete a request.
 4. Copy the drafts from **Replies**, and copy, download or print the list in **Absences**.
 
 Undo goes back 200 changes, and forgets them at a reload or when another tab changes the plan. The **⋯** menu downloads and opens backups. Starting over asks first, unless the plan is just the untouched example. A form saves only the fields that were changed in it, so it keeps another tab's changes to the rest.
@@ -26,6 +26,19 @@ Undo goes back 200 changes, and forgets them at a reload or when another tab cha
 - **Leave over one's own extra day** fits only if cover can spare the person, so an approval still never takes a day below its cover. Approving it cancels the booking, and says so beforehand. The date costs no leave, and doesn't count toward a length or toward the half that decides a refusal. A withdrawal neither restores nor cancels a booking.
 - **A booking is "Needed"** if, without it, a cover that the person is part of would be short. Cancelling one asks first, and names those on leave from such a cover. Their leave stays, and the page warns of the day.
 - **Anyone with an extra day gets a reply** that thanks them, and a temp's reply gives no balance. The wall charts mark extra days, and Absences lists them apart, except in the CSV. An extra day can be the day that someone's back on.
+
+## Changing the dates of approved leave
+
+- **Saving makes the new dates both what was asked for and what's approved,** without going through the queue, so a shortened request becomes "Approved". The balance, the reply and the absence list follow the new dates. Saving the dates that the form opened with changes nothing.
+- **A change never adds or removes a refusal,** however few days are left, and it keeps the note.
+- **A change is made whole, as one Undo, or not at all.** If it can't be saved, the form stays open and says why.
+- **The form first shows** the balance before and after, and the waiting requests that would be shut out or lose more.
+
+The ticket doesn't say how a change meets the brief's rules for approvals and withdrawals. That was decided like this, and the owner hasn't yet confirmed it.
+
+- **The days that a change adds are an approval.** It's refused if it would take a day below its cover, or overdraw the balance once the old days are given back. It cancels the person's extra days within the new dates, and says so beforehand.
+- **The dates that it gives up are a withdrawal.** Every declined request that then fits in full comes back, and the form names them beforehand. A change that only lengthens leave brings none back. No booking is restored, and a stand-in for the old dates stays booked.
+- **What was promised stays.** A day that's already short can be kept, and leave on an overdrawn balance can be moved or cut, so long as neither gets worse.
 
 ## Where the brief is silent
 
