@@ -1,5 +1,6 @@
 import test_tabs { css }
 import ./fixtures { ann, bo, book, cy, shop_plan, span, trio }
+import ./july_team { dates, team }
 import ./visits { busy_shop, open_with }
 
 with test_tabs
@@ -47,7 +48,7 @@ test "a request that doesn't fit opens on its longest part, and says why" {
     "The longest part that fits is 9–13 Jul (2 working days). Keys cover would fall short on Thu 8 Jul.",
   ]
   expect tab.texts(css(".day small"))
-    == ["0 spare", "1 short", "0 spare", "off", "off", "booked", "0 spare"]
+    == ["0 spare", "1 short", "0 spare", "off", "off", "on leave", "0 spare"]
   expect tab.texts(css(".thinnest p")) == ["Fri 9 Jul", "Whole team: 2 in, 2 needed"]
   expect tab.texts(css(".squeezed small")) == ["At most 1 of 3 days"]
 }
@@ -99,4 +100,15 @@ test "a request isn't shut out by an approval that gives its days to the same pe
   expect tab.count(css(".setback")) == 0
   expect tab.texts(css(".outlook small")) == ["", ""]
   expect tab.is_enabled("Approve in full")
+}
+
+test "days of approved leave are labelled as on leave, which fits a phone" {
+  var plan = team()
+  book(edit plan, ann, dates(5, 7))
+  plan.add_request(ann, dates(5, 9))
+  tab = open_with(plan)
+  expect tab.texts(css(".day small")) == ["on leave", "on leave", "on leave", "0 spare", "0 spare"]
+  expect tab.is_visible("Mon 5 Jul, on leave")
+  tab.resize(390, 800)
+  expect not tab.overflows_horizontally(css(".day"))
 }

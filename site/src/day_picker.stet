@@ -16,7 +16,7 @@ fn outlook(rota: Rota, member: Person, day: Day) -> (Tone, Text) {
     return (:idle, "off")
   }
 
-  if member.is_away(day) { return (:idle, "booked") }
+  if member.is_away(day) { return (:idle, "on leave") }
   spare = margin.thinnest(rota, member, Span { first: day, last: day })?.spare()
     else return (:easy, "free")
   if spare < 0 { return (:short, "{-spare} short") }
