@@ -4,6 +4,7 @@ header { display: flex; flex-wrap: wrap; align-items: center; gap: 0.5rem 0.9rem
 .who { flex: 1 1 12rem; min-width: 0; overflow-wrap: anywhere; }
 h2 { margin: 0; font-size: 1.6rem; line-height: 1.2; }
 h3 { margin: 0 0 0.25rem; color: var(--muted-foreground); font: 600 0.72rem var(--font-sans); letter-spacing: 0.07em; text-transform: uppercase; }
+.count { letter-spacing: normal; text-transform: none; }
 p { margin: 0; }
 .asked { margin-inline-end: 0.4rem; font-weight: 600; }
 q { display: inline-block; font-style: italic; }

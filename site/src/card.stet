@@ -63,8 +63,9 @@ view StandIns(request: Request) {
 
   if blocked.is_empty() { return }
 
+  // The list scrolls, so the count is what says that there's more of it.
   <section>
-    <h3>"Book a stand-in"</h3>
+    <h3>"Book a stand-in · " <span class="count">{words.days(blocked.size)}</span></h3>
     <StandInList blocked={blocked}/>
   </section>
 }

@@ -175,6 +175,16 @@ test "a card further down the queue stays, and a double click books one person a
   expect tab.texts(css(".request h2")) == ["Bo"] and suggestions(tab).size == 2
 }
 
+test "the card's heading counts the days in the list" {
+  var plan = team()
+  book(edit plan, cy, dates(5, 30))
+  plan.add_request(ann, dates(5, 30))
+  tab = open_with(plan)
+  expect tab.texts(css(".days h3")) == ["Book a stand-in · 8 days"]
+  tab.click("Book Di for Thu 8 Jul")
+  expect tab.texts(css(".days h3")) == ["Book a stand-in · 7 days"]
+}
+
 test "the list stays short on a phone, for a year's request and many people" {
   set_time_limit(120s)
   var plan = team()
