@@ -25,6 +25,7 @@ type Step =
   | withdraw(u8)
   | reopen(u8)
   | amend(u8, Offset, Offset)
+  | change(u8, Offset, Offset)
   | delete(u8)
   | close(Offset)
   | open(Offset)
@@ -157,6 +158,8 @@ fn play(edit plan: Plan, step: Step) {
     :reopen(pick) => plan.reopen(ids[Int(pick) % ids.size])
     :amend(pick, from, to) =>
       plan.amend_request(ids[Int(pick) % ids.size], span(min(from, to), max(from, to)), "")
+    :change(pick, from, to) =>
+      _ = plan.change_dates(ids[Int(pick) % ids.size], span(min(from, to), max(from, to)))
     :delete(pick) => if ids.size > 1 { plan.delete_request(ids[Int(pick) % ids.size]) }
     :close(offset) => plan.set_closed(monday + offset, true)
     :open(offset) => plan.set_closed(monday + offset, false)
@@ -250,6 +253,50 @@ test "a withdrawal's forecast names the declined requests that then fit" (steps:
 
     expect impact.brought_back(plan, id)
       == if request.status is :approved(_) { fitting } else { [] }
+  }
+}
+
+// Whether these dates could replace a request's leave.
+fn could_move(plan: Plan, id: Int, to: Span) -> Bool {
+  who = plan.requests[id].who
+  var without = copy plan
+  without.withdraw(id)
+  before = days_used(plan, approved(plan), who)
+  after = days_used(plan, approved(without) + [(who, to)], who)
+  plan.requests[id].status is :approved(_)
+    and (after <= before or after <= plan.rota.people[who].profile.allowance)
+    and (least_spare(plan, who, to) else 0) >= 0
+}
+
+test "a change of dates agrees with the model" (steps: [Step; 16], from: Offset, to: Offset) {
+  // Ann's approval keeps out Bo, who is declined.
+  opening: List<Step> = [:approve(0), :decline(1), :shorten(3)]
+  plan = after_session(opening + steps)
+  wanted = span(min(from, to), max(from, to))
+  for id, request in plan.requests {
+    var after = copy plan
+    expect after.change_dates(id, wanted) == could_move(plan, id, wanted)
+    if not could_move(plan, id, wanted) {
+      expect after == plan
+      continue
+    }
+
+    gives_up =
+      request.status is :approved(had) and (had.first < wanted.first or wanted.last < had.last)
+    for other, was in plan.requests {
+      var expected = copy was
+      if other == id {
+        (expected.asked, expected.status) = (wanted, :approved(wanted))
+      } else if gives_up
+          and was.status is :declined
+          and days_given(after, was.who, was.asked) is not none {
+        expected.status = :pending
+      }
+
+      expect after.requests[other] == expected
+    }
+
+    for who in 1..=4 { expect last_refusal(after, who) == last_refusal(plan, who) }
   }
 }
 

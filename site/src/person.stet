@@ -123,6 +123,13 @@ fn Person.add_working_days(self, edit taken: List<Day>, span: Span, closed: [Day
 
 pub fn Person.balance(self, closed: [Day]) -> Int { @profile.allowance - @days_taken(closed).size }
 
+// What the balance would be if the leave for one request had these dates instead.
+pub fn Person.balance_with(self, request_id: Int, span: Span, closed: [Day]) -> Int {
+  var changed = copy self
+  changed.leave[request_id] = span
+  changed.balance(closed)
+}
+
 // How many days the person is on duty, from `from` up to but not including `to`.
 pub spec fn Person.duty_count(self, from: Int, to: Int, closed: [Day]) -> Int {
   decreases to - from

@@ -153,3 +153,21 @@ pub fn Rota.grant(edit self, who: Int, request_id: Int, span: Span) {
 
   proof balance_falls_by_cost(before, @people[who], span, @closed)
 }
+
+// Whether the leave for one request could have these dates instead. What was promised stays, so
+// cover isn't asked about a day that's off already, and an overdrawn balance only can't get worse.
+pub fn Rota.fits_instead(self, who: Int, request_id: Int, span: Span) -> Bool {
+  member = @people.get(who) else return false
+  for day in span.first..span.last + 1 {
+    if @depends_on(member, day) { return false }
+  }
+
+  member.balance_with(request_id, span, @closed) >= min(member.balance(@closed), 0)
+}
+
+// Gives the leave for one request other dates. That cancels the person's extra days within them.
+pub fn Rota.move_leave(edit self, who: Int, request_id: Int, span: Span) {
+  edit member = @people[who]
+  member.leave[request_id] = span
+  member.extra_days.retain(day => not span.has(day))
+}
