@@ -2,7 +2,7 @@
 import icons { Icon }
 import time
 import widgets/dialog
-import ./date_field { DateField }
+import ./date_field { SpanFields, SpanHint, entered_span }
 import ./days { Span }
 import ./desk
 import ./edits { merge }
@@ -37,13 +37,7 @@ view Form(id: Int?, saved: Request?) {
   var last: time.Date? = saved.map(request => words.date_of(request.asked.last))
   var note: Text = saved?.note else ""
 
-  // With no last day, it's a request for one day.
-  live asked: Span? = if @first is some(start) {
-    Span.between(start.day_number(), (@last else start).day_number())
-  } else {
-    none
-  }
-
+  live asked = entered_span(@first, @last)
   live is_too_late =
     id is some(amended) and desk.plan.requests.get(amended)?.status is not some(:pending)
 
@@ -86,24 +80,13 @@ view Form(id: Int?, saved: Request?) {
           }
         </select>
       </label>
-      <div class="pair">
-        <DateField label="First day" required date={edit @first}/>
-        <DateField label="Last day" date={edit @last}/>
-      </div>
+      <SpanFields first={edit @first} last={edit @last}/>
       <label>"Note (optional)" <input value={edit @note}/></label>
       <p class="summary" role="status">
         if @asked is some(span) {
           <Length who={@who} span={span}/>
-        } else if @first is some(start) and @last is some(end) {
-          <span class="danger">
-            if end < start {
-              "The last day is before the first."
-            } else {
-              "A request can't be longer than a year."
-            }
-          </span>
         } else {
-          <span class="muted">"For a single day, leave the last day empty."</span>
+          <SpanHint first={@first} last={@last}/>
         }
       </p>
       if @is_too_late {
