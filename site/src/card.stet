@@ -5,7 +5,7 @@ import ./consequences { Consequences }
 import ./day_picker { DayPicker }
 import ./days { Span }
 import ./desk
-import ./margin { Obstacle }
+import ./margin
 import ./person { Person }
 import ./request { Request }
 import ./review
@@ -103,7 +103,7 @@ view Pager() {
 
 view Verdict(request: Request, member: Person) {
   rota = desk.plan.rota
-  reasons = margin.obstacles(rota, member, request.asked).map(explain).join(" ")
+  reasons = margin.obstacles(rota, member, request.asked).map(words.obstacle).join(" ")
 
   match review.offered {
     :whole => <p class="verdict whole"><strong>"All of it fits."</strong></p>
@@ -115,14 +115,5 @@ view Verdict(request: Request, member: Person) {
       </p>
     }
     :nothing => <p class="verdict nothing"><strong>"None of it fits."</strong> " {reasons}"</p>
-  }
-}
-
-fn explain(obstacle: Obstacle) -> Text {
-  match obstacle {
-    :cover(thin) =>
-      "{words.cover(thin.skill)} cover would fall short on {words.with_weekday(thin.day)}."
-    :balance(0) => "There's no leave left in the balance."
-    :balance(days_left) => "The balance has only {words.days(days_left)} left."
   }
 }

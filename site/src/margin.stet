@@ -93,6 +93,16 @@ pub proof fn explains_every_misfit(rota: Rota, who: Int, span: Span) {
   claim obstacles(rota, rota.people[who], span).is_empty() == rota.fits(who, span)
 }
 
+// Why the leave for one request can't have these dates instead.
+pub fn obstacles_to_change(rota: Rota, member: Person, request_id: Int, span: Span) -> List<Obstacle> {
+  var found = obstacles(rota, member, span).filter(obstacle => obstacle is :cover(_))
+  if member.balance_with(request_id, span, rota.closed) < min(member.balance(rota.closed), 0) {
+    found.push(:balance(rota.days_left(member)))
+  }
+
+  found
+}
+
 // Whether the person is on leave from some cover that's below its minimum on this day.
 spec fn leaves_short(rota: Rota, member: Person, day: Day) -> Bool {
   member.would_work(day, rota.closed) and member.is_away(day) and any need in rota.needs {

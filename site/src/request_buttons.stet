@@ -3,6 +3,7 @@ import icons { Icon }
 import locale
 import widgets/dialog
 import widgets/toasts
+import ./change_form
 import ./desk
 import ./impact
 import ./plan { Plan }
@@ -118,6 +119,9 @@ view Decisions(id: Int, request: Request, leave: Str, on.find_stand_in) {
     :approved(span) => {
       <button class="small" aria-label="Withdraw {leave}" on.click={withdraw(id)}>
         "Withdraw"
+      </button>
+      <button class="small" aria-label="Change dates of {leave}" on.click={change_form.open(id, span)}>
+        "Change dates"
       </button>
       if span != request.asked and desk.plan.rota.fits(request.who, request.asked) {
         <button class="small" aria-label="Approve the rest of {leave}" on.click={approve_rest(id)}>

@@ -2,6 +2,7 @@
 import locale
 import time
 import ./days { Day, Span, weekday }
+import ./margin { Obstacle }
 
 pub const weekday_names: List<Text> = [
   "Monday", "Tuesday", "Wednesday", "Thursday", "Friday", "Saturday", "Sunday",
@@ -57,6 +58,16 @@ pub fn cancellation(name: Str, cancelled: [Day]) -> Text? {
 
 pub fn shortage(skills: [Text?]) -> Text {
   "{locale.list(skills.map(cover))} cover would be short."
+}
+
+// Why some leave doesn't fit, for the team lead.
+pub fn obstacle(reason: Obstacle) -> Text {
+  match reason {
+    :cover(thin) =>
+      "{cover(thin.skill)} cover would fall short on {with_weekday(thin.day)}."
+    :balance(0) => "There's no leave left in the balance."
+    :balance(days_left) => "The balance has only {days(days_left)} left."
+  }
 }
 
 test "a span repeats only the parts of its dates that differ" {

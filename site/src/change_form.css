@@ -1,0 +1,2 @@
+.preview { --gap: 0.5rem; }
+.preview p { margin: 0; }

@@ -1,0 +1,92 @@
+// The dialog for changing the dates of approved leave.
+import time
+import widgets/dialog
+import ./date_field { SpanFields, SpanHint, entered_span }
+import ./days { Span }
+import ./desk
+import ./margin
+import ./request { Request }
+import ./words
+
+// The request, and the dates that were approved when the form opened.
+var changing: (Int, Span)? = none
+
+pub fn open(id: Int, approved: Span) { @changing = (id, approved) }
+
+pub view ChangeDialog() {
+  (id, opened) = @changing else return
+
+  <Form id={id} opened={opened}/>
+}
+
+view Form(id: Int, opened: Span) {
+  var first: time.Date? = words.date_of(opened.first)
+  var last: time.Date? = words.date_of(opened.last)
+  live entered = entered_span(@first, @last)
+
+  // Undo or another tab can take the leave away while the form is open.
+  live leave: Request? = if desk.plan.requests.get(id)?.status is some(:approved(_)) {
+    desk.plan.requests[id]
+  } else {
+    none
+  }
+
+  fn save() {
+    (some(span), some(request)) = copy (@entered, @leave) else return
+    if span == opened or change_dates(id, request, span) { @changing = none }
+  }
+
+  <dialog.AlertDialog aria-label="Change dates" on.close={@changing = none}>
+    <form on.submit={save()}>
+      <h2>"Change dates"</h2>
+      if @leave is some(request) and request.granted() is some(approved) {
+        <p class="approved">
+          "{desk.plan.asker(request).profile.name} has {words.dates_with_year(approved)} approved."
+        </p>
+      }
+      <SpanFields first={edit @first} last={edit @last}/>
+      <div class="stack preview" role="status">
+        if @entered is some(span) {
+          if @leave is some(request) {
+            <Preview id={id} request={request} span={span} is_changed={span != opened}/>
+          }
+        } else {
+          <p><SpanHint first={@first} last={@last}/></p>
+        }
+      </div>
+      if @leave is none {
+        <p class="alert danger" role="alert">
+          "This leave is no longer approved, so its dates can't be changed."
+        </p>
+      }
+      <footer>
+        <button type="button" on.click={@changing = none}>"Cancel"</button>
+        <button class="primary">"Save"</button>
+      </footer>
+    </form>
+  </dialog.AlertDialog>
+}
+
+// Returns false if the change was refused.
+fn change_dates(id: Int, request: Request, span: Span) -> Bool {
+  name = copy desk.plan.asker(request).profile.name
+  desk.change(
+    "Changed {name}'s leave to {words.dates(span)}.",
+    plan => _ = plan.change_dates(id, span),
+  )
+  desk.plan.requests.get(id)?.granted() == span
+}
+
+view Preview(id: Int, request: Request, span: Span, is_changed: Bool) {
+  (rota, member) = (desk.plan.rota, desk.plan.asker(request))
+  before = member.balance(rota.closed)
+  after = if is_changed { member.balance_with(id, span, rota.closed) } else { before }
+  reasons = margin.obstacles_to_change(rota, member, id, span).map(words.obstacle)
+
+  <p class="balance">"Balance: " <strong>"{before} → {after}"</strong></p>
+  if not is_changed {
+    <p class="muted">"Saving these dates changes nothing."</p>
+  } else if not reasons.is_empty() {
+    <p class="alert danger">"These dates don't fit. {reasons.join(" ")}"</p>
+  }
+}
