@@ -4,7 +4,10 @@ import widgets/dialog
 import ./date_field { SpanFields, SpanHint, entered_span }
 import ./days { Span }
 import ./desk
+import ./forecast_words { describe_losses, describe_return, news_of_return }
+import ./impact
 import ./margin
+import ./person { Person }
 import ./request { Request }
 import ./words
 
@@ -70,8 +73,9 @@ view Form(id: Int, opened: Span) {
 // Returns false if the change was refused.
 fn change_dates(id: Int, request: Request, span: Span) -> Bool {
   name = copy desk.plan.asker(request).profile.name
+  returning = impact.returning(desk.plan, impact.after_changing(desk.plan, id, span))
   desk.change(
-    "Changed {name}'s leave to {words.dates(span)}.",
+    "Changed {name}'s leave to {words.dates(span)}.{news_of_return(returning.size)}",
     plan => _ = plan.change_dates(id, span),
   )
   desk.plan.requests.get(id)?.granted() == span
@@ -88,5 +92,18 @@ view Preview(id: Int, request: Request, span: Span, is_changed: Bool) {
     <p class="muted">"Saving these dates changes nothing."</p>
   } else if not reasons.is_empty() {
     <p class="alert danger">"These dates don't fit. {reasons.join(" ")}"</p>
+  } else {
+    <Effects id={id} member={member} span={span}/>
+  }
+}
+
+view Effects(id: Int, member: Person, span: Span) {
+  after = impact.after_changing(desk.plan, id, span)
+  cancelled = member.extra_days_in(span)
+
+  <p>{describe_losses(after)}</p>
+  if describe_return(impact.returning(desk.plan, after)) is some(news) { <p>{news}</p> }
+  if words.cancellation(member.profile.name, cancelled, deed: "Saving") is some(notice) {
+    <p class="warning">{notice}</p>
   }
 }

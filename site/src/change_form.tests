@@ -1,6 +1,7 @@
 import test_tabs { BrowserTab, css, open_tab }
+import ./booking_section { listed }
 import ./fixtures { book, monday }
-import ./july_team { ann, bo, cy, dates, july, team }
+import ./july_team { ann, bo, call_in, cy, dates, di, july, team }
 import ./person { Profile }
 import ./plan { Plan }
 import ./visits { open_with }
@@ -72,7 +73,7 @@ test "case 2: a change is one Undo, and a cut to one day is no refusal" {
   tab = open_with(seaside())
   open_form(tab)
   enter(tab, 7, 14)
-  expect preview(tab)[0] == "Balance: 20 → 19"
+  expect preview(tab) == ["Balance: 20 → 19", "That would shut out nobody."]
   tab.click("Save")
   expect standing(tab) == ["19", "Never"]
   tab.click("Undo the last change")
@@ -119,6 +120,55 @@ test "case 4: a shortened request stays so until its dates change, and keeps its
   expect requests(tab)[1] == "Ann | 12–16 Jul 2027 | Approved"
   expect tab.count(css("button", text: "Find a stand-in")) == 0
   expect standing(tab) == ["20", "1 Mar 2027"]
+}
+
+test "case 5: the form names the request that it would shut out, which goes on waiting" {
+  var plan = seaside()
+  plan.add_request(bo, dates(15, 16))
+  tab = open_with(plan)
+  expect tab.texts(css(".outlook .badge")) == ["Fits"]
+  open_form(tab)
+  enter(tab, 12, 16)
+  expect preview(tab) == ["Balance: 20 → 20", "That would shut out Bo's 15–16 Jul."]
+  tab.click("Save")
+  expect requests(tab) == ["Ann | 12–16 Jul 2027 | Approved", "Bo | 15–16 Jul 2027 | Waiting"]
+  tab.click("Queue")
+  expect tab.texts(css(".outlook .badge")) == ["No room"]
+}
+
+test "the form names a request that would lose more, and a declined one that comes back" {
+  var plan = seaside()
+  plan.add_request(bo, dates(9, 15))
+  plan.decline(plan.add_request(cy, dates(8, 8)), monday)
+  tab = open_with(plan)
+  open_form(tab)
+  enter(tab, 9, 15)
+  expect preview(tab)[1..] == [
+    "Already cut short, and would lose more: Bo's 9–15 Jul.",
+    "That brings Cy's 8 Jul back to the queue.",
+  ]
+  tab.click("Save")
+  expect tab.is_visible("Changed Ann's leave to 9–15 Jul. 1 request came back to the queue.")
+  expect requests(tab)[0] == "Cy | 8 Jul 2027 | Waiting"
+  tab.click("Undo the last change")
+  expect requests(tab)[..2] == ["Ann | 5–9 Jul 2027 | Approved", "Cy | 8 Jul 2027 | Declined"]
+}
+
+test "the form says which extra days a change cancels" {
+  var plan = team()
+  book(edit plan, di, dates(5, 7))
+  for date in [8, 15] { call_in(edit plan, di, date) }
+  tab = open_with(plan)
+  open_form(tab, leave: "Di's 5–7 Jul")
+  enter(tab, 12, 16)
+  expect preview(tab) == [
+    "Balance: 22 → 22",
+    "That would shut out nobody.",
+    "Saving cancels Di's extra day on Thu 15 Jul.",
+  ]
+  tab.click("Save")
+  tab.click("Cover")
+  expect listed(tab) == ["Thu 8 Jul 2027 | Di | Not needed"]
 }
 
 test "case 6: backward dates aren't saved, nor is leave that another tab has withdrawn" {

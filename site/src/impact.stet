@@ -22,6 +22,13 @@ pub fn after_approving(plan: Plan, id: Int, span: Span) -> Plan {
   after
 }
 
+// This is the same plan if the change would be refused.
+pub fn after_changing(plan: Plan, id: Int, span: Span) -> Plan {
+  var after = copy plan
+  _ = after.change_dates(id, span)
+  after
+}
+
 // A request that fitted in full is shut out if it no longer does. One that fitted only in part is
 // shut out if it has lost days, and has none left on offer.
 fn is_shut_out(before: Rota, after: Rota, request: Request) -> Bool {
@@ -169,7 +176,12 @@ pub fn days_on_offer(rota: Rota, request: Request) -> Int {
 pub fn brought_back(plan: Plan, id: Int) -> List<Int> {
   var after = copy plan
   after.withdraw(id)
-  plan.requests.keys().filter(
-    other => plan.requests[other].status is :declined and after.requests[other].status is :pending
+  returning(plan, after)
+}
+
+// The declined requests that a decision returns to the queue.
+pub fn returning(before: Plan, after: Plan) -> List<Int> {
+  before.requests.keys().filter(
+    id => before.requests[id].status is :declined and after.requests[id].status is :pending
   )
 }

@@ -206,6 +206,26 @@ test "the rules agree with the model after any session" (steps: List<Step>) {
   }
 }
 
+// The waiting requests that a decision shuts out, and those that only lose more.
+fn losses(plan: Plan, after: Plan) -> (List<Int>, List<Int>) {
+  var shut_out = List<Int>(), squeezed = List<Int>()
+  for other, waiting in after.requests {
+    if waiting.status is not :pending { continue }
+    (who, asked) = (waiting.who, waiting.asked)
+    gained = days_at_work(plan, who, asked) - days_at_work(after, who, asked)
+    (had, left) = (most_days(plan, who, asked), most_days(after, who, asked))
+    if days_given(plan, who, asked) is not none {
+      // Someone who's now needed on their extra day is shut out, and may lose no working day.
+      if days_given(after, who, asked) is none { shut_out.push(other) }
+    } else if gained + left < had {
+      // A change of dates can cost days to its own person's request, which had none on offer.
+      if left > 0 { squeezed.push(other) } else if had > 0 { shut_out.push(other) }
+    }
+  }
+
+  (shut_out, squeezed)
+}
+
 test "each request that an approval would cost days is on the right list" (steps: [Step; 16]) {
   // Ann's approval leaves room for only a part of Bo's request.
   opening: List<Step> = [:approve(0)]
@@ -218,20 +238,7 @@ test "each request that an approval would cost days is on the right list" (steps
 
     var after = copy plan
     if not after.approve(id, given, monday) { continue }
-    var shut_out = List<Int>(), squeezed = List<Int>()
-    for other, waiting in after.requests {
-      if waiting.status is not :pending { continue }
-      (who, asked) = (waiting.who, waiting.asked)
-      gained = days_at_work(plan, who, asked) - days_at_work(after, who, asked)
-      left = most_days(after, who, asked)
-      if days_given(plan, who, asked) is not none {
-        // Someone who's now needed on their extra day is shut out, and may lose no working day.
-        if days_given(after, who, asked) is none { shut_out.push(other) }
-      } else if gained + left < most_days(plan, who, asked) {
-        if left == 0 { shut_out.push(other) } else { squeezed.push(other) }
-      }
-    }
-
+    (shut_out, squeezed) = losses(plan, after)
     forecast = impact.after_approving(plan, id, given)
     expect impact.shut_out(plan, forecast) == shut_out
     expect impact.squeezed(plan, forecast) == squeezed
@@ -297,6 +304,8 @@ test "a change of dates agrees with the model" (steps: [Step; 16], from: Offset,
     }
 
     for who in 1..=4 { expect last_refusal(after, who) == last_refusal(plan, who) }
+    forecast = impact.after_changing(plan, id, wanted)
+    expect (impact.shut_out(plan, forecast), impact.squeezed(plan, forecast)) == losses(plan, after)
   }
 }
 

@@ -1,12 +1,11 @@
 // What can be done to a request from its row in the table.
 import icons { Icon }
-import locale
 import widgets/dialog
 import widgets/toasts
 import ./change_form
 import ./desk
+import ./forecast_words { describe, describe_losses, describe_return, news_of_return }
 import ./impact
-import ./plan { Plan }
 import ./request { Request }
 import ./request_form
 import ./review
@@ -14,41 +13,15 @@ import ./screens
 import ./stand_ins
 import ./words
 
-fn describe(id: Int) -> Text {
-  request = desk.plan.requests[id]
-  "{desk.plan.asker(request).profile.name}'s {words.dates(request.asked)}"
-}
-
 action withdraw(id: Int) {
   skip if running
 
   leave = describe(id)
-  returning = impact.brought_back(desk.plan, id).map(other => describe(other))
-  detail = if returning.is_empty() {
-    "No declined request would fit as a result."
-  } else {
-    "That brings {locale.list(returning)} back to the queue."
-  }
-
+  detail = describe_return(impact.brought_back(desk.plan, id))
+    else "No declined request would fit as a result."
   if not await dialog.confirm("Withdraw {leave}?", detail: detail, accept: "Withdraw") { return }
-  count = impact.brought_back(desk.plan, id).size
-  news = if count > 0 { " {words.requests(count)} came back to the queue." } else { "" }
+  news = news_of_return(impact.brought_back(desk.plan, id).size)
   desk.change("Withdrew {leave}.{news}", plan => plan.withdraw(id))
-}
-
-fn describe_losses(after: Plan) -> Text {
-  shut_out = impact.shut_out(desk.plan, after).map(other => describe(other))
-  squeezed = impact.squeezed(desk.plan, after).map(other => describe(other))
-  var sentences = List<Text>()
-  if not shut_out.is_empty() {
-    sentences.push("That would shut out {locale.list(shut_out)}.")
-  }
-
-  if not squeezed.is_empty() {
-    sentences.push("Already cut short, and would lose more: {locale.list(squeezed)}.")
-  }
-
-  if sentences.is_empty() { "That would shut out nobody." } else { sentences.join(" ") }
 }
 
 action approve_rest(id: Int) {

@@ -49,11 +49,11 @@ pub fn requests(count: Int) -> Text { count.with_noun("request", "requests") }
 // The name of the cover for a skill, or for the whole team.
 pub fn cover(skill: Text?) -> Text { skill else "Whole team" }
 
-// What both ways of approving say of the bookings that they would cancel.
-pub fn cancellation(name: Str, cancelled: [Day]) -> Text? {
+// What an approval, or a change of dates, says of the bookings that it would cancel.
+pub fn cancellation(name: Str, cancelled: [Day], deed: Str = "Approving") -> Text? {
   if cancelled.is_empty() { return none }
   noun = if cancelled.size == 1 { "extra day" } else { "extra days" }
-  "Approving cancels {name}'s {noun} on {locale.list(cancelled.map(with_weekday))}."
+  "{deed} cancels {name}'s {noun} on {locale.list(cancelled.map(with_weekday))}."
 }
 
 pub fn shortage(skills: [Text?]) -> Text {
