@@ -13,6 +13,7 @@ h1, h2 { font-family: var(--font-heading); }
 hgroup { flex: 1 1 16rem; }
 .card { background: var(--card); }
 .row-buttons { --gap: 0.25rem; flex-wrap: nowrap; }
+.row-buttons.many { flex-wrap: wrap; }
 .pair { display: grid; grid-template-columns: repeat(auto-fit, minmax(9rem, 1fr)); align-items: start; gap: 1rem; }
 
 @media print {

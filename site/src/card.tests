@@ -109,6 +109,8 @@ test "days of approved leave are labelled as on leave, which fits a phone" {
   tab = open_with(plan)
   expect tab.texts(css(".day small")) == ["on leave", "on leave", "on leave", "0 spare", "0 spare"]
   expect tab.is_visible("Mon 5 Jul, on leave")
-  tab.resize(390, 800)
-  expect not tab.overflows_horizontally(css(".day"))
+  for width in [390, 340] {
+    tab.resize(width, 800)
+    expect not tab.overflows_horizontally(css(".day"))
+  }
 }

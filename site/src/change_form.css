@@ -1,2 +1,2 @@
 .preview { --gap: 0.5rem; }
-.preview p { margin: 0; }
+.approved, .preview p { margin: 0; }

@@ -4,6 +4,7 @@ import ./fixtures { book, monday }
 import ./july_team { ann, bo, call_in, cy, dates, di, july, team }
 import ./person { Profile }
 import ./plan { Plan }
+import ./rota { Need }
 import ./visits { open_with }
 
 with test_tabs
@@ -227,4 +228,36 @@ test "a mistyped year, or no first day, isn't saved" {
   tab.click("Save")
   tab.click("Cancel")
   expect requests(tab) == ["Ann | 5–9 Jul 2027 | Approved"]
+}
+
+test "a shortened request's three buttons, and the form, fit a phone" {
+  set_time_limit(120s)
+  var plan = team()
+  book(edit plan, cy, dates(8, 9))
+  expect plan.approve(plan.add_request(ann, dates(5, 9)), dates(5, 7), monday)
+  tab = open_with(plan)
+  tab.resize(390, 800)
+  open_form(tab)
+  expect tab.count(css(".row-buttons button")) == 5
+  expect not tab.overflows_horizontally(css("html, tbody tr > *, .row-buttons, dialog"))
+}
+
+test "leave can be changed in a team of fifty with two hundred requests" {
+  set_time_limit(120s)
+  var plan = Plan.empty()
+  plan.set_needs([Need { skill: none, minimum: [35, 35, 35, 35, 35, 0, 0] }])
+  people = List.filled_by(50, n => plan.add_person(Profile { name: "Person {n}", allowance: 300 }))
+  book(edit plan, people[0], dates(1, 2))
+  for n in 1..200 {
+    asked = dates(5 + n * 37 % 90, 5 + n * 37 % 90 + n % 15)
+    id = plan.add_request(people[n % 50], asked)
+    if n < 50 and not plan.approve(id, asked, monday) { plan.decline(id, monday) }
+  }
+
+  tab = open_with(plan)
+  open_form(tab, leave: "Person 0's 1–2 Jul")
+  enter(tab, 5, 370)
+  expect preview(tab)[0] == "Balance: 298 → 38"
+  tab.click("Save")
+  expect tab.is_visible("Changed Person 0's leave to 5 Jul 2027 – 4 Jul 2028.")
 }

@@ -41,5 +41,5 @@
 
 @media (width < 30rem) {
   .day strong { font-size: 0.75rem; }
-  .day small { font-size: 0.62rem; }
+  .day small { font-size: 0.62rem; white-space: normal; }
 }

@@ -48,7 +48,7 @@ action approve_rest(id: Int) {
 pub view RequestButtons(id: Int, request: Request, on.find_stand_in) {
   leave = describe(id)
 
-  <div class="row row-buttons">
+  <div class="row row-buttons" class.many={request.status is :approved(_)}>
     <Decisions id={id} request={request} leave={leave} on.find_stand_in={on.find_stand_in()}/>
     if request.status is :pending {
       <button
