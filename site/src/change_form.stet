@@ -84,7 +84,7 @@ fn change_dates(id: Int, request: Request, span: Span) -> Bool {
 view Preview(id: Int, request: Request, span: Span, is_changed: Bool) {
   (rota, member) = (desk.plan.rota, desk.plan.asker(request))
   before = member.balance(rota.closed)
-  after = if is_changed { member.balance_with(id, span, rota.closed) } else { before }
+  after = if is_changed { member.with_leave(id, span).balance(rota.closed) } else { before }
   reasons = margin.obstacles_to_change(rota, member, id, span).map(words.obstacle)
 
   <p class="balance">"Balance: " <strong>"{before} → {after}"</strong></p>

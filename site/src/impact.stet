@@ -157,6 +157,33 @@ pub proof fn warns_when_nothing_is_left(plan: Plan, id: Int, span: Span, other: 
   }
 }
 
+// Nor does a change of dates take a colleague by surprise. Their request is called shut out if it
+// no longer fits in full, or is left with nothing, and otherwise is listed if its offer shrinks.
+pub proof fn warns_before_a_change(plan: Plan, id: Int, span: Span, other: Int) {
+  require plan.requests.has(id) and plan.requests.has(other)
+
+  spec waiting = plan.requests[other]
+
+  require waiting.status is :pending and waiting.who != plan.requests[id].who
+
+  claim if after_changing(plan, id, span) returns after
+      and shut_out(plan, after) returns shut
+      and squeezed(plan, after) returns cut {
+    match (
+      best_offer(plan.rota, waiting.who, waiting.asked),
+      best_offer(after.rota, waiting.who, waiting.asked),
+    ) {
+      (:whole, :part(_) | :nothing) | (:part(_), :nothing) => shut.has(other)
+      (:part(had), :part(has)) => {
+        (member, closed) = (plan.asker(waiting), plan.rota.closed)
+        not shut.has(other)
+          and cut.has(other) == (member.cost(has, closed) < member.cost(had, closed))
+      }
+      else => not shut.has(other)
+    }
+  }
+}
+
 // The days of a request that the person would still have to work, if they got its best offer.
 fn days_denied(rota: Rota, request: Request) -> Int {
   rota.people[request.who].cost(request.asked, rota.closed) - days_on_offer(rota, request)
@@ -181,7 +208,6 @@ pub fn brought_back(plan: Plan, id: Int) -> List<Int> {
 
 // The declined requests that a decision returns to the queue.
 pub fn returning(before: Plan, after: Plan) -> List<Int> {
-  before.requests.keys().filter(
-    id => before.requests[id].status is :declined and after.requests[id].status is :pending
-  )
+  before.requests.keys()
+    .filter(id => before.requests[id].status is :declined and after.requests[id].status is :pending)
 }

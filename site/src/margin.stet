@@ -94,13 +94,26 @@ pub proof fn explains_every_misfit(rota: Rota, who: Int, span: Span) {
 }
 
 // Why the leave for one request can't have these dates instead.
-pub fn obstacles_to_change(rota: Rota, member: Person, request_id: Int, span: Span) -> List<Obstacle> {
+pub fn obstacles_to_change(
+  rota: Rota,
+  member: Person,
+  request_id: Int,
+  span: Span,
+) -> List<Obstacle> {
   var found = obstacles(rota, member, span).filter(obstacle => obstacle is :cover(_))
-  if member.balance_with(request_id, span, rota.closed) < min(member.balance(rota.closed), 0) {
+  if member.with_leave(request_id, span).balance(rota.closed)
+      < min(member.balance(rota.closed), 0) {
     found.push(:balance(rota.days_left(member)))
   }
 
   found
+}
+
+// The same goes for a change of dates.
+pub proof fn explains_every_refused_change(rota: Rota, who: Int, request_id: Int, span: Span) {
+  require rota.people.has(who)
+  claim obstacles_to_change(rota, rota.people[who], request_id, span).is_empty()
+    == rota.fits_instead(who, request_id, span)
 }
 
 // Whether the person is on leave from some cover that's below its minimum on this day.

@@ -123,11 +123,18 @@ fn Person.add_working_days(self, edit taken: List<Day>, span: Span, closed: [Day
 
 pub fn Person.balance(self, closed: [Day]) -> Int { @profile.allowance - @days_taken(closed).size }
 
-// What the balance would be if the leave for one request had these dates instead.
-pub fn Person.balance_with(self, request_id: Int, span: Span, closed: [Day]) -> Int {
+// This person, with other dates for one request's leave. That cancels their extra days within them.
+pub fn Person.with_leave(self, request_id: Int, span: Span) -> Person {
+  claim result.profile == @profile and result.refusal_turn == @refusal_turn
+  claim result.extra_days == @extra_days.filter(day => not span.has(day))
+  claim every id: Int {
+    result.leave.get(id) == if id == request_id { some(span) } else { @leave.get(id) }
+  }
+
   var changed = copy self
   changed.leave[request_id] = span
-  changed.balance(closed)
+  changed.extra_days.retain(day => not span.has(day))
+  changed
 }
 
 // How many days the person is on duty, from `from` up to but not including `to`.

@@ -93,7 +93,11 @@ view Decisions(id: Int, request: Request, leave: Str, on.find_stand_in) {
       <button class="small" aria-label="Withdraw {leave}" on.click={withdraw(id)}>
         "Withdraw"
       </button>
-      <button class="small" aria-label="Change dates of {leave}" on.click={change_form.open(id, span)}>
+      <button
+        class="small"
+        aria-label="Change dates of {leave}"
+        on.click={change_form.open(id, span)}
+      >
         "Change dates"
       </button>
       if span != request.asked and desk.plan.rota.fits(request.who, request.asked) {

@@ -157,17 +157,45 @@ pub fn Rota.grant(edit self, who: Int, request_id: Int, span: Span) {
 // Whether the leave for one request could have these dates instead. What was promised stays, so
 // cover isn't asked about a day that's off already, and an overdrawn balance only can't get worse.
 pub fn Rota.fits_instead(self, who: Int, request_id: Int, span: Span) -> Bool {
+  claim result
+    == (@people.get(who) is some(member)
+      and member.with_leave(request_id, span).balance(@closed) >= min(member.balance(@closed), 0)
+      and every day in span.first..span.last + 1 { not @depends_on(member, day) })
+
   member = @people.get(who) else return false
   for day in span.first..span.last + 1 {
     if @depends_on(member, day) { return false }
   }
 
-  member.balance_with(request_id, span, @closed) >= min(member.balance(@closed), 0)
+  member.with_leave(request_id, span).balance(@closed) >= min(member.balance(@closed), 0)
 }
 
-// Gives the leave for one request other dates. That cancels the person's extra days within them.
+// Whether this rota is `before` with other dates for one request's leave, and nobody else changed.
+pub spec fn Rota.is_move_of(self, before: Rota, who: Int, request_id: Int, span: Span) -> Bool {
+  @needs == before.needs
+    and @closed == before.closed
+    and before.people.get(who) is some(was)
+    and @people.get(who) is some(member)
+    and identical(member, was.with_leave(request_id, span))
+    and every other: Int {
+      other == who or identical(@people.get(other), before.people.get(other))
+    }
+}
+
 pub fn Rota.move_leave(edit self, who: Int, request_id: Int, span: Span) {
-  edit member = @people[who]
-  member.leave[request_id] = span
-  member.extra_days.retain(day => not span.has(day))
+  proved require @fits_instead(who, request_id, span)
+  claim @is_move_of(old self, who, request_id, span)
+
+  // No day falls below its required cover, and one that was already short gets no worse.
+  claim every need in @needs {
+    every day: Day {
+      @present(need, day) >= min(@required(need, day), old @present(need, day))
+    }
+  }
+
+  spec before = @people[who]
+  @people[who] = @people[who].with_leave(request_id, span)
+  prove every day: Day {
+    if before.is_in(day, @closed) and not span.has(day) { @people[who].is_in(day, @closed) }
+  }
 }

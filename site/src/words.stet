@@ -63,8 +63,7 @@ pub fn shortage(skills: [Text?]) -> Text {
 // Why some leave doesn't fit, for the team lead.
 pub fn obstacle(reason: Obstacle) -> Text {
   match reason {
-    :cover(thin) =>
-      "{cover(thin.skill)} cover would fall short on {with_weekday(thin.day)}."
+    :cover(thin) => "{cover(thin.skill)} cover would fall short on {with_weekday(thin.day)}."
     :balance(0) => "There's no leave left in the balance."
     :balance(days_left) => "The balance has only {days(days_left)} left."
   }
