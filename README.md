@@ -40,6 +40,8 @@ The ticket doesn't say how a change meets the brief's rules for approvals and wi
 - **The dates that it gives up are a withdrawal.** Every declined request that then fits in full comes back, and the form names them beforehand. A change that only lengthens leave brings none back. No booking is restored, and a stand-in for the old dates stays booked.
 - **What was promised stays.** A day that's already short can be kept, and leave on an overdrawn balance can be moved or cut, so long as neither gets worse.
 
+The form's reasons are those of the rules. If the browser's storage is full, the change is made in that tab and the page says that it couldn't be saved, as with any other.
+
 ## Where the brief is silent
 
 The owner has settled these rules.
@@ -61,7 +63,7 @@ The rest were decided like this.
 - A date that's typed into "Last refused" counts as the earliest refusal of that day. Clearing it doesn't clear a refusal whose request is still there.
 - If a plan is damaged again before the warning is dismissed, "Download it" saves a file for each text. "Dismiss" moves the text to a key that begins with "dismissed.", which only the browser's developer tools can reach. The warning isn't printed.
 - A reply gives the reasons that hold now, which may not be those that held when it was decided.
-- A stand-in list covers all that was asked, whichever days are picked, and a pick stays when someone's booked. It scrolls if it's long. A day with more than five names shows four, and a button for the rest.
+- A stand-in list covers all that was asked, whichever days are picked, and a pick stays when someone's booked. It scrolls if it's long, and the card's heading counts its days. A day with more than five names shows four, and a button for the rest.
 - Those who may be away are one group, temps or not. "Fewest extra days" counts all of a person's bookings, past ones too.
 - Someone is "on leave from a cover" only on a day of their pattern. So if a needed booking is cancelled and nobody is, nobody's named and there's no warning, as with any minimum that's set too high.
 - A request is shut out if an approval would make its person needed on an extra day within it. If it would lose no working day, it's listed as "Needed on an extra day".
@@ -82,12 +84,16 @@ The rest were decided like this.
 | The days that come off a balance are just the days of leave that the person would have worked, each once, even where approvals overlap. None is a closed day. | person.stet |
 | An approval lowers the balance by exactly the working days that it adds, and never overdraws it. | decisions.stet |
 | Withdrawing approved leave returns every declined request that then fits in full to the queue, and changes no other request. | decisions.stet |
+| A change of dates is accepted exactly if the leave is approved, cover can spare the person on each day that it adds, and the balance isn't overdrawn afterward, or no more than it was. One that's refused changes nothing. There's a reason against the dates exactly if they don't fit. | changes.stet, rota.stet, margin.stet |
+| After a change, the new dates are what was asked for, what's approved, and the leave that balances and the absence list count in place of the old. The note stays, and nobody gains or loses a refusal. No day falls below its cover, or gets worse if it was short, and just that person's bookings within the new dates are cancelled. That the reply gives the new dates is only tested. | changes.stet, person.stet |
+| A change that gives up a date returns every declined request that then fits in full to the queue. No other request changes. | changes.stet |
+| Before a change, a colleague's pending request is called shut out exactly if it would stop fitting in full, or be left with nothing on offer. If it fits only in part before and after, it's said to lose more exactly if that part would be shorter. The same person's other requests are only tested. | impact.stet |
 | Leave fits unless it needs more days than the allowance has left, or would leave too few colleagues in a cover that the person is part of. | rota.stet |
 | The rules accept any part of a pending request that fits. The leave that's counted is exactly what was approved, and lies within what was asked. | decisions.stet, plan.stet |
 | Declining a pending request records a refusal. An approval does exactly when it gives fewer than half of the working days that were asked for and weren't leave already. Either is dated today, and comes after that day's others. | decisions.stet |
 | A refusal stays when its request is reopened, brought back, corrected, approved or withdrawn, unless a new one replaces it. | decisions.stet, plan.stet |
 | Deleting a request never changes when anyone was last refused, or the order of the rest of the queue. Its refusal's date goes into the profile, unless a later one is there. | plan.stet, queue.stet |
-| Adding, declining, reopening, correcting or deleting a request changes no other request, and nobody's leave. Approved leave can't be declined, corrected or deleted. | decisions.stet, plan.stet |
+| Adding, declining, reopening, correcting or deleting a request changes no other request, and nobody's leave. Approved leave can't be declined, deleted, or corrected as a pending request is. | decisions.stet, plan.stet |
 | A change to a profile, a minimum or a closed day leaves all requests and leave alone, and drops just the bookings that it rules out. Removing a person removes just them, their extra days and their requests. | plan.stet |
 | The part that's offered fits, begins and ends on a working day, and no part that fits would give more working days off. | offer.stet |
 | No day has fewer people to spare than the one that's called thinnest, in any required cover that the person is part of. | margin.stet |
@@ -113,10 +119,10 @@ A saved plan or a backup is checked as it's read, and refused if its leave and i
 
 ## What's only tested
 
-- **Against the model:** that the earliest of equal parts is offered, a request's length in working days, the forecast of what a withdrawal brings back, who would lose more, which stand-ins are temps or may be away, and that both ways of approving name just those who would lose days.
-- **On the page:** everything that it draws, and that its controls pass the right things to the rules. That includes the wall chart, the warning of an overdrawn balance, the sentences of a reply, the reason that's given for refusing a booking, the notice that an approval cancels one, the absence list's text, CSV and printout, the forms, Undo, saving, backups, the warning of an unreadable plan and use in two tabs. closed_days.tests reads back each figure that a closed day changes.
+- **Against the model:** that the earliest of equal parts is offered, a request's length in working days, the forecast of what a withdrawal brings back, when a change of dates fits and whom it costs days, who would lose more, which stand-ins are temps or may be away, and that both ways of approving name just those who would lose days.
+- **On the page:** everything that it draws, and that its controls pass the right things to the rules. That includes the wall chart, the warning of an overdrawn balance, the sentences of a reply, the reason that's given for refusing a booking, the notice that an approval or a change of dates cancels one, that saving unchanged dates changes nothing, the absence list's text, CSV and printout, the forms, Undo, saving, backups, the warning of an unreadable plan and use in two tabs. closed_days.tests reads back each figure that a closed day changes.
 
-The largest plan that's tested has 50 people and 200 requests. A decision takes about a second at that size, and a fifth of a second with 25 people and 60 requests. A booking takes about 1.3 seconds with 200 extra days as well, and a year's request on the card. The test of a browser's crash only imitates one.
+The largest plan that's tested has 50 people and 200 requests. A decision takes about a second at that size, and a fifth of a second with 25 people and 60 requests. A booking takes about 1.3 seconds with 200 extra days as well, and a year's request on the card. Changing leave to a whole year is tested at that size too. The test of a browser's crash only imitates one.
 
 ## The code
 
