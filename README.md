@@ -66,52 +66,86 @@ The rest were decided like this.
 - A stand-in list covers all that was asked, whichever days are picked, and a pick stays when someone's booked. It scrolls if it's long, and the card's heading counts its days. A day with more than five names shows four, and a button for the rest.
 - Those who may be away are one group, temps or not. "Fewest extra days" counts all of a person's bookings, past ones too.
 - Someone is "on leave from a cover" only on a day of their pattern. So if a needed booking is cancelled and nobody is, nobody's named and there's no warning, as with any minimum that's set too high.
-- A request is shut out if an approval would make its person needed on an extra day within it. If it would lose no working day, it's listed as "Needed on an extra day".
+- A request that fits in full is shut out if an approval would make its person needed on an extra day within it. If it would lose no working day, it's listed as "Needed on an extra day".
 - Opening a closed day again, or taking a weekday back out of a pattern, doesn't restore a booking. Undo does.
 - A printout has the whole absence list, all the extra days, and the weeks of the wall chart that are showing.
 
 ## What's proved
 
-| Rule | In site/src |
+Each rule names the files in site/src that have its claims. Leave *fits* if both cover and the balance allow it. A *cover* is the minimum for the whole team, or for one skill.
+
+### Cover and balances
+
+| Rule | In |
 |-|-|
-| An approval never takes any day below its required cover, for the team or for a skill, even when it cancels a booking. A day that's already short gets no worse. | decisions.stet |
-| Those who count as in are just the people who work that weekday or are booked for that date, have the skill and have no leave. A closed day has nobody in, and needs nobody. | rota.stet |
+| An approval never takes a day below its cover, even when it cancels a booking. A day that's already short gets no worse. | decisions.stet |
+| Someone counts toward a cover exactly if they work that weekday or are booked for that date, have any skill that it needs, and have no leave. A closed day has nobody in, and needs nobody. | rota.stet |
+| Leave fits unless it needs more days than the person has left, or would leave too few colleagues in a cover that they're part of. | rota.stet |
+| Only the days of leave that someone would have worked come off their balance, each once, even where approvals overlap. None is a closed day. | person.stet |
+| An approval lowers the balance by exactly the working days that it adds, and never overdraws it. | decisions.stet |
+| A day is called short exactly if someone's on leave from a cover that's below its minimum. | margin.stet |
+
+### The card
+
+| Rule | In |
+|-|-|
+| The part that's offered fits, and begins and ends on a working day. No part that fits would give more working days off. | offer.stet |
+| A reason is given against leave exactly if it doesn't fit. The balance is blamed only if it's too small, and cover only if the day that's named would be short. | margin.stet |
+| The thinnest day has the fewest people to spare, of the days and covers that are compared. That these include every cover that the person is part of is only tested. | margin.stet |
+| A pending request is called shut out in just two cases. It fits in full now and wouldn't afterward, or it would lose days and have none left on offer. Days that the approval gives to the same person aren't lost. | impact.stet |
+| If an approval leaves nothing to offer a colleague's pending request that had something, that request is called shut out. | impact.stet |
+| "Shuts out" in the queue is the number of requests that the best offer would shut out. | impact.stet |
+
+### Decisions and the queue
+
+| Rule | In |
+|-|-|
+| The rules accept any part of a pending request that fits. The leave that's counted is exactly what was approved, and lies within what was asked. | decisions.stet, plan.stet |
+| Withdrawing approved leave returns every declined request that then fits in full to the queue, and changes no other request. | decisions.stet |
+| A decline records a refusal. An approval does so exactly if it gives fewer than half of the working days that were asked for, not counting those that were leave already. A new refusal is dated today, after that day's others. | decisions.stet |
+| A refusal stays when its request is reopened, brought back, corrected, approved or withdrawn, unless a new one replaces it. | decisions.stet, plan.stet |
+| The queue has each pending request once, and no other. People whose latest refusal is most recent come first, and ties stay in the order in which they were entered. | queue.stet, plan.stet |
+| Deleting a request never changes when anyone was last refused, or the order of the rest of the queue. Its refusal's date goes into the person's "Last refused", unless a later one is there. | plan.stet, queue.stet |
+| Adding, declining, reopening, correcting or deleting a request changes no other request, and nobody's leave. Approved leave can't be declined, deleted, or corrected as a pending request is. | decisions.stet, plan.stet |
+| Changing a person's details, a minimum or a closed day changes no request and no approved dates. It drops just the bookings that it rules out. Removing a person removes just them, their extra days and their requests. | plan.stet |
+
+### Changing the dates of approved leave
+
+| Rule | In |
+|-|-|
+| A change is accepted exactly if the leave is approved, cover can spare the person on each added day, and the balance isn't overdrawn afterward, or no more than it was. One that's refused changes nothing. | changes.stet, rota.stet |
+| A reason is given against the new dates exactly if they don't fit. That it's the right reason is only tested. | margin.stet |
+| The new dates become what was asked for and what's approved. Balances and the absence list count them in place of the old. The note stays, and nobody gains or loses a refusal. | changes.stet, person.stet |
+| A change takes no day below its cover, and makes no short day worse. It cancels just that person's bookings within the new dates. | changes.stet |
+| A change that gives up a date returns every declined request that then fits in full to the queue. No other request changes. | changes.stet |
+| The form tries the change on a copy of the plan, and names each colleague's request that's shut out or loses more there. That the copy matches what's then saved is only tested, and so is what it says of the person's own requests. | impact.stet |
+
+### Extra days and stand-ins
+
+| Rule | In |
+|-|-|
 | Nobody is ever booked on a closed day, a day of their pattern or a date within their approved leave, or twice for one date. Any other booking is accepted. | plan.stet, bookings.stet |
 | A booking adds one to the whole team and to each of the person's skills that day, and cancelling takes it away. Neither changes a request, a refusal, any leave or a balance. | bookings.stet |
 | An approval cancels just that person's bookings within the leave. A withdrawal cancels none, and restores none. | decisions.stet |
-| The days that are listed for stand-ins are just those that cover blocks, in order. Someone is suggested for one exactly when they can be booked, and that alone would free it. They're ordered by group, fewest extra days and who was added first. Which group someone is in is only tested. | stand_ins.stet |
-| The list of extra days has every booking and nothing else, by date. One is "Needed" exactly if cancelling it would leave short a cover that the person is part of. Those who are named are just the people on leave from such a cover. | extra_days.stet |
-| The days that come off a balance are just the days of leave that the person would have worked, each once, even where approvals overlap. None is a closed day. | person.stet |
-| An approval lowers the balance by exactly the working days that it adds, and never overdraws it. | decisions.stet |
-| Withdrawing approved leave returns every declined request that then fits in full to the queue, and changes no other request. | decisions.stet |
-| A change of dates is accepted exactly if the leave is approved, cover can spare the person on each day that it adds, and the balance isn't overdrawn afterward, or no more than it was. One that's refused changes nothing. There's a reason against the dates exactly if they don't fit. | changes.stet, rota.stet, margin.stet |
-| After a change, the new dates are what was asked for, what's approved, and the leave that balances and the absence list count in place of the old. The note stays, and nobody gains or loses a refusal. No day falls below its cover, or gets worse if it was short, and just that person's bookings within the new dates are cancelled. That the reply gives the new dates is only tested. | changes.stet, person.stet |
-| A change that gives up a date returns every declined request that then fits in full to the queue. No other request changes. | changes.stet |
-| Before a change, a colleague's pending request is called shut out exactly if it would stop fitting in full, or be left with nothing on offer. If it fits only in part before and after, it's said to lose more exactly if that part would be shorter. The same person's other requests are only tested. | impact.stet |
-| Leave fits unless it needs more days than the allowance has left, or would leave too few colleagues in a cover that the person is part of. | rota.stet |
-| The rules accept any part of a pending request that fits. The leave that's counted is exactly what was approved, and lies within what was asked. | decisions.stet, plan.stet |
-| Declining a pending request records a refusal. An approval does exactly when it gives fewer than half of the working days that were asked for and weren't leave already. Either is dated today, and comes after that day's others. | decisions.stet |
-| A refusal stays when its request is reopened, brought back, corrected, approved or withdrawn, unless a new one replaces it. | decisions.stet, plan.stet |
-| Deleting a request never changes when anyone was last refused, or the order of the rest of the queue. Its refusal's date goes into the profile, unless a later one is there. | plan.stet, queue.stet |
-| Adding, declining, reopening, correcting or deleting a request changes no other request, and nobody's leave. Approved leave can't be declined, deleted, or corrected as a pending request is. | decisions.stet, plan.stet |
-| A change to a profile, a minimum or a closed day leaves all requests and leave alone, and drops just the bookings that it rules out. Removing a person removes just them, their extra days and their requests. | plan.stet |
-| The part that's offered fits, begins and ends on a working day, and no part that fits would give more working days off. | offer.stet |
-| No day has fewer people to spare than the one that's called thinnest, in any required cover that the person is part of. | margin.stet |
-| There's a reason against some leave exactly if it doesn't fit. The balance is blamed just if it's too small, and the thinnest day just if it would be short. | margin.stet |
-| The days that are called short are just those on which someone's on leave from a cover that's below its minimum. | margin.stet |
-| A request is called shut out exactly if it's pending, and either could be approved in full now and couldn't be afterward, or would lose days and have none left on offer. Days that the approval gives to the same person don't count as lost. The count in the queue is the number of those, for the best offer. | impact.stet |
-| If an approval leaves nothing to offer a colleague's pending request that had something, it's called shut out. | impact.stet |
-| A person's last refusal is on their own record, and nothing there is later. | queue.stet |
-| The queue has each pending request once, and no other. The most recently refused come first, and ties are in the order in which they were entered. | queue.stet, plan.stet |
-| Every working day that's missed is in just one line of the absence list. Each line has the right name, first and last days, count of days and day back, with no day at work inside it. An extra day counts as a day at work. The lines are in order of their first days. | absences.stet |
-| Just the people who have a decided request or an extra day get a reply, and one each. The days taken and left that go into its last sentence, unless it's a temp's, and into a row of the Team screen, are that person's real ones. That a temp's reply has no balance is only tested. | replies.stet, team_screen.stet |
+| The stand-in list has just the days that cover blocks, in order. Someone is suggested for one exactly when they can be booked, and that alone would free it. | stand_ins.stet |
+| Stand-ins are ordered by group, then by fewest extra days, and then by who was added first. Whether someone is grouped as regular, a temp or "May be away" is only tested. | stand_ins.stet |
+| The list of extra days has every booking and nothing else, by date. One is "Needed" exactly if cancelling it would leave short a cover that the person is part of. Cancelling names just the people on leave from such a cover. | extra_days.stet |
+
+### The absence list, replies and Team
+
+| Rule | In |
+|-|-|
+| Every working day that's missed is in just one line of the absence list. Each line has the right name, first and last days, count of days and day back. No line spans a day at work, even an extra day. The lines are in order of their first days. | absences.stet |
+| Everyone with a decided request or an extra day gets one reply, and nobody else does. | replies.stet |
+| The days taken and left are right for each row of Team, and are worked out correctly for each reply but a temp's. What a reply then says is only tested, including its dates and what it calls approved or declined. | replies.stet, team_screen.stet |
 
 ### Where the proofs stop
 
-- They cover the values that the views are given, and not what's drawn or how it's worded.
-- The claims share a few definitions with the code: a date's weekday, whether someone would work or is on duty on a day, who is a temp, the refusal that a profile's date stands for, and the two figures that are given for the thinnest day. Those are tested, by examples and against a separate slow model (model.tests).
-- The list of requests that would lose more days is proved to follow from how many days each would be denied. Short of their losing every day, that number is only tested.
-- A claim says nothing about a call that panics. Only whether leave fits, which part is offered, and which days come off a balance, are proved never to.
+- **They start from the saved plan.** That a form saves what was typed, for the right person, is only tested. So is all that's drawn, and how it's worded. REVIEWS.md lists bugs that were found in both.
+- **They don't promise that no day is ever short.** A later change to the team, a minimum, a closed day or a booking can leave a day short or a balance overdrawn.
+- **Some of what's shown before a decision is only tested:** which requests an approval would leave with a smaller part, figures such as "At most 2 of 5 days", and which declined requests would come back.
+- **A few definitions are shared by the claims and the code,** so a mistake in one could pass the proofs. They are a date's weekday, whether someone would work on a day, who is a temp, where a date in "Last refused" ranks, and the thinnest day's two figures. Those are tested, by examples and against a separate slow model (model.tests).
+- **A claim says nothing about a call that panics,** which means that it stops with an error. Only three are proved never to: whether leave fits, which part is offered, and which days come off a balance.
 
 ## What's checked at run time
 
@@ -126,6 +160,6 @@ The largest plan that's tested has 50 people and 200 requests. A decision takes 
 
 ## The code
 
-The files in the table, with days, request and chart, have no vars or views, apart from team_screen.stet. The longer lemmas are in site/src/proofs. desk.stet saves the plan, review.stet has the state of the card, and app.stet draws the screens.
+The files in the tables, with days, request and chart, have no vars or views, apart from team_screen.stet. The longer lemmas are in site/src/proofs. desk.stet saves the plan, review.stet has the state of the card, and app.stet draws the screens.
 
 The page uses Stet's look, data_table, tabs, dialog, toasts, menus, tooltips, shortcuts, MultiSelect, uploads, avatar, icons and undo. It leaves two parts in places where they might have fitted. The wall chart isn't a data_table, since its bars run across the columns. Nor is the list of stand-ins, whose rows would become tall cards on a phone. The person who's asking, or being booked, is chosen in a plain select and not a combobox, since a team's list is short.
