@@ -56,3 +56,44 @@ These were each seen, and may be deliberate.
 - **Across tabs, the first and last day count as one field.** If one tab moves the first day of 5–9 Jul to 7 Jul, and a form that was open in another changes just the last day to 8 Jul, the leave becomes 5–8 Jul.
 - **Dismissing a second unreadable plan can overwrite the text that was kept from the first.**
 - **Smaller things.** The reply to a name that starts with "Dr." begins "Hi Dr.,". Searching Requests for "Aug" misses 28 Jul – 10 Aug, and searching for "12–23 Jul", as it's shown, finds nothing.
+
+## 8 January 2027, a second look, at 3ad09e7
+
+Two more bugs were found, both in printing. The code hasn't changed, so the four above still stand.
+
+### What was tried
+
+This review looked where the first didn't, on the built page in Chromium. It didn't repeat the check of the proved rules against a model, or try another browser.
+
+- **Printing,** by the Print button and by the browser, in dark mode too, with up to 1,500 absences.
+- **Saved work:** killing the browser just after a decision, Undo in a tab that was frozen or reached by Back, blocked storage, and full storage that has room again. Also plans and backups made by four earlier builds. No saved decision was lost.
+- **Input:** the minimums under Cover, pasted skills, a held Enter, shortcuts under menus, a double tap, and a filtered or paged Requests table.
+- **Screens:** paging the wall chart, scrolling to every row of long tables, what Copy copies, and four time zones and locales near midnight.
+- **Size:** up to 20 skills, 100 closed days and 1,200 earlier approvals.
+
+### Bugs, worst first
+
+**5. The Print button leaves out nearly all of a long absence list.**
+
+- Input: 25 people each have four separate weeks approved, which makes 100 absences. Open Absences, and press **Print**.
+- Right: all 100 lines. README.md says, "A printout has the whole absence list, all the extra days".
+- Seen: **7 lines,** then "[… +93]", and blank pages with only the headings, to page 6. That was in a window of 1300 × 900, where 82 absences printed whole and 85 didn't. With 50 people and 200 absences, one line was printed. So was one of 100 extra days.
+- Printing from outside the page gives every line. The test "a printout has every line of a long list" doesn't press the button.
+- To see it with no display, start Chromium with `--ozone-platform=headless --kiosk-printing` and "Save as PDF" as its printer. With `--headless`, the button prints nothing.
+
+**6. On paper, the wall chart's two-digit figures can't be read.**
+
+- Input: 20 people work Monday to Friday, and the whole team needs 6. Leave is approved over the nine weeks from 5 Jul 2027. Print Absences on A4, upright.
+- Right: "People to spare" has a figure for each day, such as 13, 13, 13, 12 and 12 in the first week.
+- Seen: each figure's second digit is half hidden by the next day's, and the week runs together, so 12 can hardly be told from 13.
+
+### For the owner to decide
+
+These were each seen, and may be deliberate.
+
+- **Closing a date drops its bookings without a word.** Tess is booked for 8 Jul, and has a reply that thanks her. Close 8 Jul, and the page says only "Closed on 8 Jul 2027." Her reply is gone, so nothing prompts anyone to tell her. README.md gives the rule, but an approval that cancels a booking does say so.
+- **The warning of a short day covers the past, and gives no year.** Ann took 6–10 Jul 2026. Remove Bo today, and every screen says that leave "leaves you short on Thu 9 Jul and Fri 10 Jul. Withdraw some under Requests". That reads as next summer, and withdrawing would refund days that she has taken.
+- **The printed absence list names who is overdrawn.** "Approved leave is now more than the balance for Ann." is at the top of a sheet that may go on the wall. Her reply ends "and leaves -3."
+- **A copied absence list doesn't say that it isn't final,** though the screen and the printout do while requests are waiting.
+- **A large team can wait longer than README.md's "about a second".** With 50 people and 200 requests, a decision took 1.2 s with 3 skills, 3.2 s with 100 closed days as well, and about 4 s with 20 skills and no closed days. It took 8 s with 10 skills, when all the requests began within three weeks.
+- **Smaller things.** After paging the queue's wall chart, the next card keeps those weeks if it has the same first day, so its own bar is out of sight. A pasted "Keys" with a zero-width space in it makes a second cover that looks just like the first.
