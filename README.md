@@ -18,6 +18,8 @@ It opens on an example. Try that, or press **Start with my own team**.
 
 Undo goes back 200 changes, and forgets them at a reload or when another tab changes the plan. The **⋯** menu downloads and opens backups. Starting over asks first, unless the plan is just the untouched example. A form saves only the fields that were changed in it, so it keeps another tab's changes to the rest.
 
+Under Skills, Enter adds what was typed, in the team's spelling if only the capitals differ. Another skill is taken only if it's clicked or picked with the arrow keys. Enter in an empty field adds none.
+
 ## Extra days and stand-ins
 
 - **An extra day** books one person for one date outside their pattern. They count as in, for the whole team and each of their skills, and no balance changes. Someone with no working days is a **temp**.
@@ -34,7 +36,7 @@ Undo goes back 200 changes, and forgets them at a reload or when another tab cha
 - **A change is made whole, as one Undo, or not at all.** If it can't be saved, the form stays open and says why.
 - **The form first shows** the balance before and after, and the waiting requests that would be shut out or lose more.
 
-The ticket doesn't say how a change meets the brief's rules for approvals and withdrawals. That was decided like this, and the owner hasn't yet confirmed it.
+The owner has confirmed how a change meets the brief's rules for approvals and withdrawals.
 
 - **The days that a change adds are an approval.** It's refused if it would take a day below its cover, or overdraw the balance once the old days are given back. It cancels the person's extra days within the new dates, and says so beforehand.
 - **The dates that it gives up are a withdrawal.** Every declined request that then fits in full comes back, and the form names them beforehand. A change that only lengthens leave brings none back. No booking is restored, and a stand-in for the old dates stays booked.

@@ -12,10 +12,10 @@ import ./words
 fn is_same_name(a: Str, b: Str) -> Bool { unicode.name_key(a) == unicode.name_key(b) }
 
 // Someone whose skill is typed as "nurse" has to count toward the cover for "Nurse".
-fn respell(typed: [Option], known: [Text]) -> List<Text> {
+fn respell(entered: [Text], known: [Text]) -> List<Text> {
   var skills = List<Text>()
-  for option in typed {
-    skill = known.first_where(other => is_same_name(other, option.value)) else option.value
+  for name in entered {
+    skill = known.first_where(other => is_same_name(other, name)) else name
     if not skills.any(other => is_same_name(other, skill)) { skills.push(skill) }
   }
 
@@ -96,17 +96,7 @@ pub view PersonForm(who: Int?, saved: Profile, on.close) {
           }
         </div>
       </fieldset>
-      <div class="stack skills">
-        <label for="skills">"Skills"</label>
-        <MultiSelect
-          id="skills"
-          placeholder="Type one, and press Enter"
-          allows_custom={true}
-          chosen={as_options(@skills)}
-          options={as_options(desk.plan.rota.skills())}
-          on.change={@skills = respell(value, desk.plan.rota.skills())}
-        />
-      </div>
+      <SkillsField skills={edit @skills}/>
       <div class="pair">
         <label>
           "Starting balance"
@@ -132,4 +122,39 @@ pub view PersonForm(who: Int?, saved: Profile, on.close) {
       </footer>
     </form>
   </dialog.AlertDialog>
+}
+
+// A MultiSelect leaves out a row whose value is already chosen, and no skill begins with this.
+const typed_prefix = "\n"
+
+// A skill that has a comma in it is typed in double quotes.
+fn unquote(text: Str) -> Text { text.strip_prefix(`"`)?.strip_suffix(`"`) else text }
+
+// Enter takes the first row of a MultiSelect's list, unless an arrow has been pressed. So that row
+// is always whatever has been typed, and the team's skills come after it.
+view SkillsField(edit skills: List<Text>) {
+  var typed = ""
+  live known = desk.plan.rota.skills()
+  live as_typed = Option {
+    value: "{typed_prefix}{@typed}",
+    label: if @typed.is_empty() { "Type a skill, or choose one" } else { "Add “{@typed}”" },
+  }
+
+  fn choose(chosen: [Option]) {
+    entered = chosen.map(option => "{option.value.strip_prefix(typed_prefix) else option.value}")
+    @skills = respell(entered.filter(name => not name.is_empty()), @known)
+  }
+
+  <div class="stack skills">
+    <label for="skills">"Skills"</label>
+    <MultiSelect
+      id="skills"
+      placeholder="Type one, and press Enter"
+      allows_custom={true}
+      chosen={as_options(@skills)}
+      options={[@as_typed] + as_options(@known)}
+      on.search={@typed = unquote(unicode.trim(value))}
+      on.change={choose(value)}
+    />
+  </div>
 }
