@@ -58,6 +58,28 @@ test "a printout has every line of a long list" {
   expect tab.texts(css("tbody tr > :first-child")) == List.filled_by(120, n => "Person {n % 40}")
 }
 
+// Each person has four weeks off, with a week at work between them, and a temp has the extra days.
+fn long_lists(people: Int, extra_days: Int) -> Plan {
+  var plan = Plan.empty()
+  for n in 0..people {
+    who = plan.add_person(Profile { name: "Person {n}", allowance: 25 })
+    for turn in 0..4 { book(edit plan, who, span(14 * turn, 14 * turn + 4)) }
+  }
+
+  temp = plan.add_person(Profile { name: "Tess", pattern: [false; 7] })
+  for date in 1..=extra_days { call_in(edit plan, temp, date) }
+  plan
+}
+
+test "the Print button prints a hundred absences and a hundred extra days" {
+  set_time_limit(120s)
+  tab = open_with(long_lists(25, 100))
+  for button in ["Absences", "Print"] { tab.click(button) }
+  expect tab.texts(css("tbody tr > :first-child"))
+    == List.filled_by(200, n => if n < 100 { "Person {n % 25}" } else { "Tess" })
+  expect not tab.screen().contains("[… +")
+}
+
 test "the list is empty until something is approved" {
   tab = open_with(busy_shop())
   tab.click("Absences")
