@@ -8,6 +8,8 @@ import ./visits { busy_shop, open_with }
 
 with test_tabs
 
+const no_leave = "No leave has been approved yet."
+
 // Ann's first three approvals overlap, or have only a weekend between them.
 fn with_leave() -> Plan {
   var plan = busy_shop()
@@ -80,10 +82,27 @@ test "the Print button prints a hundred absences and a hundred extra days" {
   expect not tab.screen().contains("[… +")
 }
 
+// Nothing is drawn between the press of Print and the printing, so each line has to be there first.
+test "the page holds just the lines of both lists, however long, wherever it's scrolled" {
+  set_time_limit(5m)
+  (people, extra_days) = each((1, 1), (21, 0), (0, 300), (50, 200))
+  tab = open_with(long_lists(people, extra_days))
+  tab.click("Absences")
+  names = List.filled_by(4 * people, n => "Person {n % people}") + List.filled(extra_days, "Tess")
+  for (width, scroll) in [(1280, 0.0), (1280, 4000.0), (390, 0.0)] {
+    tab.resize(width, 800)
+    tab.scroll_by(css("html"), 0.0, scroll)
+    for is_printing in [false, true, false] {
+      tab.set_printing(is_printing)
+      expect tab.texts(css("tbody tr > :first-child")).filter(name => name != no_leave) == names
+    }
+  }
+}
+
 test "the list is empty until something is approved" {
   tab = open_with(busy_shop())
   tab.click("Absences")
-  expect tab.is_visible("No leave has been approved yet.")
+  expect tab.is_visible(no_leave)
 }
 
 test "extra days can be copied and printed, every one, even if nobody's away" {
