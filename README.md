@@ -70,7 +70,7 @@ The rest were decided like this.
 - Someone is "on leave from a cover" only on a day of their pattern. So if a needed booking is cancelled and nobody is, nobody's named and there's no warning, as with any minimum that's set too high.
 - A request that fits in full is shut out if an approval would make its person needed on an extra day within it. If it would lose no working day, it's listed as "Needed on an extra day".
 - Opening a closed day again, or taking a weekday back out of a pattern, doesn't restore a booking. Undo does.
-- A printout has the whole absence list, all the extra days, and the weeks of the wall chart that are showing.
+- A printout has every absence and every extra day, however many there are, whether it's begun by the Print button or by the browser. It has the weeks of the wall chart that are showing.
 
 ## What's proved
 

@@ -1,4 +1,5 @@
 import browser
+import fields
 import icons { Icon }
 import extra/data_table
 import ./absences { Absence }
@@ -69,7 +70,7 @@ pub view AbsencesScreen() {
       cover_title="People to spare"
     />
     <div class="card">
-      <data_table.Table table={@table} label="Absence list" empty="No leave has been approved yet.">
+      <WholeTable table={@table} label="Absence list" empty="No leave has been approved yet.">
         view cell(absence, field) {
           match field {
             "first" => "{words.in_full(absence.first)}"
@@ -78,7 +79,7 @@ pub view AbsencesScreen() {
             else => "{@table.cell_text(absence, field)}"
           }
         }
-      </data_table.Table>
+      </WholeTable>
     </div>
     if not @extra.is_empty() { <ExtraDays all={@extra}/> }
   </div>
@@ -90,10 +91,28 @@ view ExtraDays(all: List<ExtraDay>) {
 
   <section class="card stack extra-days">
     <h2>"Extra days"</h2>
-    <data_table.Table table={@table} label="Extra days">
+    <WholeTable table={@table} label="Extra days">
       view cell(extra, field) {
         if field == "date" { "{words.in_full(extra.day)}" } else { "{extra.name}" }
       }
-    </data_table.Table>
+    </WholeTable>
   </section>
+}
+
+// A long table's own body has just the rows that are in view. It adds the rest for a printout, but
+// too late for `Window.print`, and only up to 10,000.
+view WholeTable<T: fields.Fields + Owned + Copy>(
+  table: data_table.table<T>,
+  label: Str,
+  empty: Str = "",
+  cell: view(T, Text),
+) {
+  <data_table.Table table={table} label={label} empty={empty}>
+    view body() {
+      for index, position in table.positions key position {
+        row = table.row_at(position) else continue
+        <data_table.TableRow table={table} index={index} row={row} cell={cell}/>
+      }
+    }
+  </data_table.Table>
 }

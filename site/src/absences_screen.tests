@@ -46,7 +46,6 @@ test "the list can be copied and downloaded" {
     == ["Ann", "2027-07-07", "2027-07-12", "2027-07-13", "4"]
 }
 
-// On the screen, a long table draws only the rows that are in view.
 test "a printout has every line of a long list" {
   var plan = Plan.empty()
   for n in 0..40 {
@@ -97,6 +96,16 @@ test "the page holds just the lines of both lists, however long, wherever it's s
       expect tab.texts(css("tbody tr > :first-child")).filter(name => name != no_leave) == names
     }
   }
+}
+
+test "the lines lie under their headings, and are printed in the order that was chosen" {
+  tab = open_with(long_lists(2, 0))
+  tab.click("Absences")
+  tab.click(css("th button", text: "Person"))
+  expect tab.bounding_box(css("tbody tr:first-child > :last-child")).x
+    == tab.bounding_box(css("thead th:last-child")).x
+  tab.click("Print")
+  expect tab.texts(css("tbody tr > :first-child")) == List.filled_by(8, n => "Person {n / 4}")
 }
 
 test "the list is empty until something is approved" {
