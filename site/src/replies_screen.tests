@@ -1,6 +1,7 @@
 import test_tabs { css }
-import ./fixtures { ann, book, span }
-import ./july_team { call_in, dates, di, team, tess }
+import ./fixtures { ann, book, monday, span }
+import ./july_team { bo, call_in, cy, dates, di, team, tess }
+import ./plan { Plan }
 import ./visits { busy_shop, open_with }
 
 with test_tabs
@@ -64,5 +65,80 @@ test "a stand-in is thanked for their dates in order, and a temp is given no bal
     "I haven't decided about 19–20 Jul 2027 yet.",
     "Thank you for agreeing to work on Thu 8 Jul 2027 and Thu 15 Jul 2027.",
     "Your balance is still 25 days.",
+  ]
+}
+
+// The paragraphs of every reply.
+fn read_replies(plan: Plan) -> List<Text> {
+  tab = open_with(plan)
+  tab.click("Replies")
+  tab.texts(css("article p"))
+}
+
+test "a declined request is left out if a second one for its dates is approved" {
+  var plan = team()
+  plan.decline(plan.add_request(ann, dates(5, 9)), monday)
+  book(edit plan, ann, dates(5, 9))
+  tab = open_with(plan)
+  tab.click("Replies")
+  expect tab.texts(css("article p")) == [
+    "Hi Ann,",
+    "Your leave for 5–9 Jul 2027 is approved. Enjoy it!",
+    "In all, that takes 5 days off your balance, and leaves 20.",
+  ]
+  tab.click("Requests")
+  expect tab.texts(css(".outcome")) == ["Declined", "Approved"]
+}
+
+test "a declined request is left out if other leave is changed to cover it" {
+  var plan = team()
+  id = book(edit plan, ann, dates(5, 9))
+  plan.decline(plan.add_request(ann, dates(12, 16)), monday)
+  expect plan.change_dates(id, dates(5, 16))
+  expect read_replies(plan) == [
+    "Hi Ann,",
+    "Your leave for 5–16 Jul 2027 is approved. Enjoy it!",
+    "In all, that takes 10 days off your balance, and leaves 15.",
+  ]
+}
+
+test "a decline makes an exception of the days that are approved, and then gives its reason" {
+  var plan = team()
+  book(edit plan, cy, dates(22, 23))
+  plan.decline(plan.add_request(bo, dates(12, 23)), monday)
+  book(edit plan, bo, dates(12, 16))
+  expect read_replies(plan)[..4] == [
+    "Hi Bo,",
+    "I'm sorry, but I can't approve 12–23 Jul 2027, apart from the days approved here. We'd be short of people on Thu 22 Jul.",
+    "Your leave for 12–16 Jul 2027 is approved. Enjoy it!",
+    "In all, that takes 5 days off your balance, and leaves 20.",
+  ]
+}
+
+test "a shortened request reads as approved if the rest has been given through another" {
+  var plan = team()
+  expect plan.approve(plan.add_request(cy, dates(26, 30)), dates(26, 28), monday)
+  book(edit plan, cy, dates(29, 30))
+  plan.add_request(cy, dates(27, 28))
+  expect read_replies(plan) == [
+    "Hi Cy,",
+    "Your leave for 26–28 Jul 2027 is approved. Enjoy it!",
+    "Your leave for 29–30 Jul 2027 is approved. Enjoy it!",
+    "In all, that takes 5 days off your balance, and leaves 20.",
+  ]
+}
+
+test "a request stays in the reply for an extra day that the leave doesn't cover" {
+  var plan = team()
+  book(edit plan, di, dates(5, 7))
+  plan.withdraw(book(edit plan, di, dates(5, 9)))
+  plan.add_request(di, dates(6, 9))
+  expect read_replies(plan).size == 3
+
+  call_in(edit plan, di, 8)
+  expect replies.drafts(plan)[0].paragraphs[1..4] == [
+    "Your leave for 5–7 Jul 2027 is approved. Enjoy it!",
+    "The leave from your request for 5–9 Jul 2027 has been withdrawn, apart from the days approved here.",
+    "I haven't decided about 6–9 Jul 2027 yet, apart from the days approved here.",
   ]
 }
