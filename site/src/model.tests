@@ -12,7 +12,9 @@ import ./offer { Offer, best_offer }
 import ./person { Profile }
 import ./plan { Plan }
 import ./queue { last_refusal }
+import ./replies
 import ./stand_ins
+import ./words
 
 type Who = Int where 1 <= it <= 4
 pub type Offset = Int where 0 <= it < 10
@@ -412,6 +414,36 @@ test "the stand-ins and the needed bookings agree with the model" (steps: [Step;
 
   for extra in extra_days.list(plan.rota) {
     expect extra.is_needed == is_blocked(plan, extra.who, extra.day)
+  }
+}
+
+test "a reply holds back just the days that its person hasn't been given" (steps: List<Step>) {
+  // Ann has leave, and a shortened and a declined request around it.
+  opening: List<Step> = [:approve(0), :ask(1, 0, 5), :ask(1, 1, 2), :shorten(4), :decline(5)]
+  plan = after_session(opening + steps)
+  for reply in replies.drafts(plan) {
+    var expected = List<Text>()
+    for request in plan.requests.values().sorted_by(request => request.asked.first) {
+      if request.who != reply.who { continue }
+      dates = List.filled_by(10, i => monday + i).filter(day => request.asked.has(day))
+      is_shared = dates.any(day => is_off(approved(plan), reply.who, day))
+      is_covered = is_shared and not dates.any(day => is_at_work(plan, reply.who, day))
+      asked = words.dates_with_year(request.asked)
+      ending = if is_shared { ", apart from the days approved here." } else { "." }
+      expected.push(match request.status {
+        :approved(given) if is_covered =>
+          "Your leave for {words.dates_with_year(given)} is approved."
+        :approved(given) => "I can't give you all of {asked}, but {words.dates(given)} is approved."
+        _ if is_covered => continue
+        :declined => "I'm sorry, but I can't approve {asked}{ending}"
+        :withdrawn => "The leave from your request for {asked} has been withdrawn{ending}"
+        :pending => "I haven't decided about {asked} yet{ending}"
+      })
+    }
+
+    answers =
+      reply.paragraphs[1..].filter(it => not (it.starts_with("Thank") or it.contains("balance")))
+    expect answers.map(it => "{it.cut('.').0}.") == expected
   }
 }
 

@@ -76,8 +76,22 @@ fn state_balance(used: Int, left: Int) -> Text {
   "In all, that takes {words.days(used)} off your balance, and leaves {left}."
 }
 
+const exception = ", apart from the days approved here."
+
+// Whether the person's reply approves some date that this request asked for.
+spec fn is_partly_given(plan: Plan, request: Request) -> Bool {
+  any _, other in plan.requests {
+    other.who == request.who and other.status is :approved(span) and span.overlaps(request.asked)
+  }
+}
+
 // The reasons come from the plan as it is now, so a draft never gives one that's no longer true.
 fn answer(plan: Plan, request: Request) -> Text {
+  // A reply never refuses a day that it approves.
+  claim if request.status is not :approved(_) and is_partly_given(plan, request) {
+    result.contains(exception)
+  }
+
   asked = words.dates_with_year(request.asked)
   reasons = margin.obstacles(plan.rota, plan.asker(request), request.asked)
     .map(obstacle => " {explain(obstacle)}")
