@@ -44,6 +44,13 @@ The owner has confirmed how a change meets the brief's rules for approvals and w
 
 The form's reasons are those of the rules. If the browser's storage is full, the change is made in that tab and the page says that it couldn't be saved, as with any other.
 
+## Replies
+
+A reply never refuses a day that it approves. Where a request shares a date with the person's approved leave, its sentence depends on whether that leave covers every day of it that they'd work, extra days included. No request, refusal or balance changes.
+
+- **If it does,** a declined, waiting or withdrawn request is left out, and a shortened one reads like a full approval of its approved dates.
+- **Otherwise,** the sentence for a declined, waiting or withdrawn request ends ", apart from the days approved here.", and any reasons follow it. A shortened one says which dates are approved, as usual.
+
 ## Where the brief is silent
 
 The owner has settled these rules.
@@ -139,7 +146,8 @@ Each rule names the files in site/src that have its claims. Leave *fits* if both
 |-|-|
 | Every working day that's missed is in just one line of the absence list. Each line has the right name, first and last days, count of days and day back. No line spans a day at work, even an extra day. The lines are in order of their first days. | absences.stet |
 | Everyone with a decided request or an extra day gets one reply, and nobody else does. | replies.stet |
-| The days taken and left are right for each row of Team, and are worked out correctly for each reply but a temp's. What a reply then says is only tested, including its dates and what it calls approved or declined. | replies.stet, team_screen.stet |
+| A declined, waiting or withdrawn request that shares a date with the person's approved leave gets no sentence if that leave covers every day of it that they'd work. Otherwise its sentence says "apart from the days approved here". Every other request gets a sentence. That the reply is put together from those sentences is only tested. | replies.stet |
+| The days taken and left are right for each row of Team, and are worked out correctly for each reply but a temp's. The rest of what a reply says is only tested, including its dates and what it calls approved or declined. | replies.stet, team_screen.stet |
 
 ### Where the proofs stop
 
@@ -155,7 +163,7 @@ A saved plan or a backup is checked as it's read, and refused if its leave and i
 
 ## What's only tested
 
-- **Against the model:** that the earliest of equal parts is offered, a request's length in working days, the forecast of what a withdrawal brings back, when a change of dates fits and whom it costs days, who would lose more, which stand-ins are temps or may be away, and that both ways of approving name just those who would lose days.
+- **Against the model:** that the earliest of equal parts is offered, a request's length in working days, the forecast of what a withdrawal brings back, when a change of dates fits and whom it costs days, who would lose more, which stand-ins are temps or may be away, the sentence that a reply has for each request, and that both ways of approving name just those who would lose days.
 - **On the page:** everything that it draws, and that its controls pass the right things to the rules. That includes the wall chart, the warning of an overdrawn balance, the sentences of a reply, the reason that's given for refusing a booking, the notice that an approval or a change of dates cancels one, that saving unchanged dates changes nothing, the absence list's text, CSV and printout, the forms, Undo, saving, backups, the warning of an unreadable plan and use in two tabs. closed_days.tests reads back each figure that a closed day changes.
 
 The largest plan that's tested has 50 people and 200 requests. A decision takes about a second at that size, and a fifth of a second with 25 people and 60 requests. A booking takes about 1.3 seconds with 200 extra days as well, and a year's request on the card. Changing leave to a whole year is tested at that size too. The test of a browser's crash only imitates one.

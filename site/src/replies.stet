@@ -1,5 +1,5 @@
 // Drafts one message for each person, about all of their requests and extra days.
-import ./days { Day }
+import ./days { Day, Span }
 import ./margin { Obstacle }
 import ./person { Person }
 import ./plan { Plan }
@@ -49,7 +49,7 @@ pub fn drafts(plan: Plan) -> List<Reply> {
 
     var paragraphs: List<Text> = ["Hi {member.profile.name.cut(' ').0},"]
     for request in theirs.sorted_by(request => request.asked.first) {
-      paragraphs.push(answer(plan, request))
+      if answer(plan, request) is some(paragraph) { paragraphs.push(paragraph) }
     }
 
     if not member.extra_days.is_empty() { paragraphs.push(thank_for(member.extra_days)) }
@@ -85,25 +85,60 @@ spec fn is_partly_given(plan: Plan, request: Request) -> Bool {
   }
 }
 
-// The reasons come from the plan as it is now, so a draft never gives one that's no longer true.
-fn answer(plan: Plan, request: Request) -> Text {
+// Whether leave covers every day of the span that the person would work, extra days included.
+fn is_off_throughout(member: Person, span: Span, closed: [Day]) -> Bool {
+  claim result == every day in span.first..span.last + 1 { not member.is_in(day, closed) }
+
+  for day in span.first..span.last + 1 {
+    if member.is_in(day, closed) { return false }
+  }
+
+  true
+}
+
+// It's none if other leave has given all that the request was for. The reasons come from the plan
+// as it is now, so a draft never gives one that's no longer true.
+fn answer(plan: Plan, request: Request) -> Text? {
   // A reply never refuses a day that it approves.
   claim if request.status is not :approved(_) and is_partly_given(plan, request) {
-    result.contains(exception)
+    result is none or (result is some(sentence) and sentence.contains(exception))
+  }
+
+  // Nobody is left without an answer about a day that they'd still have to work.
+  claim (result is none)
+    == (request.status is not :approved(_)
+      and is_partly_given(plan, request)
+      and every day in request.asked.first..request.asked.last + 1 {
+        not plan.asker(request).is_in(day, plan.rota.closed)
+      })
+
+  member = plan.asker(request)
+  is_shared = member.leave.any((_, span) => span.overlaps(request.asked))
+  if is_shared and is_off_throughout(member, request.asked, plan.rota.closed) {
+    given = request.granted() else return none
+    return "Your leave for {words.dates_with_year(given)} is approved. Enjoy it!"
   }
 
   asked = words.dates_with_year(request.asked)
-  reasons = margin.obstacles(plan.rota, plan.asker(request), request.asked)
+  reasons = margin.obstacles(plan.rota, member, request.asked)
     .map(obstacle => " {explain(obstacle)}")
     .join("")
   match request.status {
-    :approved(span) if span == request.asked => "Your leave for {asked} is approved. Enjoy it!"
     :approved(span) =>
       "I can't give you all of {asked}, but {words.dates(span)} is approved.{reasons}"
-    :declined => "I'm sorry, but I can't approve {asked}.{reasons}"
-    :withdrawn => "The leave from your request for {asked} has been withdrawn."
-    :pending => "I haven't decided about {asked} yet."
+    :declined => hold_back("I'm sorry, but I can't approve {asked}", is_shared, reasons)
+    :withdrawn => hold_back("The leave from your request for {asked} has been withdrawn", is_shared)
+    :pending => hold_back("I haven't decided about {asked} yet", is_shared)
   }
+}
+
+// Finishes a sentence about dates that aren't given.
+fn hold_back(start: Str, is_shared: Bool, reasons: Str = "") -> Text {
+  claim if is_shared { result.contains(exception) }
+
+  sentence = "{start}{if is_shared { exception } else { "." }}{reasons}"
+  prove if is_shared { appears_at(sentence, exception, start.size) }
+  sentence
 }
 
 fn explain(obstacle: Obstacle) -> Text {
