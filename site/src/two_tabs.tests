@@ -1,5 +1,6 @@
 // A form stays open in one tab while another changes the same record.
 import test_tabs { BrowserTab, css, open_tab }
+import ./july_team { team }
 import ./visits { busy_shop, open_with }
 
 with test_tabs
@@ -60,4 +61,38 @@ test "a form saves each field that was changed in it, and no other" {
   changed = second.stored(:unsent, "time-off")
   first.click("Save")
   expect changed is not none and first.stored(:unsent, "time-off") == changed
+}
+
+fn add_request(tab: BrowserTab, name: Str, first: Str, last: Str) {
+  tab.click("Add request")
+  tab.type("Who is asking", name)
+  tab.type("First day", first)
+  tab.type("Last day", last)
+  for button in ["Add to the queue", "Close"] { tab.click(button) }
+}
+
+test "a form for a request that was undone doesn't change the next one that's added" {
+  set_time_limit(120s)
+  (first, second) = (open_with(team()), open_tab("/"))
+  add_request(second, "Ann", "2027-07-05", "2027-07-09")
+  for button in ["Requests", "Edit Ann's 5–9 Jul"] { first.click(button) }
+  first.type("Last day", "2027-07-06")
+  second.click("Undo the last change")
+  add_request(second, "Bo", "2027-08-02", "2027-08-13")
+  first.click("Save")
+  expect not first.screen().contains("Saved")
+  expect first.has_text(css("dialog [role=alert]"), "This request is gone")
+  first.click("Cancel")
+  expect first.texts(css("tbody tr > :nth-child(-n+2)")) == ["Bo", "2–13 Aug 2027"]
+}
+
+test "a question about removing Ann removes nobody from the example" {
+  set_time_limit(120s)
+  (first, second) = (open_with(team()), open_tab("/"))
+  first.resize(1280, 1400)
+  for button in ["Team", "Remove Ann"] { first.click(button) }
+  for button in ["More", "Load the example", "Replace"] { second.click(button) }
+  first.click("Remove")
+  expect first.count(css(".person")) == 13 and not first.screen().contains("Removed Ann")
+  expect first.has_text(css(".toast"), "Ann is gone")
 }
