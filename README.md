@@ -51,6 +51,14 @@ A reply never refuses a day that it approves. Where a request shares a date with
 - **If it does,** a declined, waiting or withdrawn request is left out, and a shortened one reads like a full approval of its approved dates.
 - **Otherwise,** the sentence for a declined, waiting or withdrawn request ends ", apart from the days approved here.", and any reasons follow it. A shortened one says which dates are approved, as usual.
 
+## Open forms and questions
+
+Every form, question and button acts only on the person, request or booking that it shows. If that's gone, or the page can't tell, it changes nothing and says so. That also holds in a tab that has missed another's change.
+
+- **A form stays with its record through edits,** so two tabs can change different fields of one. If its record goes, it stays open with what was typed, and works again if Undo brings the record back.
+- **A decision is about a request as it was shown.** Approving, declining, withdrawing, reopening or deleting does nothing if the request has changed since.
+- **After a different plan is opened, the page can't tell,** even if it's a backup with the same people. Nor can it after a tab with an earlier version of the page has saved, except for records from before this version, which it knows by their names and dates.
+
 ## Where the brief is silent
 
 The owner has settled these rules.
@@ -149,6 +157,12 @@ Each rule names the files in site/src that have its claims. Leave *fits* if both
 | A declined, waiting or withdrawn request that shares a date with the person's approved leave gets no sentence if that leave covers every day of it that they'd work. Otherwise its sentence says "apart from the days approved here". Every other request gets a sentence. That the reply is put together from those sentences is only tested. | replies.stet |
 | The days taken and left are right for each row of Team, and are worked out correctly for each reply but a temp's. The rest of what a reply says is only tested, including its dates and what it calls approved or declined. | replies.stet, team_screen.stet |
 
+### Open forms and questions
+
+| Rule | In |
+|-|-|
+| Each person and request keeps one mark through every change. One that's added, or comes with another plan, gets a newly drawn mark. What a form showed isn't found once it's gone, or its number has another mark. That every control checks this, and that a drawn mark is new, is only tested. | marks.stet |
+
 ### Where the proofs stop
 
 - **They start from the saved plan.** That a form saves what was typed, for the right person, is only tested. So is all that's drawn, and how it's worded. REVIEWS.md lists bugs that were found in both.
@@ -170,6 +184,6 @@ The largest plan that's tested has 50 people and 200 requests. A decision takes 
 
 ## The code
 
-The files in the tables, with days, request and chart, have no vars or views, apart from team_screen.stet. The longer lemmas are in site/src/proofs. desk.stet saves the plan, review.stet has the state of the card, and app.stet draws the screens.
+The files in the tables, with days, request and chart, have no vars or views, apart from team_screen.stet. The longer lemmas are in site/src/proofs. desk.stet saves the plan, and any change to a person, a request or a booking goes through its `change_shown`. review.stet has the state of the card, and app.stet draws the screens.
 
 The page uses Stet's look, data_table, tabs, dialog, toasts, menus, tooltips, shortcuts, MultiSelect, uploads, avatar, icons and undo. It leaves two parts in places where they might have fitted. The wall chart isn't a data_table, since its bars run across the columns. Nor is the list of stand-ins, whose rows would become tall cards on a phone. The person who's asking, or being booked, is chosen in a plain select and not a combobox, since a team's list is short.

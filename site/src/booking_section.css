@@ -1,3 +1,2 @@
 form { display: flex; flex-flow: row wrap; align-items: end; gap: 0.6rem; }
 form button { align-self: end; }
-label { max-width: 100%; }

@@ -7,7 +7,9 @@ import ./date_field { DateField }
 import ./days { Day, weekday }
 import ./desk
 import ./extra_days
+import ./marks { Handle }
 import ./person { Person }
+import ./person_field { PersonField }
 import ./words
 
 const columns = [
@@ -18,9 +20,10 @@ const columns = [
 ]
 
 pub fn book_extra_day(who: Int, day: Day) {
-  name = copy (desk.plan.rota.people.get(who)?.profile.name else return)
-  desk.change(
-    "Booked {name} for {words.with_weekday(day)}.",
+  shown = desk.handle(:person, who)
+  desk.change_shown(
+    shown,
+    "Booked {shown.name} for {words.with_weekday(day)}.",
     plan => _ = plan.book_extra_day(who, day),
   )
 }
@@ -29,6 +32,7 @@ action cancel(who: Int, day: Day) {
   skip if running
 
   member = copy (desk.plan.rota.people.get(who) else return)
+  shown = desk.handle(:booking(day), who)
   booking = "{member.profile.name}'s extra day on {words.with_weekday(day)}"
   if desk.plan.rota.depends_on(member, day) {
     is_sure = await dialog.confirm(
@@ -42,7 +46,7 @@ action cancel(who: Int, day: Day) {
     if not is_sure { return }
   }
 
-  desk.change("Cancelled {booking}.", plan => plan.cancel_extra_day(who, day))
+  desk.change_shown(shown, "Cancelled {booking}.", plan => plan.cancel_extra_day(who, day))
 }
 
 fn describe_shortage(stand_in: Person, day: Day) -> Text {
@@ -89,12 +93,12 @@ pub view BookingSection() {
 }
 
 view BookingForm() {
-  var who: Int? = none
+  var who: Handle? = none
   var date: time.Date? = none
   live refusal: Text? = explain_refusal(@who, @date)
 
   fn save() {
-    (some(person), some(day)) = (@who, @date?.day_number()) else return
+    (some(person), some(day)) = (desk.number_of(@who), @date?.day_number()) else return
     book_extra_day(person, day)
 
     // If another tab has just ruled the booking out, the date stays so that the reason shows.
@@ -102,23 +106,17 @@ view BookingForm() {
   }
 
   <form on.submit={save()}>
-    <label>
-      "Who will work"
-      <select value={edit @who}>
-        <option value="">"Choose a person"</option>
-        for person, member in desk.plan.rota.people key person {
-          <option value="{person}">{member.profile.name}</option>
-        }
-      </select>
-    </label>
+    <PersonField label="Who will work" chosen={edit @who}/>
     <DateField label="Extra day" date={edit @date}/>
     <button disabled={@who is none or @date is none or @refusal is not none}>"Book"</button>
   </form>
   if @refusal is some(reason) { <small class="danger" role="alert">{reason}</small> }
 }
 
-fn explain_refusal(who: Int?, date: time.Date?) -> Text? {
-  (member, day) = (try desk.plan.rota.people.get(try who), (try date).day_number())
+fn explain_refusal(who: Handle?, date: time.Date?) -> Text? {
+  shown = try who
+  if not desk.has(shown) { return shown.absence() }
+  (member, day) = (desk.plan.rota.people[shown.number], (try date).day_number())
   (name, when) = (member.profile.name, words.with_weekday(day))
   match try member.objection_to(day, desk.plan.rota.closed) {
     :closed => "{when} is a closed day."

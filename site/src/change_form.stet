@@ -7,36 +7,38 @@ import ./desk
 import ./forecast_words { describe_losses, describe_return, news_of_return }
 import ./impact
 import ./margin
+import ./marks { Handle }
 import ./person { Person }
 import ./request { Request }
 import ./words
 
 // The request, and the dates that were approved when the form opened.
-var changing: (Int, Span)? = none
+var changing: (Handle, Span)? = none
 
-pub fn open(id: Int, approved: Span) { @changing = (id, approved) }
+pub fn open(id: Int, approved: Span) { @changing = (desk.handle(:request, id), approved) }
 
 pub view ChangeDialog() {
-  (id, opened) = @changing else return
+  (shown, opened) = @changing else return
 
-  <Form id={id} opened={opened}/>
+  <Form shown={shown} opened={opened}/>
 }
 
-view Form(id: Int, opened: Span) {
+view Form(shown: Handle, opened: Span) {
   var first: time.Date? = words.date_of(opened.first)
   var last: time.Date? = words.date_of(opened.last)
   live entered = entered_span(@first, @last)
 
   // Undo or another tab can take the leave away while the form is open.
-  live leave: Request? = if desk.plan.requests.get(id)?.status is some(:approved(_)) {
-    desk.plan.requests[id]
+  live is_approved = desk.plan.requests.get(shown.number)?.status is some(:approved(_))
+  live leave: Request? = if @is_approved and desk.has(shown) {
+    desk.plan.requests[shown.number]
   } else {
     none
   }
 
   fn save() {
     (some(span), some(request)) = copy (@entered, @leave) else return
-    if span == opened or change_dates(id, request, span) { @changing = none }
+    if span == opened or change_dates(shown, request, span) { @changing = none }
   }
 
   <dialog.AlertDialog aria-label="Change dates" on.close={@changing = none}>
@@ -51,7 +53,7 @@ view Form(id: Int, opened: Span) {
       <div class="stack preview" role="status">
         if @entered is some(span) {
           if @leave is some(request) {
-            <Preview id={id} request={request} span={span} is_changed={span != opened}/>
+            <Preview id={shown.number} request={request} span={span} is_changed={span != opened}/>
           }
         } else {
           <p><SpanHint first={@first} last={@last}/></p>
@@ -59,7 +61,11 @@ view Form(id: Int, opened: Span) {
       </div>
       if @leave is none {
         <p class="alert danger" role="alert">
-          "This leave is no longer approved, so its dates can't be changed."
+          if @is_approved {
+            {shown.absence()}
+          } else {
+            "This leave is no longer approved, so its dates can't be changed."
+          }
         </p>
       }
       <footer>
@@ -71,14 +77,15 @@ view Form(id: Int, opened: Span) {
 }
 
 // Returns false if the change was refused.
-fn change_dates(id: Int, request: Request, span: Span) -> Bool {
-  name = copy desk.plan.asker(request).profile.name
+fn change_dates(shown: Handle, request: Request, span: Span) -> Bool {
+  (id, name) = (shown.number, copy desk.plan.asker(request).profile.name)
   returning = impact.returning(desk.plan, impact.after_changing(desk.plan, id, span))
-  desk.change(
+  is_there = desk.change_shown(
+    shown,
     "Changed {name}'s leave to {words.dates(span)}.{news_of_return(returning.size)}",
     plan => _ = plan.change_dates(id, span),
   )
-  desk.plan.requests.get(id)?.granted() == span
+  is_there and desk.plan.requests[id].granted() == span
 }
 
 view Preview(id: Int, request: Request, span: Span, is_changed: Bool) {

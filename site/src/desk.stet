@@ -7,11 +7,12 @@ import extra/undo as versions
 import widgets/toasts
 import ./days { Day }
 import ./example
+import ./marks { Handle, Marks, Subject }
 import ./plan { Plan }
 
 pub const storage_key = "time-off"
 
-data Saved is Json { plan: Plan, is_example: Bool = false }
+data Saved is Json { plan: Plan, is_example: Bool = false, marks: Marks = Map() }
 
 var first_visit = Saved { plan: example.practice(today()), is_example: true }
 var history = versions.History<Saved>.new(max_steps: 200)
@@ -49,12 +50,54 @@ pub fn today() -> Day {
   date.day_number()
 }
 
+// Take one when a record is shown, and keep it for as long as a form or a question is open.
+pub fn handle(subject: Subject, number: Int) -> Handle {
+  Handle(@plan, @store.value.marks, subject, number)
+}
+
+pub fn for_decision(id: Int) -> Handle { handle(:decision(@plan.requests[id]), id) }
+
+pub fn has(shown: Handle) -> Bool { shown.is_in(@plan, @store.value.marks) }
+
+// It's none once the record is gone.
+pub fn number_of(shown: Handle?) -> Int? {
+  if shown is some(record) and has(record) { record.number } else { none }
+}
+
+// For a change that names no person, request or booking.
 pub fn change(done: Str, make_change: pure fn(edit Plan)) {
-  save(done, saved => make_change(edit saved.plan))
+  fresh = page.uuid()
+  save(done, saved => saved.change_plan(fresh, make_change))
+}
+
+// If what was shown isn't in the newest saved plan, this changes nothing, says so, and returns
+// false.
+pub fn change_shown(shown: Handle, done: Str, make_change: pure fn(edit Plan)) -> ignorable Bool {
+  fresh = page.uuid()
+  before = save(done, saved => {
+    if shown.is_in(saved.plan, saved.marks) { saved.change_plan(fresh, make_change) }
+  })
+
+  is_there = shown.is_in(before.plan, before.marks)
+  if not is_there {
+    toasts.show("{shown.absence()} Nothing was changed.", kind: :error)
+  }
+
+  is_there
+}
+
+fn Saved.change_plan(edit self, fresh: Str, make_change: pure fn(edit Plan)) {
+  before = copy @plan
+  make_change(edit @plan)
+  if @plan != before { @marks = marks.carry_over(before, @marks, @plan, fresh) }
 }
 
 pub fn replace_plan(done: Str, next: Plan, is_sample: Bool = false) {
-  save(done, saved => saved = Saved { plan: next, is_example: is_sample })
+  fresh = page.uuid()
+  save(done, saved => {
+    if saved.plan != next { saved.marks = marks.renew(next, fresh) }
+    (saved.plan, saved.is_example) = (next, is_sample)
+  })
 }
 
 pub fn keep_example() {
@@ -62,16 +105,18 @@ pub fn keep_example() {
 }
 
 // Changes the newest saved value, as one step for Undo, and says `done` if anything changed.
-fn save(done: Str, make_change: pure fn(edit Saved)) {
+// Returns the value as it was.
+fn save(done: Str, make_change: pure fn(edit Saved)) -> ignorable Saved {
   before = @store.change(saved => {
     unchanged = copy saved
     make_change(edit saved)
     unchanged
   })
 
-  if before == @store.value { return }
+  if before == @store.value { return before }
   @history.record(before)
   offer_undo(done)
+  before
 }
 
 // Only the latest change has a toast, so that its button can't undo some other change.

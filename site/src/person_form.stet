@@ -6,6 +6,7 @@ import widgets/dialog
 import ./date_field { DateField }
 import ./desk
 import ./edits { merge }
+import ./marks { Handle }
 import ./person { Allowance, Profile }
 import ./words
 
@@ -40,7 +41,7 @@ fn merge_profile(opened: Profile, typed: Profile, latest: Profile) -> Profile {
 }
 
 // `who` is none for a new person.
-pub view PersonForm(who: Int?, saved: Profile, on.close) {
+pub view PersonForm(who: Handle?, saved: Profile, on.close) {
   var opened = saved
   var name = saved.name
   var pattern = saved.pattern
@@ -52,7 +53,7 @@ pub view PersonForm(who: Int?, saved: Profile, on.close) {
   var latest_refusal = words.date_of(max(desk.today(), saved.last_refused else desk.today()))
 
   live is_name_taken = desk.plan.rota.people.any(
-    (other, member) => other != who and is_same_name(member.profile.name, @name)
+    (other, member) => other != who?.number and is_same_name(member.profile.name, @name)
   )
 
   fn save() {
@@ -64,12 +65,14 @@ pub view PersonForm(who: Int?, saved: Profile, on.close) {
       last_refused: @last_refused?.day_number(),
     }
 
-    if who is some(id) {
+    if who is some(shown) {
       was = copy @opened
-      desk.change("Saved {profile.name}.", plan => {
-        latest = plan.rota.people.get(id)?.profile else return
-        plan.set_profile(id, merge_profile(was, profile, latest))
+      is_saved = desk.change_shown(shown, "Saved {profile.name}.", plan => {
+        latest = plan.rota.people[shown.number].profile
+        plan.set_profile(shown.number, merge_profile(was, profile, latest))
       })
+
+      if not is_saved { return }
     } else {
       desk.change("Added {profile.name}.", plan => plan.add_person(profile))
     }
@@ -114,6 +117,9 @@ pub view PersonForm(who: Int?, saved: Profile, on.close) {
           date={edit @last_refused}
         />
       </div>
+      if who is some(shown) and not desk.has(shown) {
+        <p class="alert danger" role="alert">{shown.absence()}</p>
+      }
       <footer>
         <button type="button" on.click={on.close()}>"Cancel"</button>
         <button class="primary" disabled={unicode.trim(@name).is_empty() or @is_name_taken}>

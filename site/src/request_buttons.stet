@@ -16,18 +16,18 @@ import ./words
 action withdraw(id: Int) {
   skip if running
 
-  leave = describe(id)
+  (shown, leave) = (desk.for_decision(id), describe(id))
   detail = describe_return(impact.brought_back(desk.plan, id))
     else "No declined request would fit as a result."
   if not await dialog.confirm("Withdraw {leave}?", detail: detail, accept: "Withdraw") { return }
   news = news_of_return(impact.brought_back(desk.plan, id).size)
-  desk.change("Withdrew {leave}.{news}", plan => plan.withdraw(id))
+  desk.change_shown(shown, "Withdrew {leave}.{news}", plan => plan.withdraw(id))
 }
 
 action approve_rest(id: Int) {
   skip if running
 
-  (leave, asked) = (describe(id), desk.plan.requests[id].asked)
+  (shown, leave, asked) = (desk.for_decision(id), describe(id), desk.plan.requests[id].asked)
   member = desk.plan.asker(desk.plan.requests[id])
   var detail = describe_losses(impact.after_approving(desk.plan, id, asked))
   if words.cancellation(member.profile.name, member.extra_days_in(asked)) is some(notice) {
@@ -39,8 +39,9 @@ action approve_rest(id: Int) {
   }
 
   today = desk.today()
-  desk.change("Approved all of {leave}.", plan => _ = plan.approve(id, asked, today))
-  if desk.plan.requests.get(id)?.granted() != asked {
+  is_there =
+    desk.change_shown(shown, "Approved all of {leave}.", plan => _ = plan.approve(id, asked, today))
+  if is_there and desk.plan.requests[id].granted() != asked {
     toasts.show("The plan changed in another tab, and that no longer fits.", kind: :error)
   }
 }
@@ -55,7 +56,7 @@ pub view RequestButtons(id: Int, request: Request, on.find_stand_in) {
         class="ghost icon small"
         aria-label="Edit {leave}"
         data-tip="Edit"
-        on.click={request_form.open(:amending(id))}
+        on.click={request_form.open(:amending(desk.handle(:request, id)))}
       >
         <Icon name={icons.pencil}/>
       </button>
@@ -67,7 +68,11 @@ pub view RequestButtons(id: Int, request: Request, on.find_stand_in) {
         data-tip="Delete"
         on.click={
           if event.click_count < 2 {
-            desk.change("Deleted {leave}.", plan => plan.delete_request(id))
+            desk.change_shown(
+              desk.for_decision(id),
+              "Deleted {leave}.",
+              plan => plan.delete_request(id),
+            )
           }
         }
       >
@@ -119,7 +124,11 @@ view Decisions(id: Int, request: Request, leave: Str, on.find_stand_in) {
     :declined | :withdrawn => <button
       class="small"
       aria-label="Reopen {leave}"
-      on.click={desk.change("Reopened {leave}.", plan => plan.reopen(id))}
+      on.click={desk.change_shown(
+        desk.for_decision(id),
+        "Reopened {leave}.",
+        plan => plan.reopen(id),
+      )}
     >
       "Reopen"
     </button>

@@ -6,10 +6,12 @@ import ./date_field { SpanFields, SpanHint, entered_span }
 import ./days { Span }
 import ./desk
 import ./edits { merge }
+import ./marks { Handle }
+import ./person_field { PersonField }
 import ./request { Request }
 import ./words
 
-pub type Purpose = adding | amending(Int)
+pub type Purpose = adding | amending(Handle)
 
 var purpose: Purpose? = none
 
@@ -25,81 +27,88 @@ pub view RequestDialog() {
   opened_for = @purpose else return
 
   match opened_for {
-    :adding => <Form id={none} saved={none}/>
-    :amending(id) => <Form id={id} saved={desk.plan.requests.get(id)}/>
+    :adding => <Form amended={none} saved={none}/>
+    :amending(shown) => <Form amended={shown} saved={desk.plan.requests.get(shown.number)}/>
   }
 }
 
-view Form(id: Int?, saved: Request?) {
+view Form(amended: Handle?, saved: Request?) {
   var opened = saved
-  var who: Int? = saved?.who
+  var who: Handle? = saved.map(request => desk.handle(:person, request.who))
   var first: time.Date? = saved.map(request => words.date_of(request.asked.first))
   var last: time.Date? = saved.map(request => words.date_of(request.asked.last))
   var note: Text = saved?.note else ""
 
   live asked = entered_span(@first, @last)
+  live subject = if amended is none { @who } else { amended }
   live is_too_late =
-    id is some(amended) and desk.plan.requests.get(amended)?.status is not some(:pending)
+    amended is some(shown) and desk.plan.requests.get(shown.number)?.status is not some(:pending)
 
   fn save() {
-    (some(person), some(span), text) = (@who, @asked, "{@note.trim()}") else return
-    name = copy (desk.plan.rota.people.get(person)?.profile.name else return)
+    (some(person), some(span), text) = copy (@who, @asked, "{@note.trim()}") else return
+    name = copy desk.plan.rota.people[desk.number_of(person) else return].profile.name
     leave = "{name}'s {words.dates(span)}"
-    if id is some(amended) {
+    if amended is some(shown) {
       was = copy (@opened else return)
-      desk.change("Saved {leave}.", plan => {
-        latest = copy (plan.requests.get(amended) else return)
+      is_there = desk.change_shown(shown, "Saved {leave}.", plan => {
+        latest = copy plan.requests[shown.number]
         plan.amend_request(
-          amended,
+          shown.number,
           merge(was.asked, span, latest.asked),
           merge(was.note, text, latest.note),
         )
       })
 
-      if not @is_too_late { @purpose = none }
+      if is_there and not @is_too_late { @purpose = none }
       return
     }
 
+    is_added = desk.change_shown(
+      person,
+      "Added {leave}.",
+      plan => plan.add_request(person.number, span, note: text),
+    )
+    if not is_added { return }
+
     // Requests come in by the dozen, so the form stays open for the next one.
-    desk.change("Added {leave}.", plan => plan.add_request(person, span, note: text))
     (@who, @first, @last, @note) = (none, none, none, "")
     Window.focus("asker")
   }
 
-  title = if id is none { "New request" } else { "Edit request" }
+  title = if amended is none { "New request" } else { "Edit request" }
 
   <dialog.AlertDialog aria-label={title} on.close={@purpose = none}>
     <form on.submit={save()}>
       <h2>{title}</h2>
-      <label>
-        "Who is asking"
-        <select id="asker" required disabled={id is not none} value={edit @who}>
-          <option value="">"Choose a person"</option>
-          for person, member in desk.plan.rota.people key person {
-            <option value="{person}">{member.profile.name}</option>
-          }
-        </select>
-      </label>
+      <PersonField
+        label="Who is asking"
+        id="asker"
+        required
+        disabled={amended is not none}
+        chosen={edit @who}
+      />
       <SpanFields first={edit @first} last={edit @last}/>
       <label>"Note (optional)" <input value={edit @note}/></label>
       <p class="summary" role="status">
         if @asked is some(span) {
-          <Length who={@who} span={span}/>
+          <Length who={desk.number_of(@who)} span={span}/>
         } else {
           <SpanHint first={@first} last={@last}/>
         }
       </p>
-      if @is_too_late {
+      if @subject is some(shown) and not desk.has(shown) {
+        <p class="alert danger" role="alert">{shown.absence()}</p>
+      } else if @is_too_late {
         <p class="alert danger" role="alert">
           "This request is no longer waiting, so it can't be corrected."
         </p>
       }
       <footer>
         <button type="button" on.click={@purpose = none}>
-          if id is none { "Close" } else { "Cancel" }
+          if amended is none { "Close" } else { "Cancel" }
         </button>
         <button class="primary">
-          if id is none { "Add to the queue" } else { "Save" }
+          if amended is none { "Add to the queue" } else { "Save" }
         </button>
       </footer>
     </form>

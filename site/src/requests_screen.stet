@@ -4,6 +4,7 @@ import time
 import extra/data_table
 import ./desk
 import ./impact
+import ./marks { Handle }
 import ./plan { Plan }
 import ./request { Request }
 import ./request_buttons { RequestButtons }
@@ -46,7 +47,7 @@ fn line_for(plan: Plan, id: Int, request: Request) -> Line {
 }
 
 pub view RequestsScreen() {
-  var finding_for: Int? = none
+  var finding_for: Handle? = none
   live lines = desk.plan.requests.map((id, request) => line_for(desk.plan, id, request))
   live table = data_table.table(@lines, line => "{line.id}", columns, default_sort: "first")
 
@@ -70,15 +71,15 @@ pub view RequestsScreen() {
             "buttons" => <RequestButtons
               id={line.id}
               request={request}
-              on.find_stand_in={@finding_for = line.id}
+              on.find_stand_in={@finding_for = desk.handle(:request, line.id)}
             />
             else => "{@table.cell_text(line, field)}"
           }
         }
       </data_table.DataTable>
     </div>
-    if @finding_for is some(id) and desk.plan.requests.get(id) is some(request) {
-      <StandInDialog request={request} on.close={@finding_for = none}/>
+    if @finding_for is some(shown) {
+      <StandInDialog shown={shown} on.close={@finding_for = none}/>
     }
   </div>
 }

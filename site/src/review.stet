@@ -2,12 +2,13 @@
 import ./days { Day, Span }
 import ./desk
 import ./impact
+import ./marks { Handle }
 import ./offer { Offer, best_offer }
 import ./request { Request }
 import ./words
 import ./queue { Place }
 
-data Pick { id: Int, span: Span, is_finished: Bool }
+data Pick { request: Handle, span: Span, is_finished: Bool }
 
 var opened: Int? = none
 var pick: Pick? = none
@@ -47,13 +48,18 @@ pub live shut_out = impact.shut_out(desk.plan, @forecast)
 pub live squeezed = impact.squeezed(desk.plan, @forecast)
 
 pub live is_picked =
-  @pick is some(picked) and picked.id == @current?.id and picked.span == @selection
+  @pick is some(picked) and is_on(picked, @current?.id) and picked.span == @selection
 
 pub live is_half_picked = @is_picked and @pick?.is_finished == false
 
+fn is_on(pick: Pick, id: Int?) -> Bool { pick.request.number == id and desk.has(pick.request) }
+
 fn select(id: Int?, judged: Request?, pick: Pick?, offered: Offer) -> Span? {
   asked = (try judged).asked
-  if pick is some(picked) and picked.id == id and asked.contains(picked.span) { return picked.span }
+  if pick is some(picked) and is_on(picked, id) and asked.contains(picked.span) {
+    return picked.span
+  }
+
   if offered is :part(part) { part } else { asked }
 }
 
@@ -85,7 +91,7 @@ pub fn pick_day(day: Day) {
   is_finished = @is_half_picked
   other_end = if is_finished and @selection is some(span) { span.first } else { day }
   @pick = Pick {
-    id,
+    request: desk.handle(:request, id),
     span: Span { first: min(day, other_end), last: max(day, other_end) },
     is_finished,
   }
@@ -98,7 +104,8 @@ pub fn approve() {
   (some(place), some(asking), some(span)) = copy (@current, @judged, @selection) else return
   if not @can_approve { return }
   (name, today) = (copy desk.plan.asker(asking).profile.name, desk.today())
-  desk.change(
+  desk.change_shown(
+    desk.for_decision(place.id),
     "Approved {words.dates(span)} for {name}.",
     plan => _ = plan.approve(place.id, span, today),
   )
@@ -108,7 +115,8 @@ pub fn approve() {
 pub fn decline() {
   (some(place), some(asking)) = copy (@current, @judged) else return
   (name, today) = (copy desk.plan.asker(asking).profile.name, desk.today())
-  desk.change(
+  desk.change_shown(
+    desk.for_decision(place.id),
     "Declined {words.dates(asking.asked)} for {name}.",
     plan => plan.decline(place.id, today),
   )

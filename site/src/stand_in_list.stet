@@ -3,6 +3,7 @@ import widgets/dialog
 import ./booking_section { book_extra_day }
 import ./days { Day }
 import ./desk
+import ./marks { Handle }
 import ./request { Request }
 import ./stand_ins { BlockedDay, StandIn }
 import ./words
@@ -17,20 +18,28 @@ pub view StandInList(blocked: List<BlockedDay>) {
 }
 
 // The focus starts on Close, so that a second press of Enter books nobody.
-pub view StandInDialog(request: Request, on.close) {
-  blocked = stand_ins.blocked_days(desk.plan, request.who, request.asked)
-  leave = "{desk.plan.asker(request).profile.name}'s {words.dates(request.asked)}"
-
+pub view StandInDialog(shown: Handle, on.close) {
   <dialog.Dialog aria-label="Stand-ins" on.close={on.close()}>
     <h2>"Find a stand-in"</h2>
-    if blocked.is_empty() {
-      <p role="status">"Cover no longer blocks {leave}."</p>
+    if desk.has(shown) {
+      <BlockedDays request={desk.plan.requests[shown.number]}/>
     } else {
-      <p>"Cover blocks these days of {leave}. Press a name to book that person."</p>
-      <StandInList blocked={blocked}/>
+      <p class="alert danger" role="alert">{shown.absence()}</p>
     }
     <footer><button autofocus on.click={on.close()}>"Close"</button></footer>
   </dialog.Dialog>
+}
+
+view BlockedDays(request: Request) {
+  blocked = stand_ins.blocked_days(desk.plan, request.who, request.asked)
+  leave = "{desk.plan.asker(request).profile.name}'s {words.dates(request.asked)}"
+
+  if blocked.is_empty() {
+    <p role="status">"Cover no longer blocks {leave}."</p>
+  } else {
+    <p>"Cover blocks these days of {leave}. Press a name to book that person."</p>
+    <StandInList blocked={blocked}/>
+  }
 }
 
 view Line(blocked: BlockedDay) {

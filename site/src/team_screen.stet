@@ -6,6 +6,7 @@ import time
 import extra/data_table
 import widgets/dialog
 import ./desk
+import ./marks { Handle }
 import ./person { Person, Profile }
 import ./person_form { PersonForm }
 import ./plan { Plan }
@@ -41,6 +42,7 @@ fn line_for(plan: Plan, who: Int, member: Person) -> Line {
 action remove(who: Int, name: Text) {
   skip if running
 
+  shown = desk.handle(:person, who)
   var detail = "Their requests and their approved leave are removed too."
   if desk.plan.rota.people.get(who) is some(member) and not member.extra_days.is_empty() {
     detail += " So are their extra days."
@@ -52,13 +54,13 @@ action remove(who: Int, name: Text) {
     accept: "Remove",
     is_destructive: true,
   ) {
-    desk.change("Removed {name}.", plan => plan.remove_person(who))
+    desk.change_shown(shown, "Removed {name}.", plan => plan.remove_person(who))
   }
 }
 
 pub view TeamScreen() {
   var is_adding = false
-  var editing: Int? = none
+  var editing: (Handle, Profile)? = none
   live lines = desk.plan.rota.people.map((who, member) => line_for(desk.plan, who, member))
   live table = data_table.table(@lines, line => "{line.who}", columns, is_paged: false)
 
@@ -100,7 +102,7 @@ pub view TeamScreen() {
                 class="ghost icon small"
                 aria-label="Edit {line.name}"
                 data-tip="Edit"
-                on.click={@editing = line.who}
+                on.click={@editing = (desk.handle(:person, line.who), profile)}
               >
                 <Icon name={icons.pencil}/>
               </button>
@@ -121,8 +123,8 @@ pub view TeamScreen() {
     if @is_adding {
       <PersonForm who={none} saved={Profile { name: "" }} on.close={@is_adding = false}/>
     }
-    if @editing is some(who) and desk.plan.rota.people.get(who) is some(member) {
-      <PersonForm who={who} saved={member.profile} on.close={@editing = none}/>
+    if @editing is some((who, profile)) {
+      <PersonForm who={who} saved={profile} on.close={@editing = none}/>
     }
   </div>
 }

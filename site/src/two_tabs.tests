@@ -1,6 +1,7 @@
 // A form stays open in one tab while another changes the same record.
 import test_tabs { BrowserTab, css, open_tab }
-import ./july_team { team }
+import ./fixtures { book }
+import ./july_team { ann, call_in, cy, dates, team, tess }
 import ./visits { busy_shop, open_with }
 
 with test_tabs
@@ -95,4 +96,72 @@ test "a question about removing Ann removes nobody from the example" {
   first.click("Remove")
   expect first.count(css(".person")) == 13 and not first.screen().contains("Removed Ann")
   expect first.has_text(css(".toast"), "Ann is gone")
+}
+
+test "a request that's entered again, just as it was, is another request" {
+  set_time_limit(120s)
+  (first, second) = (open_with(team()), open_tab("/"))
+  add_request(second, "Ann", "2027-07-05", "2027-07-09")
+  first.click("Fri 9 Jul, 0 spare")
+  expect first.is_visible("Approve 9 Jul only")
+  second.click("Undo the last change")
+  add_request(second, "Ann", "2027-07-05", "2027-07-09")
+  expect first.is_visible("Approve in full")
+}
+
+test "a form stays with its record through a new name, new dates, and a removal that's undone" {
+  set_time_limit(120s)
+  (first, second) = (open_with(busy_shop()), open_tab("/"))
+  (mine, theirs) = each((Field.balance, Field.name), (Field.note, Field.dates))
+  for tab in [first, second] { mine.open_form(tab) }
+  theirs.change(second)
+  for button in ["Team", if theirs is :name { "Remove Anne" } else { "Remove Ann" }, "Remove"] {
+    second.click(button)
+  }
+
+  expect first.has_text(css("dialog [role=alert]"), "is gone")
+  second.click("Undo the last change")
+  mine.change(first)
+  row = first.texts(css("tbody tr > *"))
+  expect row[4] == mine.typed
+  expect if theirs is :name { row[0].ends_with("Anne") } else { row[1] == "5–6 Jul 2027" }
+}
+
+test "a person who was chosen isn't swapped for the one who gets their number" {
+  set_time_limit(120s)
+  (first, second) = (open_with(team()), open_tab("/"))
+  first.click("Add request")
+  first.type("Who is asking", "Ann")
+  first.type("First day", "2027-10-04")
+  for button in ["More", "Load the example", "Replace"] { second.click(button) }
+  expect first.value("Who is asking") == ""
+  expect first.is_visible("Ann is gone, or the plan has been replaced.")
+  first.type("Who is asking", "Priya Nair")
+  first.click("Add to the queue")
+  expect first.is_visible("Added Priya Nair's 4 Oct.")
+}
+
+test "a question about leave that's been moved, or a booking that's been cancelled, does nothing" {
+  set_time_limit(120s)
+  var plan = team()
+  call_in(edit plan, tess, 8)
+  for who in [ann, cy] { book(edit plan, who, dates(8, 8)) }
+  (first, second) = (open_with(plan), open_tab("/"))
+  for button in ["Cover", "Cancel Tess's extra day on 8 Jul 2027", "Cancel it"] {
+    for tab in [second, first] { tab.click(button) }
+  }
+
+  expect first.is_visible(
+    "That extra day is gone, or the plan has been replaced. Nothing was changed."
+  )
+
+  for button in ["Requests", "Withdraw Ann's 8 Jul"] { first.click(button) }
+  for button in ["Requests", "Change dates of Ann's 8 Jul"] { second.click(button) }
+  second.type("First day", "2027-07-07")
+  second.click("Save")
+  first.click(css("dialog button", text: "Withdraw"))
+  expect first.is_visible(
+    "That request is gone, or has changed since it was shown. Nothing was changed."
+  )
+  expect first.texts(css(".outcome")) == ["Approved", "Approved"]
 }

@@ -1,0 +1,1 @@
+label { max-width: 100%; }
