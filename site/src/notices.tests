@@ -1,6 +1,7 @@
-import test_tabs { BrowserTab, css }
+import json
+import test_tabs { BrowserTab, css, open_blank_tab, wait }
 import ./fixtures { book }
-import ./july_team { ann, dates, team }
+import ./july_team { ann, bo, dates, di, july, team }
 import ./visits { open_with }
 
 with test_tabs
@@ -34,4 +35,34 @@ test "the warning names today, and not last week" {
   tab.type("Whole team on Monday", "5")
   tab.press("enter")
   expect short_on(tab) == "Mon 1 Mar"
+}
+
+test "on each day that the page stays open, the warning has just the short days that are left" {
+  set_time_limit(5m)
+
+  // The test's clock starts at 09:00 in UTC, which is 23:00 in the first zone, and 22:00 of the day
+  // before in the second.
+  (zone, start) = each(("Pacific/Kiritimati", today), ("Pacific/Pago_Pago", today - 1))
+  var plan = team()
+  book(edit plan, ann, dates(today - 7, today + 4))
+  for who in [bo, di] { plan.remove_person(who) }
+  tab = open_blank_tab()
+  tab.set_time_zone(zone)
+  tab.store(:local, "time-off", json.fill(`{"plan": ?}`, plan))
+  tab.visit("/")
+
+  for date in start..=today + 5 {
+    left = List.filled_by(5, n => today + n).filter(short => short >= date)
+    names = left.map(short => words.with_weekday(july(short)))
+    expect short_on(tab) == match names {
+      [] => none
+      [only] => "{only}"
+      [_, _, _, _, _] => "{names[..4].join(", ")} and 1 more"
+      [_, _] => "{names[0]} and {names[1]}"
+      else => "{names[..names.size - 1].join(", ")}, and {names[names.size - 1]}"
+    }
+
+    // From then on, it's read a little after each midnight.
+    wait(if date == start { 2h + 2m } else { 24h })
+  }
 }
