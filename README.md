@@ -67,7 +67,7 @@ The owner has settled these rules.
 - **What counts as a refusal.** A decline does, and so does approving fewer than half of a request's working days, whatever the reason. Only days that weren't leave already are counted, and exactly half isn't a refusal. A request that's cut like that is still approved, so a withdrawal doesn't bring it back. A refusal stays if its request is reopened, approved in full or withdrawn. Cuts that were made before this rule have none.
 - **Deleting a request keeps its refusal,** and the order of the queue. The date goes into "Last refused" in the person's form, unless a later one is there, and can be changed or cleared there.
 - **Every declined request that fits in full comes back at any withdrawal,** even if it fitted all along. It returns to the queue without being approved.
-- **A later change to the team is accepted.** A higher minimum, a new pattern or a departure can leave a day short or a balance overdrawn. The page keeps the leave that was promised, and shows a warning until that's put right. A new pattern also recounts leave that has already been taken.
+- **A later change to the team is accepted.** A higher minimum, a new pattern or a departure can leave a day short or a balance overdrawn. The page keeps the leave that was promised, and shows a warning until that's put right. The warning of a short day names and counts only today and later days, and with none there's no warning. A new pattern also recounts leave that has already been taken.
 - **One person counts toward each skill that they have,** on the same day. So a vet who also does the front desk can be left alone on a day that needs one of each.
 - **A saved plan that can't be read stays within reach.** Its warning offers the exact text as a download, and stays through changes and reloads until it's dismissed.
 
@@ -100,7 +100,7 @@ Each rule names the files in site/src that have its claims. Leave *fits* if both
 | Leave fits unless it needs more days than the person has left, or would leave too few colleagues in a cover that they're part of. | rota.stet |
 | Only the days of leave that someone would have worked come off their balance, each once, even where approvals overlap. None is a closed day. | person.stet |
 | An approval lowers the balance by exactly the working days that it adds, and never overdraws it. | decisions.stet |
-| A day is called short exactly if someone's on leave from a cover that's below its minimum. | margin.stet |
+| The warning calls a day short exactly if it's today or later, and someone's on leave from a cover that's below its minimum. That it's given the right date for today is only tested. | margin.stet |
 
 ### The card
 

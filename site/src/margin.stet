@@ -123,11 +123,11 @@ spec fn leaves_short(rota: Rota, member: Person, day: Day) -> Bool {
   }
 }
 
-// The days on which someone's leave adds to a shortage. An approval can't cause one, but a later
-// change to the team or to the minimums can.
-pub fn short_days(rota: Rota) -> List<Day> {
+// The days from today on which someone's leave adds to a shortage. An approval can't cause one, but
+// a later change to the team or to the minimums can.
+pub fn short_days(rota: Rota, today: Day) -> List<Day> {
   claim every day: Day {
-    result.has(day) == any _, member in rota.people { leaves_short(rota, member, day) }
+    result.has(day) == (day >= today and any _, member in rota.people { leaves_short(rota, member, day) })
   }
 
   var short = List<Day>()
@@ -152,5 +152,5 @@ pub fn short_days(rota: Rota) -> List<Day> {
     }
   }
 
-  short.sorted()
+  short.filter(day => day >= today).sorted()
 }

@@ -9,8 +9,18 @@ import ./words
 const max_dates_listed = 4
 
 pub view Notices() {
+  var today = desk.today()
+
+  // The page may be left open overnight.
+  task follow_the_date {
+    loop {
+      await sleep(1m)
+      @today = desk.today()
+    }
+  }
+
   rota = desk.plan.rota
-  short = margin.short_days(rota)
+  short = margin.short_days(rota, @today)
   overdrawn = rota.people.values().filter(member => member.balance(rota.closed) < 0)
 
   if not unreadable.texts.is_empty() {
