@@ -178,9 +178,9 @@ A saved plan or a backup is checked as it's read, and refused if its leave and i
 ## What's only tested
 
 - **Against the model:** that the earliest of equal parts is offered, a request's length in working days, the forecast of what a withdrawal brings back, when a change of dates fits and whom it costs days, who would lose more, which stand-ins are temps or may be away, the sentence that a reply has for each request, and that both ways of approving name just those who would lose days.
-- **On the page:** everything that it draws, and that its controls pass the right things to the rules. That includes the wall chart, the warning of an overdrawn balance, the sentences of a reply, the reason that's given for refusing a booking, the notice that an approval or a change of dates cancels one, that saving unchanged dates changes nothing, the absence list's text, CSV and printout, the forms, Undo, saving, backups, the warning of an unreadable plan and use in two tabs. closed_days.tests reads back each figure that a closed day changes.
+- **On the page:** everything that it draws, and that its controls pass the right things to the rules. That includes the wall chart, the warning of an overdrawn balance, the sentences of a reply, the reason that's given for refusing a booking, the notice that an approval or a change of dates cancels one, that saving unchanged dates changes nothing, the absence list's text, CSV and printout, the forms, the ways of entering a skill, Undo, saving, backups, the warning of an unreadable plan and use in two tabs. closed_days.tests reads back each figure that a closed day changes.
 
-The largest plan that's tested has 50 people and 200 requests. A decision takes about a second at that size, and a fifth of a second with 25 people and 60 requests. A booking takes about 1.3 seconds with 200 extra days as well, and a year's request on the card. Changing leave to a whole year is tested at that size too. The test of a browser's crash only imitates one.
+The largest plan that's tested has 50 people and 200 requests. A decision takes about a second at that size, and a fifth of a second with 25 people and 60 requests. A booking takes about 1.3 seconds with 200 extra days as well, and a year's request on the card. Changing leave to a whole year is tested at that size too. Absences draws every line, so that none can be left off a printout. It opens in 0.4 seconds with 200 absences and 200 extra days, and in 3.5 with 10,000 lines. The test of a browser's crash only imitates one.
 
 ## The code
 

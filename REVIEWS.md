@@ -1,8 +1,10 @@
 # Reviews
 
+Bugs 1, 2, 3 and 5 have since been fixed, and the warning of a short day no longer covers the past. The owner has left the other points as they are, including bugs 4 and 6.
+
 ## 8 January 2027, at 7c5f5d1
 
-Four bugs were found, all in the page around the proved rules. None is fixed yet.
+Four bugs were found, all in the page around the proved rules.
 
 ### What was tried
 
