@@ -57,7 +57,7 @@ Every form, question and button acts only on the person, request or booking that
 
 - **A form stays with its record through edits,** so two tabs can change different fields of one. If its record goes, it stays open with what was typed, and works again if Undo brings the record back.
 - **A decision is about a request as it was shown.** Approving, declining, withdrawing, reopening or deleting does nothing if the request has changed since.
-- **After a different plan is opened, the page can't tell,** even if it's a backup with the same people. Nor can it after a tab with an earlier version of the page has saved, except for records from before this version, which it knows by their names and dates.
+- **After a different plan is opened, the page can't tell,** even if it's a backup with the same people. Nor can it after a tab with an earlier version of the page has saved, except for a record that has kept its name and dates from such a version.
 
 ## Where the brief is silent
 
@@ -161,7 +161,7 @@ Each rule names the files in site/src that have its claims. Leave *fits* if both
 
 | Rule | In |
 |-|-|
-| Each person and request keeps one mark through every change. One that's added, or comes with another plan, gets a newly drawn mark. What a form showed isn't found once it's gone, or its number has another mark. That every control checks this, and that a drawn mark is new, is only tested. | marks.stet |
+| The page tells records apart by a mark. When a change's marks are worked out, each person and request that stays keeps its own, and any other gets the new one. What a form showed isn't found once it's gone, or its number has another mark. That it's found otherwise, that every change draws a new mark, and that every control checks, are only tested. | marks.stet |
 
 ### Where the proofs stop
 
