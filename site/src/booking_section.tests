@@ -129,3 +129,16 @@ test "two tabs keep each other's bookings, and can't both make the same one" {
   book_under_cover(first, "Di", 9)
   expect listed(second) == ["Thu 8 Jul 2027 | Di | Not needed", "Fri 9 Jul 2027 | Di | Not needed"]
 }
+
+test "a person who's removed in another tab can't be booked until that's undone" {
+  (first, second) = (open_with(team()), open_tab("/"))
+  first.click("Cover")
+  fill_in(first, "Tess", 8)
+  for button in ["Team", "Remove Tess", "Remove"] { second.click(button) }
+  expect first.value("Who will work") == "" and first.texts(css("option"))[0] == "Tess (gone)"
+  expect first.is_visible("Tess is gone, or the plan has been replaced.")
+  expect first.is_disabled("Book")
+  second.click("Undo the last change")
+  first.click("Book")
+  expect first.is_visible("Booked Tess for Thu 8 Jul.")
+}

@@ -114,3 +114,16 @@ test "days of approved leave are labelled as on leave, which fits a phone" {
     expect not tab.overflows_horizontally(css(".day"))
   }
 }
+
+test "a working day that needs no cover is free, and still comes off the balance" {
+  var plan = team()
+  var profile = copy plan.rota.people[cy].profile
+  profile.pattern[5] = true
+  plan.set_profile(cy, profile)
+  plan.add_request(cy, dates(10, 11))
+  tab = open_with(plan)
+  expect tab.texts(css(".day small")) == ["free", "off"]
+  expect tab.texts(css(".verdict")) == ["All of it fits."]
+  expect tab.texts(css(".thinnest p")) == ["No required cover is affected."]
+  expect tab.texts(css(".balance p")) == ["25 → 24", "Uses 1 day"]
+}

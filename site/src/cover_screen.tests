@@ -1,4 +1,6 @@
 import test_tabs { css }
+import ./july_team { team }
+import ./person { Profile }
 import ./visits { busy_shop, open_with }
 
 with test_tabs
@@ -52,4 +54,18 @@ test "leave that a later change makes unaffordable is kept, and pointed out" {
   tab.click("Save")
   expect tab.has_text(css(".alert.danger"), "short on Tue 6 Jul.")
   expect tab.is_visible("Approved leave is now more than the balance for Ann.")
+}
+
+test "a skill that nobody has any more keeps its row until its minimums are zero" {
+  var plan = team()
+  plan.add_person(Profile { name: "Zoe", skills: ["Till"] })
+  plan.set_minimum("Till", 0, 1)
+  tab = open_with(plan)
+  for button in ["Team", "Remove Zoe", "Remove", "Cover"] { tab.click(button) }
+  expect tab.texts(css("tbody strong")) == ["Whole team", "Keys", "Till"]
+  expect tab.texts(css("[aria-label='Till on Monday'] + small")) == ["only 0"]
+  expect tab.count(css("p.alert")) == 0
+  tab.type("Till on Monday", "0")
+  tab.press("enter")
+  expect tab.texts(css("tbody strong")) == ["Whole team", "Keys"]
 }

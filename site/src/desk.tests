@@ -1,6 +1,7 @@
 import json
 import test_tabs { css, open_blank_tab }
-import ./fixtures { shop_plan }
+import ./fixtures { ann, shop_plan }
+import ./july_team { dates, team }
 import ./visits { busy_shop, open_with }
 
 with test_tabs
@@ -34,4 +35,16 @@ test "Undo goes back two hundred changes" {
   tab.focus("Cover")
   for _ in 0..201 { tab.press("control+z") }
   expect tab.value("Keys on Sunday") == "1"
+}
+
+test "a decision that doesn't fit in the browser's storage lasts until a reload, and says so" {
+  var one_waiting = team()
+  one_waiting.add_request(ann, dates(5, 9))
+  tab = open_with(one_waiting)
+  tab.set_storage_full(true)
+  tab.click("Approve in full")
+  expect tab.is_visible("Every request has an answer")
+  expect tab.screen().contains("Your changes couldn't be saved on this device.")
+  tab.reload()
+  expect tab.texts(css(".entry strong")) == ["Ann"] and tab.is_visible("1 waiting")
 }

@@ -1,4 +1,6 @@
 import test_tabs { css }
+import time
+import ./days { Span }
 import ./fixtures { ann, book, monday, span }
 import ./july_team { bo, call_in, cy, dates, di, team, tess }
 import ./plan { Plan }
@@ -141,4 +143,28 @@ test "a request stays in the reply for an extra day that the leave doesn't cover
     "The leave from your request for 5–9 Jul 2027 has been withdrawn, apart from the days approved here.",
     "I haven't decided about 6–9 Jul 2027 yet, apart from the days approved here.",
   ]
+}
+
+test "a stand-in is thanked for three dates as a list" {
+  var plan = team()
+  for date in [15, 8, 9] { call_in(edit plan, di, date) }
+  expect read_replies(plan)[1]
+    == "Thank you for agreeing to work on Thu 8 Jul 2027, Fri 9 Jul 2027 and Thu 15 Jul 2027."
+}
+
+test "leave over New Year has both years on its card, in its reply and in the absence list" {
+  var plan = team()
+  new_year = time.Date { year: 2028, month: 1, day: 1 }.day_number()
+  plan.set_closed(new_year - 1, true)
+  plan.add_request(ann, Span { first: new_year - 5, last: new_year + 6 })
+  tab = open_with(plan)
+  expect tab.texts(css(".asked")) == ["27 Dec 2027 – 7 Jan 2028 · 9 working days"]
+  for button in ["Approve in full", "Replies"] { tab.click(button) }
+  expect tab.texts(css("article p")) == [
+    "Hi Ann,",
+    "Your leave for 27 Dec 2027 – 7 Jan 2028 is approved. Enjoy it!",
+    "In all, that takes 9 days off your balance, and leaves 16.",
+  ]
+  for button in ["Absences", "Copy"] { tab.click(button) }
+  expect tab.copied() == "Ann: 27 Dec 2027 to 7 Jan 2028 (9 days), back Mon 10 Jan"
 }

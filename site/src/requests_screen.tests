@@ -1,5 +1,6 @@
 import test_tabs { BrowserTab, css, open_tab }
-import ./fixtures { ann, bo, monday, shop_plan, span }
+import ./fixtures { ann, bo, book, cy, monday, shop_plan, span }
+import ./july_team { dates, team }
 import ./visits { busy_shop, open_with }
 
 with test_tabs
@@ -95,4 +96,22 @@ test "a place that another tab gives away while the question is open isn't given
   tab.click("Approve")
   expect tab.is_visible("The plan changed in another tab, and that no longer fits.")
   expect tab.texts(css(".outcome"))[2] == "Shortened to 12–13 Jul"
+}
+
+test "a withdrawal names none or several that would come back, and they return in their turn" {
+  var plan = team()
+  for asked in [dates(5, 9), dates(19, 20)] { book(edit plan, ann, asked) }
+  plan.add_request(bo, dates(8, 8))
+  plan.add_request(cy, dates(8, 9))
+  tab = open_with(plan)
+  for button in ["Decline", "Decline", "Requests", "Withdraw Ann's 19–20 Jul"] { tab.click(button) }
+  expect tab.texts(css("dialog p")) == ["No declined request would fit as a result."]
+  for button in ["Cancel", "Withdraw Ann's 5–9 Jul"] { tab.click(button) }
+  expect tab.texts(css("dialog p"))
+    == ["That brings Bo's 8 Jul and Cy's 8–9 Jul back to the queue."]
+  tab.click(css("dialog button", text: "Withdraw"))
+  expect tab.is_visible("Withdrew Ann's 5–9 Jul. 2 requests came back to the queue.")
+  tab.click("Queue")
+  expect tab.texts(css(".entry strong")) == ["Cy", "Bo"]
+  expect tab.texts(css(".outlook > *")) == ["Fits", "Shuts out 1", "Fits", "Shuts out 1"]
 }

@@ -222,3 +222,16 @@ test "a team of fifty with two hundred requests can book for a year's request" {
   tab.click("Book Temp 0 for Mon 5 Jul")
   expect tab.count(css(".stand-ins li")) == 262 - 144
 }
+
+test "five names are all shown, and six are cut to four" {
+  var plan = team()
+  for name in ["Uma", "Val"] { plan.add_person(Profile { name, pattern: [false; 7] }) }
+  book(edit plan, cy, dates(8, 8))
+  plan.add_request(ann, dates(8, 8))
+  tab = open_with(plan)
+  expect suggestions(tab) == ["Thu 8 Jul: Di, Ed, Tess, Uma, Val"]
+  tab.close()
+
+  plan.add_person(Profile { name: "Wes", pattern: [false; 7] })
+  expect suggestions(open_with(plan)) == ["Thu 8 Jul: Di, Ed, Tess, Uma, 2 more"]
+}
