@@ -1,6 +1,7 @@
 import test_tabs { css, open_tab, wait }
 import ./example
 import ./fixtures { book, monday, span }
+import ./july_team { ann, call_in, dates, july, team, tess }
 import ./person { Profile }
 import ./plan { Plan }
 import ./rota { Need }
@@ -96,4 +97,25 @@ test "a click beside a form keeps what's been typed, and Escape closes it" {
   expect tab.count(css("dialog")) == 1 and tab.value(field) == "Ed"
   tab.press("escape")
   expect tab.count(css("dialog")) == 0
+}
+
+test "a double click removes just one request, extra day or closed day" {
+  set_time_limit(120s)
+  (screen, button, buttons) = each(
+    ("Requests", "Delete Ann's 5 Jul", "[aria-label^=Delete]"),
+    ("Cover", "Cancel Tess's extra day on 8 Jul 2027", "[aria-label^=Cancel]"),
+    ("Cover", "Remove 19 Jul 2027", "[aria-label^=Remove]"),
+  )
+  var plan = team()
+  for week in [0, 7] {
+    plan.add_request(ann, dates(5 + week, 5 + week))
+    call_in(edit plan, tess, 8 + week)
+    plan.set_closed(july(19 + week), true)
+  }
+
+  tab = open_with(plan)
+  tab.resize(1280, 1400)
+  tab.click(screen)
+  tab.double_click(button)
+  expect tab.count(css(buttons)) == 1
 }

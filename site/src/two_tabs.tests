@@ -1,7 +1,9 @@
 // A form stays open in one tab while another changes the same record.
+import json
 import test_tabs { BrowserTab, css, open_tab }
 import ./fixtures { book }
-import ./july_team { ann, call_in, cy, dates, team, tess }
+import ./july_team { ann, call_in, cy, dates, july, team, tess }
+import ./person { Profile }
 import ./visits { busy_shop, open_with }
 
 with test_tabs
@@ -164,4 +166,25 @@ test "a question about leave that's been moved, or a booking that's been cancell
     "That request is gone, or has changed since it was shown. Nothing was changed."
   )
   expect first.texts(css(".outcome")) == ["Approved", "Approved"]
+}
+
+test "each dialog says once that its record is gone, though another has its number" {
+  set_time_limit(120s)
+  request_is_gone = "This request is gone, or the plan has been replaced."
+  (screen, opener, alert) = each(
+    ("Team", "Edit Ann", "Ann is gone, or the plan has been replaced."),
+    ("Requests", "Edit Ann's 19 Jul", request_is_gone),
+    ("Requests", "Change dates of Ann's 5–9 Jul", request_is_gone),
+    ("Requests", "Find a stand-in for Ann's 5–9 Jul", request_is_gone),
+  )
+  var plan = team()
+  book(edit plan, cy, dates(8, 8))
+  expect plan.approve(plan.add_request(ann, dates(5, 9)), dates(5, 7), july(5))
+  plan.add_request(ann, dates(19, 19))
+  tab = open_with(plan)
+  for button in [screen, opener] { tab.click(button) }
+  expect tab.count(css("dialog [role=alert]")) == 0
+  plan.set_profile(ann, Profile { name: "Zoe" })
+  tab.store(:unsent, "time-off", json.fill(`{"plan": ?}`, plan))
+  expect tab.texts(css("dialog [role=alert]")) == [alert]
 }
