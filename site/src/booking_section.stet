@@ -19,20 +19,24 @@ const columns = [
   data_table.actions_column("Actions", width: 112),
 ]
 
-pub fn book_extra_day(who: Int, day: Day) {
-  shown = desk.handle(:person, who)
-  desk.change_shown(
+// Returns whether the day is now booked, as it also is if another tab has just booked it.
+pub fn book_extra_day(shown: Handle, day: Day) -> ignorable Bool {
+  name = copy (desk.person_of(shown) else return false).profile.name
+  is_booked = desk.change_shown(
     shown,
-    "Booked {shown.name} for {words.with_weekday(day)}.",
-    plan => _ = plan.book_extra_day(who, day),
+    "Booked {name} for {words.with_weekday(day)}.",
+    (plan, who) => {
+      plan.book_extra_day(who, day) or plan.rota.people[who].extra_days.has(day)
+    },
   )
+
+  is_booked == true
 }
 
-action cancel(who: Int, day: Day) {
+action cancel(shown: Handle, day: Day) {
   skip if running
 
-  member = copy (desk.plan.rota.people.get(who) else return)
-  shown = desk.handle(:booking(day), who)
+  member = desk.person_of(shown) else return
   booking = "{member.profile.name}'s extra day on {words.with_weekday(day)}"
   if desk.plan.rota.depends_on(member, day) {
     is_sure = await dialog.confirm(
@@ -46,7 +50,7 @@ action cancel(who: Int, day: Day) {
     if not is_sure { return }
   }
 
-  desk.change_shown(shown, "Cancelled {booking}.", plan => plan.cancel_extra_day(who, day))
+  desk.change_shown(shown, "Cancelled {booking}.", (plan, who) => plan.cancel_extra_day(who, day))
 }
 
 fn describe_shortage(stand_in: Person, day: Day) -> Text {
@@ -80,7 +84,11 @@ pub view BookingSection() {
             "actions" => <button
               class="small"
               aria-label="Cancel {extra.name}'s extra day on {words.with_year(extra.day)}"
-              on.click={if event.click_count < 2 { cancel(extra.who, extra.day) }}
+              on.click={
+                if event.click_count < 2 {
+                  cancel(desk.handle(:booking(extra.day), extra.who), extra.day)
+                }
+              }
             >
               "Cancel"
             </button>
@@ -98,11 +106,10 @@ view BookingForm() {
   live refusal: Text? = explain_refusal(@who, @date)
 
   fn save() {
-    (some(person), some(day)) = (desk.number_of(@who), @date?.day_number()) else return
-    book_extra_day(person, day)
+    (some(person), some(day)) = copy (@who, @date?.day_number()) else return
 
     // If another tab has just ruled the booking out, the date stays so that the reason shows.
-    if desk.plan.rota.people.get(person)?.extra_days.has(day) == true { @date = none }
+    if book_extra_day(person, day) { @date = none }
   }
 
   <form on.submit={save()}>
@@ -115,8 +122,8 @@ view BookingForm() {
 
 fn explain_refusal(who: Handle?, date: time.Date?) -> Text? {
   shown = try who
-  if not desk.has(shown) { return shown.absence() }
-  (member, day) = (desk.plan.rota.people[shown.number], (try date).day_number())
+  member = desk.person_of(shown) else return shown.absence()
+  day = (try date).day_number()
   (name, when) = (member.profile.name, words.with_weekday(day))
   match try member.objection_to(day, desk.plan.rota.closed) {
     :closed => "{when} is a closed day."

@@ -30,11 +30,7 @@ view Form(shown: Handle, opened: Span) {
 
   // Undo or another tab can take the leave away while the form is open.
   live is_approved = desk.plan.requests.get(shown.number)?.status is some(:approved(_))
-  live leave: Request? = if @is_approved and desk.has(shown) {
-    desk.plan.requests[shown.number]
-  } else {
-    none
-  }
+  live leave: Request? = if @is_approved { desk.request_of(shown) } else { none }
 
   fn save() {
     (some(span), some(request)) = copy (@entered, @leave) else return
@@ -78,14 +74,10 @@ view Form(shown: Handle, opened: Span) {
 
 // Returns false if the change was refused.
 fn change_dates(shown: Handle, request: Request, span: Span) -> Bool {
-  (id, name) = (shown.number, copy desk.plan.asker(request).profile.name)
-  returning = impact.returning(desk.plan, impact.after_changing(desk.plan, id, span))
-  is_there = desk.change_shown(
-    shown,
-    "Changed {name}'s leave to {words.dates(span)}.{news_of_return(returning.size)}",
-    plan => _ = plan.change_dates(id, span),
-  )
-  is_there and desk.plan.requests[id].granted() == span
+  name = copy desk.plan.asker(request).profile.name
+  returning = impact.returning(desk.plan, impact.after_changing(desk.plan, shown.number, span))
+  done = "Changed {name}'s leave to {words.dates(span)}.{news_of_return(returning.size)}"
+  desk.change_shown(shown, done, (plan, id) => plan.change_dates(id, span)) == true
 }
 
 view Preview(id: Int, request: Request, span: Span, is_changed: Bool) {

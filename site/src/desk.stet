@@ -8,7 +8,9 @@ import widgets/toasts
 import ./days { Day }
 import ./example
 import ./marks { Handle, Marks, Subject }
+import ./person { Person }
 import ./plan { Plan }
+import ./request { Request }
 
 pub const storage_key = "time-off"
 
@@ -64,32 +66,44 @@ pub fn number_of(shown: Handle?) -> Int? {
   if shown is some(record) and has(record) { record.number } else { none }
 }
 
+// The person that was shown, as they are now.
+pub fn person_of(shown: Handle?) -> Person? { @plan.rota.people.get(try number_of(shown)) }
+
+// The request that was shown, as it is now.
+pub fn request_of(shown: Handle) -> Request? { @plan.requests.get(try number_of(shown)) }
+
 // For a change that names no person, request or booking.
 pub fn change(done: Str, make_change: pure fn(edit Plan)) {
   fresh = page.uuid()
   save(done, saved => saved.change_plan(fresh, make_change))
 }
 
-// If what was shown isn't in the newest saved plan, this changes nothing, says so, and returns
-// false.
-pub fn change_shown(shown: Handle, done: Str, make_change: pure fn(edit Plan)) -> ignorable Bool {
+// Gives `rule` the newest saved plan and the record's number, and returns its answer. If what was
+// shown isn't in that plan, this changes nothing, says so, and returns none.
+pub fn change_shown<R: Owned>(
+  shown: Handle,
+  done: Str,
+  rule: pure fn(edit Plan, Int) -> R,
+) -> ignorable R? {
   fresh = page.uuid()
-  before = save(done, saved => {
-    if shown.is_in(saved.plan, saved.marks) { saved.change_plan(fresh, make_change) }
+  answer = save(done, saved => if shown.is_in(saved.plan, saved.marks) {
+    some(saved.change_plan(fresh, plan => rule(edit plan, shown.number)))
+  } else {
+    none
   })
 
-  is_there = shown.is_in(before.plan, before.marks)
-  if not is_there {
+  if answer is none {
     toasts.show("{shown.absence()} Nothing was changed.", kind: :error)
   }
 
-  is_there
+  answer
 }
 
-fn Saved.change_plan(edit self, fresh: Str, make_change: pure fn(edit Plan)) {
+fn Saved.change_plan<R: Owned>(edit self, fresh: Str, make_change: pure fn(edit Plan) -> R) -> R {
   before = copy @plan
-  make_change(edit @plan)
+  answer = make_change(edit @plan)
   if @plan != before { @marks = marks.carry_over(before, @marks, @plan, fresh) }
+  answer
 }
 
 pub fn replace_plan(done: Str, next: Plan, is_sample: Bool = false) {
@@ -105,18 +119,18 @@ pub fn keep_example() {
 }
 
 // Changes the newest saved value, as one step for Undo, and says `done` if anything changed.
-// Returns the value as it was.
-fn save(done: Str, make_change: pure fn(edit Saved)) -> ignorable Saved {
-  before = @store.change(saved => {
+fn save<R: Owned>(done: Str, make_change: pure fn(edit Saved) -> R) -> R {
+  (before, answer) = @store.change(saved => {
     unchanged = copy saved
-    make_change(edit saved)
-    unchanged
+    (unchanged, make_change(edit saved))
   })
 
-  if before == @store.value { return before }
-  @history.record(before)
-  offer_undo(done)
-  before
+  if before != @store.value {
+    @history.record(before)
+    offer_undo(done)
+  }
+
+  answer
 }
 
 // Only the latest change has a toast, so that its button can't undo some other change.

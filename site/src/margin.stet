@@ -127,7 +127,8 @@ spec fn leaves_short(rota: Rota, member: Person, day: Day) -> Bool {
 // a later change to the team or to the minimums can.
 pub fn short_days(rota: Rota, today: Day) -> List<Day> {
   claim every day: Day {
-    result.has(day) == (day >= today and any _, member in rota.people { leaves_short(rota, member, day) })
+    result.has(day)
+      == (day >= today and any _, member in rota.people { leaves_short(rota, member, day) })
   }
 
   var short = List<Day>()

@@ -67,12 +67,11 @@ pub view PersonForm(who: Handle?, saved: Profile, on.close) {
 
     if who is some(shown) {
       was = copy @opened
-      is_saved = desk.change_shown(shown, "Saved {profile.name}.", plan => {
-        latest = plan.rota.people[shown.number].profile
-        plan.set_profile(shown.number, merge_profile(was, profile, latest))
+      answer = desk.change_shown(shown, "Saved {profile.name}.", (plan, number) => {
+        plan.set_profile(number, merge_profile(was, profile, plan.rota.people[number].profile))
       })
 
-      if not is_saved { return }
+      if answer is none { return }
     } else {
       desk.change("Added {profile.name}.", plan => plan.add_person(profile))
     }

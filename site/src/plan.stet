@@ -201,8 +201,9 @@ pub fn Plan.add_request(edit self, who: Int, asked: Span, note: Str = "") -> ign
   id
 }
 
-// Only a request that's still pending can be corrected.
-pub fn Plan.amend_request(edit self, id: Int, asked: Span, note: Str) {
+// Returns false unless the request is still pending, since no other can be corrected.
+pub fn Plan.amend_request(edit self, id: Int, asked: Span, note: Str) -> ignorable Bool {
+  claim result == ((old @requests).get(id)?.status is some(:pending))
   claim identical(@rota, old @rota)
   claim agree_except(@requests, old @requests, id)
   claim if (old @requests).get(id) is some(was) and was.status is :pending {
@@ -211,8 +212,10 @@ pub fn Plan.amend_request(edit self, id: Int, asked: Span, note: Str) {
     identical(self, old self)
   }
 
-  request = @requests.get(id) else return
-  if request.status is :pending { @requests[id] = Request { ..request, asked, note } }
+  request = @requests.get(id) else return false
+  if request.status is not :pending { return false }
+  @requests[id] = Request { ..request, asked, note }
+  true
 }
 
 // Approved leave has to be withdrawn first, so that the requests it kept out come back.

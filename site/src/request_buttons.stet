@@ -6,6 +6,7 @@ import ./change_form
 import ./desk
 import ./forecast_words { describe, describe_losses, describe_return, news_of_return }
 import ./impact
+import ./marks { Handle }
 import ./request { Request }
 import ./request_form
 import ./review
@@ -13,23 +14,23 @@ import ./screens
 import ./stand_ins
 import ./words
 
-action withdraw(id: Int) {
+action withdraw(shown: Handle) {
   skip if running
 
-  (shown, leave) = (desk.for_decision(id), describe(id))
-  detail = describe_return(impact.brought_back(desk.plan, id))
+  leave = describe(shown.number)
+  detail = describe_return(impact.brought_back(desk.plan, shown.number))
     else "No declined request would fit as a result."
   if not await dialog.confirm("Withdraw {leave}?", detail: detail, accept: "Withdraw") { return }
-  news = news_of_return(impact.brought_back(desk.plan, id).size)
-  desk.change_shown(shown, "Withdrew {leave}.{news}", plan => plan.withdraw(id))
+  news = news_of_return(impact.brought_back(desk.plan, shown.number).size)
+  desk.change_shown(shown, "Withdrew {leave}.{news}", (plan, id) => plan.withdraw(id))
 }
 
-action approve_rest(id: Int) {
+action approve_rest(shown: Handle) {
   skip if running
 
-  (shown, leave, asked) = (desk.for_decision(id), describe(id), desk.plan.requests[id].asked)
-  member = desk.plan.asker(desk.plan.requests[id])
-  var detail = describe_losses(impact.after_approving(desk.plan, id, asked))
+  request = desk.request_of(shown) else return
+  (leave, asked, member) = (describe(shown.number), request.asked, desk.plan.asker(request))
+  var detail = describe_losses(impact.after_approving(desk.plan, shown.number, asked))
   if words.cancellation(member.profile.name, member.extra_days_in(asked)) is some(notice) {
     detail += " {notice}"
   }
@@ -39,11 +40,24 @@ action approve_rest(id: Int) {
   }
 
   today = desk.today()
-  is_there =
-    desk.change_shown(shown, "Approved all of {leave}.", plan => _ = plan.approve(id, asked, today))
-  if is_there and desk.plan.requests[id].granted() != asked {
+  is_approved = desk.change_shown(
+    shown,
+    "Approved all of {leave}.",
+    (plan, id) => plan.approve(id, asked, today),
+  )
+
+  if is_approved == false {
     toasts.show("The plan changed in another tab, and that no longer fits.", kind: :error)
   }
+}
+
+fn delete(shown: Handle) {
+  done = "Deleted {describe(shown.number)}."
+  desk.change_shown(shown, done, (plan, id) => plan.delete_request(id))
+}
+
+fn reopen(shown: Handle) {
+  desk.change_shown(shown, "Reopened {describe(shown.number)}.", (plan, id) => plan.reopen(id))
 }
 
 pub view RequestButtons(id: Int, request: Request, on.find_stand_in) {
@@ -66,15 +80,7 @@ pub view RequestButtons(id: Int, request: Request, on.find_stand_in) {
         class="ghost icon small"
         aria-label="Delete {leave}"
         data-tip="Delete"
-        on.click={
-          if event.click_count < 2 {
-            desk.change_shown(
-              desk.for_decision(id),
-              "Deleted {leave}.",
-              plan => plan.delete_request(id),
-            )
-          }
-        }
+        on.click={if event.click_count < 2 { delete(desk.for_decision(id)) }}
       >
         <Icon name={icons.trash_2}/>
       </button>
@@ -95,7 +101,11 @@ view Decisions(id: Int, request: Request, leave: Str, on.find_stand_in) {
       "Judge"
     </button>
     :approved(span) => {
-      <button class="small" aria-label="Withdraw {leave}" on.click={withdraw(id)}>
+      <button
+        class="small"
+        aria-label="Withdraw {leave}"
+        on.click={withdraw(desk.for_decision(id))}
+      >
         "Withdraw"
       </button>
       <button
@@ -106,7 +116,11 @@ view Decisions(id: Int, request: Request, leave: Str, on.find_stand_in) {
         "Change dates"
       </button>
       if span != request.asked and desk.plan.rota.fits(request.who, request.asked) {
-        <button class="small" aria-label="Approve the rest of {leave}" on.click={approve_rest(id)}>
+        <button
+          class="small"
+          aria-label="Approve the rest of {leave}"
+          on.click={approve_rest(desk.for_decision(id))}
+        >
           "Approve the rest"
         </button>
       }
@@ -124,11 +138,7 @@ view Decisions(id: Int, request: Request, leave: Str, on.find_stand_in) {
     :declined | :withdrawn => <button
       class="small"
       aria-label="Reopen {leave}"
-      on.click={desk.change_shown(
-        desk.for_decision(id),
-        "Reopened {leave}.",
-        plan => plan.reopen(id),
-      )}
+      on.click={reopen(desk.for_decision(id))}
     >
       "Reopen"
     </button>

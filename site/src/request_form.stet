@@ -46,29 +46,29 @@ view Form(amended: Handle?, saved: Request?) {
 
   fn save() {
     (some(person), some(span), text) = copy (@who, @asked, "{@note.trim()}") else return
-    name = copy desk.plan.rota.people[desk.number_of(person) else return].profile.name
+    name = copy (desk.person_of(person) else return).profile.name
     leave = "{name}'s {words.dates(span)}"
     if amended is some(shown) {
       was = copy (@opened else return)
-      is_there = desk.change_shown(shown, "Saved {leave}.", plan => {
-        latest = copy plan.requests[shown.number]
+      is_saved = desk.change_shown(shown, "Saved {leave}.", (plan, id) => {
+        latest = copy plan.requests[id]
         plan.amend_request(
-          shown.number,
+          id,
           merge(was.asked, span, latest.asked),
           merge(was.note, text, latest.note),
         )
       })
 
-      if is_there and not @is_too_late { @purpose = none }
+      if is_saved == true { @purpose = none }
       return
     }
 
-    is_added = desk.change_shown(
+    added = desk.change_shown(
       person,
       "Added {leave}.",
-      plan => plan.add_request(person.number, span, note: text),
+      (plan, asker) => plan.add_request(asker, span, note: text),
     )
-    if not is_added { return }
+    if added is none { return }
 
     // Requests come in by the dozen, so the form stays open for the next one.
     (@who, @first, @last, @note) = (none, none, none, "")

@@ -107,7 +107,7 @@ pub fn approve() {
   desk.change_shown(
     desk.for_decision(place.id),
     "Approved {words.dates(span)} for {name}.",
-    plan => _ = plan.approve(place.id, span, today),
+    (plan, id) => plan.approve(id, span, today),
   )
   open(place.id)
 }
@@ -118,7 +118,7 @@ pub fn decline() {
   desk.change_shown(
     desk.for_decision(place.id),
     "Declined {words.dates(asking.asked)} for {name}.",
-    plan => plan.decline(place.id, today),
+    (plan, id) => plan.decline(id, today),
   )
   open(place.id)
 }

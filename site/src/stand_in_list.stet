@@ -78,7 +78,7 @@ view Name(stand_in: StandIn, day: Day) {
   <button
     class="small stand-in"
     aria-label="Book {name} for {words.with_weekday(day)}{doubt}"
-    on.click={if event.click_count < 2 { book_extra_day(stand_in.who, day) }}
+    on.click={if event.click_count < 2 { book_extra_day(desk.handle(:person, stand_in.who), day) }}
   >
     <span>
       {name}

@@ -39,22 +39,21 @@ fn line_for(plan: Plan, who: Int, member: Person) -> Line {
   }
 }
 
-action remove(who: Int, name: Text) {
+action remove(shown: Handle) {
   skip if running
 
-  shown = desk.handle(:person, who)
   var detail = "Their requests and their approved leave are removed too."
-  if desk.plan.rota.people.get(who) is some(member) and not member.extra_days.is_empty() {
+  if desk.person_of(shown) is some(member) and not member.extra_days.is_empty() {
     detail += " So are their extra days."
   }
 
   if await dialog.confirm(
-    "Remove {name}?",
+    "Remove {shown.name}?",
     detail: detail,
     accept: "Remove",
     is_destructive: true,
   ) {
-    desk.change_shown(shown, "Removed {name}.", plan => plan.remove_person(who))
+    desk.change_shown(shown, "Removed {shown.name}.", (plan, who) => plan.remove_person(who))
   }
 }
 
@@ -110,7 +109,7 @@ pub view TeamScreen() {
                 class="ghost icon small"
                 aria-label="Remove {line.name}"
                 data-tip="Remove"
-                on.click={remove(line.who, line.name)}
+                on.click={remove(desk.handle(:person, line.who))}
               >
                 <Icon name={icons.trash_2}/>
               </button>
