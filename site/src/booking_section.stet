@@ -22,13 +22,10 @@ const columns = [
 // Returns whether the day is now booked, as it also is if another tab has just booked it.
 pub fn book_extra_day(shown: Handle, day: Day) -> ignorable Bool {
   name = copy (desk.person_of(shown) else return false).profile.name
-  is_booked = desk.change_shown(
-    shown,
-    "Booked {name} for {words.with_weekday(day)}.",
-    (plan, who) => {
-      plan.book_extra_day(who, day) or plan.rota.people[who].extra_days.has(day)
-    },
-  )
+  done = "Booked {name} for {words.with_weekday(day)}."
+  is_booked = desk.change_shown(shown, done, (plan, who) => {
+    plan.book_extra_day(who, day) or plan.rota.people[who].extra_days.has(day)
+  })
 
   is_booked == true
 }
@@ -122,7 +119,7 @@ view BookingForm() {
 
 fn explain_refusal(who: Handle?, date: time.Date?) -> Text? {
   shown = try who
-  member = desk.person_of(shown) else return shown.absence()
+  member = desk.person_of(shown) else return shown.gone_message()
   day = (try date).day_number()
   (name, when) = (member.profile.name, words.with_weekday(day))
   match try member.objection_to(day, desk.plan.rota.closed) {

@@ -5,6 +5,7 @@ import ./date_field { SpanFields, SpanHint, entered_span }
 import ./days { Span }
 import ./desk
 import ./forecast_words { describe_losses, describe_return, news_of_return }
+import ./gone_alert { GoneAlert }
 import ./impact
 import ./margin
 import ./marks { Handle }
@@ -55,13 +56,11 @@ view Form(shown: Handle, opened: Span) {
           <p><SpanHint first={@first} last={@last}/></p>
         }
       </div>
-      if @leave is none {
+      if @is_approved {
+        <GoneAlert shown={shown}/>
+      } else {
         <p class="alert danger" role="alert">
-          if @is_approved {
-            {shown.absence()}
-          } else {
-            "This leave is no longer approved, so its dates can't be changed."
-          }
+          "This leave is no longer approved, so its dates can't be changed."
         </p>
       }
       <footer>

@@ -93,7 +93,7 @@ pub fn change_shown<R: Owned>(
   })
 
   if answer is none {
-    toasts.show("{shown.absence()} Nothing was changed.", kind: :error)
+    toasts.show("{shown.gone_message()} Nothing was changed.", kind: :error)
   }
 
   answer

@@ -87,7 +87,7 @@ pub fn Handle.is_in(self, plan: Plan, marks: Marks) -> Bool {
 }
 
 // What to say when it isn't found.
-pub fn Handle.absence(self) -> Text {
+pub fn Handle.gone_message(self) -> Text {
   match @subject {
     :person => "{@name} is gone, or the plan has been replaced."
     :booking(_) => "That extra day is gone, or the plan has been replaced."

@@ -6,6 +6,7 @@ import widgets/dialog
 import ./date_field { DateField }
 import ./desk
 import ./edits { merge }
+import ./gone_alert { GoneAlert }
 import ./marks { Handle }
 import ./person { Allowance, Profile }
 import ./words
@@ -116,9 +117,7 @@ pub view PersonForm(who: Handle?, saved: Profile, on.close) {
           date={edit @last_refused}
         />
       </div>
-      if who is some(shown) and not desk.has(shown) {
-        <p class="alert danger" role="alert">{shown.absence()}</p>
-      }
+      <GoneAlert shown={who}/>
       <footer>
         <button type="button" on.click={on.close()}>"Cancel"</button>
         <button class="primary" disabled={unicode.trim(@name).is_empty() or @is_name_taken}>

@@ -70,7 +70,7 @@ pub view RequestButtons(id: Int, request: Request, on.find_stand_in) {
         class="ghost icon small"
         aria-label="Edit {leave}"
         data-tip="Edit"
-        on.click={request_form.open(:amending(desk.handle(:request, id)))}
+        on.click={request_form.open_to_amend(id)}
       >
         <Icon name={icons.pencil}/>
       </button>

@@ -1,4 +1,4 @@
-// The dialog for entering a request, or correcting one that's pending.
+// The dialogs for entering a request, and for correcting one that's pending.
 import icons { Icon }
 import time
 import widgets/dialog
@@ -6,19 +6,25 @@ import ./date_field { SpanFields, SpanHint, entered_span }
 import ./days { Span }
 import ./desk
 import ./edits { merge }
+import ./gone_alert { GoneAlert }
 import ./marks { Handle }
 import ./person_field { PersonField }
 import ./request { Request }
 import ./words
 
-pub type Purpose = adding | amending(Handle)
+// `opened` is the request as it was when its form opened.
+type Purpose = adding | amending(Handle, opened: Request)
 
 var purpose: Purpose? = none
 
-pub fn open(next: Purpose) { @purpose = next }
+pub fn open_to_amend(id: Int) {
+  @purpose = :amending(desk.handle(:request, id), opened: desk.plan.requests[id])
+}
+
+fn close() { @purpose = none }
 
 pub view AddButton(...button) {
-  <button disabled={desk.plan.rota.people.is_empty()} on.click={open(:adding)} ...>
+  <button disabled={desk.plan.rota.people.is_empty()} on.click={@purpose = :adding} ...>
     <Icon name={icons.plus}/>"Add request"
   </button>
 }
@@ -27,96 +33,122 @@ pub view RequestDialog() {
   opened_for = @purpose else return
 
   match opened_for {
-    :adding => <Form amended={none} saved={none}/>
-    :amending(shown) => <Form amended={shown} saved={desk.plan.requests.get(shown.number)}/>
+    :adding => <AddForm/>
+    :amending(shown, opened) => <AmendForm shown={shown} opened={opened}/>
   }
 }
 
-view Form(amended: Handle?, saved: Request?) {
-  var opened = saved
-  var who: Handle? = saved.map(request => desk.handle(:person, request.who))
-  var first: time.Date? = saved.map(request => words.date_of(request.asked.first))
-  var last: time.Date? = saved.map(request => words.date_of(request.asked.last))
-  var note: Text = saved?.note else ""
+// What's in a form's fields.
+data Draft {
+  who: Handle? = none,
+  first: time.Date? = none,
+  last: time.Date? = none,
+  note: Text = "",
+}
 
-  live asked = entered_span(@first, @last)
-  live subject = if amended is none { @who } else { amended }
-  live is_too_late =
-    amended is some(shown) and desk.plan.requests.get(shown.number)?.status is not some(:pending)
+// A draft that's ready to save. `leave` is how a message names it.
+data Entry { who: Handle, asked: Span, note: Text, leave: Text }
 
-  fn save() {
-    (some(person), some(span), text) = copy (@who, @asked, "{@note.trim()}") else return
-    name = copy (desk.person_of(person) else return).profile.name
-    leave = "{name}'s {words.dates(span)}"
-    if amended is some(shown) {
-      was = copy (@opened else return)
-      is_saved = desk.change_shown(shown, "Saved {leave}.", (plan, id) => {
-        latest = copy plan.requests[id]
-        plan.amend_request(
-          id,
-          merge(was.asked, span, latest.asked),
-          merge(was.note, text, latest.note),
-        )
-      })
+// It's none while a field is missing, or if the person is gone.
+fn finish(draft: Draft) -> Entry? {
+  (who, asked) = (try draft.who, try entered_span(draft.first, draft.last))
+  name = (try desk.person_of(who)).profile.name
+  Entry { who, asked, note: draft.note.trim(), leave: "{name}'s {words.dates(asked)}" }
+}
 
-      if is_saved == true { @purpose = none }
-      return
-    }
+view AddForm() {
+  var draft = Draft {}
 
+  fn add() {
+    entry = finish(@draft) else return
     added = desk.change_shown(
-      person,
-      "Added {leave}.",
-      (plan, asker) => plan.add_request(asker, span, note: text),
+      entry.who,
+      "Added {entry.leave}.",
+      (plan, who) => plan.add_request(who, entry.asked, note: entry.note),
     )
     if added is none { return }
 
     // Requests come in by the dozen, so the form stays open for the next one.
-    (@who, @first, @last, @note) = (none, none, none, "")
+    @draft = Draft {}
     Window.focus("asker")
   }
 
-  title = if amended is none { "New request" } else { "Edit request" }
+  <Form title="New request" draft={edit @draft} on.submit={add()}>
+    <GoneAlert shown={@draft.who}/>
+    <footer>
+      <button type="button" on.click={close()}>"Close"</button>
+      <button class="primary">"Add to the queue"</button>
+    </footer>
+  </Form>
+}
 
-  <dialog.AlertDialog aria-label={title} on.close={@purpose = none}>
-    <form on.submit={save()}>
+view AmendForm(shown: Handle, opened: Request) {
+  var draft = Draft {
+    who: desk.handle(:person, opened.who),
+    first: words.date_of(opened.asked.first),
+    last: words.date_of(opened.asked.last),
+    note: opened.note,
+  }
+
+  fn save() {
+    (entry, was) = (finish(@draft) else return, copy opened)
+    is_saved = desk.change_shown(shown, "Saved {entry.leave}.", (plan, id) => {
+      latest = copy plan.requests[id]
+      asked = merge(was.asked, entry.asked, latest.asked)
+      plan.amend_request(id, asked, merge(was.note, entry.note, latest.note))
+    })
+
+    if is_saved == true { close() }
+  }
+
+  <Form title="Edit request" draft={edit @draft} is_person_fixed={true} on.submit={save()}>
+    <GoneAlert shown={shown}/>
+    if desk.request_of(shown) is some(request) and request.status is not :pending {
+      <p class="alert danger" role="alert">
+        "This request is no longer waiting, so it can't be corrected."
+      </p>
+    }
+    <footer>
+      <button type="button" on.click={close()}>"Cancel"</button>
+      <button class="primary">"Save"</button>
+    </footer>
+  </Form>
+}
+
+// The dialog and the fields that both forms have. `children` are their alerts and buttons.
+view Form(
+  title: Str,
+  edit draft: Draft,
+  children: view(),
+  on.submit,
+  is_person_fixed: Bool = false,
+) {
+  <dialog.AlertDialog aria-label={title} on.close={close()}>
+    <form on.submit={on.submit()}>
       <h2>{title}</h2>
       <PersonField
         label="Who is asking"
         id="asker"
         required
-        disabled={amended is not none}
-        chosen={edit @who}
+        disabled={is_person_fixed}
+        chosen={edit @draft.who}
       />
-      <SpanFields first={edit @first} last={edit @last}/>
-      <label>"Note (optional)" <input value={edit @note}/></label>
+      <SpanFields first={edit @draft.first} last={edit @draft.last}/>
+      <label>"Note (optional)" <input value={edit @draft.note}/></label>
       <p class="summary" role="status">
-        if @asked is some(span) {
-          <Length who={desk.number_of(@who)} span={span}/>
+        if entered_span(@draft.first, @draft.last) is some(span) {
+          <Length who={@draft.who} span={span}/>
         } else {
-          <SpanHint first={@first} last={@last}/>
+          <SpanHint first={@draft.first} last={@draft.last}/>
         }
       </p>
-      if @subject is some(shown) and not desk.has(shown) {
-        <p class="alert danger" role="alert">{shown.absence()}</p>
-      } else if @is_too_late {
-        <p class="alert danger" role="alert">
-          "This request is no longer waiting, so it can't be corrected."
-        </p>
-      }
-      <footer>
-        <button type="button" on.click={@purpose = none}>
-          if amended is none { "Close" } else { "Cancel" }
-        </button>
-        <button class="primary">
-          if amended is none { "Add to the queue" } else { "Save" }
-        </button>
-      </footer>
+      children()
     </form>
   </dialog.AlertDialog>
 }
 
-view Length(who: Int?, span: Span) {
-  member = desk.plan.rota.people.get(who else return) else return
+view Length(who: Handle?, span: Span) {
+  member = desk.person_of(who) else return
 
   "That's {words.working_days(member.working_days(span, desk.plan.rota.closed))} for {member.profile.name}."
 }

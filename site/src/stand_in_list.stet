@@ -3,6 +3,7 @@ import widgets/dialog
 import ./booking_section { book_extra_day }
 import ./days { Day }
 import ./desk
+import ./gone_alert { GoneAlert }
 import ./marks { Handle }
 import ./request { Request }
 import ./stand_ins { BlockedDay, StandIn }
@@ -21,11 +22,8 @@ pub view StandInList(blocked: List<BlockedDay>) {
 pub view StandInDialog(shown: Handle, on.close) {
   <dialog.Dialog aria-label="Stand-ins" on.close={on.close()}>
     <h2>"Find a stand-in"</h2>
-    if desk.has(shown) {
-      <BlockedDays request={desk.plan.requests[shown.number]}/>
-    } else {
-      <p class="alert danger" role="alert">{shown.absence()}</p>
-    }
+    if desk.request_of(shown) is some(request) { <BlockedDays request={request}/> }
+    <GoneAlert shown={shown}/>
     <footer><button autofocus on.click={on.close()}>"Close"</button></footer>
   </dialog.Dialog>
 }
