@@ -1,10 +1,9 @@
 import csv
 import test_tabs { css }
-import ./fixtures { ann, book, di, span }
-import ./july_team { call_in, team, tess }
+import ./fixtures { ann, book, busy_shop, call_in, di, span, team, tess }
 import ./person { Profile }
 import ./plan { Plan }
-import ./visits { busy_shop, open_with }
+import ./visits { open_with }
 
 with test_tabs
 

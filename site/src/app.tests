@@ -1,11 +1,10 @@
 import test_tabs { css, open_tab, wait }
 import ./example
-import ./fixtures { book, monday, span }
-import ./july_team { ann, call_in, dates, july, team, tess }
+import ./fixtures { ann, book, busy_shop, call_in, dates, july, monday, span, team, tess }
 import ./person { Profile }
 import ./plan { Plan }
 import ./rota { Need }
-import ./visits { busy_shop, open_with }
+import ./visits { open_with }
 
 with test_tabs
 

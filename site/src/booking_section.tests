@@ -1,6 +1,5 @@
 import test_tabs { BrowserTab, css, open_tab }
-import ./fixtures { book, monday }
-import ./july_team { ann, bo, call_in, cy, dates, di, ed, july, team, tess }
+import ./fixtures { ann, bo, book, call_in, cy, dates, di, ed, july, monday, team, tess }
 import ./visits { open_with }
 
 with test_tabs

@@ -1,7 +1,6 @@
 import json
 import ./absences
-import ./fixtures { book, monday }
-import ./july_team { ann, bo, call_in, cy, dates, di, ed, july, team }
+import ./fixtures { ann, bo, book, call_in, cy, dates, di, ed, july, monday, team }
 import ./offer { best_offer }
 
 test "an extra day counts for the whole team and each skill, and changes no balance" {

@@ -1,7 +1,6 @@
 import test_tabs { css }
-import ./fixtures { ann, bo, book, cy, shop_plan, span, trio }
-import ./july_team { dates, team }
-import ./visits { busy_shop, open_with }
+import ./fixtures { ann, bo, book, busy_shop, cy, dates, shop, span, team, trio }
+import ./visits { open_with }
 
 with test_tabs
 
@@ -38,7 +37,7 @@ test "a half-made pick doesn't follow to the next card" {
 }
 
 test "a request that doesn't fit opens on its longest part, and says why" {
-  var plan = shop_plan()
+  var plan = shop()
   book(edit plan, ann, span(3, 3))
   book(edit plan, bo, span(7, 7))
   plan.add_request(bo, span(2, 8))

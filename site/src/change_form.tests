@@ -1,7 +1,6 @@
 import test_tabs { BrowserTab, css, open_tab }
 import ./booking_section { listed }
-import ./fixtures { book, monday }
-import ./july_team { ann, bo, call_in, cy, dates, di, july, team }
+import ./fixtures { ann, bo, book, call_in, cy, dates, di, july, monday, team }
 import ./person { Profile }
 import ./plan { Plan }
 import ./rota { Need }

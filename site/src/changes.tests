@@ -1,5 +1,4 @@
-import ./fixtures { book, monday }
-import ./july_team { ann, bo, call_in, cy, dates, di, july, team, tess }
+import ./fixtures { ann, bo, book, call_in, cy, dates, di, july, monday, team, tess }
 
 fn set_allowance(edit plan: Plan, who: Int, allowance: person.Allowance) {
   plan.set_profile(who, Profile { ..plan.rota.people[who].profile, allowance })

@@ -1,8 +1,8 @@
 // Reads back each figure, on each screen, that a closed day changes.
 import test_tabs { css }
-import ./fixtures { ann, bo, book, cy, monday, shop_plan, span }
+import ./fixtures { ann, bo, book, busy_shop, cy, monday, shop, span }
 import ./plan { Plan }
-import ./visits { busy_shop, open_with }
+import ./visits { open_with }
 
 with test_tabs
 
@@ -25,7 +25,7 @@ test "a card and its chart leave closed days out" {
 }
 
 test "closed days cost nothing, in earlier leave or in the part on offer" {
-  var plan = with_holidays(shop_plan())
+  var plan = with_holidays(shop())
   book(edit plan, cy, span(1, 2))
   plan.add_request(cy, span(14, 18))
   tab = open_with(plan)
@@ -38,7 +38,7 @@ test "closed days cost nothing, in earlier leave or in the part on offer" {
 }
 
 test "the balances, the replies and the absence list leave closed days out" {
-  var plan = with_holidays(shop_plan())
+  var plan = with_holidays(shop())
   book(edit plan, ann, span(0, 4))
   book(edit plan, cy, span(14, 18))
   tab = open_with(plan)
@@ -62,7 +62,7 @@ test "the balances, the replies and the absence list leave closed days out" {
 }
 
 test "a reply blames neither the cover nor the balance for a closed day" {
-  var plan = with_holidays(shop_plan())
+  var plan = with_holidays(shop())
   book(edit plan, ann, span(0, 2))
   for id in [plan.add_request(bo, span(2, 4)), plan.add_request(cy, span(14, 18))] {
     plan.decline(id, monday)

@@ -1,7 +1,7 @@
 import test_tabs { css }
-import ./july_team { team }
+import ./fixtures { busy_shop, team }
 import ./person { Profile }
-import ./visits { busy_shop, open_with }
+import ./visits { open_with }
 
 with test_tabs
 

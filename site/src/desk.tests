@@ -1,8 +1,7 @@
 import json
 import test_tabs { css, open_blank_tab }
-import ./fixtures { ann, shop_plan }
-import ./july_team { dates, team }
-import ./visits { busy_shop, open_with }
+import ./fixtures { ann, busy_shop, dates, shop, team }
+import ./visits { open_with }
 
 with test_tabs
 
@@ -28,7 +27,7 @@ test "a plan that an earlier version saved is carried on" {
 
 test "Undo goes back two hundred changes" {
   set_time_limit(5m)
-  tab = open_with(shop_plan())
+  tab = open_with(shop())
   tab.click("Cover")
   tab.focus("Keys on Sunday")
   for _ in 0..201 { tab.press("up") }

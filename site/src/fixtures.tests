@@ -1,39 +1,49 @@
-// A small team that the tests of the rules share.
-import ./days { Span }
-import ./person { Person, Profile }
+// The people, dates and plans that the tests share. Each person has the same number in every plan.
+import ./days { Day, Span }
+import ./person { Profile }
 import ./plan { Plan }
-import ./rota { Need, Rota }
-
-// This is July 5, 2027.
-pub const monday = 21_004
+import ./rota { Need }
 
 pub const ann = 1
 pub const bo = 2
 pub const cy = 3
-pub const di = 4
+pub const tess = 4
+pub const di = 5
+pub const ed = 6
+
+// This is July 5, 2027.
+pub const monday = 21_004
 
 // The days are counted from `monday`.
 pub fn span(first: Int, last: Int) -> Span { Span { first: monday + first, last: monday + last } }
 
-// Two people are needed on weekdays and three on Wednesday, always with someone who has keys. Ann
-// and Bo have keys, Cy has only three days of leave, and Di doesn't work on Monday or Friday.
-pub fn shop() -> Rota {
-  var people = Map<Int, Person>()
-  people[ann] = Person { profile: Profile { name: "Ann", skills: ["Keys"] } }
-  people[bo] = Person { profile: Profile { name: "Bo", skills: ["Keys"] } }
-  people[cy] = Person { profile: Profile { name: "Cy", allowance: 3 } }
-  midweek = [false, true, true, true, false, false, false]
-  people[di] = Person { profile: Profile { name: "Di", pattern: midweek } }
-  anyone = Need { skill: none, minimum: [2, 2, 3, 2, 2, 0, 0] }
-  keys = Need { skill: "Keys", minimum: [1, 1, 1, 1, 1, 0, 0] }
-  Rota { people, needs: [anyone, keys] }
-}
+// July 5 is a Monday.
+pub fn july(date: Int) -> Day { monday + date - 5 }
 
-// The shop, with no requests yet.
-pub fn shop_plan() -> Plan {
+pub fn dates(first: Int, last: Int) -> Span { Span { first: july(first), last: july(last) } }
+
+// Ann, Bo and Cy work Monday to Friday, Tess is a temp, and Di and Ed work Monday to Wednesday. All
+// but Cy and Ed have keys. On weekdays two have to be in, and one with keys.
+pub fn team() -> Plan {
   var plan = Plan.empty()
-  for _, member in shop().people { plan.add_person(member.profile) }
-  plan.set_needs(shop().needs)
+  for name in ["Ann", "Bo", "Cy", "Tess", "Di", "Ed"] {
+    days_a_week = match name {
+      "Tess" => 0
+      "Di" | "Ed" => 3
+      else => 5
+    }
+
+    var profile = Profile { name, allowance: 25 }
+    for weekday in 0..7 { profile.pattern[weekday] = weekday < days_a_week }
+    if name is not "Cy" | "Ed" { profile.skills.push("Keys") }
+    plan.add_person(profile)
+  }
+
+  plan.set_needs([
+    Need { skill: none, minimum: [2, 2, 2, 2, 2, 0, 0] },
+    Need { skill: "Keys", minimum: [1, 1, 1, 1, 1, 0, 0] },
+  ])
+
   plan
 }
 
@@ -45,9 +55,37 @@ pub fn trio() -> Plan {
   plan
 }
 
+// The team with less room. Tess and Ed have left, Wednesday needs three, and only Ann and Bo have
+// keys. Di works Tuesday to Thursday. Cy has three days of leave, and the others have twenty.
+pub fn shop() -> Plan {
+  var plan = team()
+  for who in [tess, ed] { plan.remove_person(who) }
+  plan.set_profile(ann, Profile { name: "Ann", skills: ["Keys"] })
+  plan.set_profile(bo, Profile { name: "Bo", skills: ["Keys"] })
+  plan.set_profile(cy, Profile { name: "Cy", allowance: 3 })
+  midweek = [false, true, true, true, false, false, false]
+  plan.set_profile(di, Profile { name: "Di", pattern: midweek })
+  plan.set_minimum(none, 2, 3)
+  plan
+}
+
+// Ann asks for 5–9 July, Bo for 8–13 July, Di for 7 July and Cy for 19–23 July.
+pub fn busy_shop() -> Plan {
+  var plan = shop()
+  plan.add_request(ann, span(0, 4), note: "Seaside")
+  plan.add_request(bo, span(3, 8))
+  plan.add_request(di, span(2, 2))
+  plan.add_request(cy, span(14, 18))
+  plan
+}
+
 // Adds a request and approves all of it.
 pub fn book(edit plan: Plan, who: Int, asked: Span) -> ignorable Int {
   id = plan.add_request(who, asked)
   if not plan.approve(id, asked, monday) { panic("that leave doesn't fit") }
   id
+}
+
+pub fn call_in(edit plan: Plan, who: Int, date: Int) {
+  if not plan.book_extra_day(who, july(date)) { panic("that booking is refused") }
 }

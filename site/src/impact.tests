@@ -1,7 +1,7 @@
-import ./fixtures { ann, bo, book, cy, di, monday, shop_plan, span }
+import ./fixtures { ann, bo, book, cy, di, monday, shop, span }
 
 test "an approval shuts out those who need its last place, and a shorter one spares them" {
-  var plan = shop_plan()
+  var plan = shop()
   id = plan.add_request(ann, span(0, 4))
   needs_keys = plan.add_request(bo, span(3, 8))
   needs_wednesday = plan.add_request(di, span(2, 2))
@@ -13,13 +13,13 @@ test "an approval shuts out those who need its last place, and a shorter one spa
 }
 
 test "an approval can use up the balance that the same person's other request needs" {
-  var plan = shop_plan()
+  var plan = shop()
   (id, later) = (plan.add_request(cy, span(0, 1)), plan.add_request(cy, span(70, 71)))
   expect shut_out(plan, after_approving(plan, id, span(0, 1))) == [later]
 }
 
 test "the count is for the part on offer, and is zero if there's none" {
-  var plan = shop_plan()
+  var plan = shop()
   book(edit plan, ann, span(0, 0))
   (partial, hopeless) = (plan.add_request(bo, span(0, 4)), plan.add_request(bo, span(0, 0)))
   for who in [ann, di] { plan.add_request(who, span(2, 2)) }
@@ -28,7 +28,7 @@ test "the count is for the part on offer, and is zero if there's none" {
 }
 
 test "a request that keeps some of its part is squeezed, and not shut out" {
-  var plan = shop_plan()
+  var plan = shop()
   book(edit plan, ann, span(0, 0))
   partial = plan.add_request(bo, span(0, 4))
   id = plan.add_request(ann, span(4, 4))
@@ -37,7 +37,7 @@ test "a request that keeps some of its part is squeezed, and not shut out" {
 }
 
 test "a request loses nothing when some of its days are given through another" {
-  var plan = shop_plan()
+  var plan = shop()
   book(edit plan, ann, span(0, 0))
   plan.add_request(bo, span(0, 4))
   id = plan.add_request(bo, span(3, 4))
@@ -45,14 +45,14 @@ test "a request loses nothing when some of its days are given through another" {
 }
 
 test "a closed day that's given through another request doesn't make up for a lost one" {
-  var plan = shop_plan()
+  var plan = shop()
   plan.set_closed(monday + 4, true)
   (partial, id) = (plan.add_request(cy, span(0, 4)), plan.add_request(cy, span(4, 7)))
   expect squeezed(plan, after_approving(plan, id, span(4, 7))) == [partial]
 }
 
 test "a withdrawal's forecast leaves out requests that were pending all along" {
-  var plan = shop_plan()
+  var plan = shop()
   id = book(edit plan, ann, span(0, 4))
   declined = plan.add_request(bo, span(0, 1))
   plan.decline(declined, monday)

@@ -2,8 +2,7 @@
 // rule's own answer that decides whether the form is finished.
 import json
 import test_tabs { BrowserTab, css }
-import ./fixtures { book, monday }
-import ./july_team { ann, call_in, cy, dates, july, team, tess }
+import ./fixtures { ann, book, call_in, cy, dates, july, monday, team, tess }
 import ./marks
 import ./plan { Plan }
 import ./visits { open_with }

@@ -5,7 +5,7 @@ import time
 import ./absences
 import ./days { Day, Span, Weekday }
 import ./extra_days
-import ./fixtures { monday, shop_plan, span }
+import ./fixtures { ann, bo, call_in, cy, di, monday, shop, span }
 import ./impact
 import ./margin
 import ./offer { Offer, best_offer }
@@ -16,7 +16,15 @@ import ./replies
 import ./stand_ins
 import ./words
 
-type Who = Int where 1 <= it <= 4
+// The people of the shop.
+table Who | number: Int {
+  ann     | fixtures.ann
+  bo      | fixtures.bo
+  cy      | fixtures.cy
+  di      | fixtures.di
+}
+
+type Minimum = Int where 0 <= it < 4
 pub type Offset = Int where 0 <= it < 10
 
 type Step =
@@ -33,7 +41,7 @@ type Step =
   | open(Offset)
   | set_allowance(Who, Offset)
   | set_last_refused(Who, Offset?)
-  | set_minimum(Bool, Weekday, Who)
+  | set_minimum(Bool, Weekday, Minimum)
   | toggle(Who, Weekday)
   | call_in(Who, Offset)
   | call_in_everyone(Offset)
@@ -148,7 +156,7 @@ fn times_away(plan: Plan, who: Int) -> List<(Day, Day, Day, Int)> {
 fn play(edit plan: Plan, step: Step) {
   ids = plan.requests.keys()
   match step {
-    :ask(who, from, to) => plan.add_request(who, span(min(from, to), max(from, to)))
+    :ask(who, from, to) => plan.add_request(who.number, span(min(from, to), max(from, to)))
     :approve(pick) | :shorten(pick) => {
       id = ids[Int(pick) % ids.size]
       asked = plan.requests[id].asked
@@ -166,27 +174,29 @@ fn play(edit plan: Plan, step: Step) {
     :close(offset) => plan.set_closed(monday + offset, true)
     :open(offset) => plan.set_closed(monday + offset, false)
     :set_allowance(who, allowance) =>
-      plan.set_profile(who, Profile { ..plan.rota.people[who].profile, allowance })
+      plan.set_profile(who.number, Profile { ..plan.rota.people[who.number].profile, allowance })
     :set_last_refused(who, offset) => {
       last_refused: Day? = if offset is some(days) { monday - 5 + days } else { none }
-      plan.set_profile(who, Profile { ..plan.rota.people[who].profile, last_refused })
+      plan.set_profile(who.number, Profile { ..plan.rota.people[who.number].profile, last_refused })
     }
     :set_minimum(is_keys, day, count) =>
-      plan.set_minimum(if is_keys { "Keys" } else { none }, day, count - 1)
+      plan.set_minimum(if is_keys { "Keys" } else { none }, day, count)
     :toggle(who, day) => {
-      var profile = copy plan.rota.people[who].profile
+      var profile = copy plan.rota.people[who.number].profile
       profile.pattern[day] = not profile.pattern[day]
-      plan.set_profile(who, profile)
+      plan.set_profile(who.number, profile)
     }
-    :call_in(who, offset) => _ = plan.book_extra_day(who, monday + offset)
-    :call_in_everyone(offset) => for who in 1..=4 { _ = plan.book_extra_day(who, monday + offset) }
-    :call_off(who, offset) => plan.cancel_extra_day(who, monday + offset)
+    :call_in(who, offset) => _ = plan.book_extra_day(who.number, monday + offset)
+    :call_in_everyone(offset) => for who in Who.all {
+      _ = plan.book_extra_day(who.number, monday + offset)
+    }
+    :call_off(who, offset) => plan.cancel_extra_day(who.number, monday + offset)
   }
 }
 
 fn after_session(steps: [Step]) -> Plan {
-  var plan = shop_plan()
-  for who in 1..=4 { plan.add_request(who, span(who, 2 * who)) }
+  var plan = shop()
+  for at, who in Who.all { plan.add_request(who.number, span(at + 1, 2 * at + 2)) }
   for step in steps { play(edit plan, step) }
   plan
 }
@@ -305,7 +315,10 @@ test "a change of dates agrees with the model" (steps: [Step; 16], from: Offset,
       expect after.requests[other] == expected
     }
 
-    for who in 1..=4 { expect last_refusal(after, who) == last_refusal(plan, who) }
+    for who in plan.rota.people.keys() {
+      expect last_refusal(after, who) == last_refusal(plan, who)
+    }
+
     forecast = impact.after_changing(plan, id, wanted)
     expect (impact.shut_out(plan, forecast), impact.squeezed(plan, forecast)) == losses(plan, after)
   }
@@ -337,7 +350,7 @@ test "a cut is a refusal just if it's to less than half" (
 
 test "a deletion changes nobody's last refusal, and no other place" (steps: [Step; 32], skip: u8) {
   // Ann and Bo are refused on the same day, and both have another request.
-  opening: List<Step> = [:ask(1, 0, 0), :ask(2, 0, 0), :decline(0), :decline(1)]
+  opening: List<Step> = [:ask(:ann, 0, 0), :ask(:bo, 0, 0), :decline(0), :decline(1)]
   var plan = after_session(opening + steps)
   ids = plan.requests.keys()
   for at in 0..ids.size {
@@ -345,7 +358,9 @@ test "a deletion changes nobody's last refusal, and no other place" (steps: [Ste
     before = copy plan
     plan.delete_request(id)
     expect queue.queue(plan) == queue.queue(before).filter(place => place.id != id)
-    for who in 1..=4 { expect last_refusal(plan, who) == last_refusal(before, who) }
+    for who in plan.rota.people.keys() {
+      expect last_refusal(plan, who) == last_refusal(before, who)
+    }
   }
 }
 
@@ -355,15 +370,15 @@ fn can_be_booked(plan: Plan, who: Int, day: Day) -> Bool {
 
 test "a booking lasts until it's cancelled, or couldn't be made any more" (steps: [Step; 32]) {
   var plan = after_session([]), booked = List<(Int, Day)>()
-  opening: List<Step> = [:call_in(4, 4), :call_in(4, 7), :call_in(3, 5)]
+  opening: List<Step> = [:call_in(:di, 4), :call_in(:di, 7), :call_in(:cy, 5)]
   for step in opening + steps {
     play(edit plan, step)
-    if step is :call_in(who, offset) { booked.push_unique((who, monday + offset)) }
+    if step is :call_in(who, offset) { booked.push_unique((who.number, monday + offset)) }
     if step is :call_in_everyone(offset) {
-      for who in 1..=4 { booked.push_unique((who, monday + offset)) }
+      for who in plan.rota.people.keys() { booked.push_unique((who, monday + offset)) }
     }
 
-    if step is :call_off(who, offset) { booked.retain(it => it != (who, monday + offset)) }
+    if step is :call_off(who, offset) { booked.retain(it => it != (who.number, monday + offset)) }
     booked.retain(((who, day)) => can_be_booked(plan, who, day))
     for who, member in plan.rota.people {
       expect member.extra_days == booked.filter(it => it.0 == who).map(it => it.1)
@@ -397,9 +412,9 @@ fn who_could_stand_in(plan: Plan, asker: Int, day: Day) -> List<(Int, Int, Int)>
 
 test "the stand-ins and the needed bookings agree with the model" (steps: [Step; 24]) {
   // With Ann away and Cy off on Thursdays, several days have nobody to spare.
-  opening: List<Step> = [:approve(0), :toggle(3, 3), :toggle(1, 4), :ask(2, 0, 9)]
+  opening: List<Step> = [:approve(0), :toggle(:cy, 3), :toggle(:ann, 4), :ask(:bo, 0, 9)]
   var plan = after_session(opening + steps)
-  plan.add_person(Profile { name: "Tess", pattern: [false; 7], skills: ["Keys"] })
+  plan.add_person(Profile { name: "Uma", pattern: [false; 7], skills: ["Keys"] })
   for _, request in plan.requests {
     (who, asked) = (request.who, request.asked)
     listed = stand_ins.blocked_days(plan, who, asked)
@@ -419,7 +434,7 @@ test "the stand-ins and the needed bookings agree with the model" (steps: [Step;
 
 test "a reply holds back just the days that its person hasn't been given" (steps: List<Step>) {
   // Ann has leave, and a shortened and a declined request around it.
-  opening: List<Step> = [:approve(0), :ask(1, 0, 5), :ask(1, 1, 2), :shorten(4), :decline(5)]
+  opening: List<Step> = [:approve(0), :ask(:ann, 0, 5), :ask(:ann, 1, 2), :shorten(4), :decline(5)]
   plan = after_session(opening + steps)
   for reply in replies.drafts(plan) {
     var expected = List<Text>()

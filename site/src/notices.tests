@@ -1,7 +1,6 @@
 import json
 import test_tabs { BrowserTab, css, open_blank_tab, wait }
-import ./fixtures { book }
-import ./july_team { ann, bo, dates, di, july, team }
+import ./fixtures { ann, bo, book, dates, di, july, team }
 import ./visits { open_with }
 
 with test_tabs

@@ -1,12 +1,14 @@
 import ./fixtures { ann, bo, cy, shop, span }
 
 fn shop_without_ann(away: Span) -> Rota {
-  var rota = shop()
+  var rota = shop().rota
   rota.people[ann].leave[9] = away
   rota
 }
 
-test "a request that fits is offered whole" { expect best_offer(shop(), bo, span(0, 13)) == :whole }
+test "a request that fits is offered whole" {
+  expect best_offer(shop().rota, bo, span(0, 13)) == :whole
+}
 
 test "the longer side of a blocked day is offered, across a weekend" {
   expect best_offer(shop_without_ann(span(2, 2)), bo, span(0, 8)) == :part(span(3, 8))
@@ -25,5 +27,5 @@ test "a bare weekend isn't an offer" {
 }
 
 test "an offer stops where the balance runs out" {
-  expect best_offer(shop(), cy, span(3, 11)) == :part(span(3, 7))
+  expect best_offer(shop().rota, cy, span(3, 11)) == :part(span(3, 7))
 }

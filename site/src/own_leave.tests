@@ -1,8 +1,7 @@
 // Leave that someone asks for over their own extra day.
 import test_tabs { BrowserTab, css }
 import ./booking_section { listed }
-import ./fixtures { book, monday }
-import ./july_team { ann, call_in, cy, dates, di, team }
+import ./fixtures { ann, book, call_in, cy, dates, di, monday, team }
 import ./visits { open_with }
 
 with test_tabs

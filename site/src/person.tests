@@ -13,13 +13,13 @@ test "days off and closed days cost nothing" {
 }
 
 test "a day that's in two spans of leave comes off the balance once" {
-  var ann = part_timer()
-  ann.leave[1] = Span { first: monday, last: monday + 4 }
-  expect ann.balance([]) == 7
+  var member = part_timer()
+  member.leave[1] = Span { first: monday, last: monday + 4 }
+  expect member.balance([]) == 7
 
   overlapping = Span { first: monday + 2, last: monday + 7 }
-  expect ann.cost(overlapping, []) == 1
-  ann.leave[2] = overlapping
-  expect ann.balance([]) == 6
-  expect ann.balance([monday + 2]) == 7
+  expect member.cost(overlapping, []) == 1
+  member.leave[2] = overlapping
+  expect member.balance([]) == 6
+  expect member.balance([monday + 2]) == 7
 }

@@ -1,7 +1,7 @@
-import ./fixtures { ann, bo, book, cy, monday, shop_plan, span }
+import ./fixtures { ann, bo, book, cy, monday, shop, span }
 
 test "an approval that would break the cover changes nothing" {
-  var plan = shop_plan()
+  var plan = shop()
   book(edit plan, ann, span(0, 4))
   id = plan.add_request(bo, span(4, 8))
   before = copy plan
@@ -10,7 +10,7 @@ test "an approval that would break the cover changes nothing" {
 }
 
 test "a request can be shortened and then lengthened, but only within what was asked" {
-  var plan = shop_plan()
+  var plan = shop()
   id = plan.add_request(ann, span(0, 4))
   expect not plan.approve(id, span(0, 7), monday)
   expect plan.approve(id, span(1, 2), monday)
@@ -21,7 +21,7 @@ test "a request can be shortened and then lengthened, but only within what was a
 }
 
 test "a withdrawal refunds its days, and brings back just the declined requests that fit" {
-  var plan = shop_plan()
+  var plan = shop()
   first_week = book(edit plan, ann, span(0, 4))
   book(edit plan, ann, span(7, 11))
   (freed, blocked) = (plan.add_request(bo, span(0, 1)), plan.add_request(bo, span(4, 7)))
@@ -34,7 +34,7 @@ test "a withdrawal refunds its days, and brings back just the declined requests 
 }
 
 test "a withdrawal brings back a request that the balance had ruled out" {
-  var plan = shop_plan()
+  var plan = shop()
   booked = book(edit plan, cy, span(0, 2))
   later = plan.add_request(cy, span(70, 71))
   plan.decline(later, monday)
@@ -43,7 +43,7 @@ test "a withdrawal brings back a request that the balance had ruled out" {
 }
 
 test "a day that two approvals share stays off when one is withdrawn" {
-  var plan = shop_plan()
+  var plan = shop()
   first = book(edit plan, ann, span(0, 2))
   book(edit plan, ann, span(2, 4))
   plan.withdraw(first)
@@ -51,7 +51,7 @@ test "a day that two approvals share stays off when one is withdrawn" {
 }
 
 test "a refusal stays through whatever becomes of its request" {
-  var plan = shop_plan()
+  var plan = shop()
   id = plan.add_request(ann, span(0, 4))
   plan.decline(id, monday - 30)
   plan.reopen(id)
@@ -64,7 +64,7 @@ test "a refusal stays through whatever becomes of its request" {
 }
 
 test "a deep cut's refusal stays when its leave is withdrawn, and its request deleted" {
-  var plan = shop_plan()
+  var plan = shop()
   id = plan.add_request(ann, span(0, 4))
   expect plan.approve(id, span(0, 1), monday - 30)
   plan.withdraw(id)
@@ -74,7 +74,7 @@ test "a deep cut's refusal stays when its leave is withdrawn, and its request de
 }
 
 test "approved leave can't be declined, reopened, corrected or deleted" {
-  var plan = shop_plan()
+  var plan = shop()
   id = book(edit plan, ann, span(0, 4))
   before = copy plan
   plan.decline(id, monday)
@@ -85,7 +85,7 @@ test "approved leave can't be declined, reopened, corrected or deleted" {
 }
 
 test "a saved plan reads back, unless its leave and its requests disagree" {
-  var plan = shop_plan()
+  var plan = shop()
   book(edit plan, ann, span(0, 2))
   saved = json.encode(plan)
   expect json.try_decode<Plan>(saved) == plan

@@ -3,13 +3,13 @@ import test_tabs { BrowserTab, css, open_tab }
 import ./absences
 import ./chart
 import ./days { Day, Span, latest_day }
-import ./fixtures { ann, bo, book, cy, monday, span }
+import ./fixtures { ann, bo, book, busy_shop, cy, monday, span }
 import ./impact
 import ./person { Profile }
 import ./queue
 import ./replies
 import ./rota { Headcount, Need }
-import ./visits { busy_shop, open_with }
+import ./visits { open_with }
 
 with test_tabs
 
@@ -73,7 +73,7 @@ test "a person who was added to the example isn't thrown away without a question
   tab = open_tab("/")
   tab.click("Team")
   tab.click("Add person")
-  tab.type("Name", "Ed")
+  tab.type("Name", "Zoe")
   tab.click("Save")
   tab.click("Start with my own team")
   expect tab.is_visible("Replace this plan?")
@@ -128,10 +128,12 @@ test "wherever a new plan comes from, its card is the one that a fresh visit sho
     :by_hand => {
       choose(tab, "Start an empty plan")
       for button in ["Replace", "Team", "Add person"] { tab.click(button) }
-      tab.type("Name", "Ed")
+      tab.type("Name", "Zoe")
       for button in ["Save", "Queue", "Add request"] { tab.click(button) }
-      for day in 1..=5 {
-        tab.type("Who is asking", "Ed")
+
+      // The last of these has the number of the request that was open.
+      for day in 1..=7 {
+        tab.type("Who is asking", "Zoe")
         tab.type("First day", "2027-07-0{day}")
         tab.click("Add to the queue")
       }
@@ -199,9 +201,9 @@ fn full_backup() -> Text {
 
 test "a backup isn't opened if its counts would overflow, or it has two minimums for one cover" {
   (was, edited) = each(
-    (`"next_number":14`, `"next_number":9223372036854775807`),
-    (`"turn":11`, `"turn":-9223372036854775808`),
-    (`"refusal_turn":13`, `"refusal_turn":-9223372036854775808`),
+    (`"next_number":16`, `"next_number":9223372036854775807`),
+    (`"turn":13`, `"turn":-9223372036854775808`),
+    (`"refusal_turn":15`, `"refusal_turn":-9223372036854775808`),
     (`"skill":"Keys"`, `"skill":null`),
   )
   tab = open_with(busy_shop())
@@ -234,7 +236,7 @@ test "whatever number is changed, a backup that opens can be worked through" {
 
     // The wall chart has room to go back a page.
     expect chart.bars(plan).all(bar => Day.of(bar.span.first - 28) is not none)
-    plan.add_person(Profile { name: "Ed" })
+    plan.add_person(Profile { name: "Zoe" })
     for place in queue.queue(plan) {
       expect impact.shut_out_count(plan, place.id) < plan.requests.size
       plan.decline(place.id, monday)

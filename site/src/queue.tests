@@ -1,18 +1,18 @@
-import ./fixtures { ann, bo, cy, monday, shop_plan, span }
+import ./fixtures { ann, bo, cy, monday, shop, span }
 import ./person { Profile }
 
 fn order(plan: Plan) -> List<Int> { queue(plan).map(place => place.id) }
 
 test "the most recently refused come first, and the rest in the order they asked" {
-  var plan = shop_plan()
-  long_ago = plan.add_person(Profile { name: "Ed", last_refused: monday - 300 })
+  var plan = shop()
+  long_ago = plan.add_person(Profile { name: "Zoe", last_refused: monday - 300 })
   lately = plan.add_person(Profile { name: "Flo", last_refused: monday - 30 })
   ids = [bo, long_ago, ann, lately].map(who => plan.add_request(who, span(0, 0)))
   expect order(plan) == [ids[3], ids[1], ids[0], ids[2]]
 }
 
 test "a decline moves that person's other requests ahead of an earlier one that day" {
-  var plan = shop_plan()
+  var plan = shop()
   ids = [ann, ann, bo, bo].map(who => plan.add_request(who, span(0, 0)))
   plan.decline(ids[0], monday)
   plan.decline(ids[2], monday)
@@ -20,14 +20,14 @@ test "a decline moves that person's other requests ahead of an earlier one that 
 }
 
 test "of two refusals on one day, a person's later one sets their place" {
-  var plan = shop_plan()
+  var plan = shop()
   ids = [bo, ann, ann, ann, bo].map(who => plan.add_request(who, span(0, 0)))
   for id in [ids[2], ids[4], ids[3]] { plan.decline(id, monday) }
   expect order(plan) == [ids[1], ids[0]]
 }
 
 test "a declined request counts as a refusal once it's reopened, and once it's deleted" {
-  var plan = shop_plan()
+  var plan = shop()
   ids = [ann, bo, bo].map(who => plan.add_request(who, span(0, 0)))
   plan.decline(ids[2], monday)
   plan.reopen(ids[2])
@@ -38,18 +38,18 @@ test "a declined request counts as a refusal once it's reopened, and once it's d
 
 test "a deleted refusal's date goes into the profile, unless a later one is there" {
   (typed, kept) = each((monday - 1, monday), (monday, monday), (monday + 1, monday + 1))
-  var plan = shop_plan()
-  ed = plan.add_person(Profile { name: "Ed", last_refused: typed })
-  id = plan.add_request(ed, span(0, 0))
+  var plan = shop()
+  zoe = plan.add_person(Profile { name: "Zoe", last_refused: typed })
+  id = plan.add_request(zoe, span(0, 0))
   plan.decline(id, monday)
-  before = last_refusal(plan, ed)
+  before = last_refusal(plan, zoe)
   plan.delete_request(id)
-  expect plan.rota.people[ed].profile.last_refused == kept
-  expect last_refusal(plan, ed) == before
+  expect plan.rota.people[zoe].profile.last_refused == kept
+  expect last_refusal(plan, zoe) == before
 }
 
 test "a date that's typed over a deleted refusal ties with any other that's typed" {
-  var plan = shop_plan()
+  var plan = shop()
   ids = [ann, bo, bo].map(who => plan.add_request(who, span(0, 0)))
   plan.decline(ids[2], monday)
   plan.delete_request(ids[2])
@@ -61,7 +61,7 @@ test "a date that's typed over a deleted refusal ties with any other that's type
 }
 
 test "deep cuts and declines on one day go in the order in which they were made" {
-  var plan = shop_plan()
+  var plan = shop()
   ids = [ann, bo, cy, ann, bo, cy].map(who => plan.add_request(who, span(0, 4)))
   plan.decline(ids[3], monday)
   expect plan.approve(ids[4], span(0, 0), monday)

@@ -1,10 +1,9 @@
 import test_tabs { css }
 import time
 import ./days { Span }
-import ./fixtures { ann, book, monday, span }
-import ./july_team { bo, call_in, cy, dates, di, team, tess }
+import ./fixtures { ann, bo, book, busy_shop, call_in, cy, dates, di, monday, span, team, tess }
 import ./plan { Plan }
-import ./visits { busy_shop, open_with }
+import ./visits { open_with }
 
 with test_tabs
 

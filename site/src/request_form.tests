@@ -1,11 +1,11 @@
 import test_tabs { css }
-import ./fixtures { shop_plan }
-import ./visits { busy_shop, open_with }
+import ./fixtures { busy_shop, shop }
+import ./visits { open_with }
 
 with test_tabs
 
 test "requests are entered one after another, and a second press adds nothing" {
-  tab = open_with(shop_plan())
+  tab = open_with(shop())
   tab.click("Add request")
   tab.type("Who is asking", "Di")
   tab.type("First day", "2027-07-05")

@@ -1,7 +1,6 @@
 import test_tabs { BrowserTab, css, open_tab }
-import ./fixtures { ann, bo, book, cy, monday, shop_plan, span }
-import ./july_team { dates, team }
-import ./visits { busy_shop, open_with }
+import ./fixtures { ann, bo, book, busy_shop, cy, dates, monday, shop, span, team }
+import ./visits { open_with }
 
 with test_tabs
 
@@ -48,7 +47,7 @@ test "the rest of a shortened request can be approved once there's room" {
 }
 
 test "approving the rest warns of a request that would lose the last of its days" {
-  var plan = shop_plan()
+  var plan = shop()
   id = plan.add_request(ann, span(0, 4))
   expect plan.approve(id, span(0, 0), monday)
   plan.add_request(bo, span(0, 4))

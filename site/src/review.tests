@@ -1,5 +1,6 @@
 import test_tabs { css, open_tab }
-import ./visits { busy_shop, open_with }
+import ./fixtures { busy_shop }
+import ./visits { open_with }
 
 with test_tabs
 

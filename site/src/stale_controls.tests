@@ -2,8 +2,7 @@
 // changed the plan.
 import json
 import test_tabs { BrowserTab, css, open_blank_tab }
-import ./fixtures { book, monday }
-import ./july_team { ann, call_in, cy, dates, team, tess }
+import ./fixtures { ann, book, call_in, cy, dates, monday, team, tess }
 import ./person { Profile }
 import ./plan { Plan }
 import ./visits { open_with }

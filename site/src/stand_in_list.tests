@@ -1,8 +1,7 @@
 import csv
 import test_tabs { BrowserTab, css }
 import ./booking_section { book_under_cover, listed }
-import ./fixtures { book, monday }
-import ./july_team { ann, bo, call_in, cy, dates, di, team }
+import ./fixtures { ann, bo, book, call_in, cy, dates, di, monday, team }
 import ./person { Profile }
 import ./plan { Plan }
 import ./rota { Need }

@@ -1,5 +1,4 @@
-import ./fixtures { book, monday }
-import ./july_team { ann, bo, call_in, cy, dates, di, ed, july, team, tess }
+import ./fixtures { ann, bo, book, call_in, cy, dates, di, ed, july, monday, team, tess }
 import ./person { Profile }
 
 fn suggested(plan: Plan, date: Int) -> List<Int> {

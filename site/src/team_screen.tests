@@ -1,5 +1,6 @@
 import test_tabs { css, open_tab }
-import ./visits { busy_shop, open_with }
+import ./fixtures { busy_shop }
+import ./visits { open_with }
 
 with test_tabs
 
@@ -22,7 +23,7 @@ test "a new person counts toward a skill's cover, however it's capitalized" {
   tab = open_with(busy_shop())
   tab.click("Team")
   tab.click("Add person")
-  tab.type("Name", "Ed")
+  tab.type("Name", "Zoe")
   tab.type("Skills", "keys")
   tab.click("Save")
   tab.click("Queue")
@@ -46,7 +47,7 @@ test "a repeated name, a bad balance or a refusal in the future isn't saved" {
   tab.click("Add person")
   tab.type("Name", " ann ")
   expect tab.is_visible("Someone already has that name.") and tab.is_disabled("Save")
-  tab.type("Name", "Ed")
+  tab.type("Name", "Zoe")
   tab.type("Starting balance", "-1")
   tab.click("Save")
   tab.type("Starting balance", "5")

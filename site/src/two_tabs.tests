@@ -1,10 +1,9 @@
 // A form stays open in one tab while another changes the same record.
 import json
 import test_tabs { BrowserTab, css, open_tab }
-import ./fixtures { book }
-import ./july_team { ann, call_in, cy, dates, july, team, tess }
+import ./fixtures { ann, book, busy_shop, call_in, cy, dates, july, team, tess }
 import ./person { Profile }
-import ./visits { busy_shop, open_with }
+import ./visits { open_with }
 
 with test_tabs
 

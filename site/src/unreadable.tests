@@ -1,5 +1,6 @@
 import test_tabs { BrowserTab, TabStorageArea, css, open_tab, wait }
-import ./visits { busy_shop, open_with }
+import ./fixtures { busy_shop }
+import ./visits { open_with }
 
 with test_tabs
 

@@ -1,7 +1,6 @@
 import test_tabs { css }
-import ./fixtures { ann, bo, book, span }
-import ./july_team { call_in, dates, di, team, tess }
-import ./visits { busy_shop, open_with }
+import ./fixtures { ann, bo, book, busy_shop, call_in, dates, di, span, team, tess }
+import ./visits { open_with }
 
 with test_tabs
 

@@ -1,6 +1,6 @@
 // Whichever way leave is approved, the team lead first hears of everyone who would lose by it.
 import test_tabs { css }
-import ./fixtures { ann, bo, book, cy, di, monday, shop_plan, span }
+import ./fixtures { ann, bo, book, cy, di, monday, shop, span }
 import ./model { Offset, most_days }
 import ./visits { open_with }
 
@@ -12,7 +12,7 @@ test "an approval names just those who lose days" (way: Way, wishes: [(Offset, O
   set_time_limit(5m)
 
   // Ann has Monday already, and is about to get the whole week.
-  var plan = shop_plan()
+  var plan = shop()
   id = plan.add_request(ann, span(0, 4))
   match way {
     :on_the_card => book(edit plan, ann, span(0, 0))
