@@ -1,6 +1,6 @@
 import csv
 import test_tabs { css }
-import ./fixtures { ann, book, busy_shop, call_in, di, span, team, tess }
+import ./fixtures { add_booking, ann, busy_shop, dates, di, give_leave, july, team, tess }
 import ./person { Profile }
 import ./plan { Plan }
 import ./visits { open_with }
@@ -12,8 +12,11 @@ const no_leave = "No leave has been approved yet."
 // Ann's first three approvals overlap, or have only a weekend between them.
 fn with_leave() -> Plan {
   var plan = busy_shop()
-  for asked in [span(2, 3), span(3, 4), span(7, 7), span(11, 13)] { book(edit plan, ann, asked) }
-  book(edit plan, di, span(7, 13))
+  for asked in [dates(7, 8), dates(8, 9), dates(12, 12), dates(16, 18)] {
+    give_leave(edit plan, ann, asked)
+  }
+
+  give_leave(edit plan, di, dates(12, 18))
   plan
 }
 
@@ -49,7 +52,9 @@ test "a printout has every line of a long list" {
   var plan = Plan.empty()
   for n in 0..40 {
     who = plan.add_person(Profile { name: "Person {n}" })
-    for week in 0..3 { book(edit plan, who, span(7 * week, 7 * week + 1)) }
+    for week in 0..3 {
+      give_leave(edit plan, who, dates(5 + 7 * week, 6 + 7 * week))
+    }
   }
 
   tab = open_with(plan)
@@ -63,11 +68,13 @@ fn long_lists(people: Int, extra_days: Int) -> Plan {
   var plan = Plan.empty()
   for n in 0..people {
     who = plan.add_person(Profile { name: "Person {n}", allowance: 25 })
-    for turn in 0..4 { book(edit plan, who, span(14 * turn, 14 * turn + 4)) }
+    for week in [dates(5, 9), dates(19, 23), dates(2, 6, month: 8), dates(16, 20, month: 8)] {
+      give_leave(edit plan, who, week)
+    }
   }
 
   temp = plan.add_person(Profile { name: "Tess", pattern: [false; 7] })
-  for date in 1..=extra_days { call_in(edit plan, temp, date) }
+  for n in 0..extra_days { add_booking(edit plan, temp, july(1) + n) }
   plan
 }
 
@@ -115,7 +122,7 @@ test "the list is empty until something is approved" {
 
 test "extra days can be copied and printed, every one, even if nobody's away" {
   var plan = team()
-  for date in reverse 1..=120 { call_in(edit plan, tess, date) }
+  for n in reverse 0..120 { add_booking(edit plan, tess, july(1) + n) }
   tab = open_with(plan)
   tab.click("Absences")
   expect tab.is_enabled("Print") and not tab.is_visible("Download CSV")

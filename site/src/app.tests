@@ -1,6 +1,8 @@
 import test_tabs { css, open_tab, wait }
 import ./example
-import ./fixtures { ann, book, busy_shop, call_in, dates, july, monday, span, team, tess }
+import ./fixtures {
+  add_booking, ann, busy_shop, dates, day_of, give_leave, july, scattered, team, tess,
+}
 import ./person { Profile }
 import ./plan { Plan }
 import ./rota { Need }
@@ -33,10 +35,10 @@ test "every screen fits a phone" {
 
 test "no table cuts off a heading, or what's in a cell" {
   set_time_limit(120s)
-  var plan = example.practice(monday - 90)
+  var plan = example.practice(day_of(4, 6))
   who = plan.add_person(Profile { name: "Maria del Carmen Fernandez Gutierrez" })
-  book(edit plan, who, span(70, 74))
-  expect plan.book_extra_day(who, monday + 5)
+  give_leave(edit plan, who, dates(13, 17, month: 9))
+  expect plan.book_extra_day(who, july(10))
   tab = open_with(plan)
   width = each(390, 800, 1024, 1280)
   tab.resize(width, 1400)
@@ -69,9 +71,9 @@ test "a team of fifty with two hundred requests can be judged" {
   }))
 
   for n in 0..200 {
-    asked = span(n * 37 % 90, n * 37 % 90 + n % 15)
+    asked = scattered(n)
     id = plan.add_request(people[n % 50], asked)
-    if n < 50 and not plan.approve(id, asked, monday) { plan.decline(id, monday) }
+    if n < 50 and not plan.approve(id, asked, july(5)) { plan.decline(id, july(5)) }
   }
 
   tab = open_with(plan)
@@ -108,7 +110,7 @@ test "a double click removes just one request, extra day or closed day" {
   var plan = team()
   for week in [0, 7] {
     plan.add_request(ann, dates(5 + week, 5 + week))
-    call_in(edit plan, tess, 8 + week)
+    add_booking(edit plan, tess, july(8 + week))
     plan.set_closed(july(19 + week), true)
   }
 

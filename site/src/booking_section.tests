@@ -1,5 +1,5 @@
 import test_tabs { BrowserTab, css, open_tab }
-import ./fixtures { ann, bo, book, call_in, cy, dates, di, ed, july, monday, team, tess }
+import ./fixtures { add_booking, ann, bo, cy, dates, di, ed, give_leave, july, team, tess }
 import ./visits { open_with }
 
 with test_tabs
@@ -37,9 +37,9 @@ test "bookings are listed by date and saved, and booking and cancelling are each
 
 test "case 5: a booking brings no declined request back, but counts when a withdrawal does" {
   var plan = team()
-  call_in(edit plan, di, 8)
-  for who in [cy, ann] { book(edit plan, who, dates(8, 8)) }
-  plan.decline(plan.add_request(bo, dates(8, 8)), monday)
+  add_booking(edit plan, di, july(8))
+  for who in [cy, ann] { give_leave(edit plan, who, dates(8, 8)) }
+  plan.decline(plan.add_request(bo, dates(8, 8)), july(5))
   tab = open_with(plan)
   book_under_cover(tab, "Ed", 8)
   tab.click("Requests")
@@ -59,8 +59,8 @@ test "case 5: a booking brings no declined request back, but counts when a withd
 test "case 6: a booking is refused with its reason, or dropped by a later change" {
   var plan = team()
   plan.set_closed(july(16), true)
-  book(edit plan, ed, dates(5, 14))
-  for date in [8, 9] { call_in(edit plan, di, date) }
+  give_leave(edit plan, ed, dates(5, 14))
+  for date in [8, 9] { add_booking(edit plan, di, july(date)) }
   tab = open_with(plan)
   tab.click("Cover")
   for (name, date, reason) in [
@@ -83,10 +83,10 @@ test "case 6: a booking is refused with its reason, or dropped by a later change
 test "cancelling names just those on leave from a cover that would be short" {
   // Cy has no keys, and Di doesn't work on Thursdays.
   var plan = team()
-  for who in [tess, ed] { call_in(edit plan, who, 8) }
-  for who in [ann, bo, di] { book(edit plan, who, dates(8, 8)) }
+  for who in [tess, ed] { add_booking(edit plan, who, july(8)) }
+  for who in [ann, bo, di] { give_leave(edit plan, who, dates(8, 8)) }
   plan.set_minimum(none, 3, 1)
-  book(edit plan, cy, dates(8, 8))
+  give_leave(edit plan, cy, dates(8, 8))
   tab = open_with(plan)
   tab.click("Cover")
   tab.click("Cancel Tess's extra day on 8 Jul 2027")
@@ -99,7 +99,7 @@ test "cancelling names just those on leave from a cover that would be short" {
 test "a booking is needed on a day that's short even with it, though nobody's on leave" {
   var plan = team()
   plan.set_minimum(none, 5, 2)
-  call_in(edit plan, ann, 10)
+  add_booking(edit plan, ann, july(10))
   tab = open_with(plan)
   tab.click("Cover")
   tab.click("Cancel Ann's extra day on 10 Jul 2027")
@@ -110,8 +110,8 @@ test "a booking is needed on a day that's short even with it, though nobody's on
 
 test "removing a stand-in says that their bookings go, and the page warns of the day" {
   var plan = team()
-  call_in(edit plan, tess, 8)
-  for who in [ann, cy] { book(edit plan, who, dates(8, 8)) }
+  add_booking(edit plan, tess, july(8))
+  for who in [ann, cy] { give_leave(edit plan, who, dates(8, 8)) }
   tab = open_with(plan)
   for button in ["Team", "Remove Tess"] { tab.click(button) }
   expect tab.has_text(css("dialog p"), "So are their extra days.")

@@ -1,5 +1,5 @@
 import test_tabs { css }
-import ./fixtures { ann, bo, book, busy_shop, cy, dates, shop, span, team, trio }
+import ./fixtures { ann, bo, busy_shop, cy, dates, give_leave, shop, team, trio }
 import ./visits { open_with }
 
 with test_tabs
@@ -38,10 +38,10 @@ test "a half-made pick doesn't follow to the next card" {
 
 test "a request that doesn't fit opens on its longest part, and says why" {
   var plan = shop()
-  book(edit plan, ann, span(3, 3))
-  book(edit plan, bo, span(7, 7))
-  plan.add_request(bo, span(2, 8))
-  plan.add_request(ann, span(7, 9))
+  give_leave(edit plan, ann, dates(8, 8))
+  give_leave(edit plan, bo, dates(12, 12))
+  plan.add_request(bo, dates(7, 13))
+  plan.add_request(ann, dates(12, 14))
   tab = open_with(plan)
   expect tab.texts(css(".verdict")) == [
     "The longest part that fits is 9–13 Jul (2 working days). Keys cover would fall short on Thu 8 Jul.",
@@ -73,9 +73,9 @@ test "a request with no room shows who would be missing" {
 
 test "a request that would lose the last of its days is shut out" {
   var plan = trio()
-  book(edit plan, cy, span(0, 0))
-  plan.add_request(ann, span(1, 4))
-  plan.add_request(bo, span(0, 4))
+  give_leave(edit plan, cy, dates(5, 5))
+  plan.add_request(ann, dates(6, 9))
+  plan.add_request(bo, dates(5, 9))
   tab = open_with(plan)
   expect tab.texts(css(".outlook small")) == ["Shuts out 1", "Shuts out 1"]
   expect tab.texts(css(".shut-out .whose")) == ["Bo 5–9 Jul"]
@@ -91,9 +91,9 @@ test "a request that would lose the last of its days is shut out" {
 
 test "a request isn't shut out by an approval that gives its days to the same person" {
   var plan = trio()
-  book(edit plan, cy, span(0, 0))
-  plan.add_request(bo, span(1, 4))
-  plan.add_request(bo, span(0, 4))
+  give_leave(edit plan, cy, dates(5, 5))
+  plan.add_request(bo, dates(6, 9))
+  plan.add_request(bo, dates(5, 9))
   tab = open_with(plan)
   expect tab.texts(css(".asked")) == ["6–9 Jul 2027 · 4 working days"]
   expect tab.count(css(".setback")) == 0
@@ -103,7 +103,7 @@ test "a request isn't shut out by an approval that gives its days to the same pe
 
 test "days of approved leave are labelled as on leave, which fits a phone" {
   var plan = team()
-  book(edit plan, ann, dates(5, 7))
+  give_leave(edit plan, ann, dates(5, 7))
   plan.add_request(ann, dates(5, 9))
   tab = open_with(plan)
   expect tab.texts(css(".day small")) == ["on leave", "on leave", "on leave", "0 spare", "0 spare"]

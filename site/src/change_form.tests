@@ -1,6 +1,6 @@
 import test_tabs { BrowserTab, css, open_tab }
 import ./booking_section { listed }
-import ./fixtures { ann, bo, book, call_in, cy, dates, di, july, monday, team }
+import ./fixtures { add_booking, ann, bo, cy, dates, di, give_leave, july, scattered, team, today }
 import ./person { Profile }
 import ./plan { Plan }
 import ./rota { Need }
@@ -12,7 +12,7 @@ with test_tabs
 fn seaside() -> Plan {
   var plan = team()
   id = plan.add_request(ann, dates(5, 9), note: "Seaside")
-  if not plan.approve(id, dates(5, 9), monday) { panic("that leave doesn't fit") }
+  if not plan.approve(id, dates(5, 9), july(5)) { panic("that leave doesn't fit") }
   plan
 }
 
@@ -103,8 +103,8 @@ test "case 3: the old days pay for the new ones, and no more" {
 test "case 4: a shortened request stays so until its dates change, and keeps its refusal" {
   set_time_limit(120s)
   var plan = team()
-  book(edit plan, cy, dates(8, 9))
-  expect plan.approve(plan.add_request(ann, dates(5, 9)), dates(5, 6), july(5) - 126)
+  give_leave(edit plan, cy, dates(8, 9))
+  expect plan.approve(plan.add_request(ann, dates(5, 9)), dates(5, 6), today)
   tab = open_with(plan)
   open_form(tab)
   expect (tab.value("First day"), tab.value("Last day")) == ("2027-07-05", "2027-07-06")
@@ -139,7 +139,7 @@ test "case 5: the form names the request that it would shut out, which goes on w
 test "the form names a request that would lose more, and a declined one that comes back" {
   var plan = seaside()
   plan.add_request(bo, dates(9, 15))
-  plan.decline(plan.add_request(cy, dates(8, 8)), monday)
+  plan.decline(plan.add_request(cy, dates(8, 8)), july(5))
   tab = open_with(plan)
   open_form(tab)
   enter(tab, 9, 15)
@@ -156,8 +156,8 @@ test "the form names a request that would lose more, and a declined one that com
 
 test "the form says which extra days a change cancels" {
   var plan = team()
-  book(edit plan, di, dates(5, 7))
-  for date in [8, 15] { call_in(edit plan, di, date) }
+  give_leave(edit plan, di, dates(5, 7))
+  for date in [8, 15] { add_booking(edit plan, di, july(date)) }
   tab = open_with(plan)
   open_form(tab, leave: "Di's 5–7 Jul")
   enter(tab, 12, 16)
@@ -232,8 +232,8 @@ test "a mistyped year, or no first day, isn't saved" {
 test "a shortened request's three buttons, and the form, fit a phone" {
   set_time_limit(120s)
   var plan = team()
-  book(edit plan, cy, dates(8, 9))
-  expect plan.approve(plan.add_request(ann, dates(5, 9)), dates(5, 7), monday)
+  give_leave(edit plan, cy, dates(8, 9))
+  expect plan.approve(plan.add_request(ann, dates(5, 9)), dates(5, 7), july(5))
   tab = open_with(plan)
   tab.resize(390, 800)
   open_form(tab)
@@ -246,16 +246,17 @@ test "leave can be changed in a team of fifty with two hundred requests" {
   var plan = Plan.empty()
   plan.set_needs([Need { skill: none, minimum: [35, 35, 35, 35, 35, 0, 0] }])
   people = List.filled_by(50, n => plan.add_person(Profile { name: "Person {n}", allowance: 300 }))
-  book(edit plan, people[0], dates(1, 2))
+  give_leave(edit plan, people[0], dates(1, 2))
   for n in 1..200 {
-    asked = dates(5 + n * 37 % 90, 5 + n * 37 % 90 + n % 15)
+    asked = scattered(n)
     id = plan.add_request(people[n % 50], asked)
-    if n < 50 and not plan.approve(id, asked, monday) { plan.decline(id, monday) }
+    if n < 50 and not plan.approve(id, asked, july(5)) { plan.decline(id, july(5)) }
   }
 
   tab = open_with(plan)
   open_form(tab, leave: "Person 0's 1–2 Jul")
-  enter(tab, 5, 370)
+  tab.type("First day", "2027-07-05")
+  tab.type("Last day", "2028-07-04")
   expect preview(tab)[0] == "Balance: 298 → 38"
   tab.click("Save")
   expect tab.is_visible("Changed Person 0's leave to 5 Jul 2027 – 4 Jul 2028.")

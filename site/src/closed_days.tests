@@ -1,6 +1,6 @@
 // Reads back each figure, on each screen, that a closed day changes.
 import test_tabs { css }
-import ./fixtures { ann, bo, book, busy_shop, cy, monday, shop, span }
+import ./fixtures { ann, bo, busy_shop, cy, dates, give_leave, july, shop }
 import ./plan { Plan }
 import ./visits { open_with }
 
@@ -8,7 +8,7 @@ with test_tabs
 
 // The shop is closed on Wed 7, Mon 12, Tue 20 and Thu 22 July.
 fn with_holidays(take plan: Plan) -> Plan {
-  for offset in [2, 7, 15, 17] { plan.set_closed(monday + offset, true) }
+  for date in [7, 12, 20, 22] { plan.set_closed(july(date), true) }
   plan
 }
 
@@ -26,8 +26,8 @@ test "a card and its chart leave closed days out" {
 
 test "closed days cost nothing, in earlier leave or in the part on offer" {
   var plan = with_holidays(shop())
-  book(edit plan, cy, span(1, 2))
-  plan.add_request(cy, span(14, 18))
+  give_leave(edit plan, cy, dates(6, 7))
+  plan.add_request(cy, dates(19, 23))
   tab = open_with(plan)
   expect tab.texts(css(".verdict")) == [
     "The longest part that fits is 19–21 Jul (2 working days). The balance has only 2 days left.",
@@ -39,8 +39,8 @@ test "closed days cost nothing, in earlier leave or in the part on offer" {
 
 test "the balances, the replies and the absence list leave closed days out" {
   var plan = with_holidays(shop())
-  book(edit plan, ann, span(0, 4))
-  book(edit plan, cy, span(14, 18))
+  give_leave(edit plan, ann, dates(5, 9))
+  give_leave(edit plan, cy, dates(19, 23))
   tab = open_with(plan)
   expect tab.count(css("p.alert")) == 0
 
@@ -63,9 +63,9 @@ test "the balances, the replies and the absence list leave closed days out" {
 
 test "a reply blames neither the cover nor the balance for a closed day" {
   var plan = with_holidays(shop())
-  book(edit plan, ann, span(0, 2))
-  for id in [plan.add_request(bo, span(2, 4)), plan.add_request(cy, span(14, 18))] {
-    plan.decline(id, monday)
+  give_leave(edit plan, ann, dates(5, 7))
+  for id in [plan.add_request(bo, dates(7, 9)), plan.add_request(cy, dates(19, 23))] {
+    plan.decline(id, july(5))
   }
 
   tab = open_with(plan)

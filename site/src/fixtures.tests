@@ -1,4 +1,5 @@
 // The people, dates and plans that the tests share. Each person has the same number in every plan.
+import time
 import ./days { Day, Span }
 import ./person { Profile }
 import ./plan { Plan }
@@ -11,16 +12,28 @@ pub const tess = 4
 pub const di = 5
 pub const ed = 6
 
-// This is July 5, 2027.
-pub const monday = 21_004
+pub fn day_of(month: Int, date: Int, year: Int = 2027) -> Day {
+  time.Date { year, month, day: date }.day_number()
+}
 
-// The days are counted from `monday`.
-pub fn span(first: Int, last: Int) -> Span { Span { first: monday + first, last: monday + last } }
+// A test's clock starts on this day, which is a Monday.
+pub const today = day_of(3, 1)
 
-// July 5 is a Monday.
-pub fn july(date: Int) -> Day { monday + date - 5 }
+// Most leave is in July, whose 5th is a Monday.
+pub fn july(date: Int) -> Day { day_of(7, date) }
 
-pub fn dates(first: Int, last: Int) -> Span { Span { first: july(first), last: july(last) } }
+pub fn dates(first: Int, last: Int, month: Int = 7, year: Int = 2027) -> Span {
+  Span { first: day_of(month, first, year: year), last: day_of(month, last, year: year) }
+}
+
+// The longest request that there can be.
+pub const whole_year = Span { first: july(5), last: day_of(7, 4, year: 2028) }
+
+// The nth of many requests, which begin within 90 days of July 5 and last for up to 15.
+pub fn scattered(n: Int) -> Span {
+  first = july(5) + n * 37 % 90
+  Span { first, last: first + n % 15 }
+}
 
 // Ann, Bo and Cy work Monday to Friday, Tess is a temp, and Di and Ed work Monday to Wednesday. All
 // but Cy and Ed have keys. On weekdays two have to be in, and one with keys.
@@ -72,20 +85,20 @@ pub fn shop() -> Plan {
 // Ann asks for 5–9 July, Bo for 8–13 July, Di for 7 July and Cy for 19–23 July.
 pub fn busy_shop() -> Plan {
   var plan = shop()
-  plan.add_request(ann, span(0, 4), note: "Seaside")
-  plan.add_request(bo, span(3, 8))
-  plan.add_request(di, span(2, 2))
-  plan.add_request(cy, span(14, 18))
+  plan.add_request(ann, dates(5, 9), note: "Seaside")
+  plan.add_request(bo, dates(8, 13))
+  plan.add_request(di, dates(7, 7))
+  plan.add_request(cy, dates(19, 23))
   plan
 }
 
 // Adds a request and approves all of it.
-pub fn book(edit plan: Plan, who: Int, asked: Span) -> ignorable Int {
+pub fn give_leave(edit plan: Plan, who: Int, asked: Span) -> ignorable Int {
   id = plan.add_request(who, asked)
-  if not plan.approve(id, asked, monday) { panic("that leave doesn't fit") }
+  if not plan.approve(id, asked, july(5)) { panic("that leave doesn't fit") }
   id
 }
 
-pub fn call_in(edit plan: Plan, who: Int, date: Int) {
-  if not plan.book_extra_day(who, july(date)) { panic("that booking is refused") }
+pub fn add_booking(edit plan: Plan, who: Int, day: Day) {
+  if not plan.book_extra_day(who, day) { panic("that booking is refused") }
 }

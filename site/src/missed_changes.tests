@@ -2,7 +2,7 @@
 // rule's own answer that decides whether the form is finished.
 import json
 import test_tabs { BrowserTab, css }
-import ./fixtures { ann, book, call_in, cy, dates, july, monday, team, tess }
+import ./fixtures { add_booking, ann, cy, dates, give_leave, july, team, tess }
 import ./marks
 import ./plan { Plan }
 import ./visits { open_with }
@@ -31,7 +31,7 @@ test "a booking keeps its date if it's been ruled out, and not if it's been made
   tab.click("Cover")
   tab.type("Who will work", "Tess")
   tab.type("Extra day", "2027-07-08")
-  if is_closed { plan.set_closed(july(8), true) } else { call_in(edit plan, tess, 8) }
+  if is_closed { plan.set_closed(july(8), true) } else { add_booking(edit plan, tess, july(8)) }
   save_unheard(tab, plan)
   tab.click("Book")
   expect (tab.value("Extra day"), tab.texts(css(".extra-days [role=alert]")))
@@ -42,12 +42,12 @@ test "a booking keeps its date if it's been ruled out, and not if it's been made
 test "new dates stay in their form if they've been given away, and not if they're saved already" {
   is_given_away = each(true, false)
   var plan = team()
-  id = book(edit plan, ann, dates(5, 9))
+  id = give_leave(edit plan, ann, dates(5, 9))
   tab = open_marked(plan)
   for button in ["Requests", "Change dates of Ann's 5–9 Jul"] { tab.click(button) }
   tab.type("Last day", "2027-07-15")
   if is_given_away {
-    book(edit plan, cy, dates(15, 15))
+    give_leave(edit plan, cy, dates(15, 15))
   } else {
     expect plan.change_dates(id, dates(5, 15))
   }
@@ -66,7 +66,7 @@ test "a correction stays in its form if the request has been declined" {
   tab = open_marked(plan)
   for button in ["Requests", "Edit Ann's 5–9 Jul"] { tab.click(button) }
   tab.type("Last day", "2027-07-06")
-  plan.decline(id, monday)
+  plan.decline(id, july(5))
   save_unheard(tab, plan)
   tab.click("Save")
   expect tab.texts(css("dialog [role=alert]"))

@@ -5,7 +5,7 @@ import time
 import ./absences
 import ./days { Day, Span, Weekday }
 import ./extra_days
-import ./fixtures { ann, bo, call_in, cy, di, monday, shop, span }
+import ./fixtures { ann, bo, cy, di, july, shop }
 import ./impact
 import ./margin
 import ./offer { Offer, best_offer }
@@ -25,7 +25,15 @@ table Who | number: Int {
 }
 
 type Minimum = Int where 0 <= it < 4
+
+// A session has ten days, which are counted from this one.
+const start = july(5)
+
 pub type Offset = Int where 0 <= it < 10
+
+pub fn between(from: Offset, to: Offset) -> Span {
+  Span { first: start + min(from, to), last: start + max(from, to) }
+}
 
 type Step =
   | ask(Who, Offset, Offset)
@@ -43,9 +51,9 @@ type Step =
   | set_last_refused(Who, Offset?)
   | set_minimum(Bool, Weekday, Minimum)
   | toggle(Who, Weekday)
-  | call_in(Who, Offset)
-  | call_in_everyone(Offset)
-  | call_off(Who, Offset)
+  | book(Who, Offset)
+  | book_everyone(Offset)
+  | cancel(Who, Offset)
 
 // Some leave, as a person and a span.
 type Leave = (Int, Span)
@@ -74,9 +82,7 @@ fn is_at_work(plan: Plan, who: Int, day: Day) -> Bool {
 }
 
 fn days_used(plan: Plan, leave: [Leave], who: Int) -> Int {
-  List
-    .filled_by(10, i => monday + i)
-    .count(day => works(plan, who, day) and is_off(leave, who, day))
+  List.filled_by(10, i => start + i).count(day => works(plan, who, day) and is_off(leave, who, day))
 }
 
 // The days in a span that the person works, and has no leave for.
@@ -141,7 +147,7 @@ fn offer_for(plan: Plan, who: Int, asked: Span) -> Offer {
 // Each time away, as its first and last days, the day back and the days missed.
 fn times_away(plan: Plan, who: Int) -> List<(Day, Day, Day, Int)> {
   var found = List<(Day, Day, Day, Int)>(), missed = List<Day>()
-  for day in monday..monday + 21 {
+  for day in start..start + 21 {
     if works(plan, who, day) and is_off(approved(plan), who, day) {
       missed.push(day)
     } else if is_at_work(plan, who, day) and missed.last() is some(last) {
@@ -156,27 +162,25 @@ fn times_away(plan: Plan, who: Int) -> List<(Day, Day, Day, Int)> {
 fn play(edit plan: Plan, step: Step) {
   ids = plan.requests.keys()
   match step {
-    :ask(who, from, to) => plan.add_request(who.number, span(min(from, to), max(from, to)))
+    :ask(who, from, to) => plan.add_request(who.number, between(from, to))
     :approve(pick) | :shorten(pick) => {
       id = ids[Int(pick) % ids.size]
       asked = plan.requests[id].asked
       last = if step is :shorten(_) { (asked.first + asked.last) / 2 } else { asked.last }
-      _ = plan.approve(id, Span { first: asked.first, last }, monday)
+      _ = plan.approve(id, Span { first: asked.first, last }, start)
     }
-    :decline(pick) => plan.decline(ids[Int(pick) % ids.size], monday)
+    :decline(pick) => plan.decline(ids[Int(pick) % ids.size], start)
     :withdraw(pick) => plan.withdraw(ids[Int(pick) % ids.size])
     :reopen(pick) => plan.reopen(ids[Int(pick) % ids.size])
-    :amend(pick, from, to) =>
-      plan.amend_request(ids[Int(pick) % ids.size], span(min(from, to), max(from, to)), "")
-    :change(pick, from, to) =>
-      _ = plan.change_dates(ids[Int(pick) % ids.size], span(min(from, to), max(from, to)))
+    :amend(pick, from, to) => plan.amend_request(ids[Int(pick) % ids.size], between(from, to), "")
+    :change(pick, from, to) => _ = plan.change_dates(ids[Int(pick) % ids.size], between(from, to))
     :delete(pick) => if ids.size > 1 { plan.delete_request(ids[Int(pick) % ids.size]) }
-    :close(offset) => plan.set_closed(monday + offset, true)
-    :open(offset) => plan.set_closed(monday + offset, false)
+    :close(offset) => plan.set_closed(start + offset, true)
+    :open(offset) => plan.set_closed(start + offset, false)
     :set_allowance(who, allowance) =>
       plan.set_profile(who.number, Profile { ..plan.rota.people[who.number].profile, allowance })
     :set_last_refused(who, offset) => {
-      last_refused: Day? = if offset is some(days) { monday - 5 + days } else { none }
+      last_refused: Day? = if offset is some(days) { start - 5 + days } else { none }
       plan.set_profile(who.number, Profile { ..plan.rota.people[who.number].profile, last_refused })
     }
     :set_minimum(is_keys, day, count) =>
@@ -186,17 +190,17 @@ fn play(edit plan: Plan, step: Step) {
       profile.pattern[day] = not profile.pattern[day]
       plan.set_profile(who.number, profile)
     }
-    :call_in(who, offset) => _ = plan.book_extra_day(who.number, monday + offset)
-    :call_in_everyone(offset) => for who in Who.all {
-      _ = plan.book_extra_day(who.number, monday + offset)
+    :book(who, offset) => _ = plan.book_extra_day(who.number, start + offset)
+    :book_everyone(offset) => for who in Who.all {
+      _ = plan.book_extra_day(who.number, start + offset)
     }
-    :call_off(who, offset) => plan.cancel_extra_day(who.number, monday + offset)
+    :cancel(who, offset) => plan.cancel_extra_day(who.number, start + offset)
   }
 }
 
 fn after_session(steps: [Step]) -> Plan {
   var plan = shop()
-  for at, who in Who.all { plan.add_request(who.number, span(at + 1, 2 * at + 2)) }
+  for at, who in Who.all { plan.add_request(who.number, between(at + 1, 2 * at + 2)) }
   for step in steps { play(edit plan, step) }
   plan
 }
@@ -249,7 +253,7 @@ test "each request that an approval would cost days is on the right list" (steps
     }
 
     var after = copy plan
-    if not after.approve(id, given, monday) { continue }
+    if not after.approve(id, given, start) { continue }
     (shut_out, squeezed) = losses(plan, after)
     forecast = impact.after_approving(plan, id, given)
     expect impact.shut_out(plan, forecast) == shut_out
@@ -291,7 +295,7 @@ test "a change of dates agrees with the model" (steps: [Step; 16], from: Offset,
   // Ann's approval keeps out Bo, who is declined.
   opening: List<Step> = [:approve(0), :decline(1), :shorten(3)]
   plan = after_session(opening + steps)
-  wanted = span(min(from, to), max(from, to))
+  wanted = between(from, to)
   for id, request in plan.requests {
     var after = copy plan
     expect after.change_dates(id, wanted) == could_move(plan, id, wanted)
@@ -335,13 +339,13 @@ test "a cut is a refusal just if it's to less than half" (
     length = asked.last - asked.first + 1
     (one, other) = (asked.first + from % length, asked.first + to % length)
     var after = copy plan
-    if not after.approve(id, Span { first: min(one, other), last: max(one, other) }, monday + 30) {
+    if not after.approve(id, Span { first: min(one, other), last: max(one, other) }, start + 30) {
       continue
     }
 
     denied = days_at_work(after, who, asked)
     if denied > days_at_work(plan, who, asked) - denied {
-      expect last_refusal(after, who)?.day == monday + 30
+      expect last_refusal(after, who)?.day == start + 30
     } else {
       expect last_refusal(after, who) == last_refusal(plan, who)
     }
@@ -370,15 +374,15 @@ fn can_be_booked(plan: Plan, who: Int, day: Day) -> Bool {
 
 test "a booking lasts until it's cancelled, or couldn't be made any more" (steps: [Step; 32]) {
   var plan = after_session([]), booked = List<(Int, Day)>()
-  opening: List<Step> = [:call_in(:di, 4), :call_in(:di, 7), :call_in(:cy, 5)]
+  opening: List<Step> = [:book(:di, 4), :book(:di, 7), :book(:cy, 5)]
   for step in opening + steps {
     play(edit plan, step)
-    if step is :call_in(who, offset) { booked.push_unique((who.number, monday + offset)) }
-    if step is :call_in_everyone(offset) {
-      for who in plan.rota.people.keys() { booked.push_unique((who, monday + offset)) }
+    if step is :book(who, offset) { booked.push_unique((who.number, start + offset)) }
+    if step is :book_everyone(offset) {
+      for who in plan.rota.people.keys() { booked.push_unique((who, start + offset)) }
     }
 
-    if step is :call_off(who, offset) { booked.retain(it => it != (who.number, monday + offset)) }
+    if step is :cancel(who, offset) { booked.retain(it => it != (who.number, start + offset)) }
     booked.retain(((who, day)) => can_be_booked(plan, who, day))
     for who, member in plan.rota.people {
       expect member.extra_days == booked.filter(it => it.0 == who).map(it => it.1)
@@ -419,7 +423,7 @@ test "the stand-ins and the needed bookings agree with the model" (steps: [Step;
     (who, asked) = (request.who, request.asked)
     listed = stand_ins.blocked_days(plan, who, asked)
     expect listed.map(it => it.day) == List
-      .filled_by(10, i => monday + i)
+      .filled_by(10, i => start + i)
       .filter(day => asked.has(day) and is_blocked(plan, who, day))
     for blocked in listed {
       expect blocked.stand_ins.map(it => (Int(it.group), it.extra_days, it.who))
@@ -440,9 +444,9 @@ test "a reply holds back just the days that its person hasn't been given" (steps
     var expected = List<Text>()
     for request in plan.requests.values().sorted_by(request => request.asked.first) {
       if request.who != reply.who { continue }
-      dates = List.filled_by(10, i => monday + i).filter(day => request.asked.has(day))
-      is_shared = dates.any(day => is_off(approved(plan), reply.who, day))
-      is_covered = is_shared and not dates.any(day => is_at_work(plan, reply.who, day))
+      asked_days = List.filled_by(10, i => start + i).filter(day => request.asked.has(day))
+      is_shared = asked_days.any(day => is_off(approved(plan), reply.who, day))
+      is_covered = is_shared and not asked_days.any(day => is_at_work(plan, reply.who, day))
       asked = words.dates_with_year(request.asked)
       ending = if is_shared { ", apart from the days approved here." } else { "." }
       expected.push(match request.status {

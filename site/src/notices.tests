@@ -1,12 +1,10 @@
 import json
 import test_tabs { BrowserTab, css, open_blank_tab, wait }
-import ./fixtures { ann, bo, book, dates, di, july, team }
+import ./days { Span }
+import ./fixtures { ann, bo, dates, di, give_leave, team, today }
 import ./visits { open_with }
 
 with test_tabs
-
-// Today is Monday, March 1, which `dates` counts as this date in July.
-const today = -121
 
 // The days that the warning names, or none if there's no warning.
 fn short_on(tab: BrowserTab) -> Text? {
@@ -17,7 +15,7 @@ fn short_on(tab: BrowserTab) -> Text? {
 test "last summer's leave doesn't hide a day that's really short" {
   set_time_limit(120s)
   var plan = team()
-  for asked in [dates(5 - 364, 16 - 364), dates(8, 8)] { book(edit plan, ann, asked) }
+  for asked in [dates(6, 17, year: 2026), dates(8, 8)] { give_leave(edit plan, ann, asked) }
   tab = open_with(plan)
   for button in ["Team", "Remove Bo", "Remove"] { tab.click(button) }
   expect short_on(tab) == "Thu 8 Jul"
@@ -28,7 +26,7 @@ test "last summer's leave doesn't hide a day that's really short" {
 
 test "the warning names today, and not last week" {
   var plan = team()
-  book(edit plan, ann, dates(today - 7, today))
+  give_leave(edit plan, ann, Span { first: today - 7, last: today })
   tab = open_with(plan)
   tab.click("Cover")
   tab.type("Whole team on Monday", "5")
@@ -43,7 +41,7 @@ test "on each day that the page stays open, the warning has just the short days 
   // before in the second.
   (zone, start) = each(("Pacific/Kiritimati", today), ("Pacific/Pago_Pago", today - 1))
   var plan = team()
-  book(edit plan, ann, dates(today - 7, today + 4))
+  give_leave(edit plan, ann, Span { first: today - 7, last: today + 4 })
   for who in [bo, di] { plan.remove_person(who) }
   tab = open_blank_tab()
   tab.set_time_zone(zone)
@@ -52,7 +50,7 @@ test "on each day that the page stays open, the warning has just the short days 
 
   for date in start..=today + 5 {
     left = List.filled_by(5, n => today + n).filter(short => short >= date)
-    names = left.map(short => words.with_weekday(july(short)))
+    names = left.map(short => words.with_weekday(short))
     expect short_on(tab) == match names {
       [] => none
       [only] => "{only}"

@@ -1,7 +1,7 @@
 // Leave that someone asks for over their own extra day.
 import test_tabs { BrowserTab, css }
 import ./booking_section { listed }
-import ./fixtures { ann, book, call_in, cy, dates, di, monday, team }
+import ./fixtures { add_booking, ann, cy, dates, di, give_leave, july, team }
 import ./visits { open_with }
 
 with test_tabs
@@ -18,7 +18,7 @@ fn standing(tab: BrowserTab) -> (Text, List<Text>) {
 
 test "case 4: approving cancels the booking, and only Undo restores it" {
   var plan = team()
-  call_in(edit plan, di, 8)
+  add_booking(edit plan, di, july(8))
   plan.add_request(di, dates(5, 14))
   tab = open_with(plan)
   expect standing(tab) == ("25, Never", ["Thu 8 Jul 2027 | Di | Not needed"])
@@ -40,7 +40,7 @@ test "case 4: approving cancels the booking, and only Undo restores it" {
 
 test "the card names just the bookings within the selected days, and shows their cover" {
   var plan = team()
-  for date in [9, 8, 15] { call_in(edit plan, di, date) }
+  for date in [9, 8, 15] { add_booking(edit plan, di, july(date)) }
   plan.add_request(di, dates(7, 10))
   tab = open_with(plan)
   expect tab.texts(css(".day small")) == ["1 spare", "1 spare", "1 spare", "off"]
@@ -54,8 +54,8 @@ test "the card names just the bookings within the selected days, and shows their
 
 test "approving the rest says that it cancels a booking" {
   var plan = team()
-  call_in(edit plan, di, 8)
-  expect plan.approve(plan.add_request(di, dates(5, 14)), dates(5, 7), monday)
+  add_booking(edit plan, di, july(8))
+  expect plan.approve(plan.add_request(di, dates(5, 14)), dates(5, 7), july(5))
   tab = open_with(plan)
   tab.click("Requests")
   tab.click("Approve the rest of Di's 5–14 Jul")
@@ -67,8 +67,8 @@ test "approving the rest says that it cancels a booking" {
 
 test "a request is shut out if its person would be needed on their extra day" {
   var plan = team()
-  call_in(edit plan, di, 8)
-  book(edit plan, cy, dates(8, 8))
+  add_booking(edit plan, di, july(8))
+  give_leave(edit plan, cy, dates(8, 8))
   plan.add_request(ann, dates(8, 8))
   plan.add_request(di, dates(5, 8))
   tab = open_with(plan)

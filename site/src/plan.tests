@@ -1,31 +1,31 @@
-import ./fixtures { ann, bo, book, cy, monday, shop, span }
+import ./fixtures { ann, bo, cy, dates, day_of, give_leave, july, shop }
 
 test "an approval that would break the cover changes nothing" {
   var plan = shop()
-  book(edit plan, ann, span(0, 4))
-  id = plan.add_request(bo, span(4, 8))
+  give_leave(edit plan, ann, dates(5, 9))
+  id = plan.add_request(bo, dates(9, 13))
   before = copy plan
-  expect not plan.approve(id, span(4, 8), monday)
+  expect not plan.approve(id, dates(9, 13), july(5))
   expect plan == before
 }
 
 test "a request can be shortened and then lengthened, but only within what was asked" {
   var plan = shop()
-  id = plan.add_request(ann, span(0, 4))
-  expect not plan.approve(id, span(0, 7), monday)
-  expect plan.approve(id, span(1, 2), monday)
-  expect not plan.approve(id, span(2, 4), monday)
-  expect plan.approve(id, span(0, 4), monday)
-  expect plan.approve(id, span(0, 4), monday)
+  id = plan.add_request(ann, dates(5, 9))
+  expect not plan.approve(id, dates(5, 12), july(5))
+  expect plan.approve(id, dates(6, 7), july(5))
+  expect not plan.approve(id, dates(7, 9), july(5))
+  expect plan.approve(id, dates(5, 9), july(5))
+  expect plan.approve(id, dates(5, 9), july(5))
   expect plan.rota.people[ann].balance([]) == 15
 }
 
 test "a withdrawal refunds its days, and brings back just the declined requests that fit" {
   var plan = shop()
-  first_week = book(edit plan, ann, span(0, 4))
-  book(edit plan, ann, span(7, 11))
-  (freed, blocked) = (plan.add_request(bo, span(0, 1)), plan.add_request(bo, span(4, 7)))
-  for id in [freed, blocked] { plan.decline(id, monday) }
+  first_week = give_leave(edit plan, ann, dates(5, 9))
+  give_leave(edit plan, ann, dates(12, 16))
+  (freed, blocked) = (plan.add_request(bo, dates(5, 6)), plan.add_request(bo, dates(9, 12)))
+  for id in [freed, blocked] { plan.decline(id, july(5)) }
 
   plan.withdraw(first_week)
   expect plan.requests[freed].status is :pending
@@ -35,58 +35,58 @@ test "a withdrawal refunds its days, and brings back just the declined requests 
 
 test "a withdrawal brings back a request that the balance had ruled out" {
   var plan = shop()
-  booked = book(edit plan, cy, span(0, 2))
-  later = plan.add_request(cy, span(70, 71))
-  plan.decline(later, monday)
-  plan.withdraw(booked)
+  leave = give_leave(edit plan, cy, dates(5, 7))
+  later = plan.add_request(cy, dates(13, 14, month: 9))
+  plan.decline(later, july(5))
+  plan.withdraw(leave)
   expect plan.requests[later].status is :pending
 }
 
 test "a day that two approvals share stays off when one is withdrawn" {
   var plan = shop()
-  first = book(edit plan, ann, span(0, 2))
-  book(edit plan, ann, span(2, 4))
+  first = give_leave(edit plan, ann, dates(5, 7))
+  give_leave(edit plan, ann, dates(7, 9))
   plan.withdraw(first)
-  expect plan.rota.people[ann].days_taken([]) == [monday + 2, monday + 3, monday + 4]
+  expect plan.rota.people[ann].days_taken([]) == [july(7), july(8), july(9)]
 }
 
 test "a refusal stays through whatever becomes of its request" {
   var plan = shop()
-  id = plan.add_request(ann, span(0, 4))
-  plan.decline(id, monday - 30)
+  id = plan.add_request(ann, dates(5, 9))
+  plan.decline(id, day_of(6, 5))
   plan.reopen(id)
-  expect plan.requests[id].refusal?.day == monday - 30
-  plan.amend_request(id, span(7, 8), "Later")
-  expect plan.requests[id].refusal?.day == monday - 30
-  expect plan.approve(id, span(7, 8), monday)
+  expect plan.requests[id].refusal?.day == day_of(6, 5)
+  plan.amend_request(id, dates(12, 13), "Later")
+  expect plan.requests[id].refusal?.day == day_of(6, 5)
+  expect plan.approve(id, dates(12, 13), july(5))
   plan.withdraw(id)
-  expect plan.requests[id].refusal?.day == monday - 30
+  expect plan.requests[id].refusal?.day == day_of(6, 5)
 }
 
 test "a deep cut's refusal stays when its leave is withdrawn, and its request deleted" {
   var plan = shop()
-  id = plan.add_request(ann, span(0, 4))
-  expect plan.approve(id, span(0, 1), monday - 30)
+  id = plan.add_request(ann, dates(5, 9))
+  expect plan.approve(id, dates(5, 6), day_of(6, 5))
   plan.withdraw(id)
-  expect plan.requests[id].refusal?.day == monday - 30
+  expect plan.requests[id].refusal?.day == day_of(6, 5)
   plan.delete_request(id)
-  expect plan.rota.people[ann].profile.last_refused == monday - 30
+  expect plan.rota.people[ann].profile.last_refused == day_of(6, 5)
 }
 
 test "approved leave can't be declined, reopened, corrected or deleted" {
   var plan = shop()
-  id = book(edit plan, ann, span(0, 4))
+  id = give_leave(edit plan, ann, dates(5, 9))
   before = copy plan
-  plan.decline(id, monday)
+  plan.decline(id, july(5))
   plan.reopen(id)
-  plan.amend_request(id, span(7, 8), "Later")
+  plan.amend_request(id, dates(12, 13), "Later")
   plan.delete_request(id)
   expect plan == before
 }
 
 test "a saved plan reads back, unless its leave and its requests disagree" {
   var plan = shop()
-  book(edit plan, ann, span(0, 2))
+  give_leave(edit plan, ann, dates(5, 7))
   saved = json.encode(plan)
   expect json.try_decode<Plan>(saved) == plan
   expect json.try_decode<Plan>(saved.replace(`"who":1`, `"who":2`)) is none

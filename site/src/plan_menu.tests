@@ -3,7 +3,7 @@ import test_tabs { BrowserTab, css, open_tab }
 import ./absences
 import ./chart
 import ./days { Day, Span, latest_day }
-import ./fixtures { ann, bo, book, busy_shop, cy, monday, span }
+import ./fixtures { ann, bo, busy_shop, cy, dates, day_of, give_leave, july }
 import ./impact
 import ./person { Profile }
 import ./queue
@@ -164,7 +164,7 @@ test "a backup isn't opened if it has leave that's later than the forms allow" {
   // Someone who's away on December 31, 9999 has no day to be back on.
   for day in [2_932_896, latest_day] {
     var plan = busy_shop()
-    book(edit plan, ann, Span { first: day, last: day })
+    give_leave(edit plan, ann, Span { first: day, last: day })
     tab.add_file("{day}.json", "application/json", json.encode(plan).bytes)
     tab.drop_files(css(".drop-zone"), ["{day}.json"])
     expect tab.is_visible("That file isn't a backup from this page.") == (day > latest_day)
@@ -176,26 +176,26 @@ test "a backup isn't opened if it has leave that's later than the forms allow" {
 
 test "a backup keeps extra days, and isn't opened if one is outside the forms' years" {
   var plan = busy_shop()
-  expect plan.book_extra_day(ann, monday + 5)
+  expect plan.book_extra_day(ann, july(10))
   tab = open_with(plan)
   choose(tab, "Download a backup")
   backup = tab.downloads()[0].text()
   expect read_backup(backup) == plan
-  expect read_backup(backup.replace("[{monday + 5}]", "[{monday + 5 - 7 * 2000}]")) is none
+  expect read_backup(backup.replace("[{july(10)}]", "[{july(10) - 7 * 2000}]")) is none
 }
 
 // It has something in every field.
 fn full_backup() -> Text {
   var plan = busy_shop()
-  plan.set_profile(ann, Profile { name: "Ann", skills: ["Keys"], last_refused: monday - 99 })
-  plan.set_closed(monday + 1, true)
-  book(edit plan, ann, span(7, 8))
-  refused = plan.add_request(bo, span(7, 7))
-  plan.decline(refused, monday - 30)
-  deleted = plan.add_request(cy, span(7, 7))
-  plan.decline(deleted, monday - 30)
+  plan.set_profile(ann, Profile { name: "Ann", skills: ["Keys"], last_refused: day_of(3, 28) })
+  plan.set_closed(july(6), true)
+  give_leave(edit plan, ann, dates(12, 13))
+  refused = plan.add_request(bo, dates(12, 12))
+  plan.decline(refused, day_of(6, 5))
+  deleted = plan.add_request(cy, dates(12, 12))
+  plan.decline(deleted, day_of(6, 5))
   plan.delete_request(deleted)
-  _ = plan.book_extra_day(cy, monday + 5)
+  _ = plan.book_extra_day(cy, july(10))
   json.encode(plan)
 }
 
@@ -229,7 +229,7 @@ test "whatever number is changed, a backup that opens can be worked through" {
   number = each(Int.min_value(), -719_162, -1, 0, latest_day, 2_932_896, Int.max_value())
   text = full_backup()
   expect read_backup(text) is not none
-  with_leave_moved = text.replace("{monday + 7}", "{number}").replace("{monday + 8}", "{number}")
+  with_leave_moved = text.replace("{july(12)}", "{number}").replace("{july(13)}", "{number}")
   for edited in with_each_number(text, number) + [with_leave_moved, text] {
     var plan = read_backup(edited) else continue
     expect absences.list(plan.rota).all(absence => absence.last < absence.back)
@@ -239,7 +239,7 @@ test "whatever number is changed, a backup that opens can be worked through" {
     plan.add_person(Profile { name: "Zoe" })
     for place in queue.queue(plan) {
       expect impact.shut_out_count(plan, place.id) < plan.requests.size
-      plan.decline(place.id, monday)
+      plan.decline(place.id, july(5))
     }
 
     expect queue.queue(plan).is_empty() and replies.drafts(plan).size == 4

@@ -1,6 +1,6 @@
 // Reads back when people were last refused, and where that puts them in the queue.
 import test_tabs { BrowserTab, css, open_blank_tab, open_tab }
-import ./fixtures { ann, bo, book, cy, monday, span, trio }
+import ./fixtures { ann, bo, cy, dates, give_leave, july, trio }
 import ./visits { open_with }
 
 with test_tabs
@@ -19,13 +19,13 @@ fn last_refused(tab: BrowserTab) -> List<Text> {
 // Ann and Bo are waiting for 12 and 13 July. Ann's 19 July was declined, and then Bo's 20 July.
 fn both_declined() -> BrowserTab {
   var plan = trio()
-  for (who, day) in [(ann, 7), (bo, 8), (ann, 14), (bo, 15)] {
-    plan.add_request(who, span(day, day))
+  for (who, date) in [(ann, 12), (bo, 13), (ann, 19), (bo, 20)] {
+    plan.add_request(who, dates(date, date))
   }
 
   tab = open_with(plan)
-  for dates in ["19 Jul", "20 Jul"] {
-    tab.click(css(".entry", showing: dates))
+  for asked in ["19 Jul", "20 Jul"] {
+    tab.click(css(".entry", showing: asked))
     tab.click("Decline")
   }
 
@@ -72,8 +72,8 @@ test "a form that was open in another tab doesn't erase a deleted request's refu
 // Today is 1 March, so this refusal was recorded by a clock that was ahead.
 test "a deleted refusal that's dated after today doesn't stop the form from saving" {
   var plan = trio()
-  id = plan.add_request(bo, span(7, 7))
-  plan.decline(id, monday)
+  id = plan.add_request(bo, dates(12, 12))
+  plan.decline(id, july(5))
   plan.delete_request(id)
   tab = open_with(plan)
   for button in ["Team", "Edit Bo"] { tab.click(button) }
@@ -86,10 +86,10 @@ test "a deleted refusal that's dated after today doesn't stop the form from savi
 test "a cut from five days to one is a refusal, which stays when the rest is approved" {
   set_time_limit(120s)
   var plan = trio()
-  book(edit plan, cy, span(1, 4))
-  plan.add_request(ann, span(7, 7))
-  plan.add_request(bo, span(8, 8))
-  plan.add_request(bo, span(0, 4))
+  give_leave(edit plan, cy, dates(6, 9))
+  plan.add_request(ann, dates(12, 12))
+  plan.add_request(bo, dates(13, 13))
+  plan.add_request(bo, dates(5, 9))
   tab = open_with(plan)
   tab.click(css(".entry", showing: "5–9 Jul"))
   tab.click("Approve 5 Jul only")
@@ -109,7 +109,7 @@ test "a cut from five days to one is a refusal, which stays when the rest is app
 
 test "exactly half isn't a refusal, and a weekend doesn't count toward it" {
   var plan = trio()
-  plan.add_request(bo, span(3, 8))
+  plan.add_request(bo, dates(8, 13))
   tab = open_with(plan)
   for button in ["Thu 8 Jul, 0 spare", "Fri 9 Jul, 0 spare", "Approve 8–9 Jul only"] {
     tab.click(button)
@@ -127,8 +127,8 @@ test "exactly half isn't a refusal, and a weekend doesn't count toward it" {
 
 test "days that were leave already don't count toward half" {
   var plan = trio()
-  book(edit plan, bo, span(0, 2))
-  plan.add_request(bo, span(0, 4))
+  give_leave(edit plan, bo, dates(5, 7))
+  plan.add_request(bo, dates(5, 9))
   tab = open_with(plan)
   for button in ["Thu 8 Jul, 0 spare", "Approve 8 Jul only"] { tab.click(button) }
   expect last_refused(tab) == ["Never", "Never", "Never"]

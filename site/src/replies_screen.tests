@@ -1,7 +1,8 @@
 import test_tabs { css }
-import time
 import ./days { Span }
-import ./fixtures { ann, bo, book, busy_shop, call_in, cy, dates, di, monday, span, team, tess }
+import ./fixtures {
+  add_booking, ann, bo, busy_shop, cy, dates, day_of, di, give_leave, july, team, tess,
+}
 import ./plan { Plan }
 import ./visits { open_with }
 
@@ -29,7 +30,7 @@ test "each reply gives the decision, the reason and the balance" {
 
 test "a copied reply covers withdrawn and undecided requests too" {
   var plan = busy_shop()
-  id = book(edit plan, ann, span(28, 29))
+  id = give_leave(edit plan, ann, dates(2, 3, month: 8))
   plan.withdraw(id)
   tab = open_with(plan)
   tab.click("Replies")
@@ -54,9 +55,9 @@ test "there are no replies before any decision" {
 
 test "a stand-in is thanked for their dates in order, and a temp is given no balance" {
   var plan = team()
-  for date in [15, 8] { call_in(edit plan, di, date) }
+  for date in [15, 8] { add_booking(edit plan, di, july(date)) }
   plan.add_request(di, dates(19, 20))
-  book(edit plan, tess, dates(12, 16))
+  give_leave(edit plan, tess, dates(12, 16))
   tab = open_with(plan)
   tab.click("Replies")
   expect tab.texts(css("article p")) == [
@@ -78,8 +79,8 @@ fn read_replies(plan: Plan) -> List<Text> {
 
 test "a declined request is left out if a second one for its dates is approved" {
   var plan = team()
-  plan.decline(plan.add_request(ann, dates(5, 9)), monday)
-  book(edit plan, ann, dates(5, 9))
+  plan.decline(plan.add_request(ann, dates(5, 9)), july(5))
+  give_leave(edit plan, ann, dates(5, 9))
   tab = open_with(plan)
   tab.click("Replies")
   expect tab.texts(css("article p")) == [
@@ -93,8 +94,8 @@ test "a declined request is left out if a second one for its dates is approved" 
 
 test "a declined request is left out if other leave is changed to cover it" {
   var plan = team()
-  id = book(edit plan, ann, dates(5, 9))
-  plan.decline(plan.add_request(ann, dates(12, 16)), monday)
+  id = give_leave(edit plan, ann, dates(5, 9))
+  plan.decline(plan.add_request(ann, dates(12, 16)), july(5))
   expect plan.change_dates(id, dates(5, 16))
   expect read_replies(plan) == [
     "Hi Ann,",
@@ -105,9 +106,9 @@ test "a declined request is left out if other leave is changed to cover it" {
 
 test "a decline makes an exception of the days that are approved, and then gives its reason" {
   var plan = team()
-  book(edit plan, cy, dates(22, 23))
-  plan.decline(plan.add_request(bo, dates(12, 23)), monday)
-  book(edit plan, bo, dates(12, 16))
+  give_leave(edit plan, cy, dates(22, 23))
+  plan.decline(plan.add_request(bo, dates(12, 23)), july(5))
+  give_leave(edit plan, bo, dates(12, 16))
   expect read_replies(plan)[..4] == [
     "Hi Bo,",
     "I'm sorry, but I can't approve 12–23 Jul 2027, apart from the days approved here. We'd be short of people on Thu 22 Jul.",
@@ -118,8 +119,8 @@ test "a decline makes an exception of the days that are approved, and then gives
 
 test "a shortened request reads as approved if the rest has been given through another" {
   var plan = team()
-  expect plan.approve(plan.add_request(cy, dates(26, 30)), dates(26, 28), monday)
-  book(edit plan, cy, dates(29, 30))
+  expect plan.approve(plan.add_request(cy, dates(26, 30)), dates(26, 28), july(5))
+  give_leave(edit plan, cy, dates(29, 30))
   plan.add_request(cy, dates(27, 28))
   expect read_replies(plan) == [
     "Hi Cy,",
@@ -131,12 +132,12 @@ test "a shortened request reads as approved if the rest has been given through a
 
 test "a request stays in the reply for an extra day that the leave doesn't cover" {
   var plan = team()
-  book(edit plan, di, dates(5, 7))
-  plan.withdraw(book(edit plan, di, dates(5, 9)))
+  give_leave(edit plan, di, dates(5, 7))
+  plan.withdraw(give_leave(edit plan, di, dates(5, 9)))
   plan.add_request(di, dates(6, 9))
   expect read_replies(plan).size == 3
 
-  call_in(edit plan, di, 8)
+  add_booking(edit plan, di, july(8))
   expect replies.drafts(plan)[0].paragraphs[1..4] == [
     "Your leave for 5–7 Jul 2027 is approved. Enjoy it!",
     "The leave from your request for 5–9 Jul 2027 has been withdrawn, apart from the days approved here.",
@@ -146,16 +147,15 @@ test "a request stays in the reply for an extra day that the leave doesn't cover
 
 test "a stand-in is thanked for three dates as a list" {
   var plan = team()
-  for date in [15, 8, 9] { call_in(edit plan, di, date) }
+  for date in [15, 8, 9] { add_booking(edit plan, di, july(date)) }
   expect read_replies(plan)[1]
     == "Thank you for agreeing to work on Thu 8 Jul 2027, Fri 9 Jul 2027 and Thu 15 Jul 2027."
 }
 
 test "leave over New Year has both years on its card, in its reply and in the absence list" {
   var plan = team()
-  new_year = time.Date { year: 2028, month: 1, day: 1 }.day_number()
-  plan.set_closed(new_year - 1, true)
-  plan.add_request(ann, Span { first: new_year - 5, last: new_year + 6 })
+  plan.set_closed(day_of(12, 31), true)
+  plan.add_request(ann, Span { first: day_of(12, 27), last: day_of(1, 7, year: 2028) })
   tab = open_with(plan)
   expect tab.texts(css(".asked")) == ["27 Dec 2027 – 7 Jan 2028 · 9 working days"]
   for button in ["Approve in full", "Replies"] { tab.click(button) }

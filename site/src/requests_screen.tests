@@ -1,5 +1,5 @@
 import test_tabs { BrowserTab, css, open_tab }
-import ./fixtures { ann, bo, book, busy_shop, cy, dates, monday, shop, span, team }
+import ./fixtures { ann, bo, busy_shop, cy, dates, give_leave, july, shop, team }
 import ./visits { open_with }
 
 with test_tabs
@@ -48,9 +48,9 @@ test "the rest of a shortened request can be approved once there's room" {
 
 test "approving the rest warns of a request that would lose the last of its days" {
   var plan = shop()
-  id = plan.add_request(ann, span(0, 4))
-  expect plan.approve(id, span(0, 0), monday)
-  plan.add_request(bo, span(0, 4))
+  id = plan.add_request(ann, dates(5, 9))
+  expect plan.approve(id, dates(5, 5), july(5))
+  plan.add_request(bo, dates(5, 9))
   tab = open_with(plan)
   expect tab.is_enabled("Approve 6–9 Jul only")
   tab.click("Requests")
@@ -99,7 +99,7 @@ test "a place that another tab gives away while the question is open isn't given
 
 test "a withdrawal names none or several that would come back, and they return in their turn" {
   var plan = team()
-  for asked in [dates(5, 9), dates(19, 20)] { book(edit plan, ann, asked) }
+  for asked in [dates(5, 9), dates(19, 20)] { give_leave(edit plan, ann, asked) }
   plan.add_request(bo, dates(8, 8))
   plan.add_request(cy, dates(8, 9))
   tab = open_with(plan)

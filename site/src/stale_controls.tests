@@ -2,7 +2,7 @@
 // changed the plan.
 import json
 import test_tabs { BrowserTab, css, open_blank_tab }
-import ./fixtures { ann, book, call_in, cy, dates, monday, team, tess }
+import ./fixtures { add_booking, ann, cy, dates, give_leave, july, team, tess }
 import ./person { Profile }
 import ./plan { Plan }
 import ./visits { open_with }
@@ -12,18 +12,18 @@ with test_tabs
 // Ann has a request of each kind, and Tess has a booking that's needed and one that isn't.
 fn summer() -> Plan {
   var plan = team()
-  for date in [29, 30] { call_in(edit plan, tess, date) }
-  for date in [15, 23, 29] { book(edit plan, cy, dates(date, date)) }
-  book(edit plan, ann, dates(29, 29))
+  for date in [29, 30] { add_booking(edit plan, tess, july(date)) }
+  for date in [15, 23, 29] { give_leave(edit plan, cy, dates(date, date)) }
+  give_leave(edit plan, ann, dates(29, 29))
   for first in [5, 12] {
     _ = plan.approve(
       plan.add_request(ann, dates(first, first + 4)),
       dates(first, first + 2),
-      monday,
+      july(5),
     )
   }
 
-  plan.decline(plan.add_request(ann, dates(26, 27)), monday)
+  plan.decline(plan.add_request(ann, dates(26, 27)), july(5))
   plan.add_request(ann, dates(19, 23))
   plan
 }

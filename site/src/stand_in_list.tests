@@ -1,7 +1,9 @@
 import csv
 import test_tabs { BrowserTab, css }
 import ./booking_section { book_under_cover, listed }
-import ./fixtures { ann, bo, book, call_in, cy, dates, di, monday, team }
+import ./fixtures {
+  add_booking, ann, bo, cy, dates, di, give_leave, july, scattered, team, whole_year,
+}
 import ./person { Profile }
 import ./plan { Plan }
 import ./rota { Need }
@@ -22,7 +24,7 @@ pub fn suggestions(tab: BrowserTab) -> List<Text> {
 // Cy has 8–9 July, and Ann asks for 5–9 July.
 fn ann_is_blocked() -> Plan {
   var plan = team()
-  book(edit plan, cy, dates(8, 9))
+  give_leave(edit plan, cy, dates(8, 9))
   plan.add_request(ann, dates(5, 9))
   plan
 }
@@ -83,7 +85,7 @@ test "cases 1 and 2: stand-ins free a request, and one of them is replaced" {
 
 test "case 3: someone with a pending request may be away, and is shut out once relied on" {
   var plan = team()
-  book(edit plan, bo, dates(8, 8))
+  give_leave(edit plan, bo, dates(8, 8))
   plan.add_request(ann, dates(8, 8))
   plan.add_request(di, dates(5, 14))
   tab = open_with(plan)
@@ -98,8 +100,8 @@ test "case 3: someone with a pending request may be away, and is shut out once r
 
 test "case 7: someone who isn't back yet may be away, and is back on their extra day" {
   var plan = team()
-  book(edit plan, di, dates(5, 7))
-  book(edit plan, cy, dates(8, 8))
+  give_leave(edit plan, di, dates(5, 7))
+  give_leave(edit plan, cy, dates(8, 8))
   plan.add_request(ann, dates(8, 8))
   tab = open_with(plan)
   tab.click("Absences")
@@ -114,8 +116,8 @@ test "case 7: someone who isn't back yet may be away, and is back on their extra
 test "case 8: stand-ins are found for a shortened request, and the rest is approved" {
   set_time_limit(120s)
   var plan = team()
-  book(edit plan, cy, dates(8, 9))
-  expect plan.approve(plan.add_request(ann, dates(5, 9)), dates(5, 7), monday)
+  give_leave(edit plan, cy, dates(8, 9))
+  expect plan.approve(plan.add_request(ann, dates(5, 9)), dates(5, 7), july(5))
   plan.set_minimum(none, 4, 3)
   tab = open_with(plan)
   tab.click("Requests")
@@ -138,9 +140,9 @@ test "case 8: stand-ins are found for a shortened request, and the rest is appro
 
 test "only a shortened request that cover blocks has the button, whose list says when it's done" {
   var plan = ann_is_blocked()
-  plan.decline(plan.add_request(ann, dates(8, 8)), monday)
-  expect plan.approve(plan.add_request(bo, dates(7, 8)), dates(7, 7), monday)
-  expect plan.approve(plan.add_request(bo, dates(19, 23)), dates(19, 21), monday)
+  plan.decline(plan.add_request(ann, dates(8, 8)), july(5))
+  expect plan.approve(plan.add_request(bo, dates(7, 8)), dates(7, 7), july(5))
+  expect plan.approve(plan.add_request(bo, dates(19, 23)), dates(19, 21), july(5))
   plan.set_profile(bo, Profile { name: "Bo", allowance: 5 })
   tab = open_with(plan)
   tab.click("Requests")
@@ -176,7 +178,7 @@ test "a card further down the queue stays, and a double click books one person a
 
 test "the card's heading counts the days in the list" {
   var plan = team()
-  book(edit plan, cy, dates(5, 30))
+  give_leave(edit plan, cy, dates(5, 30))
   plan.add_request(ann, dates(5, 30))
   tab = open_with(plan)
   expect tab.texts(css(".days h3")) == ["Book a stand-in · 8 days"]
@@ -192,7 +194,7 @@ test "the list stays short on a phone, for a year's request and many people" {
     plan.add_person(Profile { name: "Temp {n}", pattern: [false; 7] })
   }
 
-  plan.add_request(ann, dates(5, 370))
+  plan.add_request(ann, whole_year)
   tab = open_with(plan)
   tab.resize(390, 800)
   expect tab.count(css(".stand-ins li")) == 52
@@ -210,10 +212,10 @@ test "a team of fifty with two hundred requests can book for a year's request" {
   staff = List.filled_by(30, n => plan.add_person(Profile { name: "Person {n}" }))
   temps =
     List.filled_by(20, n => plan.add_person(Profile { name: "Temp {n}", pattern: [false; 7] }))
-  plan.add_request(staff[0], dates(5, 370))
+  plan.add_request(staff[0], whole_year)
   for n in 1..200 {
-    plan.add_request(staff[n % 30], dates(5 + n * 37 % 90, 5 + n * 37 % 90 + n % 15))
-    call_in(edit plan, temps[n % 20], 12 + n)
+    plan.add_request(staff[n % 30], scattered(n))
+    add_booking(edit plan, temps[n % 20], july(12) + n)
   }
 
   tab = open_with(plan)
@@ -225,7 +227,7 @@ test "a team of fifty with two hundred requests can book for a year's request" {
 test "five names are all shown, and six are cut to four" {
   var plan = team()
   for name in ["Uma", "Val"] { plan.add_person(Profile { name, pattern: [false; 7] }) }
-  book(edit plan, cy, dates(8, 8))
+  give_leave(edit plan, cy, dates(8, 8))
   plan.add_request(ann, dates(8, 8))
   tab = open_with(plan)
   expect suggestions(tab) == ["Thu 8 Jul: Di, Ed, Tess, Uma, Val"]

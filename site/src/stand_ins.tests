@@ -1,4 +1,4 @@
-import ./fixtures { ann, bo, book, call_in, cy, dates, di, ed, july, monday, team, tess }
+import ./fixtures { add_booking, ann, bo, cy, dates, di, ed, give_leave, july, team, tess }
 import ./person { Profile }
 
 fn suggested(plan: Plan, date: Int) -> List<Int> {
@@ -8,7 +8,7 @@ fn suggested(plan: Plan, date: Int) -> List<Int> {
 // Ann is needed on July 8.
 fn without_cy() -> Plan {
   var plan = team()
-  book(edit plan, cy, dates(8, 8))
+  give_leave(edit plan, cy, dates(8, 8))
   plan
 }
 
@@ -16,7 +16,10 @@ test "fewer extra days put someone ahead within their group, and never across gr
   var plan = without_cy()
   uma = plan.add_person(Profile { name: "Uma", pattern: [false; 7] })
   expect suggested(plan, 8) == [di, ed, tess, uma]
-  for (who, date) in [(di, 1), (di, 2), (ed, 30), (tess, 1)] { call_in(edit plan, who, date) }
+  for (who, date) in [(di, 1), (di, 2), (ed, 30), (tess, 1)] {
+    add_booking(edit plan, who, july(date))
+  }
+
   expect suggested(plan, 8) == [ed, di, uma, tess]
 
   // Those who may be away are one group, whether or not they're temps.
@@ -26,19 +29,19 @@ test "fewer extra days put someone ahead within their group, and never across gr
 
 test "a request that's declined, or for other dates, marks nobody as away" {
   var plan = without_cy()
-  plan.decline(plan.add_request(di, dates(5, 14)), monday)
+  plan.decline(plan.add_request(di, dates(5, 14)), july(5))
   plan.add_request(di, dates(9, 14))
-  book(edit plan, di, dates(12, 14))
+  give_leave(edit plan, di, dates(12, 14))
   expect suggested(plan, 8) == [di, ed, tess]
 }
 
 test "someone on leave isn't suggested, and someone who's back by an extra day isn't away" {
   var plan = team()
-  book(edit plan, cy, dates(9, 9))
-  book(edit plan, ed, dates(9, 9))
-  book(edit plan, di, dates(5, 7))
+  give_leave(edit plan, cy, dates(9, 9))
+  give_leave(edit plan, ed, dates(9, 9))
+  give_leave(edit plan, di, dates(5, 7))
   expect suggested(plan, 9) == [tess, di]
-  call_in(edit plan, di, 8)
+  add_booking(edit plan, di, july(8))
   expect suggested(plan, 9) == [di, tess]
 }
 

@@ -1,7 +1,7 @@
 // A form stays open in one tab while another changes the same record.
 import json
 import test_tabs { BrowserTab, css, open_tab }
-import ./fixtures { ann, book, busy_shop, call_in, cy, dates, july, team, tess }
+import ./fixtures { add_booking, ann, busy_shop, cy, dates, give_leave, july, team, tess }
 import ./person { Profile }
 import ./visits { open_with }
 
@@ -145,8 +145,8 @@ test "a person who was chosen isn't swapped for the one who gets their number" {
 test "a question about leave that's been moved, or a booking that's been cancelled, does nothing" {
   set_time_limit(120s)
   var plan = team()
-  call_in(edit plan, tess, 8)
-  for who in [ann, cy] { book(edit plan, who, dates(8, 8)) }
+  add_booking(edit plan, tess, july(8))
+  for who in [ann, cy] { give_leave(edit plan, who, dates(8, 8)) }
   (first, second) = (open_with(plan), open_tab("/"))
   for button in ["Cover", "Cancel Tess's extra day on 8 Jul 2027", "Cancel it"] {
     for tab in [second, first] { tab.click(button) }
@@ -177,7 +177,7 @@ test "each dialog says once that its record is gone, though another has its numb
     ("Requests", "Find a stand-in for Ann's 5–9 Jul", request_is_gone),
   )
   var plan = team()
-  book(edit plan, cy, dates(8, 8))
+  give_leave(edit plan, cy, dates(8, 8))
   expect plan.approve(plan.add_request(ann, dates(5, 9)), dates(5, 7), july(5))
   plan.add_request(ann, dates(19, 19))
   tab = open_with(plan)

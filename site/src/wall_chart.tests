@@ -1,5 +1,5 @@
 import test_tabs { css }
-import ./fixtures { ann, bo, book, busy_shop, call_in, dates, di, span, team, tess }
+import ./fixtures { add_booking, ann, bo, busy_shop, dates, di, give_leave, july, team, tess }
 import ./visits { open_with }
 
 with test_tabs
@@ -25,7 +25,7 @@ test "a bar lies over its days, and shows what the approval would do to it" {
 
 test "a long season is shown nine weeks at a time" {
   var plan = busy_shop()
-  plan.add_request(ann, span(70, 71))
+  plan.add_request(ann, dates(13, 14, month: 9))
   tab = open_with(plan)
   expect tab.texts(css(".chart h2")) == ["5 Jul – 5 Sep 2027"] and tab.is_disabled("Earlier weeks")
   tab.click("Later weeks")
@@ -43,7 +43,7 @@ test "the chart labels its weeks, shades days off and marks the tight days" {
 
 test "the chart marks the days that a departure leaves short" {
   var plan = busy_shop()
-  book(edit plan, ann, span(0, 4))
+  give_leave(edit plan, ann, dates(5, 9))
   plan.remove_person(bo)
   tab = open_with(plan)
   tab.click("Absences")
@@ -53,8 +53,8 @@ test "the chart marks the days that a departure leaves short" {
 
 test "both charts mark extra days, and count them in the cover" {
   var plan = team()
-  for date in [8, 9] { call_in(edit plan, tess, date) }
-  call_in(edit plan, di, 8)
+  for date in [8, 9] { add_booking(edit plan, tess, july(date)) }
+  add_booking(edit plan, di, july(8))
   plan.add_request(di, dates(5, 8))
   tab = open_with(plan)
   expect tab.texts(css(".legend small")) == ["This request", "Extra day"]

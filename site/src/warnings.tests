@@ -1,7 +1,7 @@
 // Whichever way leave is approved, the team lead first hears of everyone who would lose by it.
 import test_tabs { css }
-import ./fixtures { ann, bo, book, cy, di, monday, shop, span }
-import ./model { Offset, most_days }
+import ./fixtures { ann, bo, cy, dates, di, give_leave, july, shop }
+import ./model { Offset, between, most_days }
 import ./visits { open_with }
 
 with test_tabs
@@ -13,15 +13,15 @@ test "an approval names just those who lose days" (way: Way, wishes: [(Offset, O
 
   // Ann has Monday already, and is about to get the whole week.
   var plan = shop()
-  id = plan.add_request(ann, span(0, 4))
+  id = plan.add_request(ann, dates(5, 9))
   match way {
-    :on_the_card => book(edit plan, ann, span(0, 0))
-    :as_the_rest => expect plan.approve(id, span(0, 0), monday)
+    :on_the_card => give_leave(edit plan, ann, dates(5, 5))
+    :as_the_rest => expect plan.approve(id, dates(5, 5), july(5))
   }
 
   for at, who in [bo, cy, di] {
     (from, to) = wishes[at]
-    plan.add_request(who, span(min(from, to), max(from, to)))
+    plan.add_request(who, between(from, to))
   }
 
   tab = open_with(plan)
@@ -32,7 +32,7 @@ test "an approval names just those who lose days" (way: Way, wishes: [(Offset, O
 
   warning = tab.texts(css(".setback, dialog p")).join(" ")
   var after = copy plan
-  expect after.approve(id, span(0, 4), monday)
+  expect after.approve(id, dates(5, 9), july(5))
   for rival in plan.requests.values().filter(request => request.who != ann) {
     loses = most_days(after, rival.who, rival.asked) < most_days(plan, rival.who, rival.asked)
     expect warning.contains(plan.asker(rival).profile.name) == loses
