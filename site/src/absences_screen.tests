@@ -1,9 +1,9 @@
 import csv
 import test_tabs { css }
 import ./fixtures { add_booking, ann, busy_shop, dates, di, give_leave, july, team, tess }
+import ./page_steps { open_with }
 import ./person { Profile }
 import ./plan { Plan }
-import ./visits { open_with }
 
 with test_tabs
 

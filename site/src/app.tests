@@ -3,10 +3,10 @@ import ./example
 import ./fixtures {
   add_booking, ann, busy_shop, dates, day_of, give_leave, july, scattered, team, tess,
 }
+import ./page_steps { open_with }
 import ./person { Profile }
 import ./plan { Plan }
 import ./rota { Need }
-import ./visits { open_with }
 
 with test_tabs
 

@@ -1,24 +1,10 @@
-import test_tabs { BrowserTab, css, open_tab }
+import test_tabs { css, open_tab }
 import ./fixtures { add_booking, ann, bo, cy, dates, di, ed, give_leave, july, team, tess }
-import ./visits { open_with }
+import ./page_steps {
+  book_under_cover, bookings_listed, fill_in_booking, open_with, withdraw_leave,
+}
 
 with test_tabs
-
-// Each row of the list, without its button.
-pub fn listed(tab: BrowserTab) -> List<Text> {
-  tab.texts(css(".extra-days tbody tr > *")).chunks(4).map(row => row[..3].join(" | "))
-}
-
-fn fill_in(tab: BrowserTab, name: Str, date: Int) {
-  tab.type("Who will work", name)
-  tab.type("Extra day", "2027-07-{date.zero_pad(2)}")
-}
-
-pub fn book_under_cover(tab: BrowserTab, name: Str, date: Int) {
-  tab.click("Cover")
-  fill_in(tab, name, date)
-  tab.click("Book")
-}
 
 test "bookings are listed by date and saved, and booking and cancelling are each one Undo" {
   tab = open_with(team())
@@ -26,13 +12,13 @@ test "bookings are listed by date and saved, and booking and cancelling are each
   tab.reload()
   book_under_cover(tab, "Ed", 8)
   both: List<Text> = ["Thu 8 Jul 2027 | Ed | Not needed", "Fri 9 Jul 2027 | Tess | Not needed"]
-  expect listed(tab) == both and tab.value("Extra day") == ""
+  expect bookings_listed(tab) == both and tab.value("Extra day") == ""
   tab.click("Cancel Tess's extra day on 9 Jul 2027")
-  expect listed(tab) == both[..1]
+  expect bookings_listed(tab) == both[..1]
   tab.click("Undo the last change")
-  expect listed(tab) == both
+  expect bookings_listed(tab) == both
   tab.click("Undo the last change")
-  expect listed(tab) == both[1..]
+  expect bookings_listed(tab) == both[1..]
 }
 
 test "case 5: a booking brings no declined request back, but counts when a withdrawal does" {
@@ -46,14 +32,11 @@ test "case 5: a booking brings no declined request back, but counts when a withd
   expect tab.texts(css(".outcome")) == ["Approved", "Approved", "Declined"]
   tab.click("Cover")
   tab.click("Cancel Ed's extra day on 8 Jul 2027")
-  expect listed(tab) == ["Thu 8 Jul 2027 | Di | Needed"]
+  expect bookings_listed(tab) == ["Thu 8 Jul 2027 | Di | Needed"]
 
-  tab.click("Requests")
-  tab.click("Withdraw Ann's 8 Jul")
-  tab.click(css("dialog button", text: "Withdraw"))
+  withdraw_leave(tab, "Ann's 8 Jul")
   expect tab.texts(css(".outcome")) == ["Approved", "Withdrawn", "Waiting"]
-  tab.click("Cover")
-  expect listed(tab) == ["Thu 8 Jul 2027 | Di | Not needed"]
+  expect bookings_listed(tab) == ["Thu 8 Jul 2027 | Di | Not needed"]
 }
 
 test "case 6: a booking is refused with its reason, or dropped by a later change" {
@@ -62,22 +45,21 @@ test "case 6: a booking is refused with its reason, or dropped by a later change
   give_leave(edit plan, ed, dates(5, 14))
   for date in [8, 9] { add_booking(edit plan, di, july(date)) }
   tab = open_with(plan)
-  tab.click("Cover")
   for (name, date, reason) in [
     ("Ann", 8, "Ann already works on Thursdays."),
     ("Di", 8, "Di is already booked for Thu 8 Jul."),
     ("Ed", 8, "Thu 8 Jul is within Ed's approved leave."),
     ("Tess", 16, "Fri 16 Jul is a closed day."),
   ] {
-    fill_in(tab, name, date)
+    fill_in_booking(tab, name, date)
     expect tab.texts(css(".extra-days [role=alert]")) == [reason] and tab.is_disabled("Book")
   }
 
   tab.type("Date", "2027-07-09")
   tab.click("Add closed day")
-  expect listed(tab) == ["Thu 8 Jul 2027 | Di | Not needed"]
-  for button in ["Team", "Edit Di", "Thu", "Save", "Cover"] { tab.click(button) }
-  expect listed(tab) == []
+  expect bookings_listed(tab) == ["Thu 8 Jul 2027 | Di | Not needed"]
+  for button in ["Team", "Edit Di", "Thu", "Save"] { tab.click(button) }
+  expect bookings_listed(tab) == []
 }
 
 test "cancelling names just those on leave from a cover that would be short" {
@@ -93,7 +75,8 @@ test "cancelling names just those on leave from a cover that would be short" {
   expect tab.texts(css("dialog p"))
     == ["Keys cover would be short. The leave that's approved for Ann and Bo that day would stay."]
   tab.click("Keep it")
-  expect listed(tab) == ["Thu 8 Jul 2027 | Tess | Needed", "Thu 8 Jul 2027 | Ed | Not needed"]
+  expect bookings_listed(tab)
+    == ["Thu 8 Jul 2027 | Tess | Needed", "Thu 8 Jul 2027 | Ed | Not needed"]
 }
 
 test "a booking is needed on a day that's short even with it, though nobody's on leave" {
@@ -105,7 +88,7 @@ test "a booking is needed on a day that's short even with it, though nobody's on
   tab.click("Cancel Ann's extra day on 10 Jul 2027")
   expect tab.texts(css("dialog p")) == ["Whole team cover would be short."]
   tab.click("Cancel it")
-  expect listed(tab) == []
+  expect bookings_listed(tab) == []
 }
 
 test "removing a stand-in says that their bookings go, and the page warns of the day" {
@@ -115,24 +98,23 @@ test "removing a stand-in says that their bookings go, and the page warns of the
   tab = open_with(plan)
   for button in ["Team", "Remove Tess"] { tab.click(button) }
   expect tab.has_text(css("dialog p"), "So are their extra days.")
-  for button in ["Remove", "Cover"] { tab.click(button) }
-  expect listed(tab) == [] and tab.has_text(css("p.alert"), "short on Thu 8 Jul.")
+  tab.click("Remove")
+  expect bookings_listed(tab) == [] and tab.has_text(css("p.alert"), "short on Thu 8 Jul.")
 }
 
 test "two tabs keep each other's bookings, and can't both make the same one" {
   (first, second) = (open_with(team()), open_tab("/"))
-  first.click("Cover")
-  fill_in(first, "Di", 8)
+  fill_in_booking(first, "Di", 8)
   book_under_cover(second, "Di", 8)
   expect first.is_visible("Di is already booked for Thu 8 Jul.")
   book_under_cover(first, "Di", 9)
-  expect listed(second) == ["Thu 8 Jul 2027 | Di | Not needed", "Fri 9 Jul 2027 | Di | Not needed"]
+  expect bookings_listed(second)
+    == ["Thu 8 Jul 2027 | Di | Not needed", "Fri 9 Jul 2027 | Di | Not needed"]
 }
 
 test "a person who's removed in another tab can't be booked until that's undone" {
   (first, second) = (open_with(team()), open_tab("/"))
-  first.click("Cover")
-  fill_in(first, "Tess", 8)
+  fill_in_booking(first, "Tess", 8)
   for button in ["Team", "Remove Tess", "Remove"] { second.click(button) }
   expect first.value("Who will work") == "" and first.texts(css("option"))[0] == "Tess (gone)"
   expect first.is_visible("Tess is gone, or the plan has been replaced.")

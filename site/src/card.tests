@@ -1,6 +1,6 @@
 import test_tabs { css }
 import ./fixtures { ann, bo, busy_shop, cy, dates, give_leave, shop, team, trio }
-import ./visits { open_with }
+import ./page_steps { open_with }
 
 with test_tabs
 

@@ -1,10 +1,9 @@
 import test_tabs { BrowserTab, css, open_tab }
-import ./booking_section { listed }
 import ./fixtures { add_booking, ann, bo, cy, dates, di, give_leave, july, scattered, team, today }
+import ./page_steps { bookings_listed, open_with, standing, withdraw_leave }
 import ./person { Profile }
 import ./plan { Plan }
 import ./rota { Need }
-import ./visits { open_with }
 
 with test_tabs
 
@@ -37,12 +36,6 @@ fn requests(tab: BrowserTab) -> List<Text> {
   tab.texts(css("tbody tr > *")).chunks(6).map(row => "{row[0]} | {row[1]} | {row[3]}")
 }
 
-// Ann's days left, and her last refusal.
-fn standing(tab: BrowserTab) -> List<Text> {
-  tab.click("Team")
-  tab.texts(css("tbody tr > *"))[4..6]
-}
-
 test "case 1: the request, the balance, the absence and the reply follow the new dates" {
   set_time_limit(120s)
   tab = open_with(seaside())
@@ -53,7 +46,7 @@ test "case 1: the request, the balance, the absence and the reply follow the new
   expect not is_open(tab) and tab.is_visible("Changed Ann's leave to 12–16 Jul.")
   tab.reload()
   expect requests(tab) == ["Ann | 12–16 Jul 2027 | Approved"] and tab.is_visible("Seaside")
-  expect standing(tab) == ["20", "Never"]
+  expect standing(tab, "Ann") == "20, Never"
   tab.click("Absences")
   expect tab.texts(css("tbody tr > *"))
     == ["Ann", "Mon 12 Jul 2027", "Fri 16 Jul 2027", "Mon 19 Jul 2027", "5"]
@@ -75,14 +68,14 @@ test "case 2: a change is one Undo, and a cut to one day is no refusal" {
   enter(tab, 7, 14)
   expect preview(tab) == ["Balance: 20 → 19", "That would shut out nobody."]
   tab.click("Save")
-  expect standing(tab) == ["19", "Never"]
+  expect standing(tab, "Ann") == "19, Never"
   tab.click("Undo the last change")
-  expect standing(tab) == ["20", "Never"] and requests(tab) == ["Ann | 5–9 Jul 2027 | Approved"]
+  expect standing(tab, "Ann") == "20, Never" and requests(tab) == ["Ann | 5–9 Jul 2027 | Approved"]
 
   open_form(tab)
   enter(tab, 7, none)
   tab.click("Save")
-  expect standing(tab) == ["24", "Never"] and requests(tab) == ["Ann | 7 Jul 2027 | Approved"]
+  expect standing(tab, "Ann") == "24, Never" and requests(tab) == ["Ann | 7 Jul 2027 | Approved"]
 }
 
 test "case 3: the old days pay for the new ones, and no more" {
@@ -119,7 +112,7 @@ test "case 4: a shortened request stays so until its dates change, and keeps its
   tab.click("Save")
   expect requests(tab)[1] == "Ann | 12–16 Jul 2027 | Approved"
   expect tab.count(css("button", text: "Find a stand-in")) == 0
-  expect standing(tab) == ["20", "1 Mar 2027"]
+  expect standing(tab, "Ann") == "20, 1 Mar 2027"
 }
 
 test "case 5: the form names the request that it would shut out, which goes on waiting" {
@@ -167,8 +160,7 @@ test "the form says which extra days a change cancels" {
     "Saving cancels Di's extra day on Thu 15 Jul.",
   ]
   tab.click("Save")
-  tab.click("Cover")
-  expect listed(tab) == ["Thu 8 Jul 2027 | Di | Not needed"]
+  expect bookings_listed(tab) == ["Thu 8 Jul 2027 | Di | Not needed"]
 }
 
 test "case 6: backward dates aren't saved, nor is leave that another tab has withdrawn" {
@@ -180,15 +172,14 @@ test "case 6: backward dates aren't saved, nor is leave that another tab has wit
   expect preview(tab) == ["The last day is before the first."]
 
   enter(tab, 12, 16)
-  for button in ["Requests", "Withdraw Ann's 5–9 Jul"] { other.click(button) }
-  other.click(css("dialog button", text: "Withdraw"))
+  withdraw_leave(other, "Ann's 5–9 Jul")
   tab.click("Save")
   expect tab.is_visible("This leave is no longer approved, so its dates can't be changed.")
   other.click("Delete Ann's 5–9 Jul")
   expect tab.is_visible("This leave is no longer approved, so its dates can't be changed.")
   other.click("Undo the last change")
   tab.click("Cancel")
-  expect requests(tab) == ["Ann | 5–9 Jul 2027 | Withdrawn"] and standing(tab) == ["25", "Never"]
+  expect requests(tab) == ["Ann | 5–9 Jul 2027 | Withdrawn"] and standing(tab, "Ann") == "25, Never"
   tab.click("Requests")
   expect tab.count(css("button", text: "Change dates")) == 0
 }

@@ -1,8 +1,8 @@
 // Reads back each figure, on each screen, that a closed day changes.
 import test_tabs { css }
 import ./fixtures { ann, bo, busy_shop, cy, dates, give_leave, july, shop }
+import ./page_steps { days_left, open_with, read_column }
 import ./plan { Plan }
-import ./visits { open_with }
 
 with test_tabs
 
@@ -44,9 +44,8 @@ test "the balances, the replies and the absence list leave closed days out" {
   tab = open_with(plan)
   expect tab.count(css("p.alert")) == 0
 
-  tab.click("Team")
-  expect tab.texts(css("tbody tr > :nth-child(4)")) == ["4", "0", "3", "0"]
-  expect tab.texts(css("tbody tr > :nth-child(5)")) == ["16", "20", "0", "20"]
+  expect read_column(tab, "Team", "Days approved") == ["4", "0", "3", "0"]
+  expect days_left(tab) == ["16", "20", "0", "20"]
 
   tab.click("Replies")
   expect tab.texts(css("article p:last-child")) == [
@@ -76,8 +75,7 @@ test "a reply blames neither the cover nor the balance for a closed day" {
 
 test "a request's length leaves closed days out, in the table and in the form" {
   tab = open_with(with_holidays(busy_shop()))
-  tab.click("Requests")
-  expect tab.texts(css("tbody tr > :nth-child(3)")) == ["4", "0", "3", "3"]
+  expect read_column(tab, "Requests", "Working days") == ["4", "0", "3", "3"]
   tab.click("Edit Ann's 5–9 Jul")
   expect tab.is_visible("That's 4 working days for Ann.")
 }

@@ -1,7 +1,7 @@
 import test_tabs { css }
 import ./fixtures { busy_shop, team }
+import ./page_steps { open_with }
 import ./person { Profile }
-import ./visits { open_with }
 
 with test_tabs
 

@@ -1,7 +1,6 @@
-import json
 import test_tabs { css, open_blank_tab }
 import ./fixtures { ann, busy_shop, dates, shop, team }
-import ./visits { open_with }
+import ./page_steps { as_saved, open_with }
 
 with test_tabs
 
@@ -17,7 +16,7 @@ test "decisions outlast a crash of the browser" {
 
 test "a plan that an earlier version saved is carried on" {
   tab = open_blank_tab()
-  tab.store(:local, "time-off", json.fill(`{"plan": ?}`, busy_shop()))
+  tab.store(:local, "time-off", as_saved(busy_shop()))
   tab.visit("/")
   expect tab.texts(css(".entry strong")) == ["Ann", "Bo", "Di", "Cy"]
   tab.press("a")

@@ -4,33 +4,31 @@ import json
 import test_tabs { BrowserTab, css }
 import ./fixtures { add_booking, ann, cy, dates, give_leave, july, team, tess }
 import ./marks
+import ./page_steps { fill_in_booking, open_with }
 import ./plan { Plan }
-import ./visits { open_with }
 
 with test_tabs
 
 // Every record has the same mark each time, so the page finds it whatever has changed.
-fn as_saved(plan: Plan) -> Text {
+fn with_marks(plan: Plan) -> Text {
   json.fill(`{"plan": ?, "marks": ?}`, plan, marks.renew(plan, "mark"))
 }
 
 fn open_marked(plan: Plan) -> BrowserTab {
   tab = open_with(plan)
-  tab.store(:unsent, "time-off", as_saved(plan))
+  tab.store(:unsent, "time-off", with_marks(plan))
   tab
 }
 
 fn save_unheard(tab: BrowserTab, plan: Plan) {
-  tab.store(:unsent, "time-off", as_saved(plan), is_heard: false)
+  tab.store(:unsent, "time-off", with_marks(plan), is_heard: false)
 }
 
 test "a booking keeps its date if it's been ruled out, and not if it's been made already" {
   is_closed = each(true, false)
   var plan = team()
   tab = open_marked(plan)
-  tab.click("Cover")
-  tab.type("Who will work", "Tess")
-  tab.type("Extra day", "2027-07-08")
+  fill_in_booking(tab, "Tess", 8)
   if is_closed { plan.set_closed(july(8), true) } else { add_booking(edit plan, tess, july(8)) }
   save_unheard(tab, plan)
   tab.click("Book")

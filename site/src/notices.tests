@@ -1,8 +1,7 @@
-import json
 import test_tabs { BrowserTab, css, open_blank_tab, wait }
 import ./days { Span }
 import ./fixtures { ann, bo, dates, di, give_leave, team, today }
-import ./visits { open_with }
+import ./page_steps { as_saved, open_with, withdraw_leave }
 
 with test_tabs
 
@@ -19,8 +18,7 @@ test "last summer's leave doesn't hide a day that's really short" {
   tab = open_with(plan)
   for button in ["Team", "Remove Bo", "Remove"] { tab.click(button) }
   expect short_on(tab) == "Thu 8 Jul"
-  for button in ["Requests", "Withdraw Ann's 8 Jul"] { tab.click(button) }
-  tab.click(css("dialog button", text: "Withdraw"))
+  withdraw_leave(tab, "Ann's 8 Jul")
   expect short_on(tab) is none
 }
 
@@ -45,7 +43,7 @@ test "on each day that the page stays open, the warning has just the short days 
   for who in [bo, di] { plan.remove_person(who) }
   tab = open_blank_tab()
   tab.set_time_zone(zone)
-  tab.store(:local, "time-off", json.fill(`{"plan": ?}`, plan))
+  tab.store(:local, "time-off", as_saved(plan))
   tab.visit("/")
 
   for date in start..=today + 5 {

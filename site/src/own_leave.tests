@@ -1,41 +1,32 @@
 // Leave that someone asks for over their own extra day.
-import test_tabs { BrowserTab, css }
-import ./booking_section { listed }
+import test_tabs { css }
 import ./fixtures { add_booking, ann, cy, dates, di, give_leave, july, team }
-import ./visits { open_with }
+import ./page_steps { bookings_listed, open_with, standing, withdraw_leave }
 
 with test_tabs
-
-// Di's days left and her last refusal, and the bookings.
-fn standing(tab: BrowserTab) -> (Text, List<Text>) {
-  tab.click("Team")
-  at = tab.texts(css(".person strong")).find("Di") else panic("Di isn't listed")
-  left = tab.texts(css("tbody tr > :nth-child(5)"))[at]
-  refused = tab.texts(css("tbody tr > :nth-child(6)"))[at]
-  tab.click("Cover")
-  ("{left}, {refused}", listed(tab))
-}
 
 test "case 4: approving cancels the booking, and only Undo restores it" {
   var plan = team()
   add_booking(edit plan, di, july(8))
   plan.add_request(di, dates(5, 14))
   tab = open_with(plan)
-  expect standing(tab) == ("25, Never", ["Thu 8 Jul 2027 | Di | Not needed"])
+  expect standing(tab, "Di") == "25, Never"
+  expect bookings_listed(tab) == ["Thu 8 Jul 2027 | Di | Not needed"]
   tab.click("Queue")
   expect tab.texts(css(".asked")) == ["5–14 Jul 2027 · 6 working days"]
   expect tab.texts(css(".verdict")) == ["All of it fits."]
   expect tab.texts(css(".balance p")) == ["25 → 19", "Uses 6 days"]
   expect tab.texts(css(".cancels")) == ["Approving cancels Di's extra day on Thu 8 Jul."]
   tab.click("Approve in full")
-  expect standing(tab) == ("19, Never", [])
+  expect standing(tab, "Di") == "19, Never"
+  expect bookings_listed(tab) == []
 
-  tab.click("Requests")
-  tab.click("Withdraw Di's 5–14 Jul")
-  tab.click(css("dialog button", text: "Withdraw"))
-  expect standing(tab) == ("25, Never", [])
+  withdraw_leave(tab, "Di's 5–14 Jul")
+  expect standing(tab, "Di") == "25, Never"
+  expect bookings_listed(tab) == []
   for _ in 0..2 { tab.click("Undo the last change") }
-  expect standing(tab) == ("25, Never", ["Thu 8 Jul 2027 | Di | Not needed"])
+  expect standing(tab, "Di") == "25, Never"
+  expect bookings_listed(tab) == ["Thu 8 Jul 2027 | Di | Not needed"]
 }
 
 test "the card names just the bookings within the selected days, and shows their cover" {
@@ -62,7 +53,8 @@ test "approving the rest says that it cancels a booking" {
   expect tab.texts(css("dialog p"))
     == ["That would shut out nobody. Approving cancels Di's extra day on Thu 8 Jul."]
   tab.click("Approve")
-  expect standing(tab) == ("19, Never", [])
+  expect standing(tab, "Di") == "19, Never"
+  expect bookings_listed(tab) == []
 }
 
 test "a request is shut out if its person would be needed on their extra day" {

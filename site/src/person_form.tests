@@ -1,7 +1,7 @@
 import test_tabs { BrowserTab, css, open_tab, role }
+import ./page_steps { open_with }
 import ./person { Profile }
 import ./plan { Plan }
-import ./visits { open_with }
 
 with test_tabs
 

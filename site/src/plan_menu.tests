@@ -1,22 +1,17 @@
 import json
-import test_tabs { BrowserTab, css, open_tab }
+import test_tabs { css, open_tab }
 import ./absences
 import ./chart
 import ./days { Day, Span, latest_day }
 import ./fixtures { ann, bo, busy_shop, cy, dates, day_of, give_leave, july }
 import ./impact
+import ./page_steps { choose_from_menu, drop_backup, open_backup, open_with }
 import ./person { Profile }
 import ./queue
 import ./replies
 import ./rota { Headcount, Need }
-import ./visits { open_with }
 
 with test_tabs
-
-fn choose(tab: BrowserTab, item: Str) {
-  tab.click("More")
-  tab.click(item)
-}
 
 test "a team lead goes from an empty plan to an answered request" {
   tab = open_tab("/")
@@ -45,17 +40,15 @@ test "a team lead goes from an empty plan to an answered request" {
 test "a real plan is replaced only after a yes, and its backup restores it" {
   tab = open_with(busy_shop())
   tab.click("Approve in full")
-  choose(tab, "Download a backup")
-  choose(tab, "Load the example")
+  choose_from_menu(tab, "Download a backup")
+  choose_from_menu(tab, "Load the example")
   tab.click("Cancel")
   expect tab.is_visible("3 waiting")
-  choose(tab, "Start an empty plan")
+  choose_from_menu(tab, "Start an empty plan")
   tab.click("Replace")
   expect not tab.is_visible("3 waiting")
 
-  tab.add_file("backup.json", "application/json", tab.downloads()[0].text().bytes)
-  choose(tab, "Open a backup")
-  tab.drop_files(css(".drop-zone"), ["backup.json"])
+  open_backup(tab, tab.downloads()[0].text())
   expect tab.texts(css(".entry .badge")) == ["Part fits", "No room", "Part fits"]
 }
 
@@ -63,7 +56,7 @@ test "an example that's been kept is replaced only after a yes" {
   tab = open_tab("/")
   tab.click("Decline")
   tab.click("Keep this one")
-  choose(tab, "Load the example")
+  choose_from_menu(tab, "Load the example")
   expect tab.is_visible("Replace this plan?")
   tab.click("Replace")
   expect tab.is_visible("24 waiting") and tab.is_visible("Keep this one")
@@ -97,14 +90,8 @@ test "the example is replaced without a question just if it holds no work" {
 
   tab.reload()
   item = each("Start with my own team", "Start an empty plan", "Load the example")
-  if item == "Start with my own team" { tab.click(item) } else { choose(tab, item) }
+  if item == "Start with my own team" { tab.click(item) } else { choose_from_menu(tab, item) }
   expect tab.is_visible("Replace this plan?") == (work is not :nothing)
-}
-
-fn open_backup(tab: BrowserTab, text: Str) {
-  tab.add_file("backup.json", "application/json", text.bytes)
-  choose(tab, "Open a backup")
-  tab.drop_files(css(".drop-zone"), ["backup.json"])
 }
 
 test "a backup opens at the front of its queue" {
@@ -124,9 +111,9 @@ test "wherever a new plan comes from, its card is the one that a fresh visit sho
   tab.click(css(".day:last-child"))
   match source {
     :backup => open_backup(tab, json.encode(busy_shop()))
-    :example => choose(tab, "Load the example")
+    :example => choose_from_menu(tab, "Load the example")
     :by_hand => {
-      choose(tab, "Start an empty plan")
+      choose_from_menu(tab, "Start an empty plan")
       for button in ["Replace", "Team", "Add person"] { tab.click(button) }
       tab.type("Name", "Zoe")
       for button in ["Save", "Queue", "Add request"] { tab.click(button) }
@@ -149,9 +136,7 @@ test "wherever a new plan comes from, its card is the one that a fresh visit sho
 
 test "some other JSON file doesn't replace the plan" {
   tab = open_with(busy_shop())
-  tab.add_file("other.json", "application/json", `{"name": "something else"}`.bytes)
-  choose(tab, "Open a backup")
-  tab.drop_files(css(".drop-zone"), ["other.json"])
+  open_backup(tab, `{"name": "something else"}`)
   expect tab.is_visible("That file isn't a backup from this page.")
   tab.click("Cancel")
   expect tab.is_visible("4 waiting")
@@ -159,14 +144,13 @@ test "some other JSON file doesn't replace the plan" {
 
 test "a backup isn't opened if it has leave that's later than the forms allow" {
   tab = open_with(busy_shop())
-  choose(tab, "Open a backup")
+  choose_from_menu(tab, "Open a backup")
 
   // Someone who's away on December 31, 9999 has no day to be back on.
   for day in [2_932_896, latest_day] {
     var plan = busy_shop()
     give_leave(edit plan, ann, Span { first: day, last: day })
-    tab.add_file("{day}.json", "application/json", json.encode(plan).bytes)
-    tab.drop_files(css(".drop-zone"), ["{day}.json"])
+    drop_backup(tab, json.encode(plan))
     expect tab.is_visible("That file isn't a backup from this page.") == (day > latest_day)
   }
 
@@ -178,7 +162,7 @@ test "a backup keeps extra days, and isn't opened if one is outside the forms' y
   var plan = busy_shop()
   expect plan.book_extra_day(ann, july(10))
   tab = open_with(plan)
-  choose(tab, "Download a backup")
+  choose_from_menu(tab, "Download a backup")
   backup = tab.downloads()[0].text()
   expect read_backup(backup) == plan
   expect read_backup(backup.replace("[{july(10)}]", "[{july(10) - 7 * 2000}]")) is none

@@ -1,19 +1,13 @@
 // Reads back when people were last refused, and where that puts them in the queue.
 import test_tabs { BrowserTab, css, open_blank_tab, open_tab }
 import ./fixtures { ann, bo, cy, dates, give_leave, july, trio }
-import ./visits { open_with }
+import ./page_steps { days_left, last_refused, open_backup, open_with, withdraw_leave }
 
 with test_tabs
 
 fn waiting(tab: BrowserTab) -> List<Text> {
   tab.click("Queue")
   tab.texts(css(".entry strong"))
-}
-
-// What Team shows for Ann, Bo and Cy.
-fn last_refused(tab: BrowserTab) -> List<Text> {
-  tab.click("Team")
-  tab.texts(css("tbody tr > :nth-child(6)"))
 }
 
 // Ann and Bo are waiting for 12 and 13 July. Ann's 19 July was declined, and then Bo's 20 July.
@@ -79,7 +73,7 @@ test "a deleted refusal that's dated after today doesn't stop the form from savi
   for button in ["Team", "Edit Bo"] { tab.click(button) }
   tab.type("Starting balance", "24")
   tab.click("Save")
-  expect tab.texts(css("tbody tr > :nth-child(5)")) == ["25", "24", "25"]
+  expect days_left(tab) == ["25", "24", "25"]
   expect last_refused(tab) == ["Never", "5 Jul 2027", "Never"]
 }
 
@@ -95,16 +89,16 @@ test "a cut from five days to one is a refusal, which stays when the rest is app
   tab.click("Approve 5 Jul only")
   expect waiting(tab) == ["Bo", "Ann"]
   expect last_refused(tab) == ["Never", "1 Mar 2027", "Never"]
-  expect tab.texts(css("tbody tr > :nth-child(5)")) == ["25", "24", "21"]
+  expect days_left(tab) == ["25", "24", "21"]
   tab.click("Undo the last change")
   expect last_refused(tab) == ["Never", "Never", "Never"]
 
-  for button in ["Redo", "Requests", "Withdraw Cy's 6–9 Jul"] { tab.click(button) }
-  tab.click(css("dialog button", text: "Withdraw"))
+  tab.click("Redo")
+  withdraw_leave(tab, "Cy's 6–9 Jul")
   expect tab.texts(css(".outcome")) == ["Shortened to 5 Jul", "Withdrawn", "Waiting", "Waiting"]
   for button in ["Approve the rest of Bo's 5–9 Jul", "Approve"] { tab.click(button) }
   expect last_refused(tab) == ["Never", "1 Mar 2027", "Never"]
-  expect tab.texts(css("tbody tr > :nth-child(5)")) == ["25", "20", "25"]
+  expect days_left(tab) == ["25", "20", "25"]
 }
 
 test "exactly half isn't a refusal, and a weekend doesn't count toward it" {
@@ -147,12 +141,7 @@ test "a deep cut in a plan or a backup from before that rule is still no refusal
   tab = open_blank_tab()
   if not is_backup { tab.store(:local, "time-off", `{"plan":` + earlier + "}") }
   tab.visit("/")
-  if is_backup {
-    tab.add_file("backup.json", "application/json", earlier.bytes)
-    for button in ["More", "Open a backup"] { tab.click(button) }
-    tab.drop_files(css(".drop-zone"), ["backup.json"])
-  }
-
+  if is_backup { open_backup(tab, earlier) }
   expect last_refused(tab) == ["Never"]
-  expect tab.texts(css("tbody tr > :nth-child(5)")) == ["19"]
+  expect days_left(tab) == ["19"]
 }

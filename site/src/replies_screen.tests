@@ -3,8 +3,8 @@ import ./days { Span }
 import ./fixtures {
   add_booking, ann, bo, busy_shop, cy, dates, day_of, di, give_leave, july, team, tess,
 }
+import ./page_steps { open_with }
 import ./plan { Plan }
-import ./visits { open_with }
 
 with test_tabs
 

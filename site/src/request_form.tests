@@ -1,6 +1,6 @@
 import test_tabs { css }
 import ./fixtures { busy_shop, shop }
-import ./visits { open_with }
+import ./page_steps { open_with }
 
 with test_tabs
 

@@ -1,6 +1,6 @@
 import test_tabs { BrowserTab, css, open_tab }
 import ./fixtures { ann, bo, busy_shop, cy, dates, give_leave, july, shop, team }
-import ./visits { open_with }
+import ./page_steps { confirm_withdrawal, open_with, read_column, withdraw_leave }
 
 with test_tabs
 
@@ -14,8 +14,8 @@ fn all_decided() -> BrowserTab {
 
 test "the table has each request's outcome, in the order of their dates" {
   tab = all_decided()
-  expect tab.texts(css("tbody tr > :nth-child(1)")) == ["Ann", "Di", "Bo", "Cy"]
-  expect tab.texts(css("tbody tr > :nth-child(3)")) == ["5", "1", "4", "5"]
+  expect read_column(tab, "Requests", "Person") == ["Ann", "Di", "Bo", "Cy"]
+  expect read_column(tab, "Requests", "Working days") == ["5", "1", "4", "5"]
   expect tab.texts(css(".outcome"))
     == ["Approved", "Declined", "Shortened to 12–13 Jul", "Declined"]
 }
@@ -27,8 +27,7 @@ test "withdrawing brings back the declined request that now fits, as it said it 
   tab.click("Cancel")
   expect tab.texts(css(".outcome"))[..2] == ["Approved", "Declined"]
 
-  tab.click("Withdraw Ann's 5–9 Jul")
-  tab.click(css("dialog button", text: "Withdraw"))
+  withdraw_leave(tab, "Ann's 5–9 Jul")
   expect tab.is_visible("Withdrew Ann's 5–9 Jul. 1 request came back to the queue.")
   tab.click("Judge Di's 7 Jul")
   expect tab.texts(css(".entry strong")) == ["Di"] and tab.is_enabled("Approve in full")
@@ -37,8 +36,7 @@ test "withdrawing brings back the declined request that now fits, as it said it 
 test "the rest of a shortened request can be approved once there's room" {
   tab = all_decided()
   expect not tab.is_visible("Approve the rest of Bo's 8–13 Jul")
-  tab.click("Withdraw Ann's 5–9 Jul")
-  tab.click(css("dialog button", text: "Withdraw"))
+  withdraw_leave(tab, "Ann's 5–9 Jul")
   tab.click("Reopen Ann's 5–9 Jul")
   tab.click("Approve the rest of Bo's 8–13 Jul")
   expect tab.is_visible("That would shut out Ann's 5–9 Jul.")
@@ -83,8 +81,7 @@ test "a request can be deleted, and the queue's keys do nothing here" {
 
 test "a place that another tab gives away while the question is open isn't given twice" {
   tab = all_decided()
-  tab.click("Withdraw Ann's 5–9 Jul")
-  tab.click(css("dialog button", text: "Withdraw"))
+  withdraw_leave(tab, "Ann's 5–9 Jul")
   tab.click("Reopen Ann's 5–9 Jul")
   tab.click("Approve the rest of Bo's 8–13 Jul")
 
@@ -108,7 +105,7 @@ test "a withdrawal names none or several that would come back, and they return i
   for button in ["Cancel", "Withdraw Ann's 5–9 Jul"] { tab.click(button) }
   expect tab.texts(css("dialog p"))
     == ["That brings Bo's 8 Jul and Cy's 8–9 Jul back to the queue."]
-  tab.click(css("dialog button", text: "Withdraw"))
+  confirm_withdrawal(tab)
   expect tab.is_visible("Withdrew Ann's 5–9 Jul. 2 requests came back to the queue.")
   tab.click("Queue")
   expect tab.texts(css(".entry strong")) == ["Cy", "Bo"]

@@ -3,9 +3,9 @@
 import json
 import test_tabs { BrowserTab, css, open_blank_tab }
 import ./fixtures { add_booking, ann, cy, dates, give_leave, july, team, tess }
+import ./page_steps { as_saved, open_backup, open_with }
 import ./person { Profile }
 import ./plan { Plan }
-import ./visits { open_with }
 
 with test_tabs
 
@@ -88,16 +88,14 @@ fn Event.saved_text(self) -> Text? {
     for who in [ann, tess] { plan.remove_person(who) }
   }
 
-  text = json.fill(`{"plan": ?}`, plan)
+  text = as_saved(plan)
   if self is :removal | :older_version { return text }
 
   tab = open_blank_tab(browser: "other")
   tab.store(:local, "time-off", text)
   tab.visit("/")
   if self is :backup {
-    tab.add_file("backup.json", "application/json", json.encode(strangers()).bytes)
-    for button in ["More", "Open a backup"] { tab.click(button) }
-    tab.drop_files(css(".drop-zone"), ["backup.json"])
+    open_backup(tab, json.encode(strangers()))
   } else {
     for button in ["Team", "Remove Ed", "Remove"] { tab.click(button) }
   }

@@ -1,18 +1,17 @@
 import csv
 import test_tabs { BrowserTab, css }
-import ./booking_section { book_under_cover, listed }
 import ./fixtures {
   add_booking, ann, bo, cy, dates, di, give_leave, july, scattered, team, whole_year,
 }
+import ./page_steps { book_under_cover, bookings_listed, days_left, open_with }
 import ./person { Profile }
 import ./plan { Plan }
 import ./rota { Need }
-import ./visits { open_with }
 
 with test_tabs
 
 // Each day that's listed, with what's beside it.
-pub fn suggestions(tab: BrowserTab) -> List<Text> {
+fn suggestions(tab: BrowserTab) -> List<Text> {
   var lines = List<Text>()
   for at, day in tab.texts(css(".stand-ins .when")) {
     lines.push("{day}: {tab.texts(css(".stand-ins li:nth-child({at + 1}) .row > *")).join(", ")}")
@@ -42,15 +41,13 @@ test "cases 1 and 2: stand-ins free a request, and one of them is replaced" {
   expect tab.texts(css(".thinnest p")) == ["Thu 8 Jul", "Whole team: 2 in, 2 needed"]
   tab.press("a")
   tab.reload()
-  tab.click("Team")
-  expect tab.texts(css("tbody tr > :nth-child(5)")) == ["20", "25", "23", "25", "25", "25"]
+  expect days_left(tab) == ["20", "25", "23", "25", "25", "25"]
   tab.click("Replies")
   tab.click("Copy the reply to Di")
   expect tab.copied()
     == "Hi Di,\n\nThank you for agreeing to work on Thu 8 Jul 2027.\n\nYour balance is still 25 days."
 
-  tab.click("Cover")
-  expect listed(tab) == ["Thu 8 Jul 2027 | Di | Needed", "Fri 9 Jul 2027 | Ed | Needed"]
+  expect bookings_listed(tab) == ["Thu 8 Jul 2027 | Di | Needed", "Fri 9 Jul 2027 | Ed | Needed"]
   tab.click("Cancel Di's extra day on 8 Jul 2027")
   expect tab.texts(css("dialog p")) == [
     "Whole team cover would be short. The leave that's approved for Ann and Cy that day would stay.",
@@ -134,8 +131,7 @@ test "case 8: stand-ins are found for a shortened request, and the rest is appro
   expect not tab.is_visible("Find a stand-in for Ann's 5–9 Jul")
   tab.click("Approve the rest of Ann's 5–9 Jul")
   tab.click("Approve")
-  tab.click("Team")
-  expect tab.texts(css("tbody tr > :nth-child(5)"))[0] == "20"
+  expect days_left(tab)[0] == "20"
 }
 
 test "only a shortened request that cover blocks has the button, whose list says when it's done" {

@@ -1,22 +1,21 @@
 import test_tabs { css, open_tab }
 import ./fixtures { busy_shop }
-import ./visits { open_with }
+import ./page_steps { days_left, last_refused, open_with, read_column }
 
 with test_tabs
 
 test "the table shows what the decisions took from each balance" {
   tab = open_with(busy_shop())
   for key in ["a", "a", "d", "a"] { tab.press(key) }
-  tab.click("Team")
-  expect tab.texts(css("tbody tr > :nth-child(4)")) == ["5", "2", "3", "0"]
-  expect tab.texts(css("tbody tr > :nth-child(5)")) == ["15", "18", "0", "20"]
-  expect tab.texts(css("tbody tr > :nth-child(6)")) == ["Never", "Never", "Never", "1 Mar 2027"]
+  expect read_column(tab, "Team", "Days approved") == ["5", "2", "3", "0"]
+  expect days_left(tab) == ["15", "18", "0", "20"]
+  expect last_refused(tab) == ["Never", "Never", "Never", "1 Mar 2027"]
   expect tab.count(css(".pattern[aria-label='Tue, Wed, Thu']")) == 1
 
   tab.click("Edit Ann")
   tab.click("Fri")
   tab.click("Save")
-  expect tab.texts(css("tbody tr > :nth-child(5)"))[0] == "16"
+  expect days_left(tab)[0] == "16"
 }
 
 test "a new person counts toward a skill's cover, however it's capitalized" {

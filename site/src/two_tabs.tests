@@ -1,9 +1,8 @@
 // A form stays open in one tab while another changes the same record.
-import json
 import test_tabs { BrowserTab, css, open_tab }
 import ./fixtures { add_booking, ann, busy_shop, cy, dates, give_leave, july, team, tess }
+import ./page_steps { as_saved, choose_from_menu, confirm_withdrawal, days_left, open_with }
 import ./person { Profile }
-import ./visits { open_with }
 
 with test_tabs
 
@@ -19,7 +18,7 @@ test "saving a new pattern keeps the balance that another tab has corrected" {
   second.click("Save")
   first.click("Fri")
   first.click("Save")
-  expect first.texts(css("tbody tr > :nth-child(5)"))[0] == "7"
+  expect days_left(first)[0] == "7"
 }
 
 test "a correction to a request that another tab has approved doesn't seem to be saved" {
@@ -93,7 +92,8 @@ test "a question about removing Ann removes nobody from the example" {
   (first, second) = (open_with(team()), open_tab("/"))
   first.resize(1280, 1400)
   for button in ["Team", "Remove Ann"] { first.click(button) }
-  for button in ["More", "Load the example", "Replace"] { second.click(button) }
+  choose_from_menu(second, "Load the example")
+  second.click("Replace")
   first.click("Remove")
   expect first.count(css(".person")) == 13 and not first.screen().contains("Removed Ann")
   expect first.has_text(css(".toast"), "Ann is gone")
@@ -134,7 +134,8 @@ test "a person who was chosen isn't swapped for the one who gets their number" {
   first.click("Add request")
   first.type("Who is asking", "Ann")
   first.type("First day", "2027-10-04")
-  for button in ["More", "Load the example", "Replace"] { second.click(button) }
+  choose_from_menu(second, "Load the example")
+  second.click("Replace")
   expect first.value("Who is asking") == ""
   expect first.is_visible("Ann is gone, or the plan has been replaced.")
   first.type("Who is asking", "Priya Nair")
@@ -160,7 +161,7 @@ test "a question about leave that's been moved, or a booking that's been cancell
   for button in ["Requests", "Change dates of Ann's 8 Jul"] { second.click(button) }
   second.type("First day", "2027-07-07")
   second.click("Save")
-  first.click(css("dialog button", text: "Withdraw"))
+  confirm_withdrawal(first)
   expect first.is_visible(
     "That request is gone, or has changed since it was shown. Nothing was changed."
   )
@@ -184,6 +185,6 @@ test "each dialog says once that its record is gone, though another has its numb
   for button in [screen, opener] { tab.click(button) }
   expect tab.count(css("dialog [role=alert]")) == 0
   plan.set_profile(ann, Profile { name: "Zoe" })
-  tab.store(:unsent, "time-off", json.fill(`{"plan": ?}`, plan))
+  tab.store(:unsent, "time-off", as_saved(plan))
   expect tab.texts(css("dialog [role=alert]")) == [alert]
 }

@@ -1,6 +1,6 @@
 import test_tabs { BrowserTab, TabStorageArea, css, open_tab, wait }
 import ./fixtures { busy_shop }
-import ./visits { open_with }
+import ./page_steps { open_with }
 
 with test_tabs
 

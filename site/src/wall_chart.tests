@@ -1,6 +1,6 @@
 import test_tabs { css }
 import ./fixtures { add_booking, ann, bo, busy_shop, dates, di, give_leave, july, team, tess }
-import ./visits { open_with }
+import ./page_steps { open_with }
 
 with test_tabs
 

@@ -2,7 +2,7 @@
 import test_tabs { css }
 import ./fixtures { ann, bo, cy, dates, di, give_leave, july, shop }
 import ./model { Offset, between, most_days }
-import ./visits { open_with }
+import ./page_steps { open_with }
 
 with test_tabs
 
