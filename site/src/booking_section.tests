@@ -21,7 +21,7 @@ test "bookings are listed by date and saved, and booking and cancelling are each
   expect bookings_listed(tab) == both[1..]
 }
 
-test "case 5: a booking brings no declined request back, but counts when a withdrawal does" {
+test "a booking brings no declined request back, but counts when a withdrawal does" {
   var plan = team()
   add_booking(edit plan, di, july(8))
   for who in [cy, ann] { give_leave(edit plan, who, dates(8, 8)) }
@@ -39,7 +39,7 @@ test "case 5: a booking brings no declined request back, but counts when a withd
   expect bookings_listed(tab) == ["Thu 8 Jul 2027 | Di | Not needed"]
 }
 
-test "case 6: a booking is refused with its reason, or dropped by a later change" {
+test "a booking is refused with its reason, or dropped by a later change" {
   var plan = team()
   plan.set_closed(july(16), true)
   give_leave(edit plan, ed, dates(5, 14))

@@ -36,7 +36,7 @@ fn requests(tab: BrowserTab) -> List<Text> {
   tab.texts(css("tbody tr > *")).chunks(6).map(row => "{row[0]} | {row[1]} | {row[3]}")
 }
 
-test "case 1: the request, the balance, the absence and the reply follow the new dates" {
+test "the request, the balance, the absence and the reply follow the new dates" {
   set_time_limit(120s)
   tab = open_with(seaside())
   open_form(tab)
@@ -61,7 +61,7 @@ test "case 1: the request, the balance, the absence and the reply follow the new
     """
 }
 
-test "case 2: a change is one Undo, and a cut to one day is no refusal" {
+test "a change of dates is one Undo, and a cut to one day is no refusal" {
   set_time_limit(120s)
   tab = open_with(seaside())
   open_form(tab)
@@ -78,7 +78,7 @@ test "case 2: a change is one Undo, and a cut to one day is no refusal" {
   expect standing(tab, "Ann") == "24, Never" and requests(tab) == ["Ann | 7 Jul 2027 | Approved"]
 }
 
-test "case 3: the old days pay for the new ones, and no more" {
+test "the old days pay for the new ones, and no more" {
   var plan = seaside()
   plan.set_profile(ann, Profile { name: "Ann", skills: ["Keys"], allowance: 5 })
   tab = open_with(plan)
@@ -93,7 +93,7 @@ test "case 3: the old days pay for the new ones, and no more" {
   expect requests(tab) == ["Ann | 19–23 Jul 2027 | Approved"]
 }
 
-test "case 4: a shortened request stays so until its dates change, and keeps its refusal" {
+test "a shortened request stays so until its dates change, and keeps its refusal" {
   set_time_limit(120s)
   var plan = team()
   give_leave(edit plan, cy, dates(8, 9))
@@ -115,7 +115,7 @@ test "case 4: a shortened request stays so until its dates change, and keeps its
   expect standing(tab, "Ann") == "20, 1 Mar 2027"
 }
 
-test "case 5: the form names the request that it would shut out, which goes on waiting" {
+test "the form names the request that it would shut out, which goes on waiting" {
   var plan = seaside()
   plan.add_request(bo, dates(15, 16))
   tab = open_with(plan)
@@ -163,7 +163,7 @@ test "the form says which extra days a change cancels" {
   expect bookings_listed(tab) == ["Thu 8 Jul 2027 | Di | Not needed"]
 }
 
-test "case 6: backward dates aren't saved, nor is leave that another tab has withdrawn" {
+test "backward dates aren't saved, nor is leave that another tab has withdrawn" {
   set_time_limit(120s)
   (tab, other) = (open_with(seaside()), open_tab("/"))
   open_form(tab)

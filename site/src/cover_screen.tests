@@ -42,20 +42,6 @@ test "a closed day costs nothing, even if it's added twice" {
   expect tab.texts(css(".balance p")) == ["20 → 15", "Uses 5 days"]
 }
 
-test "leave that a later change makes unaffordable is kept, and pointed out" {
-  tab = open_with(busy_shop())
-  tab.click("Approve in full")
-  tab.click("Cover")
-  expect tab.count(css("p.alert")) == 0
-  tab.type("Keys on Tuesday", "2")
-  tab.click("Team")
-  tab.click("Edit Ann")
-  tab.type("Starting balance", "4")
-  tab.click("Save")
-  expect tab.has_text(css(".alert.danger"), "short on Tue 6 Jul.")
-  expect tab.is_visible("Approved leave is now more than the balance for Ann.")
-}
-
 test "a skill that nobody has any more keeps its row until its minimums are zero" {
   var plan = team()
   plan.add_person(Profile { name: "Zoe", skills: ["Till"] })

@@ -1,6 +1,7 @@
+// The warnings of a short day and of an overdrawn balance.
 import test_tabs { BrowserTab, css, open_blank_tab, wait }
 import ./days { Span }
-import ./fixtures { ann, bo, dates, di, give_leave, team, today }
+import ./fixtures { ann, bo, busy_shop, dates, di, give_leave, team, today }
 import ./page_steps { as_saved, open_with, withdraw_leave }
 
 with test_tabs
@@ -60,4 +61,18 @@ test "on each day that the page stays open, the warning has just the short days 
     // From then on, it's read a little after each midnight.
     wait(if date == start { 2h + 2m } else { 24h })
   }
+}
+
+test "leave that a later change makes unaffordable is kept, and pointed out" {
+  tab = open_with(busy_shop())
+  tab.click("Approve in full")
+  tab.click("Cover")
+  expect tab.count(css("p.alert")) == 0
+  tab.type("Keys on Tuesday", "2")
+  tab.click("Team")
+  tab.click("Edit Ann")
+  tab.type("Starting balance", "4")
+  tab.click("Save")
+  expect tab.has_text(css(".alert.danger"), "short on Tue 6 Jul.")
+  expect tab.is_visible("Approved leave is now more than the balance for Ann.")
 }

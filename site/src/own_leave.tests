@@ -5,7 +5,7 @@ import ./page_steps { bookings_listed, open_with, standing, withdraw_leave }
 
 with test_tabs
 
-test "case 4: approving cancels the booking, and only Undo restores it" {
+test "approving leave over an extra day cancels the booking, and only Undo restores it" {
   var plan = team()
   add_booking(edit plan, di, july(8))
   plan.add_request(di, dates(5, 14))

@@ -28,7 +28,7 @@ fn ann_is_blocked() -> Plan {
   plan
 }
 
-test "cases 1 and 2: stand-ins free a request, and one of them is replaced" {
+test "stand-ins free a request, and one of them is replaced" {
   set_time_limit(120s)
   tab = open_with(ann_is_blocked())
   expect tab.is_enabled("Approve 5–7 Jul only")
@@ -80,7 +80,7 @@ test "cases 1 and 2: stand-ins free a request, and one of them is replaced" {
   expect csv.rows(tab.downloads()[0].text(), ',')[1..].map(row => row[0]) == ["Ann", "Cy"]
 }
 
-test "case 3: someone with a pending request may be away, and is shut out once relied on" {
+test "someone with a pending request may be away, and is shut out once relied on" {
   var plan = team()
   give_leave(edit plan, bo, dates(8, 8))
   plan.add_request(ann, dates(8, 8))
@@ -95,7 +95,7 @@ test "case 3: someone with a pending request may be away, and is shut out once r
   expect tab.is_enabled("Approve 5–7 Jul only") and suggestions(tab) == ["Thu 8 Jul: Tess"]
 }
 
-test "case 7: someone who isn't back yet may be away, and is back on their extra day" {
+test "someone who isn't back yet may be away, and is back on their extra day" {
   var plan = team()
   give_leave(edit plan, di, dates(5, 7))
   give_leave(edit plan, cy, dates(8, 8))
@@ -110,7 +110,7 @@ test "case 7: someone who isn't back yet may be away, and is back on their extra
   expect tab.texts(css("tbody tr > *"))[3..5] == ["Thu 8 Jul 2027", "3"]
 }
 
-test "case 8: stand-ins are found for a shortened request, and the rest is approved" {
+test "stand-ins are found for a shortened request, and the rest is approved" {
   set_time_limit(120s)
   var plan = team()
   give_leave(edit plan, cy, dates(8, 9))
