@@ -123,7 +123,7 @@ fn Person.add_working_days(self, edit taken: List<Day>, span: Span, closed: [Day
 
 pub fn Person.balance(self, closed: [Day]) -> Int { @profile.allowance - @days_taken(closed).size }
 
-// This person, with other dates for one request's leave. That cancels their extra days within them.
+// This person, with these dates as one request's leave. That cancels their extra days within them.
 pub fn Person.with_leave(self, request_id: Int, span: Span) -> Person {
   claim result.profile == @profile and result.refusal_turn == @refusal_turn
   claim result.extra_days == @extra_days.filter(day => not span.has(day))

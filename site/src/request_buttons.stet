@@ -11,7 +11,6 @@ import ./request { Request }
 import ./request_form
 import ./review
 import ./screens
-import ./stand_ins
 import ./words
 
 action withdraw(shown: Handle) {
@@ -125,7 +124,7 @@ view Decisions(id: Int, request: Request, leave: Str, on.find_stand_in) {
         </button>
       }
       if span != request.asked
-          and stand_ins.is_blocked(desk.plan.rota, desk.plan.asker(request), request.asked) {
+          and desk.plan.rota.cover_blocks(desk.plan.asker(request), request.asked) {
         <button
           class="small"
           aria-label="Find a stand-in for {leave}"

@@ -66,6 +66,17 @@ pub fn Rota.depends_on(self, member: Person, day: Day) -> Bool {
     and @needs.any(need => need.counts(member) and @present(need, day) <= @required(need, day))
 }
 
+// Whether cover keeps this person from taking some day of the span off.
+pub fn Rota.cover_blocks(self, member: Person, span: Span) -> Bool {
+  claim result == any day in span.first..span.last + 1 { @depends_on(member, day) }
+
+  for day in span.first..span.last + 1 {
+    if @depends_on(member, day) { return true }
+  }
+
+  false
+}
+
 // The covers that would fall short, or shorter, if this person didn't come in on a day that they're
 // due to.
 pub fn Rota.short_without(self, member: Person, day: Day) -> List<Need> {
@@ -92,10 +103,7 @@ pub fn Rota.fits(self, who: Int, span: Span) -> Bool {
   claim terminates
 
   member = @people.get(who) else return false
-  for day in span.first..span.last + 1 {
-    if @depends_on(member, day) { return false }
-  }
-
+  if @cover_blocks(member, span) { return false }
   member.cost(span, @closed) <= @days_left(member)
 }
 
@@ -144,11 +152,9 @@ pub fn Rota.grant(edit self, who: Int, request_id: Int, span: Span) {
   spec before = (old @people)[who]
   claim @people[who].balance(@closed) == before.balance(@closed) - before.cost(span, @closed)
 
-  edit member = @people[who]
-  member.leave[request_id] = span
-  member.extra_days.retain(day => not span.has(day))
+  @people[who] = @people[who].with_leave(request_id, span)
   prove every day: Day {
-    member.is_in(day, @closed) == (before.is_in(day, @closed) and not span.has(day))
+    @people[who].is_in(day, @closed) == (before.is_in(day, @closed) and not span.has(day))
   }
 
   proof balance_falls_by_cost(before, @people[who], span, @closed)
@@ -163,10 +169,7 @@ pub fn Rota.fits_instead(self, who: Int, request_id: Int, span: Span) -> Bool {
       and every day in span.first..span.last + 1 { not @depends_on(member, day) })
 
   member = @people.get(who) else return false
-  for day in span.first..span.last + 1 {
-    if @depends_on(member, day) { return false }
-  }
-
+  if @cover_blocks(member, span) { return false }
   member.with_leave(request_id, span).balance(@closed) >= min(member.balance(@closed), 0)
 }
 

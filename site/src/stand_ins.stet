@@ -32,16 +32,6 @@ spec fn is_in_order(plan: Plan, suggested: [StandIn]) -> Bool {
   }
 }
 
-pub fn is_blocked(rota: Rota, asker: Person, asked: Span) -> Bool {
-  claim result == any day in asked.first..asked.last + 1 { rota.depends_on(asker, day) }
-
-  for day in asked.first..asked.last + 1 {
-    if rota.depends_on(asker, day) { return true }
-  }
-
-  false
-}
-
 // The days of a request that cover blocks, in order.
 pub fn blocked_days(plan: Plan, asker: Int, asked: Span) -> List<BlockedDay> {
   require plan.rota.people.has(asker)
@@ -60,7 +50,7 @@ pub fn blocked_days(plan: Plan, asker: Int, asked: Span) -> List<BlockedDay> {
 
   var found = List<BlockedDay>()
   member = plan.rota.people[asker]
-  if not is_blocked(plan.rota, member, asked) { return found }
+  if not plan.rota.cover_blocks(member, asked) { return found }
   away = absences.list(plan.rota)
   for day in asked.first..asked.last + 1 {
     if not plan.rota.depends_on(member, day) { continue }
