@@ -16,24 +16,24 @@ pub Absence is fields.Fields
 
 // Whether leave keeps someone from a day that they would have worked.
 spec fn misses(member: Person, day: Day, closed: [Day]) -> Bool {
-  member.would_work(day, closed) and member.is_away(day)
+  member.usually_works(day, closed) and member.is_away(day)
 }
 
 // Whether all that an absence says of this person is true.
 spec fn Absence.is_true_of(self, member: Person, closed: [Day]) -> Bool {
   is_unbroken = every day: Day {
-    if @first <= day < @back { not member.is_in(day, closed) }
+    if @first <= day < @back { not member.is_in_on_usual_or_extra_day(day, closed) }
   }
 
   has_ended = every day: Day {
-    if @last < day < @back { not member.would_work(day, closed) }
+    if @last < day < @back { not member.usually_works(day, closed) }
   }
 
   @name == member.profile.name
     and @first <= @last < @back
     and misses(member, @first, closed)
     and misses(member, @last, closed)
-    and member.is_in(@back, closed)
+    and member.is_in_on_usual_or_extra_day(@back, closed)
     and is_unbroken
     and has_ended
     and @days == member.days_taken(closed).count(day => @first <= day <= @last)
@@ -114,7 +114,7 @@ fn absences_of(who: Int, member: Person, closed: [Day]) -> List<Absence> {
 
     first = taken[0]
     var back = first
-    while not member.is_in(back, closed) { back += 1 }
+    while not member.is_in_on_usual_or_extra_day(back, closed) { back += 1 }
 
     count = taken.count(day => day < back)
     found.push(Absence {

@@ -12,7 +12,7 @@ type Tone = idle | easy | tight | short
 // What this person's absence would mean for one day.
 fn outlook(rota: Rota, member: Person, day: Day) -> (Tone, Text) {
   if rota.closed.has(day) { return (:idle, "closed") }
-  if not (member.would_work(day, rota.closed) or member.extra_days.has(day)) {
+  if not (member.usually_works(day, rota.closed) or member.extra_days.has(day)) {
     return (:idle, "off")
   }
 

@@ -69,7 +69,8 @@ pub fn Plan.approve(edit self, id: Int, span: Span, today: Day) -> Bool {
     was = (old @requests)[id]
     given =
       before.people[was.who].balance(before.closed) - @rota.people[was.who].balance(before.closed)
-    wanted = before.people[was.who].duty_count(was.asked.first, was.asked.last + 1, before.closed)
+    wanted =
+      before.people[was.who].count_usual_days_in(was.asked.first, was.asked.last + 1, before.closed)
     if given < wanted - given {
       @requests[id].refusal is some(latest) and (old self).is_newest(latest, today)
     } else {

@@ -59,7 +59,7 @@ pub fn handle(subject: Subject, number: Int) -> Handle {
 
 pub fn for_decision(id: Int) -> Handle { handle(:decision(@plan.requests[id]), id) }
 
-pub fn has(shown: Handle) -> Bool { shown.is_in(@plan, @store.value.marks) }
+pub fn has(shown: Handle) -> Bool { shown.is_found_in(@plan, @store.value.marks) }
 
 // It's none once the record is gone.
 pub fn number_of(shown: Handle?) -> Int? {
@@ -86,7 +86,7 @@ pub fn change_shown<R: Owned>(
   rule: pure fn(edit Plan, Int) -> R,
 ) -> ignorable R? {
   fresh = page.uuid()
-  answer = save(done, saved => if shown.is_in(saved.plan, saved.marks) {
+  answer = save(done, saved => if shown.is_found_in(saved.plan, saved.marks) {
     some(saved.change_plan(fresh, plan => rule(edit plan, shown.number)))
   } else {
     none

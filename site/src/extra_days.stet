@@ -65,7 +65,7 @@ pub fn relying_on(rota: Rota, stand_in: Person, day: Day) -> List<Int> {
   claim every who: Int {
     result.has(who)
       == (rota.people.get(who) is some(member)
-        and member.would_work(day, rota.closed)
+        and member.usually_works(day, rota.closed)
         and member.is_away(day)
         and any need in rota.needs {
           need.counts(member)
@@ -77,7 +77,7 @@ pub fn relying_on(rota: Rota, stand_in: Person, day: Day) -> List<Int> {
   short = rota.short_without(stand_in, day)
   var absent = List<Int>()
   for who, member in rota.people {
-    is_on_leave = member.would_work(day, rota.closed) and member.is_away(day)
+    is_on_leave = member.usually_works(day, rota.closed) and member.is_away(day)
     if is_on_leave and short.any(need => need.counts(member)) { absent.push(who) }
   }
 

@@ -10,7 +10,9 @@ pub fn Margin.spare(self) -> Int { @left - @required }
 
 // Whether the person is part of some cover that's needed on this day.
 fn provides(rota: Rota, member: Person, need: Need, day: Day) -> Bool {
-  member.is_in(day, rota.closed) and need.counts(member) and rota.required(need, day) > 0
+  member.is_in_on_usual_or_extra_day(day, rota.closed)
+    and need.counts(member)
+    and rota.required(need, day) > 0
 }
 
 fn margin_for(rota: Rota, need: Need, day: Day) -> Margin {
@@ -118,7 +120,7 @@ pub proof fn explains_every_refused_change(rota: Rota, who: Int, request_id: Int
 
 // Whether the person is on leave from some cover that's below its minimum on this day.
 spec fn leaves_short(rota: Rota, member: Person, day: Day) -> Bool {
-  member.would_work(day, rota.closed) and member.is_away(day) and any need in rota.needs {
+  member.usually_works(day, rota.closed) and member.is_away(day) and any need in rota.needs {
     need.counts(member) and rota.present(need, day) < need.minimum[weekday(day)]
   }
 }

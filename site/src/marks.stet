@@ -72,7 +72,7 @@ pub fn Handle.new(plan: Plan, marks: Marks, subject: Subject, number: Int) -> Ha
   Handle { subject, number, name: plan.rota.people[who].profile.name, mark }
 }
 
-pub fn Handle.is_in(self, plan: Plan, marks: Marks) -> Bool {
+pub fn Handle.is_found_in(self, plan: Plan, marks: Marks) -> Bool {
   // A record that's gone isn't found, and nor is another one that now has its number.
   claim if result {
     has_record(plan, @number) and (marks.get(@number) else @mark) == @mark

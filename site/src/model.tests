@@ -426,7 +426,7 @@ test "the stand-ins and the needed bookings agree with the model" (steps: [Step;
       .filled_by(10, i => start + i)
       .filter(day => asked.has(day) and is_blocked(plan, who, day))
     for blocked in listed {
-      expect blocked.stand_ins.map(it => (Int(it.group), it.extra_days, it.who))
+      expect blocked.stand_ins.map(it => (Int(it.group), it.extra_day_count, it.who))
         == who_could_stand_in(plan, who, blocked.day)
     }
   }

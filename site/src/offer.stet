@@ -20,7 +20,7 @@ pub fn best_offer(rota: Rota, who: Int, asked: Span) -> Offer {
   }
 
   // A part is never an empty gesture, and isn't padded with days that are off anyway.
-  claim if result is :part(part) { ends_on_duty(rota, member, part) }
+  claim if result is :part(part) { is_in_at_both_ends(rota, member, part) }
   claim never panics
   claim terminates
 
@@ -36,29 +36,32 @@ spec fn is_spared(rota: Rota, member: Person, from: Int, to: Int) -> Bool {
 }
 
 // Whether the person would otherwise be at work on both the first and the last day.
-spec fn ends_on_duty(rota: Rota, member: Person, part: Span) -> Bool {
-  member.is_on_duty(part.first, rota.closed) and member.is_on_duty(part.last, rota.closed)
+spec fn is_in_at_both_ends(rota: Rota, member: Person, part: Span) -> Bool {
+  member.is_in_on_usual_day(part.first, rota.closed)
+    and member.is_in_on_usual_day(part.last, rota.closed)
 }
 
 // A part's length is its working days, so a bare weekend is never offered. Of two parts that are
 // equally long, this gives the earlier. It begins and ends on a working day.
 fn longest_part(rota: Rota, member: Person, asked: Span) -> Span? {
   spec length = if result is some(part) {
-    member.duty_count(part.first, part.last + 1, rota.closed)
+    member.count_usual_days_in(part.first, part.last + 1, rota.closed)
   } else {
     0
   }
 
   claim length <= rota.days_left(member)
-  claim if result is some(part) { ends_on_duty(rota, member, part) }
+  claim if result is some(part) { is_in_at_both_ends(rota, member, part) }
   claim if result is some(part) {
     asked.contains(part) and is_spared(rota, member, part.first, part.last + 1)
   }
 
   claim every other: Span {
     if asked.contains(other) and is_spared(rota, member, other.first, other.last + 1) {
-      min(member.duty_count(other.first, other.last + 1, rota.closed), rota.days_left(member))
-        <= length
+      min(
+        member.count_usual_days_in(other.first, other.last + 1, rota.closed),
+        rota.days_left(member),
+      ) <= length
     }
   }
 
@@ -70,21 +73,21 @@ fn longest_part(rota: Rota, member: Person, asked: Span) -> Span? {
     invariant 0 <= min(run_length, days_left) <= best_length <= days_left
     invariant if run_length > 0 {
       asked.first <= run_start < day
-        and member.is_on_duty(run_start, rota.closed)
+        and member.is_in_on_usual_day(run_start, rota.closed)
         and is_spared(rota, member, run_start, day)
-        and run_length == member.duty_count(run_start, day, rota.closed)
+        and run_length == member.count_usual_days_in(run_start, day, rota.closed)
     }
 
     invariant every from in asked.first..day + 1 {
       if is_spared(rota, member, from, day) {
-        member.duty_count(from, day, rota.closed) <= run_length
+        member.count_usual_days_in(from, day, rota.closed) <= run_length
       }
     }
 
     invariant if best is some(part) {
       asked.contains(part)
         and is_spared(rota, member, part.first, part.last + 1)
-        and best_length == member.duty_count(part.first, part.last + 1, rota.closed)
+        and best_length == member.count_usual_days_in(part.first, part.last + 1, rota.closed)
     } else {
       best_length == 0
     }
@@ -94,13 +97,14 @@ fn longest_part(rota: Rota, member: Person, asked: Span) -> Span? {
       if asked.first <= other.first
           and other.last < day
           and is_spared(rota, member, other.first, other.last + 1) {
-        min(member.duty_count(other.first, other.last + 1, rota.closed), days_left) <= best_length
+        min(member.count_usual_days_in(other.first, other.last + 1, rota.closed), days_left)
+          <= best_length
       }
     }
 
     if rota.depends_on(member, day) {
       run_length = 0
-    } else if member.is_on_duty(day, rota.closed) {
+    } else if member.is_in_on_usual_day(day, rota.closed) {
       if run_length == 0 { run_start = day }
       run_length += 1
       if best_length < run_length <= days_left {

@@ -44,8 +44,9 @@ pub fn Person.keep_refusal(edit self, refusal: Refusal) {
   @refusal_turn = refusal.turn
 }
 
-// Nobody works on a day when the whole workplace is `closed`.
-pub fn Person.would_work(self, day: Day, closed: [Day]) -> Bool {
+// Whether the pattern has this day, whatever leave or extra days there are. Nobody works on a day
+// when the whole workplace is `closed`.
+pub fn Person.usually_works(self, day: Day, closed: [Day]) -> Bool {
   @profile.pattern[weekday(day)] and not closed.has(day)
 }
 
@@ -55,13 +56,13 @@ pub fn Person.is_away(self, day: Day) -> Bool {
   @leave.any((_, span) => span.has(day))
 }
 
-// Balances and lengths count these days, which leave out extra days.
-pub fn Person.is_on_duty(self, day: Day, closed: [Day]) -> Bool {
-  @would_work(day, closed) and not @is_away(day)
+// Someone who's on leave isn't in. Costs and lengths count these days.
+pub fn Person.is_in_on_usual_day(self, day: Day, closed: [Day]) -> Bool {
+  @usually_works(day, closed) and not @is_away(day)
 }
 
-// Cover counts these days, which include extra days.
-pub fn Person.is_in(self, day: Day, closed: [Day]) -> Bool {
+// Cover counts these days.
+pub fn Person.is_in_on_usual_or_extra_day(self, day: Day, closed: [Day]) -> Bool {
   (@profile.pattern[weekday(day)] or @extra_days.has(day))
     and not closed.has(day)
     and not @is_away(day)
@@ -88,7 +89,7 @@ pub fn Person.objection_to(self, day: Day, closed: [Day]) -> Objection? {
 // The days that come off the balance: those that would have been worked, each exactly once.
 pub fn Person.days_taken(self, closed: [Day]) -> List<Day> {
   claim every day: Day {
-    result.has(day) == (@would_work(day, closed) and @is_away(day))
+    result.has(day) == (@usually_works(day, closed) and @is_away(day))
   }
 
   // Nobody pays for a public holiday, or for a weekday that they never work.
@@ -110,14 +111,14 @@ pub fn Person.days_taken(self, closed: [Day]) -> List<Day> {
 
 fn Person.add_working_days(self, edit taken: List<Day>, span: Span, closed: [Day]) {
   claim every day: Day {
-    taken.has(day) == ((old taken).has(day) or (span.has(day) and @would_work(day, closed)))
+    taken.has(day) == ((old taken).has(day) or (span.has(day) and @usually_works(day, closed)))
   }
 
   claim taken.size <= old taken.size + max_span_days
   claim if (old taken).all_distinct(day => day) { taken.all_distinct(day => day) }
 
   for day in span.first..span.last + 1 {
-    if @would_work(day, closed) and not taken.has(day) { taken.push(day) }
+    if @usually_works(day, closed) and not taken.has(day) { taken.push(day) }
   }
 }
 
@@ -137,23 +138,23 @@ pub fn Person.with_leave(self, request_id: Int, span: Span) -> Person {
   changed
 }
 
-// How many days the person is on duty, from `from` up to but not including `to`.
-pub spec fn Person.duty_count(self, from: Int, to: Int, closed: [Day]) -> Int {
+// On how many usual days the person is in, from `from` up to but not including `to`.
+pub spec fn Person.count_usual_days_in(self, from: Int, to: Int, closed: [Day]) -> Int {
   decreases to - from
   claim 0 <= result <= max(to - from, 0)
 
   if to <= from { return 0 }
-  is_counted = Day.of(to - 1) is some(day) and @is_on_duty(day, closed)
-  @duty_count(from, to - 1, closed) + Int(is_counted)
+  is_counted = Day.of(to - 1) is some(day) and @is_in_on_usual_day(day, closed)
+  @count_usual_days_in(from, to - 1, closed) + Int(is_counted)
 }
 
 // What leave over `span` would take off the balance. Days that are already off cost nothing.
 pub fn Person.cost(self, span: Span, closed: [Day]) -> Int {
-  claim result == @duty_count(span.first, span.last + 1, closed)
+  claim result == @count_usual_days_in(span.first, span.last + 1, closed)
 
   var cost = 0
   for day in span.first..span.last + 1 {
-    if @is_on_duty(day, closed) { cost += 1 }
+    if @is_in_on_usual_day(day, closed) { cost += 1 }
   }
 
   cost

@@ -87,10 +87,10 @@ spec fn is_partly_given(plan: Plan, request: Request) -> Bool {
 
 // Whether leave covers every day of the span that the person would work, extra days included.
 fn is_off_throughout(member: Person, span: Span, closed: [Day]) -> Bool {
-  claim result == every day in span.first..span.last + 1 { not member.is_in(day, closed) }
+  claim result == every day in span.first..span.last + 1 { not member.is_in_on_usual_or_extra_day(day, closed) }
 
   for day in span.first..span.last + 1 {
-    if member.is_in(day, closed) { return false }
+    if member.is_in_on_usual_or_extra_day(day, closed) { return false }
   }
 
   true
@@ -109,7 +109,7 @@ fn answer(plan: Plan, request: Request) -> Text? {
     == (request.status is not :approved(_)
       and is_partly_given(plan, request)
       and every day in request.asked.first..request.asked.last + 1 {
-        not plan.asker(request).is_in(day, plan.rota.closed)
+        not plan.asker(request).is_in_on_usual_or_extra_day(day, plan.rota.closed)
       })
 
   member = plan.asker(request)

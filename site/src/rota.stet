@@ -39,11 +39,13 @@ pub fn Rota.required(self, need: Need, day: Day) -> Int {
 }
 
 pub fn Rota.present(self, need: Need, day: Day) -> Int {
-  count_on_duty(@people, need, day, @closed)
+  count_present(@people, need, day, @closed)
 }
 
-fn count_on_duty(people: Map<Int, Person>, need: Need, day: Day, closed: [Day]) -> Int {
-  people.count((_, member) => need.counts(member) and member.is_in(day, closed))
+fn count_present(people: Map<Int, Person>, need: Need, day: Day, closed: [Day]) -> Int {
+  people.count(
+    (_, member) => need.counts(member) and member.is_in_on_usual_or_extra_day(day, closed)
+  )
 }
 
 // The claims about cover rely on `present` and `required`, so this says what those are in terms of
@@ -62,7 +64,7 @@ pub proof fn cover_is_as_entered(rota: Rota, need: Need, day: Day) {
 
 // Whether some cover would fall short, or shorter, if this person took the day off.
 pub fn Rota.depends_on(self, member: Person, day: Day) -> Bool {
-  member.is_in(day, @closed)
+  member.is_in_on_usual_or_extra_day(day, @closed)
     and @needs.any(need => need.counts(member) and @present(need, day) <= @required(need, day))
 }
 
@@ -115,7 +117,7 @@ pub proof fn refuses_only_for_cause(rota: Rota, who: Int, span: Span) {
   spec member = rota.people[who]
   spec unspent = member.profile.allowance - member.days_taken(rota.closed).size
   spec is_needed = any day in span.first..span.last + 1 {
-    member.is_in(day, rota.closed) and any need in rota.needs {
+    member.is_in_on_usual_or_extra_day(day, rota.closed) and any need in rota.needs {
       colleagues = rota.present(need, day) - 1
       need.counts(member) and colleagues < need.minimum[weekday(day)]
     }
@@ -154,7 +156,8 @@ pub fn Rota.grant(edit self, who: Int, request_id: Int, span: Span) {
 
   @people[who] = @people[who].with_leave(request_id, span)
   prove every day: Day {
-    @people[who].is_in(day, @closed) == (before.is_in(day, @closed) and not span.has(day))
+    @people[who].is_in_on_usual_or_extra_day(day, @closed)
+      == (before.is_in_on_usual_or_extra_day(day, @closed) and not span.has(day))
   }
 
   proof balance_falls_by_cost(before, @people[who], span, @closed)
@@ -199,6 +202,8 @@ pub fn Rota.move_leave(edit self, who: Int, request_id: Int, span: Span) {
   spec before = @people[who]
   @people[who] = @people[who].with_leave(request_id, span)
   prove every day: Day {
-    if before.is_in(day, @closed) and not span.has(day) { @people[who].is_in(day, @closed) }
+    if before.is_in_on_usual_or_extra_day(day, @closed) and not span.has(day) {
+      @people[who].is_in_on_usual_or_extra_day(day, @closed)
+    }
   }
 }

@@ -8,7 +8,7 @@ import ./rota { Need, Rota }
 // These are in the order in which they're suggested.
 pub type Group = regular | temp | may_be_away
 
-pub data StandIn { key who: Int, group: Group, extra_days: Int }
+pub data StandIn { key who: Int, group: Group, extra_day_count: Int }
 
 // `short` has the covers that would be short if the asker took the day off.
 pub data BlockedDay { key day: Day, short: List<Need>, stand_ins: List<StandIn> }
@@ -23,12 +23,12 @@ spec fn has_all_who_could_free(rota: Rota, short: [Need], day: Day, suggested: [
 // By group, then by fewest extra days, and then by number, which is the order of being added.
 spec fn is_in_order(plan: Plan, suggested: [StandIn]) -> Bool {
   is_counted = every stand_in in suggested {
-    plan.rota.people.get(stand_in.who)?.extra_days.size == stand_in.extra_days
+    plan.rota.people.get(stand_in.who)?.extra_days.size == stand_in.extra_day_count
   }
 
   is_counted and every later in 1..suggested.size {
     (a, b) = (suggested[later - 1], suggested[later])
-    (Int(a.group), a.extra_days, a.who) < (Int(b.group), b.extra_days, b.who)
+    (Int(a.group), a.extra_day_count, a.who) < (Int(b.group), b.extra_day_count, b.who)
   }
 }
 
@@ -109,7 +109,7 @@ fn suggest(plan: Plan, away: [Absence], short: [Need], day: Day) -> List<StandIn
       not _rest.has(stand_in.who)
         and plan.rota.people.get(stand_in.who) is some(able)
         and could_free(plan.rota, short, able, day)
-        and stand_in.extra_days == able.extra_days.size
+        and stand_in.extra_day_count == able.extra_days.size
     }
 
     invariant every other, able in plan.rota.people {
@@ -120,10 +120,10 @@ fn suggest(plan: Plan, away: [Absence], short: [Need], day: Day) -> List<StandIn
 
     if not could_free(plan.rota, short, member, day) { continue }
     group = group_of(plan, away, who, day)
-    found.push(StandIn { who, group, extra_days: member.extra_days.size })
+    found.push(StandIn { who, group, extra_day_count: member.extra_days.size })
   }
 
-  found.sorted_by(stand_in => (Int(stand_in.group), stand_in.extra_days, stand_in.who))
+  found.sorted_by(stand_in => (Int(stand_in.group), stand_in.extra_day_count, stand_in.who))
 }
 
 fn group_of(plan: Plan, away: [Absence], who: Int, day: Day) -> Group {

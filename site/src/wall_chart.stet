@@ -87,7 +87,7 @@ view PersonLine(member: Person, closed: [Day], shown: Span, bars: List<Bar>) {
     <span class="name">{member.profile.name}</span>
     <div class="track">
       for day in shown.first..=shown.last {
-        <span class="cell" class.off={not member.would_work(day, closed)}></span>
+        <span class="cell" class.off={not member.usually_works(day, closed)}></span>
       }
     </div>
     <div class="track">

@@ -44,9 +44,9 @@ proof fn leading_days_make_an_absence(
 ) {
   require are_unlisted(taken, member, closed, listed_to) and not taken.is_empty()
   require absence.name == member.profile.name and absence.first == taken[0]
-  require absence.first <= absence.back and member.is_in(absence.back, closed)
+  require absence.first <= absence.back and member.is_in_on_usual_or_extra_day(absence.back, closed)
   require every day: Day {
-    if absence.first <= day < absence.back { not member.is_in(day, closed) }
+    if absence.first <= day < absence.back { not member.is_in_on_usual_or_extra_day(day, closed) }
   }
 
   require absence.days == taken.count(day => day < absence.back)
