@@ -87,7 +87,9 @@ spec fn is_partly_given(plan: Plan, request: Request) -> Bool {
 
 // Whether leave covers every day of the span that the person would work, extra days included.
 fn is_off_throughout(member: Person, span: Span, closed: [Day]) -> Bool {
-  claim result == every day in span.first..span.last + 1 { not member.is_in_on_usual_or_extra_day(day, closed) }
+  claim result == every day in span.first..span.last + 1 {
+    not member.is_in_on_usual_or_extra_day(day, closed)
+  }
 
   for day in span.first..span.last + 1 {
     if member.is_in_on_usual_or_extra_day(day, closed) { return false }
@@ -96,8 +98,7 @@ fn is_off_throughout(member: Person, span: Span, closed: [Day]) -> Bool {
   true
 }
 
-// It's none if other leave has given all that the request was for. The reasons come from the plan
-// as it is now, so a draft never gives one that's no longer true.
+// What a reply says about one request, or none if it's left out.
 fn answer(plan: Plan, request: Request) -> Text? {
   // A reply never refuses a day that it approves.
   claim if request.status is not :approved(_) and is_partly_given(plan, request) {
@@ -114,22 +115,29 @@ fn answer(plan: Plan, request: Request) -> Text? {
 
   member = plan.asker(request)
   is_shared = member.leave.any((_, span) => span.overlaps(request.asked))
-  if is_shared and is_off_throughout(member, request.asked, plan.rota.closed) {
-    given = request.granted() else return none
-    return "Your leave for {words.dates_with_year(given)} is approved. Enjoy it!"
-  }
-
+  is_all_given = is_shared and is_off_throughout(member, request.asked, plan.rota.closed)
   asked = words.dates_with_year(request.asked)
-  reasons = margin.obstacles(plan.rota, member, request.asked)
-    .map(obstacle => " {explain(obstacle)}")
-    .join("")
   match request.status {
-    :approved(span) =>
-      "I can't give you all of {asked}, but {words.dates(span)} is approved.{reasons}"
-    :declined => hold_back("I'm sorry, but I can't approve {asked}", is_shared, reasons)
+    // A shortened request reads as a full approval once no working day of it is left to give.
+    :approved(given) if given == request.asked or is_all_given =>
+      "Your leave for {words.dates_with_year(given)} is approved. Enjoy it!"
+    :approved(given) =>
+      "I can't give you all of {asked}, but {words.dates(given)} is approved.{reasons_against(plan, request)}"
+
+    // Other leave has given all that this request was for, and has its own sentence.
+    :declined | :withdrawn | :pending if is_all_given => none
+    :declined =>
+      hold_back("I'm sorry, but I can't approve {asked}", is_shared, reasons_against(plan, request))
     :withdrawn => hold_back("The leave from your request for {asked} has been withdrawn", is_shared)
     :pending => hold_back("I haven't decided about {asked} yet", is_shared)
   }
+}
+
+// The reasons come from the plan as it is now, so a draft never gives one that's no longer true.
+fn reasons_against(plan: Plan, request: Request) -> Text {
+  margin.obstacles(plan.rota, plan.asker(request), request.asked)
+    .map(obstacle => " {explain(obstacle)}")
+    .join("")
 }
 
 // Finishes a sentence about dates that aren't given.

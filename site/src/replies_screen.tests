@@ -1,6 +1,8 @@
 import test_tabs { css }
 import ./days { Span }
-import ./fixtures { add_booking, ann, bo, busy_shop, cy, dates, day_of, di, give_leave, july, team, tess }
+import ./fixtures {
+  add_booking, ann, bo, busy_shop, cy, dates, day_of, di, give_leave, july, team, tess,
+}
 import ./page_steps { open_with }
 import ./plan { Plan }
 
