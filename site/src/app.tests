@@ -1,6 +1,8 @@
 import test_tabs { css, open_tab, wait }
 import ./example
-import ./fixtures { add_booking, ann, busy_shop, dates, day_of, give_leave, july, scattered, team, tess }
+import ./fixtures {
+  add_booking, ann, busy_shop, dates, day_of, give_leave, july, scattered, team, tess,
+}
 import ./page_steps { open_with }
 import ./person { Profile }
 import ./plan { Plan }

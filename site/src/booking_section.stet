@@ -1,14 +1,13 @@
 // The extra days on the Cover screen, with the form that books one.
-import locale
 import time
 import extra/data_table
-import widgets/dialog
+import ./booking_actions
+import ./clicks { is_first_click }
 import ./date_field { DateField }
-import ./days { Day, weekday }
+import ./days { weekday }
 import ./desk
 import ./extra_days
 import ./marks { Handle }
-import ./person { Person }
 import ./person_field { PersonField }
 import ./words
 
@@ -18,45 +17,6 @@ const columns = [
   data_table.column("is_needed", "Status", sortable: false),
   data_table.actions_column("Actions", width: 112),
 ]
-
-// Returns whether the day is now booked, as it also is if another tab has just booked it.
-pub fn book_extra_day(shown: Handle, day: Day) -> ignorable Bool {
-  name = copy (desk.person_of(shown) else return false).profile.name
-  done = "Booked {name} for {words.with_weekday(day)}."
-  is_booked = desk.change_shown(shown, done, (plan, who) => {
-    plan.book_extra_day(who, day) or plan.rota.people[who].extra_days.has(day)
-  })
-
-  is_booked == true
-}
-
-action cancel(shown: Handle, day: Day) {
-  skip if running
-
-  member = desk.person_of(shown) else return
-  booking = "{member.profile.name}'s extra day on {words.with_weekday(day)}"
-  if desk.plan.rota.depends_on(member, day) {
-    is_sure = await dialog.confirm(
-      "Cancel {booking}?",
-      detail: describe_shortage(member, day),
-      accept: "Cancel it",
-      decline: "Keep it",
-      is_destructive: true,
-    )
-
-    if not is_sure { return }
-  }
-
-  desk.change_shown(shown, "Cancelled {booking}.", (plan, who) => plan.cancel_extra_day(who, day))
-}
-
-fn describe_shortage(stand_in: Person, day: Day) -> Text {
-  rota = desk.plan.rota
-  shortage = words.shortage(rota.short_without(stand_in, day).map(need => need.skill))
-  names = extra_days.relying_on(rota, stand_in, day).map(who => rota.people[who].profile.name)
-  if names.is_empty() { return shortage }
-  "{shortage} The leave that's approved for {locale.list(names)} that day would stay."
-}
 
 pub view BookingSection() {
   live all = extra_days.list(desk.plan.rota)
@@ -82,8 +42,8 @@ pub view BookingSection() {
               class="small"
               aria-label="Cancel {extra.name}'s extra day on {words.with_year(extra.day)}"
               on.click={
-                if event.click_count < 2 {
-                  cancel(desk.handle(:booking(extra.day), extra.who), extra.day)
+                if is_first_click(event) {
+                  booking_actions.cancel(desk.handle(:booking(extra.day), extra.who), extra.day)
                 }
               }
             >
@@ -106,7 +66,7 @@ view BookingForm() {
     (some(person), some(day)) = copy (@who, @date?.day_number()) else return
 
     // If another tab has just ruled the booking out, the date stays so that the reason shows.
-    if book_extra_day(person, day) { @date = none }
+    if booking_actions.book(person, day) { @date = none }
   }
 
   <form on.submit={save()}>

@@ -1,6 +1,7 @@
 // The request that's being judged.
 import avatar { Avatar }
 import icons { Icon }
+import ./clicks { is_first_click }
 import ./consequences { Consequences }
 import ./day_picker { DayPicker }
 import ./days { Span }
@@ -70,19 +71,18 @@ view StandIns(request: Request) {
   </section>
 }
 
-// The second click of a double click would land on the next request, so it's ignored.
 view Buttons(asked: Span, selection: Span) {
   <footer class="row">
     <button
       class="primary"
       aria-keyshortcuts="a"
       disabled={not review.can_approve}
-      on.click={if event.click_count < 2 { review.approve() }}
+      on.click={if is_first_click(event) { review.approve() }}
     >
       if selection == asked { "Approve in full" } else { "Approve {words.dates(selection)} only" }
       <kbd class="wide-only" aria-hidden="true">"A"</kbd>
     </button>
-    <button aria-keyshortcuts="d" on.click={if event.click_count < 2 { review.decline() }}>
+    <button aria-keyshortcuts="d" on.click={if is_first_click(event) { review.decline() }}>
       "Decline" <kbd class="wide-only" aria-hidden="true">"D"</kbd>
     </button>
     <Pager/>

@@ -4,6 +4,7 @@ import icons { Icon }
 import time
 import extra/data_table
 import ./booking_section { BookingSection }
+import ./clicks { is_first_click }
 import ./date_field { DateField }
 import ./days { Day, Weekday }
 import ./desk
@@ -111,7 +112,7 @@ view ClosedDays() {
         <button
           class="small closed"
           aria-label="Remove {words.with_year(day)}"
-          on.click={if event.click_count < 2 { open_on(day) }}
+          on.click={if is_first_click(event) { open_on(day) }}
         >
           {words.with_year(day)}<Icon name={icons.x}/>
         </button>

@@ -7,7 +7,7 @@ import ./words
 
 pub fn describe(id: Int) -> Text {
   request = desk.plan.requests[id]
-  "{desk.plan.asker(request).profile.name}'s {words.dates(request.asked)}"
+  words.whose_dates(desk.plan.asker(request).profile.name, request.asked)
 }
 
 pub fn describe_losses(after: Plan) -> Text {

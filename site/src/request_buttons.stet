@@ -3,6 +3,7 @@ import icons { Icon }
 import widgets/dialog
 import widgets/toasts
 import ./change_form
+import ./clicks { is_first_click }
 import ./desk
 import ./forecast_words { describe, describe_losses, describe_return, news_of_return }
 import ./impact
@@ -79,7 +80,7 @@ pub view RequestButtons(id: Int, request: Request, on.find_stand_in) {
         class="ghost icon small"
         aria-label="Delete {leave}"
         data-tip="Delete"
-        on.click={if event.click_count < 2 { delete(desk.for_decision(id)) }}
+        on.click={if is_first_click(event) { delete(desk.for_decision(id)) }}
       >
         <Icon name={icons.trash_2}/>
       </button>

@@ -53,7 +53,7 @@ data Entry { who: Handle, asked: Span, note: Text, leave: Text }
 fn finish(draft: Draft) -> Entry? {
   (who, asked) = (try draft.who, try entered_span(draft.first, draft.last))
   name = (try desk.person_of(who)).profile.name
-  Entry { who, asked, note: draft.note.trim(), leave: "{name}'s {words.dates(asked)}" }
+  Entry { who, asked, note: draft.note.trim(), leave: words.whose_dates(name, asked) }
 }
 
 view AddForm() {

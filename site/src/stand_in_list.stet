@@ -1,6 +1,7 @@
 // The days that block a request, each with the people who could be booked to free it.
 import widgets/dialog
-import ./booking_section { book_extra_day }
+import ./booking_actions
+import ./clicks { is_first_click }
 import ./days { Day }
 import ./desk
 import ./gone_alert { GoneAlert }
@@ -30,7 +31,7 @@ pub view StandInDialog(shown: Handle, on.close) {
 
 view BlockedDays(request: Request) {
   blocked = stand_ins.blocked_days(desk.plan, request.who, request.asked)
-  leave = "{desk.plan.asker(request).profile.name}'s {words.dates(request.asked)}"
+  leave = words.whose_dates(desk.plan.asker(request).profile.name, request.asked)
 
   if blocked.is_empty() {
     <p role="status">"Cover no longer blocks {leave}."</p>
@@ -68,7 +69,6 @@ view Line(blocked: BlockedDay) {
   </li>
 }
 
-// The second click of a double click would land on another name, so it's ignored.
 view Name(stand_in: StandIn, day: Day) {
   name = desk.plan.rota.people.get(stand_in.who)?.profile.name else return
   doubt = if stand_in.group is :may_be_away { ", who may be away" } else { "" }
@@ -76,7 +76,11 @@ view Name(stand_in: StandIn, day: Day) {
   <button
     class="small stand-in"
     aria-label="Book {name} for {words.with_weekday(day)}{doubt}"
-    on.click={if event.click_count < 2 { book_extra_day(desk.handle(:person, stand_in.who), day) }}
+    on.click={
+      if is_first_click(event) {
+        booking_actions.book(desk.handle(:person, stand_in.who), day)
+      }
+    }
   >
     <span>
       {name}

@@ -40,6 +40,9 @@ pub fn dates_with_year(span: Span) -> Text {
   if date_of(span.first).year == year { "{dates(span)} {year}" } else { dates(span) }
 }
 
+// How a request is named, as in "Ann's 5–9 Jul".
+pub fn whose_dates(name: Str, span: Span) -> Text { "{name}'s {dates(span)}" }
+
 pub fn days(count: Int) -> Text { count.with_noun("day", "days") }
 
 pub fn working_days(count: Int) -> Text { count.with_noun("working day", "working days") }
