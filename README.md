@@ -130,11 +130,11 @@ Each rule names the files in site/src that have its claims. Leave *fits* if both
 
 | Rule | In |
 |-|-|
-| A change is accepted exactly if the leave is approved, cover can spare the person on each added day, and the balance isn't overdrawn afterward, or no more than it was. One that's refused changes nothing. | changes.stet, rota.stet |
+| A change is accepted exactly if the leave is approved, cover can spare the person on each added day, and the balance isn't overdrawn afterward, or no more than it was. One that's refused changes nothing. | date_changes.stet, rota.stet |
 | A reason is given against the new dates exactly if they don't fit. That it's the right reason is only tested. | margin.stet |
-| The new dates become what was asked for and what's approved. Balances and the absence list count them in place of the old. The note stays, and nobody gains or loses a refusal. | changes.stet, person.stet |
-| A change takes no day below its cover, and makes no short day worse. It cancels just that person's bookings within the new dates. | changes.stet |
-| A change that gives up a date returns every declined request that then fits in full to the queue. No other request changes. | changes.stet |
+| The new dates become what was asked for and what's approved. Balances and the absence list count them in place of the old. The note stays, and nobody gains or loses a refusal. | date_changes.stet, person.stet |
+| A change takes no day below its cover, and makes no short day worse. It cancels just that person's bookings within the new dates. | date_changes.stet |
+| A change that gives up a date returns every declined request that then fits in full to the queue. No other request changes. | date_changes.stet |
 | The form tries the change on a copy of the plan, and names each colleague's request that's shut out or loses more there. That the copy matches what's then saved is only tested, and so is what it says of the person's own requests. | impact.stet |
 
 ### Extra days and stand-ins

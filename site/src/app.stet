@@ -5,7 +5,7 @@ import widgets/tabs
 import widgets/toasts
 import widgets/tooltips
 import ./absences_screen { AbsencesScreen }
-import ./change_form
+import ./date_change_form
 import ./cover_screen { CoverScreen }
 import ./desk
 import ./keys
@@ -54,7 +54,7 @@ view Page() {
       </tabs.Panel>
     </main>
     <request_form.RequestDialog/>
-    <change_form.ChangeDialog/>
+    <date_change_form.ChangeDialog/>
     <dialog.ConfirmDialog/>
     <toasts.ToastList/>
     <tooltips.Tooltips/>

@@ -106,11 +106,11 @@ fn Saved.change_plan<R: Owned>(edit self, fresh: Str, make_change: pure fn(edit 
   answer
 }
 
-pub fn replace_plan(done: Str, next: Plan, is_sample: Bool = false) {
+pub fn replace_plan(done: Str, next: Plan, is_example: Bool = false) {
   fresh = page.uuid()
   save(done, saved => {
     if saved.plan != next { saved.marks = marks.renew(next, fresh) }
-    (saved.plan, saved.is_example) = (next, is_sample)
+    (saved.plan, saved.is_example) = (next, is_example)
   })
 }
 

@@ -5,7 +5,7 @@ import widgets/combobox { MultiSelect, Option }
 import widgets/dialog
 import ./date_field { DateField }
 import ./desk
-import ./edits { merge }
+import ./field_merge { merge }
 import ./gone_alert { GoneAlert }
 import ./marks { Handle }
 import ./person { Allowance, Profile }

@@ -8,7 +8,7 @@ import ./request { Refusal, Request }
 import ./rota { Headcount, Need, Rota }
 
 part bookings
-part changes
+part date_changes
 part decisions
 
 pub type Plan {

@@ -26,8 +26,8 @@ fn may_replace() -> Bool {
 }
 
 // Every plan numbers its requests from the start, so the open card means nothing in the next one.
-fn switch_to(done: Str, next: Plan, is_sample: Bool = false) {
-  desk.replace_plan(done, next, is_sample: is_sample)
+fn switch_to(done: Str, next: Plan, is_example: Bool = false) {
+  desk.replace_plan(done, next, is_example: is_example)
   review.go_to_front()
 }
 
@@ -43,7 +43,7 @@ action load_example() {
   skip if running
 
   if not await may_replace() { return }
-  switch_to("Loaded the example.", example.practice(desk.today()), is_sample: true)
+  switch_to("Loaded the example.", example.practice(desk.today()), is_example: true)
   screens.show(:queue)
 }
 

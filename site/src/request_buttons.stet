@@ -2,7 +2,7 @@
 import icons { Icon }
 import widgets/dialog
 import widgets/toasts
-import ./change_form
+import ./date_change_form
 import ./clicks { is_first_click }
 import ./desk
 import ./forecast_words { describe, describe_losses, describe_return, news_of_return }
@@ -111,7 +111,7 @@ view Decisions(id: Int, request: Request, leave: Str, on.find_stand_in) {
       <button
         class="small"
         aria-label="Change dates of {leave}"
-        on.click={change_form.open(id, span)}
+        on.click={date_change_form.open(id, span)}
       >
         "Change dates"
       </button>

@@ -5,7 +5,7 @@ import widgets/dialog
 import ./date_field { SpanFields, SpanHint, entered_span }
 import ./days { Span }
 import ./desk
-import ./edits { merge }
+import ./field_merge { merge }
 import ./gone_alert { GoneAlert }
 import ./marks { Handle }
 import ./person_field { PersonField }

@@ -1,4 +1,5 @@
-// A record can change while its form is open, by Undo or in another tab.
+// How a form merges what was typed with a record that changed while it was open, by Undo or in
+// another tab.
 
 // What to save for one field: what's in the form if it was changed there, and else the latest
 // value.
