@@ -121,7 +121,8 @@ fn answer(plan: Plan, request: Request) -> Text? {
     // A shortened request reads as a full approval once no working day of it is left to give.
     :approved(given) if given == request.asked or is_all_given =>
       "Your leave for {words.dates_with_year(given)} is approved. Enjoy it!"
-    :approved(given) => "I can't give you all of {asked}, but {words.dates(given)} is approved.{reasons_against(plan, request)}"
+    :approved(given) => "I can't give you all of {asked}, but {words.dates(given)} is approved."
+      + reasons_against(plan, request)
 
     // Other leave has given all that this request was for, and has its own sentence.
     :declined | :withdrawn | :pending if is_all_given => none
