@@ -145,7 +145,7 @@ The proofs stop in these places.
 
 - They start from the saved plan. All that the page draws and words is only tested, and so is that its controls pass the right things to the rules. So are Undo, saving, backups and use in two tabs. The test of a browser's crash only imitates one.
 - The claims and the code share a few definitions, so a mistake in one could pass. They are a date's weekday, whether someone usually works on a day, who is a temp, where a typed refusal ranks, and the thinnest day's two figures. Those are tested by examples, and against a separate slow model.
-- A claim says nothing about a call that panics, which means that it stops with an error. Only three are proved never to: whether leave fits, which part is offered, and which days come off a balance.
+- A claim says nothing about a call that panics, which means that it stops with an error. Only four are proved never to: whether leave fits, whether new dates for it fit, which part is offered, and which days come off a balance.
 - Some things are checked as the page runs. They are a plan that's being read, that a new request's person exists, and any lookup or sum that isn't proved safe.
 
 The largest queue that's tested has 50 people and 200 requests.

@@ -170,6 +170,8 @@ pub fn Rota.fits_instead(self, who: Int, request_id: Int, span: Span) -> Bool {
     == (@people.get(who) is some(member)
       and member.with_leave(request_id, span).balance(@closed) >= min(member.balance(@closed), 0)
       and every day in span.first..span.last + 1 { not @depends_on(member, day) })
+  claim never panics
+  claim terminates
 
   member = @people.get(who) else return false
   if @cover_blocks(member, span) { return false }
